@@ -3,6 +3,7 @@
 pub module
 
 import json { Tree }
+import ./src/merge { merged }
 import ./src/path { Path }
 import ./src/protection { Kind, Protection, find_breaches }
 import ./src/report
@@ -54,6 +55,14 @@ pub fn Rules.new(rules: [Rule]) -> Rules fails BadRule {
 
 fn protect(path: Str, take kind: Kind) -> Protection {
   Protection { path: Path.parse(path) else fail BadRule { path, problem: :not_a_path }, kind }
+}
+
+// Returns the record as it is after a partial update, or fails with every forbidden change. A field
+// that the update leaves out keeps its value, and one that it sends as null is cleared.
+pub fn Rules.apply(self, stored: Tree, update: Tree) -> Tree fails Forbidden | TooDeep {
+  proposed = merged(stored, update)
+  @check(stored, proposed)
+  proposed
 }
 
 // Fails unless the whole record `proposed` may replace `stored`.

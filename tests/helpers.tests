@@ -11,3 +11,8 @@ pub fn violations(rules: [Rule], stored: Str, proposed: Str) -> List<Text> {
 
   []
 }
+
+// Returns the new record's JSON, or else the message that the update is refused with.
+pub fn applied(rules: [Rule], stored: Str, update: Str) -> Text {
+  Rules.new(rules).apply(tree(stored), tree(update)).json() catch e { "{e}" }
+}
