@@ -7,12 +7,16 @@ import ./src/merge { merged }
 import ./src/path { Path }
 import ./src/protection { Kind, Protection, find_breaches }
 import ./src/report
-import ./src/value { Value }
+import ./src/shape { Reading, Shape }
 
-// Each rule begins with the path of the field that it's about, such as "owner.email". A field is
-// unset if it's missing or null.
+// Each rule begins with the path of the field that it's about, such as "owner.email", or
+// "lines[].price" for a field of each item in a keyed list. A field is unset if it's missing or
+// null.
 pub type Rule =
-  // The field never changes, even if it's unset.
+  // The field is a list of objects, which are told apart by the string or number in their `key`
+  // field.
+  | keyed(Text, key: Text)
+  // The field never changes, even if it's unset. In a new list item, it can start with any value.
   | fixed(Text)
   // The field can be set while it's unset, and never changes after that.
   | write_once(Text)
@@ -32,45 +36,120 @@ pub data BadRule { path: Text, problem: RuleProblem }
 
 pub table RuleProblem | message: Str {
   not_a_path          | "isn't a path"
+  wrong_brackets      | "needs [] after each keyed list that it goes into, and nowhere else"
+  not_a_field         | "has to end in a field's name to be a keyed list"
+  two_keys            | "is given two different keys"
 }
 
 pub BadRule is Shown {
   fn text(self) -> Text { "\"{@path}\" {@problem.message}" }
 }
 
-// The rules for one kind of record. Make them once, and use them for any number of updates.
-pub type Rules { protections: List<Protection> }
+// The rules can't be applied, since part of a record isn't the object or keyed list that they
+// expect.
+pub data Misshapen { record: Side, path: Text, problem: ShapeProblem }
 
-pub fn Rules.new(rules: [Rule]) -> Rules fails BadRule {
-  var protections = List<Protection>()
-  for rule in rules {
-    protections.push(match rule {
-      :fixed(path) => protect(path, :fixed)
-      :write_once(path) => protect(path, :write_once)
-    })
+pub type Side = stored | proposed
+pub type ShapeProblem = shape.ShapeProblem
+
+pub Misshapen is Shown {
+  fn text(self) -> Text {
+    fault = match @problem {
+      :not_an_object => "isn't an object"
+      :not_a_list => "isn't a list"
+      :missing_key(at) => "has no string or number as the key of item {at}"
+      :repeated_key(at) => "repeats a key in item {at}"
+    }
+
+    if @path.is_empty() { return "the {@record.name} record {fault}" }
+    "{@path} {fault}, in the {@record.name} record"
   }
-
-  Rules { protections }
 }
 
-fn protect(path: Str, take kind: Kind) -> Protection {
-  Protection { path: Path.parse(path) else fail BadRule { path, problem: :not_a_path }, kind }
+// The rules for one kind of record. Make them once, and use them for any number of updates.
+pub type Rules { shape: Shape, protections: List<Protection> }
+
+// The rules may come in any order, and a field may have several, which all apply.
+pub fn Rules.new(rules: [Rule]) -> Rules fails BadRule {
+  var made = Rules { shape: keyed_lists(rules), protections: [] }
+  for rule in rules {
+    match rule {
+      :keyed(path, _) => _ = made.resolve(path)
+      :fixed(path) => made.protect(path, :fixed)
+      :write_once(path) => made.protect(path, :write_once)
+    }
+  }
+
+  made
+}
+
+fn keyed_lists(rules: [Rule]) -> Shape {
+  var lists = copy shape.anything
+  for rule in rules {
+    :keyed(text, key) = rule else continue
+    path = parse_path(text)
+    if path.fields.is_empty() { fail BadRule { path: text, problem: :not_a_field } }
+    if lists.at(path.names()).key is some(other) and other != key {
+      fail BadRule { path: text, problem: :two_keys }
+    }
+
+    lists.add(path.names(), key)
+  }
+
+  lists
+}
+
+fn parse_path(text: Str) -> Path {
+  Path.parse(text) else fail BadRule { path: text, problem: :not_a_path }
+}
+
+// Parses a path that a rule uses, and expects records to have the shape that it implies.
+fn Rules.resolve(edit self, text: Str) -> Path {
+  path = parse_path(text)
+  if not @shape.agrees_with(path) { fail BadRule { path: text, problem: :wrong_brackets } }
+  @shape.add(path.names())
+  path
+}
+
+fn Rules.protect(edit self, text: Str, take kind: Kind) {
+  path = @resolve(text)
+  @protections.push(Protection { path, kind })
 }
 
 // Returns the record as it is after a partial update, or fails with every forbidden change. A field
 // that the update leaves out keeps its value, and one that it sends as null is cleared.
-pub fn Rules.apply(self, stored: Tree, update: Tree) -> Tree fails Forbidden | TooDeep {
+pub fn Rules.apply(self, stored: Tree, update: Tree) -> Tree fails Forbidden | Misshapen | TooDeep {
   proposed = merged(stored, update)
   @check(stored, proposed)
   proposed
 }
 
 // Fails unless the whole record `proposed` may replace `stored`.
-pub fn Rules.check(self, stored: Tree, proposed: Tree) fails Forbidden | TooDeep {
-  before = Value.of(stored)
-  after = Value.of(proposed)
-  breaches = find_breaches(@protections, before, after)
+pub fn Rules.check(self, stored: Tree, proposed: Tree) fails Forbidden | Misshapen | TooDeep {
+  before = @read(stored, :stored)
+  after = @read(proposed, :proposed)
+  refuse_changed_misfits(after, :proposed, before)
+  refuse_changed_misfits(before, :stored, after)
+
+  breaches = find_breaches(@protections, before.value, after.value)
   if not breaches.is_empty() {
-    fail Forbidden { violations: report.describe(breaches, before, after) }
+    fail Forbidden { violations: report.describe(breaches, before.value, after.value) }
+  }
+}
+
+fn Rules.read(self, record: Tree, side: Side) -> Reading {
+  if record is not :object(_) {
+    fail Misshapen { record: side, path: "", problem: :not_an_object }
+  }
+
+  @shape.read(record)
+}
+
+// A misshapen part that's left as it was breaks no rule, so old data doesn't block other updates.
+fn refuse_changed_misfits(reading: Reading, side: Side, other: Reading) {
+  for path, misfit in reading.misfits {
+    if other.misfits.get(path) != misfit {
+      fail Misshapen { record: side, path, problem: misfit.problem }
+    }
   }
 }

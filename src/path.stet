@@ -1,59 +1,122 @@
-// Says which part of a record a rule is about, as in "owner.email". The empty path is the whole
-// record.
-import ./value { Value }
+// Says which part of a record a rule is about, as in "owner.email", or "lines[].price" for the
+// price of each item in a keyed list. The empty path is the whole record.
+import ./value { Key, Value }
 
-pub data Path { fields: List<Text> }
+// Each of `lists` has the names that lead to a keyed list, from the record or from an item of the
+// list before it. `fields` leads on from an item of the last one. So a path, and a key for each of
+// its lists, make one place in a record.
+pub data Path { lists: List<List<Text>> = [], fields: List<Text> = [] }
 
 // A name needs a backslash before each of these. A path has no wildcards, and a * is refused so
 // that one isn't taken for a field that no record has.
 const special = ascii_set(`.[]*\`)
 
 pub fn Path.parse(text: Str) -> Path? {
-  var path = Path { fields: [] }, name = "", is_escaped = false
+  var path = Path {}, rest = text
   if text.is_empty() { return path }
 
-  for char in text.chars {
-    if is_escaped {
-      if not is_special(char) { return none }
-      name.push_char(char)
-      is_escaped = false
-    } else if char == '\\' {
-      is_escaped = true
-    } else if char == '.' and not name.is_empty() {
-      path.fields.push(replace(edit name, ""))
-    } else if is_special(char) {
-      return none
-    } else {
-      name.push_char(char)
-    }
-  }
+  loop {
+    decreases rest.size
 
-  if is_escaped or name.is_empty() { return none }
-  path.fields.push(name)
-  path
+    (name, after) = try cut_name(rest)
+    path.fields.push(name)
+    rest = after
+    if rest.strip_prefix("[]") is some(inside) {
+      path.lists.push(replace(edit path.fields, []))
+      rest = inside
+    }
+
+    if rest.is_empty() { return path }
+    rest = try rest.strip_prefix(".")
+  }
 }
 
-fn is_special(char: Char) -> Bool { u8.of(Int(char)) is some(byte) and special.has(byte) }
+// Returns the name that `text` starts with, and what follows it.
+fn cut_name(text: Str) -> (Text, Str)? {
+  claim if result is some((_, rest)) { rest.size <= text.size }
 
-pub fn Path.value_in(self, record: Value) -> read Value {
+  var name = "", rest = text
+  loop {
+    decreases rest.size
+
+    end = rest.find_in(special) else rest.size
+    name.add(rest[..end])
+    rest = rest[end..]
+    escaped = rest.strip_prefix(`\`) else break
+    if not special.has(try escaped.get(0)) { return none }
+    name.add(escaped[..1])
+    rest = escaped[1..]
+  }
+
+  if name.is_empty() { none } else { (name, rest) }
+}
+
+// Every name in the path, in order.
+pub fn Path.names(self) -> List<Text> { @lists.flat_map(names => copy names) + @fields }
+
+const unset: Value = :unset
+
+pub fn Path.value_in(self, record: Value, keys: [Key]) -> read Value {
   from record
 
-  var found: read Value = record
-  for name in @fields { found = found.field(name) }
+  if @item_in(record, keys) is some(item) { descend(item, @fields) } else { unset }
+}
+
+// Returns the innermost list item that the place is in, which is the record itself if the path goes
+// through no list. Keys that are left over are ignored.
+pub fn Path.item_in(self, record: Value, keys: [Key]) -> read Value? {
+  from record
+
+  var item: read Value = record
+  for depth, names in @lists { item = try descend(item, names).item(try keys.get(depth)) }
+  item
+}
+
+fn descend(start: Value, names: [Text]) -> read Value {
+  from start
+
+  var found: read Value = start
+  for name in names { found = found.field(name) }
   found
 }
 
-// Writes the path as it's shown to whoever sent the update.
-pub fn Path.address(self) -> Text {
+// Returns the keys of each place for which the record has an item.
+pub fn Path.places_in(self, record: Value) -> List<List<Key>> { places_under(record, @lists) }
+
+fn places_under(start: Value, lists: [List<Text>]) -> List<List<Key>> {
+  names = lists.first() else return [[]]
+  :keyed(list) = descend(start, names) else return []
+
+  var places = List<List<Key>>()
+  for key, item in list.items {
+    for inner in places_under(item, lists[1..]) { places.push([key] + inner) }
+  }
+
+  places
+}
+
+// Writes a place as it's shown to whoever sent the update, such as lines[sku="A7"].price.
+pub fn Path.address(self, keys: [Key]) -> Text {
+  require keys.size == @lists.size
+
   var address = ""
-  for name in @fields { add_field(edit address, name) }
+  for depth, names in @lists {
+    for name in names { address = field_address(address, name) }
+    address = item_address(address, keys[depth])
+  }
+
+  for name in @fields { address = field_address(address, name) }
   address
 }
 
-pub fn add_field(edit address: Text, name: Str) {
-  if not address.is_empty() { address.push('.') }
+pub fn field_address(parent: Str, name: Str) -> Text {
+  var address = if parent.is_empty() { "" } else { "{parent}." }
   for char in name.chars {
-    if is_special(char) { address.push('\\') }
+    if u8.of(Int(char)) is some(byte) and special.has(byte) { address.push('\\') }
     address.push_char(char)
   }
+
+  address
 }
+
+pub fn item_address(list: Str, key: Str) -> Text { "{list}[{key}]" }

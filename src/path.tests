@@ -6,17 +6,23 @@ test "a path is names with dots between them" {
   expect Path.parse(`labels.example\.com`) == Path { fields: ["labels", "example.com"] }
 }
 
+test "brackets go into each item of a list" {
+  expect Path.parse("a.b[].c[].d") == Path { lists: [["a", "b"], ["c"]], fields: ["d"] }
+  expect Path.parse("a[]") == Path { lists: [["a"]] }
+  expect Path.parse(each("[]", "a.[]", "a[][]", "a[]b", "a[].", "a[")) is none
+}
+
 test "a path that may not mean what it seems to is refused" {
   expect Path.parse(each(".", "a.", ".a", "a..b", "a.*", "a[0]", "a]", `a\`, `a\b`)) is none
 }
 
 test "an address reads back as its path" (names: List<Text>) {
   path = Path { fields: names.filter(name => not name.is_empty()) }
-  expect Path.parse(path.address()) == path
+  expect Path.parse(path.address([])) == path
 }
 
 test "a path finds a nested value, or finds that it's unset" {
   record = Value.of(json.parse(`{"a": {"b": "c"}}`).tree())
-  expect (try Path.parse("a.b")).value_in(record) == :text("c")
-  expect (try Path.parse(each("b", "a.c", "a.b.c"))).value_in(record) == :unset
+  expect (try Path.parse("a.b")).value_in(record, []) == :text("c")
+  expect (try Path.parse(each("b", "a.c", "a.b.c"))).value_in(record, []) == :unset
 }

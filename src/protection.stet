@@ -1,6 +1,6 @@
 // Decides which changes are forbidden.
 import ./path { Path }
-import ./value { Value }
+import ./value { Key, Value }
 
 pub type Kind = fixed | write_once
 
@@ -12,30 +12,40 @@ pub table Reason | message: Str {
   already_set    | "is already set"
 }
 
-// Says why the record can't change in this way, or returns none if this protection allows it.
-pub fn Protection.objection(self, stored: Value, proposed: Value) -> Reason? {
-  before = @path.value_in(stored)
-  after = @path.value_in(proposed)
+// Says why the place with these keys can't change in this way, or returns none if it can.
+fn Protection.objection(self, stored: Value, proposed: Value, keys: [Key]) -> Reason? {
+  before = @path.value_in(stored, keys)
+  after = @path.value_in(proposed, keys)
   if before == after { return none }
 
   match @kind {
-    :fixed => :fixed
+    // A new item's fields have to start with some value.
+    :fixed => if @path.item_in(stored, keys) is none { none } else { :fixed }
     :write_once => if before is :unset { none } else { :already_set }
   }
 }
 
 // One place where a change is forbidden.
-pub data Breach { protection: read Protection, reason: Reason }
+pub data Breach { protection: read Protection, keys: List<Key>, reason: Reason }
 
 pub fn find_breaches(protections: [Protection], stored: Value, proposed: Value) -> List<Breach> {
   from protections
 
   var breaches = List<Breach>()
   for protection in protections {
-    if protection.objection(stored, proposed) is some(reason) {
-      breaches.push(Breach { protection, reason })
+    for keys in places_in_either(protection.path, stored, proposed) {
+      if protection.objection(stored, proposed, keys) is some(reason) {
+        breaches.push(Breach { protection, keys, reason })
+      }
     }
   }
 
   breaches
+}
+
+// The stored record's places are included even if they're gone, so that removing an item is judged
+// like clearing each of its fields.
+fn places_in_either(path: Path, stored: Value, proposed: Value) -> List<List<Key>> {
+  added = path.places_in(proposed).filter(keys => path.item_in(stored, keys) is none)
+  path.places_in(stored) + added
 }

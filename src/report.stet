@@ -21,10 +21,10 @@ pub fn describe(breaches: [Breach], stored: Value, proposed: Value) -> List<Viol
   breaches.map(breach => {
     path = breach.protection.path
     Violation {
-      path: path.address(),
+      path: path.address(breach.keys),
       reason: breach.reason,
-      before: path.value_in(stored).tree(),
-      after: path.value_in(proposed).tree(),
+      before: path.value_in(stored, breach.keys).tree(),
+      after: path.value_in(proposed, breach.keys).tree(),
     }
   })
 }

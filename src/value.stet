@@ -14,6 +14,13 @@ pub type Value =
   | text(Text)
   | list(List<Value>)
   | object(Map<Text, Value>)
+  | keyed(KeyedList)
+
+// Identifies an item of a keyed list, and is written as it's shown in a path, such as sku="A7".
+pub type Key = Text
+
+// `order` is there for `==`, which ignores the order of a Map.
+pub data KeyedList { order: List<Key>, items: Map<Key, Value> }
 
 const unset: Value = :unset
 
@@ -37,7 +44,7 @@ pub fn Value.of(tree: Tree) -> Value {
   }
 }
 
-fn normalized(number: json.Number) -> json.Number {
+pub fn normalized(number: json.Number) -> json.Number {
   spelling = json.normalize(number.source) catch _ { panic("a Number is valid JSON") }
   json.Number.of(spelling) else panic("a normalized number is still a number")
 }
@@ -50,6 +57,7 @@ pub fn Value.tree(self) -> Tree {
     :text(text) => :text(text)
     :list(items) => :list(items.map(item => item.tree()))
     :object(members) => json.from_members(members.map((name, member) => (name, member.tree())))
+    :keyed(list) => :list(list.items.map((_, item) => item.tree()))
   }
 }
 
@@ -58,4 +66,11 @@ pub fn Value.field(self, name: Str) -> read Value {
   from self
 
   if self is :object(members) and members.get(name) is some(member) { member } else { unset }
+}
+
+// Returns none unless this is a keyed list that has the item.
+pub fn Value.item(self, key: Key) -> read Value? {
+  from self
+
+  if self is :keyed(list) { list.items.get(key) } else { none }
 }
