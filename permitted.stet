@@ -117,9 +117,11 @@ fn Rules.protect(edit self, text: Str, take kind: Kind) {
 }
 
 // Returns the record as it is after a partial update, or fails with every forbidden change. A field
-// that the update leaves out keeps its value, and one that it sends as null is cleared.
+// that the update leaves out keeps its value, and one that it sends as null is cleared. A keyed
+// list is sent with all the items that it should have, each with its key and any fields that
+// change.
 pub fn Rules.apply(self, stored: Tree, update: Tree) -> Tree fails Forbidden | Misshapen | TooDeep {
-  proposed = merged(stored, update)
+  proposed = merged(stored, update, @shape)
   @check(stored, proposed)
   proposed
 }

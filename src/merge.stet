@@ -1,12 +1,17 @@
 // Works out the record that a partial update asks for, without looking at what's forbidden.
 import json { Tree }
+import ./shape { Shape, index_by_key }
 import ./value { Value, max_levels }
 
 const unset: Tree = :null
 
 // Returns what `stored` becomes when `sent` is sent for it. Null stands for an unset value.
-pub fn merged(stored: Tree, sent: Tree) -> Tree {
+pub fn merged(stored: Tree, sent: Tree, shape: Shape) -> Tree {
   max_depth max_levels
+
+  if sent is :list(items) and merged_items(stored, items, shape) is some(list) {
+    return :list(list)
+  }
 
   :object(sent_fields) = sent else return replaced(stored, sent)
 
@@ -14,7 +19,12 @@ pub fn merged(stored: Tree, sent: Tree) -> Tree {
   if stored is :object(fields) {
     for at, name in fields.names {
       before = fields.values[at]
-      after = if sent.get(name) is some(value) { merged(before, value) } else { before }
+      after = if sent.get(name) is some(value) {
+        merged(before, value, shape.field(name))
+      } else {
+        before
+      }
+
       is_cleared = after is :null and before is not :null
       if not is_cleared { members.push((name, after)) }
     }
@@ -22,7 +32,7 @@ pub fn merged(stored: Tree, sent: Tree) -> Tree {
 
   for at, name in sent_fields.names {
     if stored.get(name) is not none { continue }
-    after = merged(unset, sent_fields.values[at])
+    after = merged(unset, sent_fields.values[at], shape.field(name))
     if after is not :null { members.push((name, after)) }
   }
 
@@ -32,6 +42,24 @@ pub fn merged(stored: Tree, sent: Tree) -> Tree {
   }
 
   json.from_members(members)
+}
+
+// Merges each item with the stored one that has its key. Returns none if the list isn't keyed, or
+// if its items can't be paired, which checking the result will then report.
+fn merged_items(stored: Tree, sent: [Tree], shape: Shape) -> List<Tree>? {
+  key_field = try shape.key
+  stored_items: [Tree] = match stored {
+    :list(items) => items
+    :null => []
+    else => return none
+  }
+
+  stored_positions = index_by_key(stored_items, key_field) catch _ { return none }
+  sent_positions = index_by_key(sent, key_field) catch _ { return none }
+  sent_positions.map((key, at) => {
+    before = if stored_positions.get(key) is some(from) { stored_items[from] } else { unset }
+    merged(before, sent[at], shape)
+  })
 }
 
 // A value that's sent again keeps its stored spelling, so a fixed 1 can't be turned into 1.0, which

@@ -40,3 +40,19 @@ test "sending a record back changes nothing" (members: List<(Text, json.Sample)>
   stored = json.Sample.object(members).tree()
   expect Rules.new([:fixed("")]).apply(stored, stored) == stored
 }
+
+test "each item of a keyed list is merged with the stored one that has its key" {
+  stored = `{"a":[{"id":1,"x":1,"y":1},{"id":2,"x":2},{"id":3,"x":3}]}`
+  update = `{"a":[{"id":3.0},{"id":4,"x":4,"y":null},{"id":1,"y":null}]}`
+  expect applied([:keyed("a", "id")], stored, update)
+    == `{"a":[{"id":3,"x":3},{"id":4,"x":4},{"id":1,"x":1}]}`
+}
+
+test "a keyed list inside an item is merged too" {
+  rules: List<Rule> = [:keyed("a", "id"), :keyed("a[].b", "id"), :fixed("a[].b[].x")]
+  stored = `{"a":[{"id":1,"b":[{"id":1,"x":1}]}]}`
+  expect applied(rules, stored, `{"a":[{"id":1}]}`) == stored
+  expect applied(rules, stored, `{"a":[{"id":1,"b":[{"id":1,"y":2}]}]}`)
+    == `{"a":[{"id":1,"b":[{"id":1,"x":1,"y":2}]}]}`
+  expect applied(rules, stored, `{"a":[{"id":2}]}`) == "a[id=1].b[id=1].x can't be changed"
+}
