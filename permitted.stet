@@ -20,6 +20,8 @@ pub type Rule =
   | fixed(Text)
   // The field can be set while it's unset, and never changes after that.
   | write_once(Text)
+  // The field is a number, a date (2027-01-06) or an RFC 3339 time, and never falls or is cleared.
+  | increasing(Text)
 
 pub type Violation = report.Violation
 pub type Reason = protection.Reason
@@ -77,6 +79,7 @@ pub fn Rules.new(rules: [Rule]) -> Rules fails BadRule {
       :keyed(path, _) => _ = made.resolve(path)
       :fixed(path) => made.protect(path, :fixed)
       :write_once(path) => made.protect(path, :write_once)
+      :increasing(path) => made.protect(path, :increasing)
     }
   }
 

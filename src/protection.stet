@@ -1,8 +1,9 @@
 // Decides which changes are forbidden.
+import ./order { has_order, is_at_most }
 import ./path { Path }
 import ./value { Key, Value }
 
-pub type Kind = fixed | write_once
+pub type Kind = fixed | write_once | increasing
 
 // A rule whose path has been parsed.
 pub data Protection { path: Path, kind: Kind }
@@ -10,6 +11,9 @@ pub data Protection { path: Path, kind: Kind }
 pub table Reason | message: Str {
   fixed          | "can't be changed"
   already_set    | "is already set"
+  cleared        | "can't be cleared"
+  decreased      | "can't decrease"
+  not_comparable | "has to be a number, a date or a time, and stay of the same kind"
 }
 
 // Says why the place with these keys can't change in this way, or returns none if it can.
@@ -22,7 +26,21 @@ fn Protection.objection(self, stored: Value, proposed: Value, keys: [Key]) -> Re
     // A new item's fields have to start with some value.
     :fixed => if @path.item_in(stored, keys) is none { none } else { :fixed }
     :write_once => if before is :unset { none } else { :already_set }
+    :increasing => objection_to_move(before, after)
   }
+}
+
+fn objection_to_move(before: Value, after: Value) -> Reason? {
+  // Otherwise a field could be cleared by one update, and set lower by the next.
+  if after is :unset { return :cleared }
+
+  // A first value that has no order could never be changed.
+  if before is :unset {
+    return if has_order(after) { none } else { :not_comparable }
+  }
+
+  is_rising = is_at_most(before, after) else return :not_comparable
+  if is_rising { none } else { :decreased }
 }
 
 // One place where a change is forbidden.

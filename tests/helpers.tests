@@ -16,3 +16,8 @@ pub fn violations(rules: [Rule], stored: Str, proposed: Str) -> List<Text> {
 pub fn applied(rules: [Rule], stored: Str, update: Str) -> Text {
   Rules.new(rules).apply(tree(stored), tree(update)).json() catch e { "{e}" }
 }
+
+// Lists the forbidden changes when the field "a" goes from one value to another.
+pub fn change_a(rules: [Rule], before: Str, after: Str) -> List<Text> {
+  violations(rules, `{"a": ` + before + "}", `{"a": ` + after + "}")
+}
