@@ -22,6 +22,9 @@ pub type Rule =
   | write_once(Text)
   // The field is a number, a date (2027-01-06) or an RFC 3339 time, and never falls or is cleared.
   | increasing(Text)
+  // The field is a list or a string that only grows at its end, or an object that only gains
+  // members. What it already has never changes.
+  | append_only(Text)
 
 pub type Violation = report.Violation
 pub type Reason = protection.Reason
@@ -80,6 +83,7 @@ pub fn Rules.new(rules: [Rule]) -> Rules fails BadRule {
       :fixed(path) => made.protect(path, :fixed)
       :write_once(path) => made.protect(path, :write_once)
       :increasing(path) => made.protect(path, :increasing)
+      :append_only(path) => made.protect(path, :append_only)
     }
   }
 

@@ -1,9 +1,10 @@
 // Decides which changes are forbidden.
+import ./growth { has_only_grown }
 import ./order { has_order, is_at_most }
 import ./path { Path }
 import ./value { Key, Value }
 
-pub type Kind = fixed | write_once | increasing
+pub type Kind = fixed | write_once | increasing | append_only
 
 // A rule whose path has been parsed.
 pub data Protection { path: Path, kind: Kind }
@@ -14,6 +15,7 @@ pub table Reason | message: Str {
   cleared        | "can't be cleared"
   decreased      | "can't decrease"
   not_comparable | "has to be a number, a date or a time, and stay of the same kind"
+  not_appended   | "can only be added to"
 }
 
 // Says why the place with these keys can't change in this way, or returns none if it can.
@@ -27,6 +29,7 @@ fn Protection.objection(self, stored: Value, proposed: Value, keys: [Key]) -> Re
     :fixed => if @path.item_in(stored, keys) is none { none } else { :fixed }
     :write_once => if before is :unset { none } else { :already_set }
     :increasing => objection_to_move(before, after)
+    :append_only => if has_only_grown(before, after) { none } else { :not_appended }
   }
 }
 
