@@ -2,12 +2,14 @@
 
 pub module
 
-import json { Tree }
+import json { Json, RawJson, Tree }
 import ./src/merge { merged }
 import ./src/path { Path }
 import ./src/protection { Kind, Protection, find_breaches }
 import ./src/report
 import ./src/shape { Reading, Shape }
+import ./src/trigger { Trigger }
+import ./src/value { Value }
 
 // Each rule begins with the path of the field that it's about, such as "owner.email", or
 // "lines[].price" for a field of each item in a keyed list. A field is unset if it's missing or
@@ -25,6 +27,36 @@ pub type Rule =
   // The field is a list or a string that only grows at its end, or an object that only gains
   // members. What it already has never changes.
   | append_only(Text)
+  // The field can't be set, changed or cleared while the condition is true of the stored record.
+  | frozen_when(Text, Condition)
+
+// Make one with the functions below. Its paths start at the top of the record, as a rule's do. One
+// that goes into a list, such as "lines[].shipped", means the item that the frozen field is in.
+pub type Condition =
+  | one_of(Text, List<RawJson>)
+  | none_of(Text, List<RawJson>)
+  | all_of(List<Condition>)
+  | any_of(List<Condition>)
+
+pub fn equals<T: Json>(path: Str, value: T) -> Condition { :one_of(path, [json.encode_raw(value)]) }
+
+// This and `none_of` are also true of a field that's unset.
+pub fn differs<T: Json>(path: Str, value: T) -> Condition {
+  :none_of(path, [json.encode_raw(value)])
+}
+
+pub fn one_of<T: Json>(path: Str, values: [T]) -> Condition {
+  :one_of(path, values.map(value => json.encode_raw(value)))
+}
+
+pub fn none_of<T: Json>(path: Str, values: [T]) -> Condition {
+  :none_of(path, values.map(value => json.encode_raw(value)))
+}
+
+pub fn is_set(path: Str) -> Condition { differs<Int?>(path, none) }
+pub fn is_unset(path: Str) -> Condition { equals<Int?>(path, none) }
+pub fn all_of(take conditions: List<Condition>) -> Condition { :all_of(conditions) }
+pub fn any_of(take conditions: List<Condition>) -> Condition { :any_of(conditions) }
 
 pub type Violation = report.Violation
 pub type Reason = protection.Reason
@@ -44,6 +76,8 @@ pub table RuleProblem | message: Str {
   wrong_brackets      | "needs [] after each keyed list that it goes into, and nowhere else"
   not_a_field         | "has to end in a field's name to be a keyed list"
   two_keys            | "is given two different keys"
+  other_list          | "goes into a list that the frozen field isn't in"
+  bad_value           | "is compared with JSON that's too deep or repeats a name"
 }
 
 pub BadRule is Shown {
@@ -84,6 +118,10 @@ pub fn Rules.new(rules: [Rule]) -> Rules fails BadRule {
       :write_once(path) => made.protect(path, :write_once)
       :increasing(path) => made.protect(path, :increasing)
       :append_only(path) => made.protect(path, :append_only)
+      :frozen_when(path, condition) => {
+        trigger = made.resolve_condition(condition, parse_path(path))
+        made.protect(path, :frozen_when(trigger))
+      }
     }
   }
 
@@ -121,6 +159,38 @@ fn Rules.resolve(edit self, text: Str) -> Path {
 fn Rules.protect(edit self, text: Str, take kind: Kind) {
   path = @resolve(text)
   @protections.push(Protection { path, kind })
+}
+
+fn Rules.resolve_condition(edit self, condition: Condition, frozen: Path) -> Trigger {
+  match condition {
+    :one_of(text, values) => {
+      path = @resolve_beside(text, frozen)
+      :one_of(path, values.map(value => @read_constant(value, text, path)))
+    }
+    :none_of(text, values) => {
+      path = @resolve_beside(text, frozen)
+      :none_of(path, values.map(value => @read_constant(value, text, path)))
+    }
+    :all_of(parts) => :all_of(parts.map(part => @resolve_condition(part, frozen)))
+    :any_of(parts) => :any_of(parts.map(part => @resolve_condition(part, frozen)))
+  }
+}
+
+// In any other list, nothing would say which item is meant.
+fn Rules.resolve_beside(edit self, text: Str, frozen: Path) -> Path {
+  path = @resolve(text)
+  if frozen.lists.first_items(path.lists.size) != path.lists {
+    fail BadRule { path: text, problem: :other_list }
+  }
+
+  path
+}
+
+// Reads a condition's value as the field itself is read, so that keyed lists can be compared.
+fn Rules.read_constant(self, raw: RawJson, text: Str, path: Path) -> Value {
+  @shape.read_at(path, json.parse(raw.text()).tree()) catch _ {
+    fail BadRule { path: text, problem: :bad_value }
+  }
 }
 
 // Returns the record as it is after a partial update, or fails with every forbidden change. A field

@@ -2,9 +2,10 @@
 import ./growth { has_only_grown }
 import ./order { has_order, is_at_most }
 import ./path { Path }
+import ./trigger { Trigger }
 import ./value { Key, Value }
 
-pub type Kind = fixed | write_once | increasing | append_only
+pub type Kind = fixed | write_once | increasing | append_only | frozen_when(Trigger)
 
 // A rule whose path has been parsed.
 pub data Protection { path: Path, kind: Kind }
@@ -16,6 +17,7 @@ pub table Reason | message: Str {
   decreased      | "can't decrease"
   not_comparable | "has to be a number, a date or a time, and stay of the same kind"
   not_appended   | "can only be added to"
+  frozen         | "is frozen"
 }
 
 // Says why the place with these keys can't change in this way, or returns none if it can.
@@ -30,6 +32,7 @@ fn Protection.objection(self, stored: Value, proposed: Value, keys: [Key]) -> Re
     :write_once => if before is :unset { none } else { :already_set }
     :increasing => objection_to_move(before, after)
     :append_only => if has_only_grown(before, after) { none } else { :not_appended }
+    :frozen_when(trigger) => if trigger.holds(stored, keys) { :frozen } else { none }
   }
 }
 

@@ -77,6 +77,18 @@ pub fn Shape.read(self, record: Tree) -> Reading {
   Reading { value, misfits }
 }
 
+// Reads a value as it would be read if a record had it at `path`.
+pub fn Shape.read_at(self, path: Path, tree: Tree) -> Value {
+  shape = @at(path.names())
+  var ignored = Map<Text, Misfit>()
+  is_item = path.fields.is_empty()
+  if is_item {
+    shape.read_fields(tree, "", edit ignored)
+  } else {
+    shape.read_part(tree, "", edit ignored)
+  }
+}
+
 fn Shape.read_part(self, tree: Tree, address: Str, edit misfits: Map<Text, Misfit>) -> Value {
   if tree is :null { return :unset }
 
