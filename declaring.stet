@@ -1,0 +1,104 @@
+// Turns a list of rules into Rules, and refuses those that couldn't be enforced as they're written.
+
+part of permitted
+
+// A rule can't be used as it's written.
+pub data BadRule { path: Text, problem: RuleProblem }
+
+pub table RuleProblem | message: Str {
+  not_a_path          | "isn't a path"
+  wrong_brackets      | "needs [] after each keyed list that it goes into, and nowhere else"
+  not_a_field         | "has to end in a field's name to be a keyed list"
+  two_keys            | "is given two different keys"
+  other_list          | "goes into a list that the frozen field isn't in"
+  bad_value           | "is compared with JSON that's too deep or repeats a name"
+}
+
+pub BadRule is Shown {
+  fn text(self) -> Text { "\"{@path}\" {@problem.message}" }
+}
+
+// The rules may come in any order, and a field may have several, which all apply.
+pub fn Rules.new(rules: [Rule]) -> Rules fails BadRule {
+  var made = Rules { shape: keyed_lists(rules), protections: [] }
+  for rule in rules {
+    match rule {
+      :keyed(path, _) => _ = made.resolve(path)
+      :fixed(path) => made.protect(path, :fixed)
+      :write_once(path) => made.protect(path, :write_once)
+      :increasing(path) => made.protect(path, :increasing)
+      :append_only(path) => made.protect(path, :append_only)
+      :frozen_when(path, condition) => {
+        trigger = made.resolve_condition(condition, parse_path(path))
+        made.protect(path, :frozen_when(trigger))
+      }
+    }
+  }
+
+  made
+}
+
+fn keyed_lists(rules: [Rule]) -> Shape {
+  var lists = copy shape.anything
+  for rule in rules {
+    :keyed(text, key) = rule else continue
+    path = parse_path(text)
+    if path.fields.is_empty() { fail BadRule { path: text, problem: :not_a_field } }
+    if lists.at(path.names()).key is some(other) and other != key {
+      fail BadRule { path: text, problem: :two_keys }
+    }
+
+    lists.add(path.names(), key)
+  }
+
+  lists
+}
+
+fn parse_path(text: Str) -> Path {
+  Path.parse(text) else fail BadRule { path: text, problem: :not_a_path }
+}
+
+// Parses a path that a rule uses, and expects records to have the shape that it implies.
+fn Rules.resolve(edit self, text: Str) -> Path {
+  path = parse_path(text)
+  if not @shape.agrees_with(path) { fail BadRule { path: text, problem: :wrong_brackets } }
+  @shape.add(path.names())
+  path
+}
+
+fn Rules.protect(edit self, text: Str, take kind: Kind) {
+  path = @resolve(text)
+  @protections.push(Protection { path, kind })
+}
+
+fn Rules.resolve_condition(edit self, condition: Condition, frozen: Path) -> Trigger {
+  match condition {
+    :one_of(text, values) => {
+      path = @resolve_beside(text, frozen)
+      :one_of(path, values.map(value => @read_constant(value, text, path)))
+    }
+    :none_of(text, values) => {
+      path = @resolve_beside(text, frozen)
+      :none_of(path, values.map(value => @read_constant(value, text, path)))
+    }
+    :all_of(parts) => :all_of(parts.map(part => @resolve_condition(part, frozen)))
+    :any_of(parts) => :any_of(parts.map(part => @resolve_condition(part, frozen)))
+  }
+}
+
+// In any other list, nothing would say which item is meant.
+fn Rules.resolve_beside(edit self, text: Str, frozen: Path) -> Path {
+  path = @resolve(text)
+  if frozen.lists.first_items(path.lists.size) != path.lists {
+    fail BadRule { path: text, problem: :other_list }
+  }
+
+  path
+}
+
+// Reads a condition's value as the field itself is read, so that keyed lists can be compared.
+fn Rules.read_constant(self, raw: RawJson, text: Str, path: Path) -> Value {
+  @shape.read_at(path, json.parse(raw.text()).tree()) catch _ {
+    fail BadRule { path: text, problem: :bad_value }
+  }
+}
