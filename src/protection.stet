@@ -11,7 +11,7 @@ pub type Kind = fixed | write_once | increasing | append_only | frozen_when(Trig
 pub data Protection { path: Path, kind: Kind }
 
 pub table Reason | message: Str {
-  fixed          | "can't be changed"
+  fixed          | "is fixed"
   already_set    | "is already set"
   cleared        | "can't be cleared"
   decreased      | "can't decrease"

@@ -20,7 +20,7 @@ test "a string only grows at its end" {
 
 test "an object only gains members" {
   expect grown(`{"b": 1}`, `{"c": 2, "b": 1}`) == []
-  expect grown(`{"b": [1]}`, each(`{}`, `{"b": [1, 2]}`, `{"c": [1]}`)) != []
+  expect grown(`{"b": [1]}`, each(`{}`, `{"b": [1, 2]}`, `{"c": [1]}`)) == ["a.b: not_appended"]
 }
 
 test "the first value has to be something that can grow" {

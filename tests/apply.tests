@@ -12,8 +12,8 @@ test "an omitted field is kept, and a null one is cleared" {
 
 test "a protected field may be omitted, but not cleared" {
   expect applied([:fixed("id")], `{"id":1}`, `{"name":"a"}`) == `{"id":1,"name":"a"}`
-  expect applied([:fixed("id")], `{"id":1}`, `{"id":null}`) == "id can't be changed"
-  expect applied([:fixed("a.id")], `{"a":{"id":1}}`, `{"a":null}`) == "a.id can't be changed"
+  expect applied([:fixed("id")], `{"id":1}`, `{"id":null}`) == "id is fixed"
+  expect applied([:fixed("a.id")], `{"a":{"id":1}}`, `{"a":null}`) == "a.id is fixed"
 }
 
 test "a list without a key is replaced whole" {
@@ -54,5 +54,5 @@ test "a keyed list inside an item is merged too" {
   expect applied(rules, stored, `{"a":[{"id":1}]}`) == stored
   expect applied(rules, stored, `{"a":[{"id":1,"b":[{"id":1,"y":2}]}]}`)
     == `{"a":[{"id":1,"b":[{"id":1,"x":1,"y":2}]}]}`
-  expect applied(rules, stored, `{"a":[{"id":2}]}`) == "a[id=1].b[id=1].x can't be changed"
+  expect applied(rules, stored, `{"a":[{"id":2}]}`) == "a[id=1].b[id=1].x is fixed"
 }

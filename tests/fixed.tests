@@ -1,7 +1,7 @@
 import permitted { BadRule, Forbidden, Rule, Rules, Violation }
 import ./helpers { tree, violations }
 
-test "a fixed field can't be changed, cleared or set" {
+test "a fixed field is fixed, cleared or set" {
   rules: List<Rule> = [:fixed("id")]
   expect violations(rules, `{"id": 1}`, each(`{"id": 2}`, `{"id": null}`, `{}`)) == ["id: fixed"]
   expect violations(rules, `{}`, `{"id": 1}`) == ["id: fixed"]
@@ -33,10 +33,22 @@ test "a refusal has each change's values, and its message leaves them out" {
   rules = Rules.new([:fixed("id"), :write_once("owner.name")])
   rules.check(tree(`{"id": 1, "owner": {"name": "Ada"}}`), tree(`{"id": 2}`)) catch Forbidden(e) {
     expect e.violations == [
-      Violation { path: "id", reason: :fixed, before: tree(`1`), after: tree(`2`) },
-      Violation { path: "owner.name", reason: :already_set, before: tree(`"Ada"`), after: :null },
+      Violation {
+        path: "id",
+        protected: "id",
+        reason: :fixed,
+        before: tree(`1`),
+        after: tree(`2`),
+      },
+      Violation {
+        path: "owner.name",
+        protected: "owner.name",
+        reason: :already_set,
+        before: tree(`"Ada"`),
+        after: :null,
+      },
     ]
-    expect "{e}" == "id can't be changed; owner.name is already set"
+    expect "{e}" == "id is fixed; owner.name is already set"
     return
   }
 

@@ -1,0 +1,50 @@
+import json
+import permitted { Forbidden, Rule, Rules, is_set }
+import ./helpers { applied, change_a, tree, violations }
+
+test "each change inside a protected object is listed" {
+  expect change_a(
+    [:fixed("a")],
+    `{"b": 1, "c": {"d": 1, "e": 1}, "f": 1}`,
+    `{"c": {"d": 2, "e": 1}, "f": 1, "g.h": 1}`,
+  ) == ["a.b: fixed", "a.c.d: fixed", `a.g\.h: fixed`]
+}
+
+test "each item that's removed, edited or added is listed, and so is a new order" {
+  rules: List<Rule> = [:keyed("a", "id"), :write_once("a")]
+  stored = `[{"id": 1}, {"id": 2, "x": 1}, {"id": 3}]`
+  expect change_a(rules, stored, `[{"id": 4}, {"id": 2, "x": 2}, {"id": 3}]`)
+    == ["a[id=1]: already_set", "a[id=2].x: already_set", "a[id=4]: already_set"]
+  expect change_a(rules, stored, `[{"id": 3}, {"id": 1}]`)
+    == ["a[id=2]: already_set", "a: already_set"]
+}
+
+test "what's rightly appended isn't listed" {
+  expect change_a([:append_only("a")], `{"b": 1}`, `{"b": 2, "c": 1}`) == ["a.b: not_appended"]
+
+  rules: List<Rule> = [:keyed("a", "id"), :append_only("a")]
+  stored = `[{"id": 1}, {"id": 2}]`
+  expect change_a(rules, stored, `[{"id": 2}, {"id": 3}]`) == ["a[id=1]: not_appended"]
+  expect change_a(rules, stored, `[{"id": 1}, {"id": 3}, {"id": 2}]`) == ["a: not_appended"]
+}
+
+test "a change is listed once for each reason" {
+  rules: List<Rule> = [:fixed("a.b"), :fixed("a"), :increasing("a.b")]
+  expect change_a(rules, `{"b": 2}`, `{"b": 1}`) == ["a.b: fixed", "a.b: decreased"]
+}
+
+test "a message names the parent that's protected" {
+  expect applied([:frozen_when("", is_set("closed"))], `{"closed":1}`, `{"a":1}`)
+    == "a can't change, since the record is frozen"
+}
+
+test "violations can be sent to a client as JSON" {
+  _ = Rules.new([:increasing("n")])
+      .apply(tree(`{"n": 2}`), tree(`{"n": null}`)) catch Forbidden(e) {
+    expect json.encode_deep(e.violations)
+      == `[{"path":"n","protected":"n","reason":"cleared","before":2,"after":null}]`
+    return
+  }
+
+  expect false
+}
