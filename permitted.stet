@@ -11,7 +11,7 @@ import ./src/protection { Kind, Protection, find_breaches }
 import ./src/report
 import ./src/shape { Reading, Shape }
 import ./src/trigger { Trigger }
-import ./src/value { Value }
+import ./src/value { Value, max_levels }
 
 // Each rule begins with the path of the field that it's about, such as "owner.email", or
 // "lines[].price" for a field of each item in a keyed list. A field is unset if it's missing or
@@ -74,6 +74,27 @@ pub fn Rules.apply(self, stored: Tree, update: Tree) -> Tree fails Forbidden | M
   proposed = merged(stored, update, @shape)
   @check(stored, proposed)
   proposed
+}
+
+// Like `apply`, for a record of your own type. The rules see it as its JSON has it, and a field
+// that's cleared takes its default. A json.Error says that the result isn't a T, as when the update
+// has a field that T doesn't.
+pub fn Rules.apply_to<T: Json + Owned>(self, stored: T, update: Tree) -> T
+    fails Forbidden | Misshapen | TooDeep | json.Error {
+  before = tree_of(stored)
+  asked = merged(before, update, @shape)
+  proposed = json.decode_strict<T>(asked.json()) catch error {
+    @check(before, asked)  // A forbidden change is the more useful thing to report.
+    fail error
+  }
+
+  // Reading a T may fill in defaults or convert values, so it's the T that has to be checked.
+  @check(before, tree_of(proposed))
+  proposed
+}
+
+fn tree_of<T: Json>(record: T) -> Tree {
+  json.parse_with(json.encode_deep(record), json.Options { max_depth: max_levels }).tree()
 }
 
 // Fails unless the whole record `proposed` may replace `stored`.

@@ -1,0 +1,51 @@
+import json { Json }
+import permitted { Rules, equals }
+import ./helpers { tree }
+
+type Price = Decimal(2)
+type Status = draft | paid
+data Line { sku: Text, price: Price, count: Int = 1 }
+data Invoice is Json { id: Int, status: Status, revision: Int = 0, note: Text?, lines: List<Line> }
+
+const rules = Rules.new([
+  :fixed("id"),
+  :increasing("revision"),
+  :keyed("lines", "sku"),
+  :frozen_when("lines[].count", equals("status", "paid")),
+])
+
+const invoice = Invoice {
+  id: 7,
+  status: :paid,
+  revision: 2,
+  note: "urgent",
+  lines: [Line { sku: "a", price: 1.50 }],
+}
+
+fn refusal(update: Str) -> Text {
+  _ = rules.apply_to(invoice, tree(update)) catch e { return "{e}" }
+  "accepted"
+}
+
+test "a record of the caller's own type is updated" {
+  update = tree(`{"note": null, "lines": [{"sku": "a", "price": 2}]}`)
+  expect rules.apply_to(invoice, update)
+    == Invoice { ..invoice, note: none, lines: [Line { sku: "a", price: 2.00 }] }
+}
+
+test "the rules judge the default that a field would take" {
+  expect refusal(`{"revision": null}`) == "revision can't decrease"
+  expect refusal(`{"lines": [{"sku": "a", "count": null}]}`) == "accepted"
+  expect refusal(`{"lines": [{"sku": "a"}, {"sku": "b", "price": 1}]}`)
+    == `lines[sku="b"].count is frozen`
+}
+
+test "an update that doesn't fit the type is refused" {
+  update = tree(each(`{"nite": "x"}`, `{"status": "lost"}`, `{"status": null}`))
+  expect rules.apply_to(invoice, update) fails json.Error { .. }
+  expect refusal(`{"id": null}`) == "id is fixed"
+}
+
+test "any record can be sent back" (stored: Invoice) {
+  expect rules.apply_to(stored, tree(json.encode(stored))) == stored
+}
