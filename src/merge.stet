@@ -19,14 +19,13 @@ pub fn merged(stored: Tree, sent: Tree, shape: Shape) -> Tree {
   if stored is :object(fields) {
     for at, name in fields.names {
       before = fields.values[at]
-      after = if sent.get(name) is some(value) {
-        merged(before, value, shape.field(name))
+      if sent.get(name) is some(value) {
+        after = merged(before, value, shape.field(name))
+        is_cleared = after is :null and before is not :null
+        if not is_cleared { members.push((name, after)) }
       } else {
-        before
+        members.push((name, before))
       }
-
-      is_cleared = after is :null and before is not :null
-      if not is_cleared { members.push((name, after)) }
     }
   }
 

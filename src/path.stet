@@ -1,5 +1,7 @@
 // Says which part of a record a rule is about, as in "owner.email", or "lines[].price" for the
 // price of each item in a keyed list. The empty path is the whole record.
+import codec
+import sha256
 import ./value { Key, Value }
 
 // Each of `lists` has the names that lead to a keyed list, from the record or from an item of the
@@ -120,3 +122,12 @@ pub fn field_address(parent: Str, name: Str) -> Text {
 }
 
 pub fn item_address(list: Str, key: Str) -> Text { "{list}[{key}]" }
+
+const longest_in_full = 200
+
+// A key or a name is repeated for every place under it, so one very long one could make a small
+// update fill the memory. The hash keeps different ones apart.
+pub fn shortened(text: Str) -> Text {
+  if text.size <= longest_in_full { return text }
+  "{text.first_bytes(32)}…{codec.hex(sha256.sha256(text))}"
+}

@@ -1,6 +1,6 @@
 // Describes forbidden changes to whoever asked for them.
 import json { Json, Tree }
-import ./path { field_address, item_address }
+import ./path { field_address, item_address, shortened }
 import ./protection { Breach, Reason }
 import ./value { Key, KeyedList, Value }
 
@@ -56,11 +56,9 @@ const unset: Value = :unset
 // Goes as deep as both values are objects or keyed lists. With `may_append`, it leaves out what's
 // added at the top level.
 fn differences(path: Str, before: Value, after: Value, may_append: Bool = false) -> List<Change> {
-  if before == after { return [] }
-
   if before is :object(was) and after is :object(now) {
     return names_in(was, now, may_append).flat_map(name => {
-      differences(field_address(path, name), before.field(name), after.field(name))
+      differences(field_address(path, shortened(name)), before.field(name), after.field(name))
     })
   }
 
@@ -73,7 +71,7 @@ fn differences(path: Str, before: Value, after: Value, may_append: Bool = false)
     return changes
   }
 
-  [whole_change(path, before, after)]
+  if before == after { [] } else { [whole_change(path, before, after)] }
 }
 
 fn names_in(was: Map<Text, Value>, now: Map<Text, Value>, may_append: Bool) -> List<Text> {

@@ -1,6 +1,6 @@
 // Where the rules expect objects and keyed lists, and the reading of a record in that light.
 import json { Tree }
-import ./path { Path, field_address, item_address }
+import ./path { Path, field_address, item_address, shortened }
 import ./value { Key, KeyedList, Value, normalized }
 
 // With a `key`, this is a list whose items have these fields. Otherwise it's an object that has
@@ -60,7 +60,8 @@ pub fn index_by_key(items: [Tree], key_field: Str) -> Map<Key, Size> fails Shape
       :null | :bool(_) | :list(_) | :object(_) => fail :missing_key(at)
     }
 
-    if positions.put("{key_field}={spelling}", at) is not none { fail :repeated_key(at) }
+    key = "{key_field}={shortened(spelling)}"
+    if positions.put(key, at) is not none { fail :repeated_key(at) }
   }
 
   positions

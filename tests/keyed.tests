@@ -92,3 +92,11 @@ test "a path has to agree with the keyed lists" {
 
   expect Rules.new([:keyed(each("", "a[]"), "id")]) fails BadRule { problem: :not_a_field, .. }
 }
+
+test "long keys that differ only at the end are told apart" {
+  start = "k".repeat(1_000)
+  stored = `{"lines": [{"id": "K1", "sku": "a"}, {"id": "K2", "sku": "b"}]}`.replace("K", start)
+  proposed = `{"lines": [{"id": "K2", "sku": "b"}, {"id": "K3", "sku": "a"}]}`.replace("K", start)
+  found = violations(rules, stored, proposed)
+  expect found.size == 1 and found[0].starts_with(`lines[id="kkk`) and found[0].size < 200
+}

@@ -1,0 +1,73 @@
+// Runs the built package on records that are long, wide and deep. Work that grew with the square of
+// their size would make this time out.
+import json { Tree }
+import permitted { Forbidden, Rules, equals }
+
+const count = 100_000
+
+fn tree(text: Str) -> Tree {
+  json.parse_with(text, json.Options { max_depth: 10_000 }).tree()
+}
+
+fn joined(piece: fn(Int) -> Text) -> Text { List.filled_by(count, at => piece(at)).join(",") }
+
+fn expect_violations(name: Str, expected: Int, rules: Rules, stored: Str, update: Str) {
+  (before, sent) = (tree(stored), tree(update))
+  start = Clock.monotonic()
+  var found = 0
+  _ = rules.apply(before, sent) catch Forbidden(forbidden) { found = forbidden.violations.size }
+  Console.print("{name}: {found} violations in {Clock.monotonic() - start}")
+  if found != expected { panic("the wrong number of violations") }
+}
+
+fn long_list() {
+  rules = Rules.new([
+    :keyed("a", "id"),
+    :fixed("a[].id"),
+    :increasing("a[].n"),
+    :frozen_when("a", equals("paid", true)),
+  ])
+
+  items = joined(at => "\{\"id\":{at},\"n\":5}")
+  reversed = joined(at => "\{\"id\":{count - 1 - at},\"n\":6}")
+  update = "\{\"a\":[{reversed}]}"
+  expect_violations("long list", 0, rules, "\{\"a\":[{items}]}", update)
+  expect_violations(
+    "frozen long list",
+    count + 1,
+    rules,
+    "\{\"paid\":true,\"a\":[{items}]}",
+    update,
+  )
+}
+
+fn wide_object() {
+  stored = "\{{joined(at => "\"f{at}\":1")}}"
+  update = "\{{joined(at => "\"f{at}\":null")}}"
+  expect_violations("wide object", count, Rules.new([:append_only("")]), stored, update)
+}
+
+// Each inner item's path has the outer key in it.
+fn long_key() {
+  rules = Rules.new([:keyed("a", "id"), :keyed("a[].b", "id"), :fixed("a[].b[].id")])
+  stored =
+    "\{\"a\":[\{\"id\":\"{"k".repeat(1_000_000)}\",\"b\":[{joined(at => "\{\"id\":{at}}")}]}]}"
+  expect_violations("long key", count, rules, stored, `{"a":null}`)
+}
+
+fn nested(levels: Int, leaf: Str) -> Text { `{"a":`.repeat(levels) + leaf + "}".repeat(levels) }
+
+fn deep_object() {
+  rules = Rules.new([:fixed("")])
+  expect_violations("deep object", 1, rules, nested(4_095, "1"), nested(4_095, "2"))
+  expect_violations("deep removal", 1, rules, nested(4_095, "1"), `{"a":null}`)
+  _ = rules.apply(tree("\{}"), tree(nested(9_000, "1"))) catch TooDeep {} { return }
+  panic("a record that's too deep was accepted")
+}
+
+fn main() {
+  long_list()
+  wide_object()
+  long_key()
+  deep_object()
+}
