@@ -7,7 +7,7 @@ part conditions, declaring
 import json { Json, RawJson, Tree }
 import ./src/merge { merged }
 import ./src/path { Path }
-import ./src/protection { Kind, Protection, find_breaches }
+import ./src/protection { Kind, Protection, all_allow, find_breaches }
 import ./src/report
 import ./src/shape { Reading, Shape }
 import ./src/trigger { Trigger }
@@ -71,6 +71,8 @@ pub type Rules { shape: Shape, protections: List<Protection> }
 // list is sent with all the items that it should have, each with its key and any fields that
 // change.
 pub fn Rules.apply(self, stored: Tree, update: Tree) -> Tree fails Forbidden | Misshapen | TooDeep {
+  claim if succeeds { @check(stored, result) succeeds }
+
   proposed = merged(stored, update, @shape)
   @check(stored, proposed)
   proposed
@@ -99,6 +101,16 @@ fn tree_of<T: Json>(record: T) -> Tree {
 
 // Fails unless the whole record `proposed` may replace `stored`.
 pub fn Rules.check(self, stored: Tree, proposed: Tree) fails Forbidden | Misshapen | TooDeep {
+  // Of two records that can be read, it accepts only a change that every rule allows, and calls
+  // only the others forbidden.
+  claim if @read(stored, :stored) returns was and @read(proposed, :proposed) returns now {
+    spec is_allowed = all_allow(@protections, was.value, now.value)
+
+    (if succeeds { is_allowed })
+      and (if fails Forbidden(_) { not is_allowed })
+      and (if was.misfits.is_empty() and now.misfits.is_empty() and is_allowed { succeeds })
+  }
+
   before = @read(stored, :stored)
   after = @read(proposed, :proposed)
   refuse_changed_misfits(after, :proposed, before)

@@ -60,6 +60,7 @@ const unset: Value = :unset
 
 pub fn Path.value_in(self, record: Value, keys: [Key]) -> read Value {
   from record
+  claim identical(result, @value_at(record, keys))
 
   if @item_in(record, keys) is some(item) { descend(item, @fields) } else { unset }
 }
@@ -69,29 +70,71 @@ pub fn Path.value_in(self, record: Value, keys: [Key]) -> read Value {
 pub fn Path.item_in(self, record: Value, keys: [Key]) -> read Value? {
   from record
 
-  var item: read Value = record
-  for depth, names in @lists { item = try descend(item, names).item(try keys.get(depth)) }
-  item
+  item_under(record, @lists, keys)
+}
+
+// allow(deep-input): it goes no deeper than a rule's path.
+fn item_under(start: Value, lists: [List<Text>], keys: [Key]) -> read Value? {
+  from start
+  decreases lists.size
+  claim identical(result, item_at(start, lists, keys))
+
+  names = lists.first() else return start
+  item_under(try descend(start, names).item(try keys.first()), lists[1..], keys[1..])
 }
 
 fn descend(start: Value, names: [Text]) -> read Value {
   from start
+  claim identical(result, field_at(start, names))
 
   var found: read Value = start
-  for name in names { found = found.field(name) }
+  for at, name in names {
+    invariant identical(found, field_at(start, names[..at]))
+
+    found = found.field(name)
+  }
+
   found
 }
 
 // Returns the keys of each place for which the record has an item.
 pub fn Path.places_in(self, record: Value) -> List<List<Key>> { places_under(record, @lists) }
 
+// allow(deep-input): it goes no deeper than a rule's path.
 fn places_under(start: Value, lists: [List<Text>]) -> List<List<Key>> {
+  decreases lists.size
+  claim every keys in result { keys.size == lists.size }
+  claim every keys: List<Key> {
+    if keys.size == lists.size and item_at(start, lists, keys) is not none { result.has(keys) }
+  }
+
   names = lists.first() else return [[]]
   :keyed(list) = descend(start, names) else return []
 
   var places = List<List<Key>>()
   for key, item in list.items {
-    for inner in places_under(item, lists[1..]) { places.push([key] + inner) }
+    invariant every keys in places { keys.size == lists.size }
+    invariant every keys: List<Key> {
+      if keys.size == lists.size
+          and item_at(start, lists, keys) is not none
+          and not _rest.has(keys[0]) {
+        places.has(keys)
+      }
+    }
+
+    inner = places_under(item, lists[1..])
+    found = inner.map(rest => [key] + rest)
+    prove every keys: List<Key> {
+      if keys.size == lists.size and keys[0] == key and item_at(start, lists, keys) is not none {
+        found.has(keys)
+      }
+    } by {
+      prove item_at(item, lists[1..], keys[1..]) is not none
+      prove inner.has(keys[1..])
+      prove keys == [key] + keys[1..]
+    }
+
+    places.append(found)
   }
 
   places
@@ -130,4 +173,22 @@ const longest_in_full = 200
 pub fn shortened(text: Str) -> Text {
   if text.size <= longest_in_full { return text }
   "{text.first_bytes(32)}…{codec.hex(sha256.sha256(text))}"
+}
+
+// Claims say what a record has at a place by these definitions.
+
+pub spec fn Path.value_at(self, record: Value, keys: [Key]) -> Value {
+  if item_at(record, @lists, keys) is some(item) { field_at(item, @fields) } else { :unset }
+}
+
+pub spec fn item_at(start: Value, lists: [List<Text>], keys: [Key]) -> Value? {
+  names = lists.first() else return start
+  :keyed(list) = field_at(start, names) else return none
+  item_at(try list.items.get(try keys.first()), lists[1..], keys[1..])
+}
+
+pub spec fn field_at(start: Value, names: [Text]) -> Value {
+  name = names.last() else return start
+  :object(members) = field_at(start, names[..names.size - 1]) else return :unset
+  members.get(name) else :unset
 }

@@ -1,7 +1,7 @@
 // Decides which changes are forbidden.
 import ./growth { has_only_grown }
 import ./order { has_order, is_at_most }
-import ./path { Path }
+import ./path { Path, item_at }
 import ./trigger { Trigger }
 import ./value { Key, Value }
 
@@ -22,9 +22,11 @@ pub table Reason | message: Str {
 
 // Says why the place with these keys can't change in this way, or returns none if it can.
 fn Protection.objection(self, stored: Value, proposed: Value, keys: [Key]) -> Reason? {
+  claim (result is none) == @allows(stored, proposed, keys)
+
   before = @path.value_in(stored, keys)
   after = @path.value_in(proposed, keys)
-  if before == after { return none }
+  if before.is_same_as(after) { return none }
 
   match @kind {
     // A new item's fields have to start with some value.
@@ -55,12 +57,46 @@ pub data Breach { protection: read Protection, keys: List<Key>, reason: Reason }
 pub fn find_breaches(protections: [Protection], stored: Value, proposed: Value) -> List<Breach> {
   from protections
 
+  // It finds each place where a change is forbidden, and no others.
+  claim every breach in result { breach.protection.forbids(stored, proposed, breach.keys) }
+  claim every protection in protections { protection.has_all_in(result, stored, proposed) }
+  claim result.is_empty() == all_allow(protections, stored, proposed)
+
   var breaches = List<Breach>()
-  for protection in protections {
-    for keys in places_in_either(protection.path, stored, proposed) {
-      if protection.objection(stored, proposed, keys) is some(reason) {
-        breaches.push(Breach { protection, keys, reason })
+  for at, protection in protections {
+    invariant every breach in breaches { breach.protection.forbids(stored, proposed, breach.keys) }
+    invariant breaches.is_empty() == all_allow(protections[..at], stored, proposed)
+    invariant every done in protections[..at] { done.has_all_in(breaches, stored, proposed) }
+
+    breaches.append(protection.breaches(stored, proposed))
+  }
+
+  breaches
+}
+
+fn Protection.breaches(self, stored: Value, proposed: Value) -> List<Breach> {
+  from self
+  claim every breach in result {
+    identical(breach.protection, self) and @forbids(stored, proposed, breach.keys)
+  }
+
+  claim @has_all_in(result, stored, proposed)
+
+  var breaches = List<Breach>()
+  places = places_in_either(@path, stored, proposed)
+  for at, keys in places {
+    invariant every breach in breaches {
+      identical(breach.protection, self) and @forbids(stored, proposed, breach.keys)
+    }
+
+    invariant every done in places[..at] {
+      if @forbids(stored, proposed, done) {
+        any breach in breaches { breach.keys == done }
       }
+    }
+
+    if @objection(stored, proposed, keys) is some(reason) {
+      breaches.push(Breach { protection: self, keys, reason })
     }
   }
 
@@ -70,6 +106,52 @@ pub fn find_breaches(protections: [Protection], stored: Value, proposed: Value) 
 // The stored record's places are included even if they're gone, so that removing an item is judged
 // like clearing each of its fields.
 fn places_in_either(path: Path, stored: Value, proposed: Value) -> List<List<Key>> {
+  claim every keys in result { keys.size == path.lists.size }
+  claim every keys: List<Key> {
+    if keys.size == path.lists.size
+        and not path.value_at(stored, keys).is_same_as(path.value_at(proposed, keys)) {
+      result.has(keys)
+    }
+  }
+
   added = path.places_in(proposed).filter(keys => path.item_in(stored, keys) is none)
   path.places_in(stored) + added
+}
+
+// The rules themselves, which the claims above are about.
+
+pub spec fn Protection.allows(self, stored: Value, proposed: Value, keys: [Key]) -> Bool {
+  before = @path.value_at(stored, keys)
+  after = @path.value_at(proposed, keys)
+  before.is_same_as(after) or match @kind {
+    :fixed => item_at(stored, @path.lists, keys) is none
+    :write_once => before is :unset
+    :increasing => is_at_most(if before is :unset { after } else { before }, after) == true
+    :append_only => has_only_grown(before, after)
+    :frozen_when(trigger) => not trigger.is_true_of(stored, keys)
+  }
+}
+
+pub spec fn Protection.forbids(self, stored: Value, proposed: Value, keys: [Key]) -> Bool {
+  keys.size == @path.lists.size and not @allows(stored, proposed, keys)
+}
+
+pub spec fn all_allow(protections: [Protection], stored: Value, proposed: Value) -> Bool {
+  every protection in protections {
+    every keys: List<Key> { not protection.forbids(stored, proposed, keys) }
+  }
+}
+
+// Whether `breaches` has every place where this protection forbids the change.
+pub spec fn Protection.has_all_in(
+  self,
+  breaches: [Breach],
+  stored: Value,
+  proposed: Value,
+) -> Bool {
+  every keys: List<Key> {
+    if @forbids(stored, proposed, keys) {
+      any breach in breaches { identical(breach.protection, self) and breach.keys == keys }
+    }
+  }
 }

@@ -1,5 +1,5 @@
 // A freezing condition, with its paths parsed.
-import ./path { Path }
+import ./path { Path, item_at }
 import ./value { Key, Value }
 
 pub type Trigger =
@@ -12,12 +12,35 @@ pub type Trigger =
 // item that isn't stored yet is false, even `none_of`, or an item could be frozen before it's
 // added.
 pub fn Trigger.holds(self, stored: Value, keys: [Key]) -> Bool {
+  claim result == @is_true_of(stored, keys)
+
   match self {
-    :one_of(path, values) =>
-      path.item_in(stored, keys) is not none and values.has(path.value_in(stored, keys))
-    :none_of(path, values) =>
-      path.item_in(stored, keys) is not none and not values.has(path.value_in(stored, keys))
+    :one_of(path, values) => is_among(values, path, stored, keys) == true
+    :none_of(path, values) => is_among(values, path, stored, keys) == false
     :all_of(triggers) => triggers.all(trigger => trigger.holds(stored, keys))
     :any_of(triggers) => triggers.any(trigger => trigger.holds(stored, keys))
+  }
+}
+
+// Returns none if the path is in an item that isn't stored.
+fn is_among(values: [Value], path: Path, stored: Value, keys: [Key]) -> Bool? {
+  claim (result is none) == (item_at(stored, path.lists, keys) is none)
+  claim if result is some(answer) {
+    answer == any value in values { value.is_same_as(path.value_at(stored, keys)) }
+  }
+
+  if path.item_in(stored, keys) is none { return none }
+  found = path.value_in(stored, keys)
+  values.any(value => value.is_same_as(found))
+}
+
+pub spec fn Trigger.is_true_of(self, record: Value, keys: [Key]) -> Bool {
+  match self {
+    :one_of(path, values) => item_at(record, path.lists, keys) is not none
+      and any value in values { value.is_same_as(path.value_at(record, keys)) }
+    :none_of(path, values) => item_at(record, path.lists, keys) is not none
+      and every value in values { not value.is_same_as(path.value_at(record, keys)) }
+    :all_of(triggers) => every trigger in triggers { trigger.is_true_of(record, keys) }
+    :any_of(triggers) => any trigger in triggers { trigger.is_true_of(record, keys) }
   }
 }

@@ -61,6 +61,10 @@ pub fn Value.tree(self) -> Tree {
   }
 }
 
+// The prover can't tell that `==` on this type gives the same answer twice, but it knows that a
+// call of a function does. So code and claims that have to agree both call this.
+pub fn Value.is_same_as(self, other: Value) -> Bool { self == other }
+
 // Only an object has fields, so all of them are unset once their parent is gone.
 pub fn Value.field(self, name: Str) -> read Value {
   from self

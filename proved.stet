@@ -1,0 +1,106 @@
+// What the rules add up to, for someone whose data they protect. Each law is about one rule, at the
+// place that `keys` picks out. `Rules.check` only accepts a change that each rule `allows` at all
+// of its places. This file is only here for its proofs.
+import ./src/growth { is_empty }
+import ./src/path { field_at, item_at }
+import ./src/protection { Protection }
+import ./src/value { Key, Value }
+
+pub proof fn current_value_is_never_forbidden(
+  rule: Protection,
+  stored: Value,
+  proposed: Value,
+  keys: [Key],
+) {
+  require rule.path.value_at(stored, keys).is_same_as(rule.path.value_at(proposed, keys))
+
+  claim not rule.forbids(stored, proposed, keys)
+}
+
+pub proof fn set_value_stays(rule: Protection, stored: Value, proposed: Value, keys: [Key]) {
+  require rule.kind is :fixed | :write_once and rule.path.value_at(stored, keys) is not :unset
+  require rule.allows(stored, proposed, keys)
+
+  claim rule.path.value_at(stored, keys) == rule.path.value_at(proposed, keys)
+}
+
+// This holds whatever `proposed` does to the fields in the condition.
+pub proof fn update_cannot_unlock(rule: Protection, stored: Value, proposed: Value, keys: [Key]) {
+  require rule.kind is :frozen_when(trigger) and trigger.is_true_of(stored, keys)
+  require rule.allows(stored, proposed, keys)
+
+  claim rule.path.value_at(stored, keys) == rule.path.value_at(proposed, keys)
+}
+
+// Whether the place has a value that the rule keeps. An empty append-only field has nothing to
+// lose.
+spec fn is_guarding(rule: Protection, stored: Value, keys: [Key]) -> Bool {
+  value = rule.path.value_at(stored, keys)
+  value is not :unset and match rule.kind {
+    :fixed | :write_once | :increasing => true
+    :append_only => not is_empty(value)
+    :frozen_when(trigger) => trigger.is_true_of(stored, keys)
+  }
+}
+
+// The list item at any depth above the place can't be removed, alone or with what holds it.
+pub proof fn parent_item_stays(
+  rule: Protection,
+  stored: Value,
+  proposed: Value,
+  keys: [Key],
+  depth: Size,
+) {
+  require is_guarding(rule, stored, keys) and depth <= rule.path.lists.size
+  require rule.allows(stored, proposed, keys)
+
+  claim item_at(proposed, rule.path.lists[..depth], keys) is not none
+
+  outer_item_is_there(proposed, rule.path.lists, keys, depth)
+}
+
+proof fn outer_item_is_there(start: Value, lists: [List<Text>], keys: [Key], depth: Size) {
+  require depth <= lists.size and item_at(start, lists, keys) is not none
+  decreases depth
+
+  claim item_at(start, lists[..depth], keys) is not none
+
+  if depth > 0
+      and field_at(start, lists[0]) is :keyed(list)
+      and list.items.get(keys[0]) is some(item) {
+    outer_item_is_there(item, lists[1..], keys[1..], depth - 1)
+    prove lists[..depth][1..] == lists[1..][..depth - 1]
+  }
+}
+
+// Nor can an object between that item and the place be cleared, or replaced by another kind of
+// value.
+pub proof fn parent_object_stays(
+  rule: Protection,
+  stored: Value,
+  proposed: Value,
+  keys: [Key],
+  depth: Size,
+) {
+  require is_guarding(rule, stored, keys) and depth < rule.path.fields.size
+  require rule.allows(stored, proposed, keys)
+
+  claim item_at(proposed, rule.path.lists, keys) is some(item)
+    and field_at(item, rule.path.fields[..depth]) is :object(_)
+
+  if item_at(proposed, rule.path.lists, keys) is some(item) {
+    outer_object_is_there(item, rule.path.fields, depth)
+  }
+}
+
+proof fn outer_object_is_there(start: Value, names: [Text], depth: Size) {
+  require depth < names.size and field_at(start, names) is not :unset
+  decreases names.size
+
+  claim field_at(start, names[..depth]) is :object(_)
+
+  if depth < names.size - 1 {
+    outer_object_is_there(start, names[..names.size - 1], depth)
+    prove names[..names.size - 1][..depth] == names[..depth]
+  }
+}
