@@ -69,7 +69,6 @@ proof fn outer_item_is_there(start: Value, lists: [List<Text>], keys: [Key], dep
       and field_at(start, lists[0]) is :keyed(list)
       and list.items.get(keys[0]) is some(item) {
     outer_item_is_there(item, lists[1..], keys[1..], depth - 1)
-    prove lists[..depth][1..] == lists[1..][..depth - 1]
   }
 }
 
@@ -99,8 +98,5 @@ proof fn outer_object_is_there(start: Value, names: [Text], depth: Size) {
 
   claim field_at(start, names[..depth]) is :object(_)
 
-  if depth < names.size - 1 {
-    outer_object_is_there(start, names[..names.size - 1], depth)
-    prove names[..names.size - 1][..depth] == names[..depth]
-  }
+  if depth < names.size - 1 { outer_object_is_there(start, names[..names.size - 1], depth) }
 }

@@ -73,13 +73,14 @@ pub fn Path.item_in(self, record: Value, keys: [Key]) -> read Value? {
   item_under(record, @lists, keys)
 }
 
-// allow(deep-input): it goes no deeper than a rule's path.
 fn item_under(start: Value, lists: [List<Text>], keys: [Key]) -> read Value? {
   from start
   decreases lists.size
   claim identical(result, item_at(start, lists, keys))
 
   names = lists.first() else return start
+
+  // allow(deep-input): it goes no deeper than a rule's path.
   item_under(try descend(start, names).item(try keys.first()), lists[1..], keys[1..])
 }
 
@@ -88,19 +89,13 @@ fn descend(start: Value, names: [Text]) -> read Value {
   claim identical(result, field_at(start, names))
 
   var found: read Value = start
-  for at, name in names {
-    invariant identical(found, field_at(start, names[..at]))
-
-    found = found.field(name)
-  }
-
+  for name in names { found = found.field(name) }
   found
 }
 
 // Returns the keys of each place for which the record has an item.
 pub fn Path.places_in(self, record: Value) -> List<List<Key>> { places_under(record, @lists) }
 
-// allow(deep-input): it goes no deeper than a rule's path.
 fn places_under(start: Value, lists: [List<Text>]) -> List<List<Key>> {
   decreases lists.size
   claim every keys in result { keys.size == lists.size }
@@ -113,7 +108,6 @@ fn places_under(start: Value, lists: [List<Text>]) -> List<List<Key>> {
 
   var places = List<List<Key>>()
   for key, item in list.items {
-    invariant every keys in places { keys.size == lists.size }
     invariant every keys: List<Key> {
       if keys.size == lists.size
           and item_at(start, lists, keys) is not none
@@ -122,19 +116,9 @@ fn places_under(start: Value, lists: [List<Text>]) -> List<List<Key>> {
       }
     }
 
+    // allow(deep-input): it goes no deeper than a rule's path.
     inner = places_under(item, lists[1..])
-    found = inner.map(rest => [key] + rest)
-    prove every keys: List<Key> {
-      if keys.size == lists.size and keys[0] == key and item_at(start, lists, keys) is not none {
-        found.has(keys)
-      }
-    } by {
-      prove item_at(item, lists[1..], keys[1..]) is not none
-      prove inner.has(keys[1..])
-      prove keys == [key] + keys[1..]
-    }
-
-    places.append(found)
+    places.append(inner.map(rest => [key] + rest))
   }
 
   places

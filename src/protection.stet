@@ -63,13 +63,7 @@ pub fn find_breaches(protections: [Protection], stored: Value, proposed: Value) 
   claim result.is_empty() == all_allow(protections, stored, proposed)
 
   var breaches = List<Breach>()
-  for at, protection in protections {
-    invariant every breach in breaches { breach.protection.forbids(stored, proposed, breach.keys) }
-    invariant breaches.is_empty() == all_allow(protections[..at], stored, proposed)
-    invariant every done in protections[..at] { done.has_all_in(breaches, stored, proposed) }
-
-    breaches.append(protection.breaches(stored, proposed))
-  }
+  for protection in protections { breaches.append(protection.breaches(stored, proposed)) }
 
   breaches
 }
@@ -83,18 +77,7 @@ fn Protection.breaches(self, stored: Value, proposed: Value) -> List<Breach> {
   claim @has_all_in(result, stored, proposed)
 
   var breaches = List<Breach>()
-  places = places_in_either(@path, stored, proposed)
-  for at, keys in places {
-    invariant every breach in breaches {
-      identical(breach.protection, self) and @forbids(stored, proposed, breach.keys)
-    }
-
-    invariant every done in places[..at] {
-      if @forbids(stored, proposed, done) {
-        any breach in breaches { breach.keys == done }
-      }
-    }
-
+  for keys in places_in_either(@path, stored, proposed) {
     if @objection(stored, proposed, keys) is some(reason) {
       breaches.push(Breach { protection: self, keys, reason })
     }

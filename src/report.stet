@@ -55,10 +55,10 @@ const unset: Value = :unset
 
 // Goes as deep as both values are objects or keyed lists. With `may_append`, it leaves out what's
 // added at the top level.
-// allow(may-not-terminate): each call goes one level down into two Values.
 fn differences(path: Str, before: Value, after: Value, may_append: Bool = false) -> List<Change> {
   if before is :object(was) and after is :object(now) {
     return names_in(was, now, may_append).flat_map(name => {
+      // allow(may-not-terminate): each call goes one level down into two Values.
       differences(field_address(path, shortened(name)), before.field(name), after.field(name))
     })
   }

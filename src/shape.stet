@@ -24,11 +24,11 @@ pub fn Shape.at(self, names: [Text]) -> read Shape {
 }
 
 // Expects a value at the end of `names`, which is a keyed list if there's a `key`.
-// allow(deep-input): it goes no deeper than a rule's path.
 pub fn Shape.add(edit self, names: [Text], key: Str? = none) {
   decreases names.size
 
   if names.first() is some(name) {
+    // allow(deep-input): it goes no deeper than a rule's path.
     @fields.get_or_insert(name, Shape {}).add(names[1..], key)
   } else if key is not none {
     @key = key
