@@ -18,3 +18,32 @@
 5. Removing or replacing a parent can't get around the rules on its children.
 6. A field that I leave out keeps its value, and only null clears it.
 7. A list item is compared with the stored item that has its key, wherever it is in the list.
+
+## Other rules that a user would notice
+- Numbers are the same if their exact values are, so 1 is 1.0, and an object's order doesn't matter.
+  The key 1 isn't the key "1".
+- `apply` keeps the stored spelling of a value that's sent again, including a stored null. A field
+  that's cleared is removed from its object.
+- An update that only clears fields of something that isn't an object leaves it as it is, and doesn't
+  create an empty object. Sending `{}` does create one.
+- 0, false, "", [] and {} all count as set.
+- Creating a nested object can't set a fixed field in it. Only a new list item can.
+- An increasing field can't be cleared, or move between numbers, dates and times. Times are compared
+  as moments, to the nanosecond. A number whose exponent has over 15 digits has no order.
+- An append-only field that's empty can be cleared. Its first value has to be a list, a string or an
+  object.
+- `differs` and `none_of` are true of an unset field. But no test is true of a list item that isn't
+  stored yet, so only a condition on something above a new item can freeze its fields.
+- A condition can only go into the lists that its frozen field is in. If its path meets a stored list
+  that has no key, the field counts as unset.
+- A change inside a protected object or keyed list is listed at its own path. A new order, or a change
+  to a list without a key, is listed at the list's. A path is listed once for each reason.
+- Violations come in the order of the rules, and then of the stored record, with what's new last.
+- In a violation's path, a key or a name from the record that's over 200 bytes is shortened to its
+  start and a hash.
+- A keyed list that can't be paired, or a non-empty list where a path expects an object, is
+  `Misshapen`, which is reported in place of any violations. If the stored record has one, other fields
+  can still be updated, but it has to be repaired without this package.
+- `apply_to` sees a record as its JSON has it. A cleared field takes its default, a default that the
+  type doesn't write counts as unset, and a field that the type skips is reset. A type that contains
+  itself is limited to the depth that Stet's JSON writer allows.
