@@ -148,6 +148,16 @@ pub fn field_address(parent: Str, name: Str) -> Text {
   address
 }
 
+// Like `field_address`, for a name from a record, which may be empty or very long. Changes are told
+// apart by their addresses, so no name may be written as another is, or as nothing.
+pub fn member_address(parent: Str, name: Str) -> Text {
+  if name.is_empty() { return "{parent}[\"\"]" }
+  address = field_address(parent, shortened(name))
+
+  // A * in a name is always escaped, so a sender can't choose one that looks like this.
+  if name.size > longest_in_full { "{address}*" } else { address }
+}
+
 pub fn item_address(list: Str, key: Str) -> Text { "{list}[{key}]" }
 
 const longest_in_full = 200

@@ -26,3 +26,50 @@ test "a path finds a nested value, or finds that it's unset" {
   expect (try Path.parse("a.b")).value_in(record, []) == :text("c")
   expect (try Path.parse(each("b", "a.c", "a.b.c"))).value_in(record, []) == :unset
 }
+
+// A member of an object, or an item of a keyed list.
+type Step = member(Text) | item(Text)
+
+fn address_of(steps: [Step]) -> Text {
+  var address = ""
+  for step in steps {
+    address = match step {
+      :member(name) => member_address(address, name)
+      :item(key) => item_address(address, "id={shortened(json.quote(key))}")
+    }
+  }
+
+  address
+}
+
+test "no two places have the same address" {
+  long = "a".repeat(longest_in_full + 1)
+  names: List<Text> = [
+    "",
+    "a",
+    "a.a",
+    ".",
+    `\`,
+    `a\`,
+    "*",
+    `""`,
+    `[""]`,
+    `[id="a"]`,
+    `a"].a[id="a`,
+    long,
+    "{long}b",
+    shortened(long),
+    member_address("", long),
+    shortened(json.quote(long)),
+  ]
+
+  steps = names.map(name => Step.member(name)) + names.map(name => Step.item(name))
+  var addresses = Set.of([address_of([])])
+  for first in steps {
+    expect addresses.add(address_of([first]))
+    for second in steps {
+      expect addresses.add(address_of([first, second]))
+      for third in steps { expect addresses.add(address_of([first, second, third])) }
+    }
+  }
+}

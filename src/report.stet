@@ -1,6 +1,6 @@
 // Describes forbidden changes to whoever asked for them.
 import json { Json, Tree }
-import ./path { field_address, item_address, shortened }
+import ./path { item_address, member_address }
 import ./protection { Breach, Reason }
 import ./value { Key, KeyedList, Value }
 
@@ -59,7 +59,7 @@ fn differences(path: Str, before: Value, after: Value, may_append: Bool = false)
   if before is :object(was) and after is :object(now) {
     return names_in(was, now, may_append).flat_map(name => {
       // allow(may-not-terminate): each call goes one level down into two Values.
-      differences(field_address(path, shortened(name)), before.field(name), after.field(name))
+      differences(member_address(path, name), before.field(name), after.field(name))
     })
   }
 

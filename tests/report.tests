@@ -48,3 +48,17 @@ test "violations can be sent to a client as JSON" {
 
   expect false
 }
+
+test "a change under an empty name isn't taken for one beside it" {
+  expect violations([:fixed("")], `{"":{"a":1},"a":1}`, `{"":{"a":2},"a":2}`)
+    == [`[""].a: fixed`, "a: fixed"]
+  expect applied([:fixed("")], `{"":1}`, `{"":2}`) == `[""] can't change, since the record is fixed`
+}
+
+test "a long name isn't taken for one that's spelled as its path is" {
+  long = "n".repeat(201)
+  [listed] = violations([:fixed("")], `{}`, "\{\"{long}\":1}") else panic("one name was added")
+  twin = listed.trim_suffix(": fixed")
+  expect twin.size < long.size
+  expect violations([:fixed("")], `{}`, "\{\"{long}\":1,{json.quote(twin)}:1}").size == 2
+}
