@@ -1,0 +1,12 @@
+import random
+import ./drawn { draw_object, draw_policy, resent }
+
+test "current values can be sent in any spelling, under any rules, and change nothing" (seed: Int) {
+  var rng = random.new(seed)
+  for _ in 0..10 {
+    stored = draw_object(edit rng)
+    rules = draw_policy(edit rng, stored).rules()
+    expect rules.apply(stored, resent(edit rng, stored, is_partial: true)) == stored
+    expect rules.check(stored, resent(edit rng, stored, is_partial: false)) succeeds
+  }
+}
