@@ -1,0 +1,340 @@
+// Compares the package with a plain model of any JSON record, down to each violation's path, values
+// and position. The model is written from README.md and NOTES.md, and calls nothing of the
+// package's. It finds the order of two values on drawn.tests's ladders, and doesn't parse them.
+import json { Tree }
+import permitted { Forbidden, Misshapen, Reason, Violation }
+import random { Rng }
+import ./drawn {
+  Mark, Policy, Route, Test, dates, draw_object, draw_policy, draw_update, numbers, times,
+}
+
+// Two values mean the same if this is the same.
+fn meaning(value: Tree) -> Text {
+  match value {
+    :number(number) => "#{rung(numbers, value) else panic("{number.source} wasn't drawn")}"
+    :list(items) => "[{items.map(item => meaning(item)).join(",")}]"
+    :object(_) => {
+      members =
+        set_names(value).sorted().map(name => "{json.quote(name)}:{meaning(at(value, name))}")
+      "\{{members.join(",")}}"
+    }
+    :null | :bool(_) | :text(_) => value.json()
+  }
+}
+
+fn rung(ladder: [List<Text>], value: Tree) -> Int? {
+  ladder.find_where(rung => rung.has(value.json()))
+}
+
+fn is_same(a: Tree, b: Tree) -> Bool { meaning(a) == meaning(b) }
+fn at(value: Tree, name: Str) -> Tree { value.get(name) else :null }
+
+fn names_of(value: Tree) -> List<Text> {
+  if value is :object(fields) { fields.names } else { [] }
+}
+
+fn set_names(value: Tree) -> List<Text> {
+  names_of(value).filter(name => at(value, name) is not :null)
+}
+
+fn items_of(value: Tree) -> List<Tree> {
+  if value is :list(items) { items } else { [] }
+}
+
+fn union(a: [Text], b: [Text]) -> List<Text> { a + b.filter(name => not a.has(name)) }
+
+fn key_of(item: Tree) -> Text? {
+  key = at(item, "id")
+  match key {
+    :text(_) => key.json()
+    :number(_) => numbers[try rung(numbers, key)][0]
+    else => none
+  }
+}
+
+fn pairing_problem(list: Tree) -> Text? {
+  if list is not :list(_) | :null { return "isn't a list" }
+  keys = items_of(list).map(item => key_of(item))
+  for index, key in keys {
+    if key is none { return "has no string or number as the key of item {index}" }
+    if keys[..index].has(key) { return "repeats a key in item {index}" }
+  }
+
+  none
+}
+
+// One place in the stored record and in another. A side is none if it lacks an item on the way.
+data Spot { route: Route = [], path: Text = "", was: Tree?, now: Tree? }
+
+fn Spot.before(self) -> Tree { @was else :null }
+fn Spot.after(self) -> Tree { @now else :null }
+
+fn Spot.member(self, name: Str) -> Spot {
+  step = if name.is_empty() {
+    `[""]`
+  } else {
+    "{if @path.is_empty() { "" } else { "." }}{name.replace(".", `\.`)}"
+  }
+
+  Spot {
+    route: @route + [name],
+    path: @path + step,
+    was: @was.map(value => at(value, name)),
+    now: @now.map(value => at(value, name)),
+  }
+}
+
+fn paired_items(list: Tree) -> List<Tree> {
+  if pairing_problem(list) is none { items_of(list) } else { [] }
+}
+
+fn keys_of(list: Tree) -> List<Text> { paired_items(list).filter_map(item => key_of(item)) }
+
+fn Spot.item(self, key: Text) -> Spot {
+  Spot {
+    route: @route + ["[]"],
+    path: "{@path}[id={key}]",
+    was: paired_items(@before()).first_where(item => key_of(item) == key),
+    now: paired_items(@after()).first_where(item => key_of(item) == key),
+  }
+}
+
+fn Spot.is_paired(self, policy: Policy) -> Bool {
+  policy.keyed.has(@route)
+    and pairing_problem(@before()) is none
+    and pairing_problem(@after()) is none
+}
+
+// The record that's asked for, when the spot's second side is an update.
+fn updated(policy: Policy, spot: Spot) -> Tree {
+  (stored, sent) = (spot.before(), spot.after())
+  if sent is :list(items) {
+    if spot.is_paired(policy) {
+      return :list(keys_of(sent).map(key => updated(policy, spot.item(key))))
+    }
+
+    return :list(List.filled_by(items.size, index => {
+      if items_of(stored).get(index) is some(kept) and is_same(kept, items[index]) {
+        kept
+      } else {
+        items[index]
+      }
+    }))
+  }
+
+  if sent is not :object(_) {
+    return if is_same(stored, sent) { stored } else { sent }
+  }
+
+  var record = if stored is :object(_) { stored } else { json.from_members([]) }
+  for name in names_of(sent) {
+    value = updated(policy, spot.member(name))
+    if value is not :null {
+      _ = record.put(name, value)
+    } else if at(stored, name) is not :null {
+      _ = record.remove(name)
+    }
+  }
+
+  only_clears = names_of(record).is_empty() and not names_of(sent).is_empty()
+  if only_clears and stored is not :object(_) { stored } else { record }
+}
+
+fn routes_in(test: Test) -> List<Route> {
+  match test {
+    :among(route, _) | :not_among(route, _) => [route]
+    :all(parts) | :any(parts) => parts.flat_map(part => routes_in(part))
+  }
+}
+
+// The first part of the spot's second side that the rules can't see inside, and that has changed.
+fn misfit(policy: Policy, spot: Spot) -> Text? {
+  routes = policy.keyed + policy.marks.flat_map(((route, mark)) => {
+    [route] + if mark is :frozen(test) { routes_in(test) } else { [] }
+  })
+
+  value = spot.after()
+  is_keyed = policy.keyed.has(spot.route)
+  is_entered =
+    routes.any(route => route.size > spot.route.size and route[..spot.route.size] == spot.route)
+  problem: Text? = if is_keyed {
+    pairing_problem(value)
+  } else if is_entered and not items_of(value).is_empty() {
+    "isn't an object"
+  } else {
+    none
+  }
+
+  if problem is some(text) {
+    return if is_same(spot.before(), value) { none } else { "{spot.path} {text}" }
+  }
+
+  inner = if is_keyed {
+    keys_of(value).map(key => spot.item(key))
+  } else {
+    names_of(value).map(name => spot.member(name))
+  }
+
+  inner.filter_map(part => misfit(policy, part)).first()
+}
+
+// Each spot on the route, with the spots that lead to it.
+fn trails(trail: [Spot], route: [Text]) -> List<List<Spot>> {
+  spot = trail[trail.size - 1]
+  step = route.first() else return [copy trail]
+  if step != "[]" { return trails(trail + [spot.member(step)], route[1..]) }
+  keys = keys_of(spot.before()) + keys_of(spot.after())
+  keys.flat_map(key => trails(trail + [spot.item(key)], route[1..]))
+}
+
+fn is_true(test: Test, trail: [Spot]) -> Bool {
+  match test {
+    :all(parts) => parts.all(part => is_true(part, trail))
+    :any(parts) => parts.any(part => is_true(part, trail))
+    :among(route, values) | :not_among(route, values) => {
+      shared = (route.find_last_where(step => step == "[]") else -1) + 1
+      var spot = trail[shared]
+      for name in route[shared..] { spot = spot.member(name) }
+      spot.was is some(found)
+        and values.any(value => is_same(value, found)) == (test is :among(_, _))
+    }
+  }
+}
+
+fn has_grown(was: Tree, now: Tree) -> Bool {
+  match (was, now) {
+    (_, :null) => ["[]", "\{}", `""`].has(meaning(was))
+    (:null, _) => now is not :number(_) | :bool(_)
+    (:text(a), :text(b)) => b.starts_with(a)
+    (:list(a), :list(b)) => a.size <= b.size and every i in 0..a.size { is_same(a[i], b[i]) }
+    (:object(_), :object(_)) => set_names(was).all(name => is_same(at(was, name), at(now, name)))
+    else => false
+  }
+}
+
+fn objection(mark: Mark, trail: [Spot]) -> Reason? {
+  spot = trail[trail.size - 1]
+  (was, now) = (spot.before(), spot.after())
+  if is_same(was, now) { return none }
+
+  match mark {
+    :fixed => if spot.was is none { none } else { :fixed }
+    :write_once => if was is :null { none } else { :already_set }
+    :frozen(test) => if is_true(test, trail) { :frozen } else { none }
+    :append_only => if has_grown(was, now) { none } else { :not_appended }
+    :increasing => {
+      if now is :null { return :cleared }
+      for ladder in [numbers, dates, times] {
+        to = rung(ladder, now) else continue
+        if was is :null { return none }
+        if rung(ladder, was) is some(from) {
+          return if to < from { :decreased } else { none }
+        }
+      }
+
+      :not_comparable
+    }
+  }
+}
+
+fn changes(policy: Policy, spot: Spot, may_append: Bool) -> List<Spot> {
+  (was, now) = (spot.before(), spot.after())
+  if is_same(was, now) { return [] }
+  if was is :object(_) and now is :object(_) {
+    names = union(set_names(was), if may_append { [] } else { set_names(now) })
+    return names.flat_map(name => changes(policy, spot.member(name), may_append: false))
+  }
+
+  if was is not :list(_) or now is not :list(_) or not spot.is_paired(policy) { return [spot] }
+
+  (old_keys, new_keys) = (keys_of(was), keys_of(now))
+  kept = old_keys.filter(key => new_keys.has(key))
+  order = if may_append {
+    copy new_keys[..kept.size]
+  } else {
+    new_keys.filter(key => kept.has(key))
+  }
+
+  keys = union(old_keys, if may_append { [] } else { new_keys })
+  inside = keys.flat_map(key => changes(policy, spot.item(key), may_append: false))
+  if order == kept { inside } else { inside + [spot] }
+}
+
+fn line(found: Violation) -> Text {
+  "{found.reason.name} {found.path} in {found.protected}: {meaning(found.before)} to {meaning(found.after)}"
+}
+
+// Why the record can't be replaced, with a line for each violation.
+fn refusal(policy: Policy, stored: Tree, proposed: Tree) -> List<Text> {
+  top = Spot { was: stored, now: proposed }
+  if misfit(policy, top) is some(fault) { return ["{fault}, in the proposed record"] }
+  if misfit(policy, Spot { was: proposed, now: stored }) is some(fault) {
+    return ["{fault}, in the stored record"]
+  }
+
+  var found = List<Violation>()
+  for (route, mark) in policy.marks {
+    all = trails([top], route)
+    for trail in all.sorted_by(trail => trail[trail.size - 1].was is none) {
+      reason = objection(mark, trail) else continue
+      spot = trail[trail.size - 1]
+      for change in if mark is :increasing {
+        [spot]
+      } else {
+        changes(policy, spot, mark is :append_only)
+      } {
+        if found.any(other => other.path == change.path and other.reason == reason) { continue }
+        (before, after) = (change.before(), change.after())
+        found.push(Violation { path: change.path, protected: spot.path, reason, before, after })
+      }
+    }
+  }
+
+  found.map(violation => line(violation))
+}
+
+// The new record's JSON, or else the lines of the refusal.
+fn outcome(call: fn() -> Tree fails Forbidden | Misshapen | TooDeep) -> List<Text> {
+  record = call() catch error {
+    return if error is Forbidden(e) { e.violations.map(found => line(found)) } else { ["{error}"] }
+  }
+
+  [record.json()]
+}
+
+fn compare_one(edit rng: Rng) -> List<Text> {
+  stored = draw_object(edit rng)
+  policy = draw_policy(edit rng, stored)
+  update = draw_update(edit rng, stored)
+  proposed = updated(policy, Spot { was: stored, now: update })
+  rules = policy.rules()
+
+  refused = refusal(policy, stored, proposed)
+  expected = if refused.is_empty() { [proposed.json()] } else { refused }
+  expect outcome(() => rules.apply(stored, update)) == expected
+
+  // The update serves as a whole replacement too, which clears much more.
+  expect outcome(() => {
+    rules.check(stored, update)
+    :null
+  }).filter(text => text != "null") == refusal(policy, stored, update)
+
+  if refused.is_empty() { ["accepted"] } else { refused }
+}
+
+test "records of any shape agree with the model" (seed: Int) {
+  var rng = random.new(seed)
+  for _ in 0..10 { _ = compare_one(edit rng) }
+}
+
+test "the drawn cases reach every kind of answer" {
+  var rng = random.new(1)
+  lines = List.filled_by(2_000, _ => compare_one(edit rng)).flat_map(lines => copy lines)
+  faults: List<Text> = [
+    "isn't a list", "isn't an object", "as the key", "repeats a key", "the stored record",
+    "accepted",
+  ]
+  for words in Reason.all.map(reason => "{reason.name} ") + faults {
+    expect lines.count(text => text.contains(words)) >= 5
+  }
+}
