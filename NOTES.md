@@ -44,6 +44,6 @@
 - A keyed list that can't be paired, or a non-empty list where a path expects an object, is
   `Misshapen`, which is reported in place of any violations. If the stored record has one, other fields
   can still be updated, but it has to be repaired without this package.
-- `apply_to` sees a record as its JSON has it. A cleared field takes its default, a default that the
-  type doesn't write counts as unset, and a field that the type skips is reset. A type that contains
-  itself is limited to the depth that Stet's JSON writer allows.
+- `apply_to` sees a record as its JSON has it. A cleared field takes its default, and a default that
+  the type doesn't write counts as unset. A type that contains itself is limited to the depth that
+  Stet's JSON writer allows.

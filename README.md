@@ -43,7 +43,7 @@ and save the result in one transaction, or two updates could be judged against t
 |-|-|
 | `Rules.new(rules)` | Fails with `BadRule` if a rule can't be enforced as it's written. In a `const`, that stops the build. |
 | `rules.apply(stored, update)` | Applies a partial update to a `json.Tree`, and returns the new one. |
-| `rules.apply_to(stored, update)` | The same, for a record of your own type that `is Json`, whose JSON has to hold all of it: a skipped field is reset. It fails with a `json.Error` if the result doesn't fit the type. |
+| `rules.apply_to(stored, update)` | The same, for a record of your own type that `is Json` and has `==`. It fails with a `json.Error` if the result doesn't fit the type, and with `SkippedField` if a field that the JSON skips has a value that would be lost. |
 | `rules.check(stored, proposed)` | Checks a whole replacement, in which a missing field has been cleared. |
 
 The last three fail with:

@@ -4,6 +4,7 @@ pub module
 
 part conditions, declaring
 
+import format
 import json { Json, RawJson, Tree }
 import ./src/merge { merged }
 import ./src/path { Path }
@@ -63,6 +64,16 @@ pub Misshapen is Shown {
   }
 }
 
+// The stored record has a value in a field that its type's JSON skips. An update would reset that
+// field, and no rule could see it.
+pub data SkippedField {}
+
+pub SkippedField is Shown {
+  fn text(self) -> Text {
+    "the stored record has a value that its JSON skips, which would be lost"
+  }
+}
+
 // The rules for one kind of record. Make them once, and use them for any number of updates.
 pub type Rules { shape: Shape, protections: List<Protection> }
 
@@ -81,9 +92,13 @@ pub fn Rules.apply(self, stored: Tree, update: Tree) -> Tree fails Forbidden | M
 // Like `apply`, for a record of your own type. The rules see it as its JSON has it, and a field
 // that's cleared takes its default. A json.Error says that the result isn't a T, as when the update
 // has a field that T doesn't.
-pub fn Rules.apply_to<T: Json + Owned>(self, stored: T, update: Tree) -> T
-    fails Forbidden | Misshapen | TooDeep | json.Error {
+pub fn Rules.apply_to<T: Json + Owned + Equal>(self, stored: T, update: Tree) -> T
+    fails Forbidden | Misshapen | TooDeep | SkippedField | json.Error {
   before = tree_of(stored)
+  if format.features_of<T, json.Format>.skips and json.try_decode<T>(before.json()) != stored {
+    fail SkippedField {}
+  }
+
   asked = merged(before, update, @shape)
   proposed = json.decode_strict<T>(asked.json()) catch error {
     @check(before, asked)  // A forbidden change is the more useful thing to report.

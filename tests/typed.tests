@@ -1,5 +1,5 @@
 import json { Json }
-import permitted { Rules, equals }
+import permitted { Rule, Rules, SkippedField, equals }
 import ./helpers { tree }
 
 type Price = Decimal(2)
@@ -48,4 +48,26 @@ test "an update that doesn't fit the type is refused" {
 
 test "any record can be sent back" (stored: Invoice) {
   expect rules.apply_to(stored, tree(json.encode(stored))) == stored
+}
+
+data Login { name: Text, password_hash: Text = "" }
+data Team is Json { size: Int, logins: List<Login> }
+
+Login is Json { skip password_hash }
+
+test "a value that the type skips isn't reset, whether or not a rule is on it" {
+  login = Login { name: "ada", password_hash: "x" }
+  declared = each<List<Rule>>([], [:fixed("password_hash")], [:write_once("password_hash")])
+  expect Rules.new(declared).apply_to(login, tree(`{"name": "bo"}`)) fails SkippedField {}
+
+  team = Team { size: 1, logins: [login] }
+  expect Rules.new([]).apply_to(team, tree(`{"size": 2}`)) fails SkippedField {}
+}
+
+test "a skipped field that has its default is in no update's way, and can't be sent" {
+  fixed = Rules.new([:fixed("password_hash")])
+  expect fixed.apply_to(Login { name: "ada" }, tree(`{"name": "bo"}`)) == Login { name: "bo" }
+
+  update = tree(`{"password_hash": "x"}`)
+  expect Rules.new([]).apply_to(Login { name: "ada" }, update) fails json.Error { .. }
 }
