@@ -47,3 +47,5 @@
 - `apply_to` sees a record as its JSON has it. A cleared field takes its default, and a default that
   the type doesn't write counts as unset. A type that contains itself is limited to the depth that
   Stet's JSON writer allows.
+- If the result of `apply_to` doesn't fit the type, the `json.Error` is reported in place of any
+  violations, unless all of those are fields that were cleared or removed.

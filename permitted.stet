@@ -101,7 +101,12 @@ pub fn Rules.apply_to<T: Json + Owned + Equal>(self, stored: T, update: Tree) ->
 
   asked = merged(before, update, @shape)
   proposed = json.decode_strict<T>(asked.json()) catch error {
-    @check(before, asked)  // A forbidden change is the more useful thing to report.
+    // A forbidden removal is the more useful thing to report. But a value that was sent can't be
+    // judged without a T, since it may be the current one, written in another way.
+    @check(before, asked) catch Forbidden(refusal) {
+      if refusal.violations.all(violation => violation.after is :null) { fail refusal }
+    }
+
     fail error
   }
 

@@ -71,3 +71,24 @@ test "a skipped field that has its default is in no update's way, and can't be s
   update = tree(`{"password_hash": "x"}`)
   expect Rules.new([]).apply_to(Login { name: "ada" }, update) fails json.Error { .. }
 }
+
+data Ticket { opened: Moment, rank: Int = 0, owner: Text? = "desk", state: Text = "new" }
+
+Ticket is Json { omits_defaults = true }
+
+const ticket = Ticket { opened: Moment.epoch() }
+
+fn ticket_outcome(rule: Rule, stored: Ticket, update: Str) -> Text {
+  _ = Rules.new([rule]).apply_to(stored, tree(update)) catch e {
+    return if e is json.Error(_) { "doesn't fit" } else { "{e}" }
+  }
+
+  "accepted"
+}
+
+test "a current value isn't a violation, even beside a field that doesn't fit the type" {
+  current = each(`"rank": 0`, `"opened": "1970-01-01T01:00:00+01:00"`)
+  expect ticket_outcome(:fixed(""), ticket, "\{{current}}") == "accepted"
+  expect ticket_outcome(:fixed(each("rank", "opened")), ticket, "\{{current}, \"state\": 1}")
+    == "doesn't fit"
+}
