@@ -1,6 +1,10 @@
 # Notes
 
 ## Open questions about the spec
+- **In `apply_to`, is a default that the type doesn't write (`omits_defaults`) a value?** Here it's
+  unset, as it is when `apply` is given the same JSON. That lets a write-once field leave its default.
+  But an increasing field can then go from a default of 0 to -4, an append-only one can lose a default
+  text, and `equals(path, the default)` is never true, so it freezes nothing: `is_unset(path)` does.
 - **Does a keyed list in an update name every item, or only those that change?** Here it names every
   item, in the new order, so one that's left out is removed. Each item may still be partial. The
   other reading needs a marker for removal, and would ignore a client that sends a shorter list.
@@ -44,8 +48,7 @@
 - A keyed list that can't be paired, or a non-empty list where a path expects an object, is
   `Misshapen`, which is reported in place of any violations. If the stored record has one, other fields
   can still be updated, but it has to be repaired without this package.
-- `apply_to` sees a record as its JSON has it. A cleared field takes its default, and a default that
-  the type doesn't write counts as unset. A type that contains itself is limited to the depth that
-  Stet's JSON writer allows.
+- `apply_to` sees a record as its JSON has it. A cleared field takes its default, even if it's
+  optional. A type that contains itself is limited to the depth that Stet's JSON writer allows.
 - If the result of `apply_to` doesn't fit the type, the `json.Error` is reported in place of any
   violations, unless all of those are fields that were cleared or removed.

@@ -194,8 +194,8 @@ fn compare_with_model(marks: [(Target, Mark)], stored: Record, update: Update) {
     }
   }
 
-  record = Rules.new(rules)
-      .apply(tree(json.encode(stored)), tree(json.encode(update))) catch Forbidden(e) {
+  (made, sent) = (Rules.new(rules), tree(json.encode(update)))
+  record = made.apply(tree(json.encode(stored)), sent) catch Forbidden(e) {
     expect e.violations.all(found => expected.has((found.protected, found.reason.name)))
 
     // If a parent's rule has the same objection, the change is listed under just one of the two.
@@ -208,11 +208,19 @@ fn compare_with_model(marks: [(Target, Mark)], stored: Record, update: Update) {
     expect e.violations.all(
       found => found.path.starts_with(found.protected) and found.before != found.after
     )
+    _ = made.apply_to(stored, sent) catch Forbidden(typed) {
+      expect typed.violations.map(found => "{found}").sorted()
+        == e.violations.map(found => "{found}").sorted()
+      return
+    }
+
+    expect false
     return
   }
 
   expect expected.is_empty()
   expect json.decode_strict<Record>(record.json()) == proposed
+  expect made.apply_to(stored, sent) == proposed
 }
 
 test "each rule by itself agrees with the model" (record: Record, sent: Update) {

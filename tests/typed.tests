@@ -1,5 +1,5 @@
 import json { Json }
-import permitted { Rule, Rules, SkippedField, equals }
+import permitted { Rule, Rules, SkippedField, equals, is_unset }
 import ./helpers { tree }
 
 type Price = Decimal(2)
@@ -91,4 +91,45 @@ test "a current value isn't a violation, even beside a field that doesn't fit th
   expect ticket_outcome(:fixed(""), ticket, "\{{current}}") == "accepted"
   expect ticket_outcome(:fixed(each("rank", "opened")), ticket, "\{{current}, \"state\": 1}")
     == "doesn't fit"
+}
+
+test "an omitted field keeps its value, whether or not the type writes it" (stored: Ticket) {
+  expect Rules.new([:fixed("")]).apply_to(stored, tree(`{}`)) == stored
+  expect Rules.new([]).apply_to(stored, tree(`{"rank": 4}`)) == Ticket { ..stored, rank: 4 }
+}
+
+test "a cleared field takes its default, even if it's optional" {
+  stored = Ticket { ..ticket, rank: 4, owner: "ada" }
+  expect Rules.new([]).apply_to(stored, tree(`{"rank": null, "owner": null}`)) == ticket
+}
+
+test "a fixed field can't be moved from or to a default that isn't written" {
+  expect ticket_outcome(:fixed("rank"), ticket, `{"rank": 4}`) == "rank is fixed"
+  expect ticket_outcome(
+    :fixed("rank"),
+    Ticket { ..ticket, rank: 4 },
+    each(`{"rank": 0}`, `{"rank": null}`),
+  ) == "rank is fixed"
+}
+
+test "a write-once field can leave a default that isn't written, and can't go back" {
+  expect ticket_outcome(:write_once("rank"), ticket, `{"rank": 4}`) == "accepted"
+  expect ticket_outcome(
+    :write_once("rank"),
+    Ticket { ..ticket, rank: 4 },
+    each(`{"rank": 0}`, `{"rank": 5}`),
+  ) == "rank is already set"
+
+  // This default is written, so it's a value like any other.
+  expect ticket_outcome(:write_once("owner"), ticket, `{"owner": "ada"}`) == "owner is already set"
+}
+
+// NOTES.md asks whether it should be so.
+test "other rules and conditions take a default that isn't written as unset too" {
+  expect ticket_outcome(:increasing("rank"), ticket, `{"rank": -4}`) == "accepted"
+  expect ticket_outcome(:append_only("state"), ticket, `{"state": "old"}`) == "accepted"
+  expect ticket_outcome(:frozen_when("rank", equals("state", "new")), ticket, `{"rank": 4}`)
+    == "accepted"
+  expect ticket_outcome(:frozen_when("rank", is_unset("state")), ticket, `{"rank": 4}`)
+    == "rank is frozen"
 }
