@@ -2,6 +2,7 @@
 // place that `keys` picks out. `Rules.check` only accepts a change that each rule `allows` at all
 // of its places. This file is only here for its proofs.
 import ./src/growth { is_empty }
+import ./src/order { are_comparable, has_fallen }
 import ./src/path { field_at, item_at }
 import ./src/protection { Protection }
 import ./src/value { Key, Value }
@@ -30,6 +31,24 @@ pub proof fn update_cannot_unlock(rule: Protection, stored: Value, proposed: Val
   require rule.allows(stored, proposed, keys)
 
   claim rule.path.value_at(stored, keys) == rule.path.value_at(proposed, keys)
+}
+
+// However many updates are allowed, an increasing date or time never ends up earlier. This is the
+// step from one update to the next.
+pub proof fn date_or_time_never_goes_back(
+  rule: Protection,
+  first: Value,
+  stored: Value,
+  proposed: Value,
+  keys: [Key],
+) {
+  spec before = rule.path.value_at(stored, keys)
+  spec after = rule.path.value_at(proposed, keys)
+
+  require rule.kind is :increasing and rule.allows(stored, proposed, keys)
+  require first is :text(_) and are_comparable(first, before) and not has_fallen(first, before)
+
+  claim are_comparable(first, after) and not has_fallen(first, after)
 }
 
 // Whether the place has a value that the rule keeps. An empty append-only field has nothing to

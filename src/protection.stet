@@ -1,6 +1,6 @@
 // Decides which changes are forbidden.
 import ./growth { has_only_grown }
-import ./order { has_order, is_at_most }
+import ./order { are_comparable, has_fallen, has_order, is_at_most }
 import ./path { Path, item_at }
 import ./trigger { Trigger }
 import ./value { Key, Value }
@@ -109,7 +109,11 @@ pub spec fn Protection.allows(self, stored: Value, proposed: Value, keys: [Key])
   before.is_same_as(after) or match @kind {
     :fixed => item_at(stored, @path.lists, keys) is none
     :write_once => before is :unset
-    :increasing => is_at_most(if before is :unset { after } else { before }, after) == true
+    :increasing => if before is :unset {
+      are_comparable(after, after)
+    } else {
+      are_comparable(before, after) and not has_fallen(before, after)
+    }
     :append_only => has_only_grown(before, after)
     :frozen_when(trigger) => not trigger.is_true_of(stored, keys)
   }

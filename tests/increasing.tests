@@ -1,3 +1,4 @@
+import ./drawn { dates, numbers, times }
 import ./helpers { change_a, violations }
 
 fn moved(before: Str, after: Str) -> List<Text> { change_a([:increasing("a")], before, after) }
@@ -42,4 +43,42 @@ test "the first value can be anything that has an order" {
 
 test "a stored value that has no order can still be sent back" {
   expect moved(`"old"`, `"old"`) == []
+}
+
+test "every pair of numbers, dates and times is judged by where it stands" {
+  ladders = [numbers, dates, times]
+  (from_ladder, to_ladder) = (each(0..3), each(0..3))
+  for from, before in ladders[from_ladder] {
+    for to, after in ladders[to_ladder] {
+      expected: List<Text> = if from_ladder != to_ladder {
+        ["a: not_comparable"]
+      } else if to < from {
+        ["a: decreased"]
+      } else {
+        []
+      }
+
+      for was in before {
+        for now in after { expect moved(was, now) == expected }
+      }
+    }
+  }
+}
+
+// A number of thousandths, written with an exponent of `shift` and the point moved to make up for
+// it.
+data Amount { thousandths: i16, shift: Shift }
+type Shift = Int where -3 <= it <= 25
+
+fn Amount.spelled(self) -> Text {
+  places = 3 + @shift
+  digits = "{Int(@thousandths).abs()}".pad_start(places + 1, '0')
+  (whole, fraction) = (digits[..digits.size - places], digits[digits.size - places..])
+  "{if @thousandths < 0 { "-" } else { "" }}{whole}.{fraction}0e{@shift}"
+}
+
+test "fractions are compared by value, however they're written" (was: Amount, now: Amount) {
+  expect moved(was.spelled(), now.spelled())
+    == if now.thousandths < was.thousandths { ["a: decreased"] } else { [] }
+  expect moved(was.spelled(), Amount { ..was, shift: now.shift }.spelled()) == []
 }
