@@ -1,7 +1,7 @@
 // What the rules add up to, for someone whose data they protect. Each law is about one rule, at the
 // place that `keys` picks out. `Rules.check` only accepts a change that each rule `allows` at all
 // of its places. This file is only here for its proofs.
-import ./src/growth { is_empty }
+import ./src/growth { holds_nothing }
 import ./src/order { are_comparable, has_fallen }
 import ./src/path { field_at, item_at }
 import ./src/protection { Protection }
@@ -13,7 +13,7 @@ pub proof fn current_value_is_never_forbidden(
   proposed: Value,
   keys: [Key],
 ) {
-  require rule.path.value_at(stored, keys).is_same_as(rule.path.value_at(proposed, keys))
+  require rule.path.value_at(stored, keys).means(rule.path.value_at(proposed, keys))
 
   claim not rule.forbids(stored, proposed, keys)
 }
@@ -22,7 +22,7 @@ pub proof fn set_value_stays(rule: Protection, stored: Value, proposed: Value, k
   require rule.kind is :fixed | :write_once and rule.path.value_at(stored, keys) is not :unset
   require rule.allows(stored, proposed, keys)
 
-  claim rule.path.value_at(stored, keys) == rule.path.value_at(proposed, keys)
+  claim rule.path.value_at(stored, keys).means(rule.path.value_at(proposed, keys))
 }
 
 // This holds whatever `proposed` does to the fields in the condition.
@@ -30,7 +30,7 @@ pub proof fn update_cannot_unlock(rule: Protection, stored: Value, proposed: Val
   require rule.kind is :frozen_when(trigger) and trigger.is_true_of(stored, keys)
   require rule.allows(stored, proposed, keys)
 
-  claim rule.path.value_at(stored, keys) == rule.path.value_at(proposed, keys)
+  claim rule.path.value_at(stored, keys).means(rule.path.value_at(proposed, keys))
 }
 
 // However many updates are allowed, an increasing date or time never ends up earlier. This is the
@@ -57,7 +57,7 @@ spec fn is_guarding(rule: Protection, stored: Value, keys: [Key]) -> Bool {
   value = rule.path.value_at(stored, keys)
   value is not :unset and match rule.kind {
     :fixed | :write_once | :increasing => true
-    :append_only => not is_empty(value)
+    :append_only => not holds_nothing(value)
     :frozen_when(trigger) => trigger.is_true_of(stored, keys)
   }
 }

@@ -1,12 +1,16 @@
 // What it means for an append-only field to grow.
-import ./value { Value }
+import ./value { Value, keeps_all, starts_with }
 
 // Whether `after` has all that `before` does, unchanged and in its place, with anything new at the
 // end. An unset field counts as empty, so an empty one can be cleared.
 pub fn has_only_grown(before: Value, after: Value) -> Bool {
+  claim result == is_growth(before, after)
+
   // Nothing that was there is lost, moved or edited.
   claim if result and before is :list(was) {
-    every at, item in was { after is :list(now) and at < now.size and now[at] == item }
+    every at, item in was {
+      after is :list(now) and at < now.size and item.means(now[at])
+    }
   }
 
   claim if result and before is :text(was) and not was.is_empty() {
@@ -18,13 +22,13 @@ pub fn has_only_grown(before: Value, after: Value) -> Bool {
       after is :keyed(now)
         and was.order.is_prefix_of(now.order)
         and now.items.get(key) is some(kept)
-        and kept == item
+        and item.means(kept)
     }
   }
 
   claim if result and before is :object(was) {
     every name, member in was {
-      after is :object(now) and now.get(name) is some(kept) and kept == member
+      after is :object(now) and now.get(name) is some(kept) and member.means(kept)
     }
   }
 
@@ -32,7 +36,7 @@ pub fn has_only_grown(before: Value, after: Value) -> Bool {
     (_, :unset) => is_empty(before)
     (:unset, :text(_) | :list(_) | :keyed(_) | :object(_)) => true
     (:text(was), :text(now)) => now.starts_with(was)
-    (:list(was), :list(now)) => now.first_items(was.size) == was
+    (:list(was), :list(now)) => starts_with(now, was)
     (:keyed(was), :keyed(now)) =>
       now.order.first_items(was.order.size) == was.order and keeps_all(was.items, now.items)
     (:object(was), :object(now)) => keeps_all(was, now)
@@ -40,7 +44,7 @@ pub fn has_only_grown(before: Value, after: Value) -> Bool {
   }
 }
 
-pub fn is_empty(value: Value) -> Bool {
+fn is_empty(value: Value) -> Bool {
   match value {
     :unset => true
     :bool(_) | :number(_) => false
@@ -51,6 +55,25 @@ pub fn is_empty(value: Value) -> Bool {
   }
 }
 
-fn keeps_all(was: Map<Text, Value>, now: Map<Text, Value>) -> Bool {
-  was.all((name, value) => now.get(name) is some(kept) and kept == value)
+// The rule itself, which shares nothing with the code above.
+pub spec fn is_growth(before: Value, after: Value) -> Bool {
+  if after is :unset { return holds_nothing(before) }
+  match before {
+    :unset => after is not :bool(_) | :number(_)
+    :bool(_) | :number(_) => false
+    :text(was) => after is :text(now) and was.bytes.is_prefix_of(now.bytes)
+    :list(was) => after is :list(now)
+      and every at, item in was { at < now.size and item.means(now[at]) }
+    :keyed(was) => after is :keyed(now)
+      and was.order.is_prefix_of(now.order)
+      and every key, item in was.items { now.items.get(key) is some(kept) and item.means(kept) }
+    :object(was) => after is :object(now)
+      and every name, member in was { now.get(name) is some(kept) and member.means(kept) }
+  }
+}
+
+pub spec fn holds_nothing(value: Value) -> Bool {
+  value is :unset | :text("") | :list([])
+    or (value is :keyed(list) and list.items.size == 0)
+    or (value is :object(members) and members.size == 0)
 }

@@ -73,4 +73,4 @@ fn replaced(stored: Tree, sent: Tree) -> Tree {
   if is_same(stored, sent) { stored } else { sent }
 }
 
-fn is_same(a: Tree, b: Tree) -> Bool { Value.of(a) == Value.of(b) }
+fn is_same(a: Tree, b: Tree) -> Bool { Value.of(a).is_same_as(Value.of(b)) }

@@ -1,5 +1,5 @@
 // Decides which changes are forbidden.
-import ./growth { has_only_grown }
+import ./growth { has_only_grown, is_growth }
 import ./order { are_comparable, has_fallen, has_order, is_at_most }
 import ./path { Path, item_at }
 import ./trigger { Trigger }
@@ -92,7 +92,7 @@ fn places_in_either(path: Path, stored: Value, proposed: Value) -> List<List<Key
   claim every keys in result { keys.size == path.lists.size }
   claim every keys: List<Key> {
     if keys.size == path.lists.size
-        and not path.value_at(stored, keys).is_same_as(path.value_at(proposed, keys)) {
+        and not path.value_at(stored, keys).means(path.value_at(proposed, keys)) {
       result.has(keys)
     }
   }
@@ -106,7 +106,7 @@ fn places_in_either(path: Path, stored: Value, proposed: Value) -> List<List<Key
 pub spec fn Protection.allows(self, stored: Value, proposed: Value, keys: [Key]) -> Bool {
   before = @path.value_at(stored, keys)
   after = @path.value_at(proposed, keys)
-  before.is_same_as(after) or match @kind {
+  before.means(after) or match @kind {
     :fixed => item_at(stored, @path.lists, keys) is none
     :write_once => before is :unset
     :increasing => if before is :unset {
@@ -114,7 +114,7 @@ pub spec fn Protection.allows(self, stored: Value, proposed: Value, keys: [Key])
     } else {
       are_comparable(before, after) and not has_fallen(before, after)
     }
-    :append_only => has_only_grown(before, after)
+    :append_only => is_growth(before, after)
     :frozen_when(trigger) => not trigger.is_true_of(stored, keys)
   }
 }

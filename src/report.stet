@@ -72,7 +72,7 @@ fn differences(path: Str, before: Value, after: Value, may_append: Bool = false)
     return changes
   }
 
-  if before == after { [] } else { [whole_change(path, before, after)] }
+  if before.is_same_as(after) { [] } else { [whole_change(path, before, after)] }
 }
 
 fn names_in(was: Map<Text, Value>, now: Map<Text, Value>, may_append: Bool) -> List<Text> {

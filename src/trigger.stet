@@ -26,7 +26,7 @@ pub fn Trigger.holds(self, stored: Value, keys: [Key]) -> Bool {
 fn is_among(values: [Value], path: Path, stored: Value, keys: [Key]) -> Bool? {
   claim (result is none) == (item_at(stored, path.lists, keys) is none)
   claim if result is some(answer) {
-    answer == any value in values { value.is_same_as(path.value_at(stored, keys)) }
+    answer == any value in values { value.means(path.value_at(stored, keys)) }
   }
 
   if path.item_in(stored, keys) is none { return none }
@@ -37,9 +37,9 @@ fn is_among(values: [Value], path: Path, stored: Value, keys: [Key]) -> Bool? {
 pub spec fn Trigger.is_true_of(self, record: Value, keys: [Key]) -> Bool {
   match self {
     :one_of(path, values) => item_at(record, path.lists, keys) is not none
-      and any value in values { value.is_same_as(path.value_at(record, keys)) }
+      and any value in values { value.means(path.value_at(record, keys)) }
     :none_of(path, values) => item_at(record, path.lists, keys) is not none
-      and every value in values { not value.is_same_as(path.value_at(record, keys)) }
+      and every value in values { not value.means(path.value_at(record, keys)) }
     :all_of(triggers) => every trigger in triggers { trigger.is_true_of(record, keys) }
     :any_of(triggers) => any trigger in triggers { trigger.is_true_of(record, keys) }
   }

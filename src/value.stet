@@ -61,9 +61,52 @@ pub fn Value.tree(self) -> Tree {
   }
 }
 
-// The prover can't tell that `==` on this type gives the same answer twice, but it knows that a
-// call of a function does. So code and claims that have to agree both call this.
-pub fn Value.is_same_as(self, other: Value) -> Bool { self == other }
+// Use this in place of `==`, which the prover can't follow for a type that holds a Map of itself.
+pub fn Value.is_same_as(self, other: Value) -> Bool {
+  claim result == @means(other)
+
+  match (self, other) {
+    (:unset, :unset) => true
+    (:bool(a), :bool(b)) => a == b
+    (:number(a), :number(b)) => a == b
+    (:text(a), :text(b)) => a == b
+    (:list(a), :list(b)) => a.size == b.size and starts_with(b, a)
+    (:object(a), :object(b)) => has_same_members(a, b)
+    (:keyed(a), :keyed(b)) => a.order == b.order and has_same_members(a.items, b.items)
+    else => false
+  }
+}
+
+pub fn starts_with(items: [Value], start: [Value]) -> Bool {
+  claim result == (start.size <= items.size and every at, item in start { item.means(items[at]) })
+
+  if start.size > items.size { return false }
+  for at, item in start {
+    if not item.is_same_as(items[at]) { return false }
+  }
+
+  true
+}
+
+pub fn keeps_all(was: Map<Text, Value>, now: Map<Text, Value>) -> Bool {
+  claim result == every name, member in was { now.get(name) is some(kept) and member.means(kept) }
+
+  for name, member in was {
+    if not member.is_same_as(now.get(name) else return false) { return false }
+  }
+
+  true
+}
+
+fn has_same_members(a: Map<Text, Value>, b: Map<Text, Value>) -> Bool {
+  claim result
+    == ((every name, member in a { b.get(name) is some(kept) and member.means(kept) })
+      and every name, _ in b { a.has(name) })
+
+  proof if every name, _ in a { b.has(name) } { pigeonhole(a.keys(), name => name, b.keys()) }
+  proof if every name, _ in b { a.has(name) } { pigeonhole(b.keys(), name => name, a.keys()) }
+  a.size == b.size and keeps_all(a, b)
+}
 
 // Only an object has fields, so all of them are unset once their parent is gone.
 pub fn Value.field(self, name: Str) -> read Value {
@@ -77,4 +120,38 @@ pub fn Value.item(self, key: Key) -> read Value? {
   from self
 
   if self is :keyed(list) { list.items.get(key) } else { none }
+}
+
+// When two values are the same, for claims.
+pub spec fn Value.means(self, other: Value) -> Bool {
+  match self {
+    :unset => other is :unset
+    :bool(a) => other is :bool(b) and a == b
+    :number(a) => other is :number(b) and a == b
+    :text(a) => other is :text(b) and a == b
+    :list(a) => other is :list(b) and a.size == b.size and every at, item in a { item.means(b[at]) }
+    :object(a) => other is :object(b)
+      and (every name, member in a { b.get(name) is some(kept) and member.means(kept) })
+      and every name, _ in b { a.has(name) }
+    :keyed(a) => other is :keyed(b)
+      and a.order == b.order
+      and (every key, item in a.items { b.items.get(key) is some(kept) and item.means(kept) })
+      and every key, _ in b.items { a.items.has(key) }
+  }
+}
+
+pub proof fn means_itself(value: Value) {
+  claim value.means(value)
+
+  if value is :list(items) {
+    prove every item in items { item.means(item) } by { means_itself(item) }
+  }
+
+  if value is :object(members) {
+    prove every _, member in members { member.means(member) } by { means_itself(member) }
+  }
+
+  if value is :keyed(list) {
+    prove every _, item in list.items { item.means(item) } by { means_itself(item) }
+  }
 }

@@ -24,3 +24,8 @@ test "a value is the same after a trip through JSON" (sample: json.Sample) {
   original = Value.of(sample.tree())
   expect Value.of(original.tree()) == original
 }
+
+test "is_same_as agrees with ==" (a: json.Sample, b: json.Sample) {
+  (first, second) = (Value.of(a.tree()), Value.of(b.tree()))
+  expect first.is_same_as(second) == (first == second) and first.is_same_as(first)
+}
