@@ -131,6 +131,14 @@ pub fn Rules.check(self, stored: Tree, proposed: Tree) fails Forbidden | Misshap
       and (if was.misfits.is_empty() and now.misfits.is_empty() and is_allowed { succeeds })
   }
 
+  // A refusal lists each forbidden change with its reason, and nothing else.
+  claim if fails Forbidden(refusal) {
+    not refusal.violations.is_empty()
+      and if @read(stored, :stored) returns was and @read(proposed, :proposed) returns now {
+        report.lists_exactly(refusal.violations, @protections, was.value, now.value)
+      }
+  }
+
   before = @read(stored, :stored)
   after = @read(proposed, :proposed)
   refuse_changed_misfits(after, :proposed, before)

@@ -23,6 +23,7 @@ pub table Reason | message: Str {
 // Says why the place with these keys can't change in this way, or returns none if it can.
 fn Protection.objection(self, stored: Value, proposed: Value, keys: [Key]) -> Reason? {
   claim (result is none) == @allows(stored, proposed, keys)
+  claim if result is some(reason) { reason == @reason_at(stored, proposed, keys) }
 
   before = @path.value_in(stored, keys)
   after = @path.value_in(proposed, keys)
@@ -58,7 +59,11 @@ pub fn find_breaches(protections: [Protection], stored: Value, proposed: Value) 
   from protections
 
   // It finds each place where a change is forbidden, and no others.
-  claim every breach in result { breach.protection.forbids(stored, proposed, breach.keys) }
+  claim every breach in result { breach.is_real(stored, proposed) }
+  claim every breach in result {
+    any protection in protections { identical(breach.protection, protection) }
+  }
+
   claim every protection in protections { protection.has_all_in(result, stored, proposed) }
   claim result.is_empty() == all_allow(protections, stored, proposed)
 
@@ -71,7 +76,7 @@ pub fn find_breaches(protections: [Protection], stored: Value, proposed: Value) 
 fn Protection.breaches(self, stored: Value, proposed: Value) -> List<Breach> {
   from self
   claim every breach in result {
-    identical(breach.protection, self) and @forbids(stored, proposed, breach.keys)
+    identical(breach.protection, self) and breach.is_real(stored, proposed)
   }
 
   claim @has_all_in(result, stored, proposed)
@@ -121,6 +126,25 @@ pub spec fn Protection.allows(self, stored: Value, proposed: Value, keys: [Key])
 
 pub spec fn Protection.forbids(self, stored: Value, proposed: Value, keys: [Key]) -> Bool {
   keys.size == @path.lists.size and not @allows(stored, proposed, keys)
+}
+
+// The reason that's given if the change at this place is forbidden.
+pub spec fn Protection.reason_at(self, stored: Value, proposed: Value, keys: [Key]) -> Reason {
+  after = @path.value_at(proposed, keys)
+  match @kind {
+    :fixed => :fixed
+    :write_once => :already_set
+    :increasing if after is :unset => :cleared
+    :increasing if has_fallen(@path.value_at(stored, keys), after) => :decreased
+    :increasing => :not_comparable
+    :append_only => :not_appended
+    :frozen_when(_) => :frozen
+  }
+}
+
+pub spec fn Breach.is_real(self, stored: Value, proposed: Value) -> Bool {
+  @protection.forbids(stored, proposed, @keys)
+    and @reason == @protection.reason_at(stored, proposed, @keys)
 }
 
 pub spec fn all_allow(protections: [Protection], stored: Value, proposed: Value) -> Bool {

@@ -1,8 +1,8 @@
 // Describes forbidden changes to whoever asked for them.
 import json { Json, Tree }
-import ./path { item_address, member_address }
-import ./protection { Breach, Reason }
-import ./value { Key, KeyedList, Value }
+import ./changes { Change, differences, differs_at, has_path, whole_change }
+import ./protection { Breach, Protection, Reason }
+import ./value { Key, Value }
 
 // One forbidden change, at `path`. `protected` is the field that the rule is on, which is the same
 // or a parent of it. `before` and `after` are null where the field is unset.
@@ -18,15 +18,46 @@ pub Violation is Shown {
   }
 }
 
+// A violation's path and reason.
+type Entry = (Text, Reason)
+
 // A change that several rules forbid for the same reason is listed once.
 pub fn describe(breaches: [Breach], stored: Value, proposed: Value) -> List<Violation> {
-  var violations = List<Violation>(), seen = Set<(Text, Reason)>()
-  for breach in breaches {
+  proved require every breach in breaches { breach.is_real(stored, proposed) }
+
+  claim result.is_empty() == breaches.is_empty()
+  claim every entry: Entry {
+    lists(result, entry) == any breach in breaches { calls_for(breach, entry, stored, proposed) }
+  }
+
+  var violations = List<Violation>(), seen = Set<Entry>()
+  for at, breach in breaches {
+    invariant violations.is_empty() == (at == 0)
+    invariant every entry: Entry { seen.has(entry) == lists(violations, entry) }
+    invariant every entry: Entry {
+      seen.has(entry) == any done in breaches[..at] { calls_for(done, entry, stored, proposed) }
+    }
+
     Breach { protection, keys, reason } = breach
     protected = protection.path.address(keys)
     before = protection.path.value_in(stored, keys)
     after = protection.path.value_in(proposed, keys)
-    for change in take forbidden_changes(reason, protected, before, after) {
+    changes = forbidden_changes(reason, protected, before, after)
+    spec all = changes
+    spec earlier = seen
+    prove not all.is_empty()
+    prove every path: Text {
+      has_path(all, path) == is_changed_at(path, protection, keys, stored, proposed)
+    }
+
+    for index, change in take changes {
+      invariant violations.is_empty() == (at == 0 and index == 0)
+      invariant every entry: Entry { seen.has(entry) == lists(violations, entry) }
+      invariant every entry: Entry {
+        seen.has(entry)
+          == (earlier.has(entry) or (entry.1 == reason and has_path(all[..index], entry.0)))
+      }
+
       Change { path, was, now } = take change
       if seen.add((path, reason)) {
         violations.push(Violation { path, protected, reason, before: was, after: now })
@@ -37,12 +68,6 @@ pub fn describe(breaches: [Breach], stored: Value, proposed: Value) -> List<Viol
   violations
 }
 
-data Change { path: Text, was: Tree, now: Tree }
-
-fn whole_change(path: Str, before: Value, after: Value) -> Change {
-  Change { path, was: before.tree(), now: after.tree() }
-}
-
 fn forbidden_changes(reason: Reason, path: Str, before: Value, after: Value) -> List<Change> {
   match reason {
     :fixed | :already_set | :frozen => differences(path, before, after)
@@ -51,38 +76,47 @@ fn forbidden_changes(reason: Reason, path: Str, before: Value, after: Value) -> 
   }
 }
 
-const unset: Value = :unset
-
-// Goes as deep as both values are objects or keyed lists. With `may_append`, it leaves out what's
-// added at the top level.
-fn differences(path: Str, before: Value, after: Value, may_append: Bool = false) -> List<Change> {
-  if before is :object(was) and after is :object(now) {
-    return names_in(was, now, may_append).flat_map(name => {
-      // allow(may-not-terminate): each call goes one level down into two Values.
-      differences(member_address(path, name), before.field(name), after.field(name))
-    })
+// Whether the violations are all of the changes that the rules forbid, and no others.
+pub spec fn lists_exactly(
+  violations: [Violation],
+  rules: [Protection],
+  stored: Value,
+  proposed: Value,
+) -> Bool {
+  every entry: Entry {
+    lists(violations, entry) == any rule in rules {
+      any keys: List<Key> {
+        rule.forbids(stored, proposed, keys)
+          and is_changed_at(entry.0, rule, keys, stored, proposed)
+          and entry.1 == rule.reason_at(stored, proposed, keys)
+      }
+    }
   }
-
-  if before is :keyed(was) and after is :keyed(now) {
-    var changes = names_in(was.items, now.items, may_append).flat_map(key => {
-      differences(item_address(path, key), before.item(key) else unset, after.item(key) else unset)
-    })
-
-    if is_reordered(was, now, may_append) { changes.push(whole_change(path, before, after)) }
-    return changes
-  }
-
-  if before.is_same_as(after) { [] } else { [whole_change(path, before, after)] }
 }
 
-fn names_in(was: Map<Text, Value>, now: Map<Text, Value>, may_append: Bool) -> List<Text> {
-  if may_append { was.keys() } else { was.keys() + now.keys().filter(name => not was.has(name)) }
+spec fn lists(violations: [Violation], entry: Entry) -> Bool {
+  any violation in violations { violation.path == entry.0 and violation.reason == entry.1 }
 }
 
-// Whether the items that stay have changed places, or a new one was put before them when it could
-// only be appended.
-fn is_reordered(was: KeyedList, now: KeyedList, may_append: Bool) -> Bool {
-  kept = was.order.filter(key => now.items.has(key))
-  if may_append { return now.order.first_items(kept.size) != kept }
-  now.order.filter(key => was.items.has(key)) != kept
+spec fn calls_for(breach: Breach, entry: Entry, stored: Value, proposed: Value) -> Bool {
+  is_changed_at(entry.0, breach.protection, breach.keys, stored, proposed)
+    and entry.1 == breach.reason
+}
+
+// Whether `target` is the address of a change that a rule objects to, if it's broken at `keys`.
+spec fn is_changed_at(
+  target: Str,
+  rule: Protection,
+  keys: [Key],
+  stored: Value,
+  proposed: Value,
+) -> Bool {
+  before = rule.path.value_at(stored, keys)
+  after = rule.path.value_at(proposed, keys)
+  keys.size == rule.path.lists.size
+    and if rule.kind is :increasing {
+      target == rule.path.address(keys)
+    } else {
+      differs_at(target, rule.path.address(keys), before, after, rule.kind is :append_only)
+    }
 }

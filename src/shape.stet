@@ -102,12 +102,12 @@ fn Shape.read_part(self, tree: Tree, address: Str, edit misfits: Map<Text, Misfi
       return misfit(tree, address, problem, edit misfits)
     }
 
-    var list = KeyedList { order: positions.keys(), items: Map() }
+    var by_key = Map<Key, Value>()
     for key, at in positions {
-      list.items[key] = @read_fields(items[at], item_address(address, key), edit misfits)
+      by_key[key] = @read_fields(items[at], item_address(address, key), edit misfits)
     }
 
-    return :keyed(list)
+    return :keyed(KeyedList.of(by_key))
   }
 
   // A rule on "a.b" would say nothing about the items of a list at "a", and nobody would notice.

@@ -19,8 +19,13 @@ pub type Value =
 // Identifies an item of a keyed list, and is written as it's shown in a path, such as sku="A7".
 pub type Key = Text
 
-// `order` is there for `==`, which ignores the order of a Map.
-pub data KeyedList { order: List<Key>, items: Map<Key, Value> }
+// `order` is there for comparing, since the order of a Map is ignored.
+pub type KeyedList { pub readonly order: List<Key>, pub readonly items: Map<Key, Value> }
+  claim @order == @items.keys()
+
+pub fn KeyedList.of(take items: Map<Key, Value>) -> KeyedList {
+  KeyedList { order: items.keys(), items }
+}
 
 const unset: Value = :unset
 
