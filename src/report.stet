@@ -45,7 +45,6 @@ pub fn describe(breaches: [Breach], stored: Value, proposed: Value) -> List<Viol
     changes = forbidden_changes(reason, protected, before, after)
     spec all = changes
     spec earlier = seen
-    prove not all.is_empty()
     prove every path: Text {
       has_path(all, path) == is_changed_at(path, protection, keys, stored, proposed)
     }

@@ -1,7 +1,7 @@
 // Where the rules expect objects and keyed lists, and the reading of a record in that light.
 import json { Tree }
 import ./path { Path, field_address, item_address, shortened }
-import ./value { Key, KeyedList, Value, normalized }
+import ./value { Key, KeyedList, Value, has_names_of, member_of, normalized }
 
 // With a `key`, this is a list whose items have these fields. Otherwise it's an object that has
 // them, or anything at all if there are none.
@@ -53,17 +53,27 @@ fn Shape.crosses_list(self, names: [Text]) -> Bool {
 // Why the rules can't see inside a value. An item's position is counted from 0.
 pub type ShapeProblem = not_an_object | not_a_list | missing_key(Size) | repeated_key(Size)
 
-// Returns each item's position by its key, which has to be a string or a number.
+// Returns none unless the item has a string or a number as its key.
+pub fn key_of(item: Tree, key_field: Str) -> Key? {
+  spelling = match try item.get(key_field) {
+    :text(text) => json.quote(text)
+    :number(number) => normalized(number).source
+    :null | :bool(_) | :list(_) | :object(_) => return none
+  }
+
+  "{key_field}={shortened(spelling)}"
+}
+
+// Returns each item's position by its key.
 pub fn index_by_key(items: [Tree], key_field: Str) -> Map<Key, Size> fails ShapeProblem {
+  claim succeeds == can_pair(items, key_field)
+  claim if succeeds { is_index_of(result, items, key_field) }
+
   var positions = Map<Key, Size>()
   for at, item in items {
-    spelling = match item.get(key_field) else fail :missing_key(at) {
-      :text(text) => json.quote(text)
-      :number(number) => normalized(number).source
-      :null | :bool(_) | :list(_) | :object(_) => fail :missing_key(at)
-    }
+    invariant is_index_of(positions, items[..at], key_field)
 
-    key = "{key_field}={shortened(spelling)}"
+    key = key_of(item, key_field) else fail :missing_key(at)
     if positions.put(key, at) is not none { fail :repeated_key(at) }
   }
 
@@ -76,6 +86,10 @@ pub data Misfit { problem: ShapeProblem, value: Value }
 pub data Reading { value: Value, misfits: Map<Text, Misfit> }
 
 pub fn Shape.read(self, record: Tree) -> Reading {
+  claim if succeeds {
+    @reads(record, result.value) and result.misfits.is_empty() == @fits(record)
+  }
+
   var misfits = Map<Text, Misfit>()
   value = @read_part(record, "", edit misfits)
   Reading { value, misfits }
@@ -94,6 +108,11 @@ pub fn Shape.read_at(self, path: Path, tree: Tree) -> Value {
 }
 
 fn Shape.read_part(self, tree: Tree, address: Str, edit misfits: Map<Text, Misfit>) -> Value {
+  claim if succeeds { @reads(tree, result) }
+  claim if succeeds {
+    misfits.is_empty() == ((old misfits).is_empty() and @fits(tree))
+  }
+
   if tree is :null { return :unset }
 
   if @key is some(key_field) {
@@ -104,6 +123,14 @@ fn Shape.read_part(self, tree: Tree, address: Str, edit misfits: Map<Text, Misfi
 
     var by_key = Map<Key, Value>()
     for key, at in positions {
+      spec done = by_key.size
+
+      invariant done + _rest.size() == positions.size
+      invariant by_key.keys() == positions.keys()[..done]
+      invariant every i in 0..done { @reads_fields(items[i], by_key.entry_list()[i].value) }
+      invariant misfits.is_empty()
+        == ((old misfits).is_empty() and every i in 0..done { @fits_fields(items[i]) })
+
       by_key[key] = @read_fields(items[at], item_address(address, key), edit misfits)
     }
 
@@ -119,11 +146,30 @@ fn Shape.read_part(self, tree: Tree, address: Str, edit misfits: Map<Text, Misfi
 }
 
 fn Shape.read_fields(self, tree: Tree, address: Str, edit misfits: Map<Text, Misfit>) -> Value {
+  claim if succeeds {
+    if tree is :object(_) { @reads_fields(tree, result) } else { result.is_read_from(tree) }
+  }
+
+  claim if succeeds {
+    misfits.is_empty() == ((old misfits).is_empty() and @fits_fields(tree))
+  }
+
   :object(fields) = tree else return Value.of(tree)
 
   var members = Map<Text, Value>()
   for at, name in fields.names {
+    invariant every other: Text {
+      members.has(other) == (fields.names[..at].has(other) and member_of(tree, other) is not :null)
+    }
+
+    invariant every other, value in members { @reads_member(other, member_of(tree, other), value) }
+    invariant misfits.is_empty()
+      == ((old misfits).is_empty() and every other, shape in @fields {
+        not fields.names[..at].has(other) or shape.fits(member_of(tree, other))
+      })
+
     member = fields.values[at]
+    prove identical(member_of(tree, name), member)
     if member is :null { continue }
     members[name] = if @fields.get(name) is some(shape) {
       shape.read_part(member, field_address(address, name), edit misfits)
@@ -144,4 +190,63 @@ fn misfit(
   value = Value.of(tree)
   misfits[address] = Misfit { problem, value }
   value
+}
+
+// What reading a record gives, for claims.
+
+// Whether each item has a key, and no two have the same one.
+pub spec fn can_pair(items: [Tree], key_field: Str) -> Bool {
+  every at, item in items {
+    key_of(item, key_field) is not none
+      and every earlier in 0..at { key_of(items[earlier], key_field) != key_of(item, key_field) }
+  }
+}
+
+pub spec fn is_index_of(positions: Map<Key, Size>, items: [Tree], key_field: Str) -> Bool {
+  positions.size == items.size and every at, entry in positions.entry_list() {
+    entry.value == at and key_of(items[at], key_field) == entry.key
+  }
+}
+
+// Whether `value` has just what the JSON has, with each keyed list's items under their own keys.
+pub spec fn Shape.reads(self, tree: Tree, value: Value) -> Bool {
+  if @key is some(key_field) and tree is :list(items) and can_pair(items, key_field) {
+    value is :keyed(list)
+      and list.items.size == items.size
+      and every at, entry in list.items.entry_list() {
+        key_of(items[at], key_field) == entry.key and @reads_fields(items[at], entry.value)
+      }
+  } else if @key is none and tree is :object(_) {
+    @reads_fields(tree, value)
+  } else {
+    value.is_read_from(tree)
+  }
+}
+
+pub spec fn Shape.reads_fields(self, tree: Tree, value: Value) -> Bool {
+  value is :object(members)
+    and has_names_of(members, tree)
+    and every name, member in members { @reads_member(name, member_of(tree, name), member) }
+}
+
+pub spec fn Shape.reads_member(self, name: Text, tree: Tree, value: Value) -> Bool {
+  if @fields.get(name) is some(shape) { shape.reads(tree, value) } else { value.is_read_from(tree) }
+}
+
+// Whether no part of the JSON is misshapen.
+pub spec fn Shape.fits(self, tree: Tree) -> Bool {
+  if @key is some(key_field) {
+    tree is :null
+      or (tree is :list(items)
+        and can_pair(items, key_field)
+        and every item in items { @fits_fields(item) })
+  } else if tree is :list(items) {
+    items.is_empty() or @fields.is_empty()
+  } else {
+    @fits_fields(tree)
+  }
+}
+
+spec fn Shape.fits_fields(self, tree: Tree) -> Bool {
+  tree is not :object(_) or every name, shape in @fields { shape.fits(member_of(tree, name)) }
 }

@@ -31,6 +31,7 @@ const unset: Value = :unset
 
 pub fn Value.of(tree: Tree) -> Value {
   max_depth max_levels
+  claim if succeeds { result.is_read_from(tree) }
 
   match tree {
     :null => :unset
@@ -41,6 +42,13 @@ pub fn Value.of(tree: Tree) -> Value {
     :object(fields) => {
       var members = Map<Text, Value>()
       for at, name in fields.names {
+        invariant every other: Text {
+          members.has(other)
+            == (fields.names[..at].has(other) and member_of(tree, other) is not :null)
+        }
+
+        invariant every other, member in members { member.is_read_from(member_of(tree, other)) }
+
         if fields.values[at] is not :null { members[name] = Value.of(fields.values[at]) }
       }
 
@@ -125,6 +133,30 @@ pub fn Value.item(self, key: Key) -> read Value? {
   from self
 
   if self is :keyed(list) { list.items.get(key) } else { none }
+}
+
+// A member of an object, which is null if it's missing or this isn't an object.
+pub spec fn member_of(tree: Tree, name: Str) -> Tree { tree.member_named(name) else :null }
+
+// Whether this has just what the JSON has, with no list taken as keyed.
+pub spec fn Value.is_read_from(self, tree: Tree) -> Bool {
+  match self {
+    :unset => tree is :null
+    :bool(a) => tree is :bool(b) and a == b
+    :number(a) => tree is :number(b) and a == normalized(b)
+    :text(a) => tree is :text(b) and a == b
+    :list(a) => tree is :list(b)
+      and a.size == b.size
+      and every at, item in a { item.is_read_from(b[at]) }
+    :object(members) => has_names_of(members, tree)
+      and every name, member in members { member.is_read_from(member_of(tree, name)) }
+    :keyed(_) => false
+  }
+}
+
+pub spec fn has_names_of(members: Map<Text, Value>, tree: Tree) -> Bool {
+  tree is :object(_)
+    and every name: Text { members.has(name) == (member_of(tree, name) is not :null) }
 }
 
 // When two values are the same, for claims.
