@@ -6,7 +6,7 @@ part conditions, declaring
 
 import format
 import json { Json, RawJson, Tree }
-import ./src/merge { merged }
+import ./src/merge { is_merge, merged }
 import ./src/path { Path }
 import ./src/protection { Kind, Protection, all_allow, find_breaches }
 import ./src/report
@@ -82,7 +82,18 @@ pub type Rules { shape: Shape, protections: List<Protection> }
 // list is sent with all the items that it should have, each with its key and any fields that
 // change.
 pub fn Rules.apply(self, stored: Tree, update: Tree) -> Tree fails Forbidden | Misshapen | TooDeep {
+  claim if succeeds { is_merge(result, stored, update, @shape) }
   claim if succeeds { @check(stored, result) succeeds }
+
+  // It accepts and refuses just what `check` does, given the record that the update asks for.
+  claim if merged(stored, update, @shape) returns asked {
+    (if @check(stored, asked) succeeds { succeeds and identical(result, asked) })
+      and (if fails Forbidden(refusal) {
+        @check(stored, asked) fails Forbidden(same) and identical(same, refusal)
+      })
+  }
+
+  claim if merged(stored, update, @shape) fails _ { fails TooDeep {} }
 
   proposed = merged(stored, update, @shape)
   @check(stored, proposed)

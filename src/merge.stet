@@ -1,13 +1,14 @@
 // Works out the record that a partial update asks for, without looking at what's forbidden.
-import json { Tree }
-import ./shape { Shape, index_by_key }
-import ./value { Value, max_levels }
+import json { Tree, last_value_of }
+import ./shape { Shape, can_pair, index_by_key, key_of }
+import ./value { Value, is_alike, is_like_itself, max_levels, member_of, same_if_alike }
 
 const unset: Tree = :null
 
 // Returns what `stored` becomes when `sent` is sent for it. Null stands for an unset value.
 pub fn merged(stored: Tree, sent: Tree, shape: Shape) -> Tree {
   max_depth max_levels
+  claim if succeeds { is_merge(result, stored, sent, shape) }
 
   if sent is :list(items) and merged_items(stored, items, shape) is some(list) {
     return :list(list)
@@ -18,6 +19,14 @@ pub fn merged(stored: Tree, sent: Tree, shape: Shape) -> Tree {
   var members = List<(Str, Tree)>()
   if stored is :object(fields) {
     for at, name in fields.names {
+      invariant every other: Text {
+        if fields.names[..at].has(other) {
+          is_merged_member(last_value_of(members, other), other, stored, sent, shape)
+        } else {
+          last_value_of(members, other) is none
+        }
+      }
+
       before = fields.values[at]
       if sent.get(name) is some(value) {
         after = merged(before, value, shape.field(name))
@@ -30,6 +39,14 @@ pub fn merged(stored: Tree, sent: Tree, shape: Shape) -> Tree {
   }
 
   for at, name in sent_fields.names {
+    invariant every other: Text {
+      if stored.member_named(other) is not none or sent_fields.names[..at].has(other) {
+        is_merged_member(last_value_of(members, other), other, stored, sent, shape)
+      } else {
+        last_value_of(members, other) is none
+      }
+    }
+
     if stored.get(name) is not none { continue }
     after = merged(unset, sent_fields.values[at], shape.field(name))
     if after is not :null { members.push((name, after)) }
@@ -46,6 +63,9 @@ pub fn merged(stored: Tree, sent: Tree, shape: Shape) -> Tree {
 // Merges each item with the stored one that has its key. Returns none if the list isn't keyed, or
 // if its items can't be paired, which checking the result will then report.
 fn merged_items(stored: Tree, sent: [Tree], shape: Shape) -> List<Tree>? {
+  claim if succeeds { (result is not none) == is_paired(stored, sent, shape) }
+  claim if succeeds and result is some(items) { are_merged_items(items, stored, sent, shape) }
+
   key_field = try shape.key
   stored_items: [Tree] = match stored {
     :list(items) => items
@@ -55,22 +75,99 @@ fn merged_items(stored: Tree, sent: [Tree], shape: Shape) -> List<Tree>? {
 
   stored_positions = index_by_key(stored_items, key_field) catch _ { return none }
   sent_positions = index_by_key(sent, key_field) catch _ { return none }
-  sent_positions.map((key, at) => {
+  var items = List<Tree>()
+  for key, at in sent_positions {
+    invariant items.size + _rest.size() == sent.size
+    invariant every i, item in items {
+      is_merge(item, item_with(stored, key_field, key_of(sent[i], key_field)), sent[i], shape)
+    }
+
     before = if stored_positions.get(key) is some(from) { stored_items[from] } else { unset }
-    merged(before, sent[at], shape)
-  })
+    prove at == items.size and key_of(sent[at], key_field) == key
+    prove identical(before, item_with(stored, key_field, key))
+    items.push(merged(before, sent[at], shape))
+  }
+
+  items
 }
 
 // A value that's sent again keeps its stored spelling, so a fixed 1 can't be turned into 1.0, which
 // many programs won't read as an integer. So does each item that stays in its place in a list.
 fn replaced(stored: Tree, sent: Tree) -> Tree {
+  claim if succeeds {
+    is_alike(result, sent) and if is_alike(stored, sent) { result == stored }
+  }
+
+  proof is_like_itself(sent)
   if stored is :list(before) and sent is :list(after) {
-    return :list(List.filled_by(after.size, at => {
-      if before.get(at) is some(item) and is_same(item, after[at]) { item } else { after[at] }
-    }))
+    var items = List<Tree>()
+    for at, item in after {
+      items.push(if before.get(at) is some(kept) and is_same(kept, item) { kept } else { item })
+    }
+
+    return :list(items)
   }
 
   if is_same(stored, sent) { stored } else { sent }
 }
 
-fn is_same(a: Tree, b: Tree) -> Bool { Value.of(a).is_same_as(Value.of(b)) }
+fn is_same(a: Tree, b: Tree) -> Bool {
+  claim if succeeds { result == is_alike(a, b) }
+
+  (first, second) = (Value.of(a), Value.of(b))
+  proof same_if_alike(a, first, b, second)
+  first.is_same_as(second)
+}
+
+// What an update means, for claims.
+
+// Whether `after` is what `stored` becomes when `sent` is sent for it.
+pub spec fn is_merge(after: Tree, stored: Tree, sent: Tree, shape: Shape) -> Bool {
+  decreases (sent.weight(), 1)
+
+  if sent is :list(items) and is_paired(stored, items, shape) {
+    after is :list(now) and are_merged_items(now, stored, items, shape)
+  } else if sent is :object(fields) {
+    (after is :object(_) or (after == stored and fields.names.size > 0)) and every name: Text {
+      is_merged_member(after.member_named(name), name, stored, sent, shape)
+    }
+  } else {
+    is_alike(after, sent) and if is_alike(stored, sent) { after == stored }
+  }
+}
+
+// A member that isn't sent stays exactly as it is.
+pub spec fn is_merged_member(
+  after: Tree?,
+  name: Text,
+  stored: Tree,
+  sent: Tree,
+  shape: Shape,
+) -> Bool {
+  decreases (sent.weight(), 0)
+
+  value = sent.member_named(name) else return after == stored.member_named(name)
+  is_merge(after else :null, member_of(stored, name), value, shape.field(name))
+}
+
+// A keyed list has the items that are sent, in that order, each merged with the stored one that has
+// its key, or with nothing if there's none.
+pub spec fn are_merged_items(after: [Tree], stored: Tree, sent: [Tree], shape: Shape) -> Bool {
+  decreases (2 + sent.sum(item => item.weight()), 0)
+
+  shape.key is some(key_field) and after.size == sent.size and every at, item in sent {
+    is_merge(after[at], item_with(stored, key_field, key_of(item, key_field)), item, shape)
+  }
+}
+
+pub spec fn is_paired(stored: Tree, sent: [Tree], shape: Shape) -> Bool {
+  shape.key is some(key_field)
+    and can_pair(sent, key_field)
+    and (stored is :null or (stored is :list(items) and can_pair(items, key_field)))
+}
+
+// The item of a list that has this key, or else null.
+pub spec fn item_with(list: Tree, key_field: Str, key: Text?) -> Tree {
+  :list(items) = list else return :null
+  items.first_where(item => key_of(item, key_field) == key) else :null
+}

@@ -192,3 +192,60 @@ pub proof fn means_itself(value: Value) {
     prove every _, item in list.items { item.means(item) } by { means_itself(item) }
   }
 }
+
+// Whether two pieces of JSON have the same value, however they're written.
+pub spec fn is_alike(a: Tree, b: Tree) -> Bool {
+  decreases a.weight()
+
+  match a {
+    :null | :bool(_) | :text(_) => a == b
+    :number(first) => b is :number(second) and normalized(first) == normalized(second)
+    :list(first) => b is :list(second)
+      and first.size == second.size
+      and every at, item in first { is_alike(item, second[at]) }
+    :object(_) => b is :object(_)
+      and every name: Text { is_alike(member_of(a, name), member_of(b, name)) }
+  }
+}
+
+pub proof fn same_if_alike(a: Tree, first: Value, b: Tree, second: Value) {
+  require first.is_read_from(a) and second.is_read_from(b)
+  decreases a.weight()
+
+  claim first.means(second) == is_alike(a, b)
+
+  if a is :list(x)
+      and b is :list(y)
+      and first is :list(p)
+      and second is :list(q)
+      and x.size == y.size {
+    prove every at in 0..x.size { p[at].means(q[at]) == is_alike(x[at], y[at]) } by {
+      same_if_alike(x[at], p[at], y[at], q[at])
+    }
+  }
+
+  if first is :object(p) and second is :object(q) {
+    prove every name: Text {
+      first.field(name).means(second.field(name))
+        == is_alike(member_of(a, name), member_of(b, name))
+    } by {
+      same_if_alike(member_of(a, name), first.field(name), member_of(b, name), second.field(name))
+    }
+  }
+}
+
+pub proof fn is_like_itself(tree: Tree) {
+  decreases tree.weight()
+
+  claim is_alike(tree, tree)
+
+  if tree is :list(items) {
+    prove every item in items { is_alike(item, item) } by { is_like_itself(item) }
+  }
+
+  if tree is :object(_) {
+    prove every name: Text { is_alike(member_of(tree, name), member_of(tree, name)) } by {
+      is_like_itself(member_of(tree, name))
+    }
+  }
+}
