@@ -75,7 +75,7 @@ pub SkippedField is Shown {
 }
 
 // The rules for one kind of record. Make them once, and use them for any number of updates.
-pub type Rules { shape: Shape, protections: List<Protection> }
+pub type Rules { internal shape: Shape, internal protections: List<Protection> }
 
 // Returns the record as it is after a partial update, or fails with every forbidden change. A field
 // that the update leaves out keeps its value, and one that it sends as null is cleared. A keyed

@@ -1,11 +1,70 @@
-// What the rules add up to, for someone whose data they protect. Each law is about one rule, at the
-// place that `keys` picks out. `Rules.check` only accepts a change that each rule `allows` at all
-// of its places. This file is only here for its proofs.
+// What the package promises to someone whose data it protects. This file is only here for its
+// proofs.
+import json { Tree }
+import ./permitted { Rules }
 import ./src/growth { holds_nothing }
 import ./src/order { are_comparable, has_fallen }
 import ./src/path { field_at, item_at }
 import ./src/protection { Protection }
-import ./src/value { Key, Value }
+import ./src/steps { Step, can_follow, is_sent, merges_in_place, part_at, shape_at }
+import ./src/value { Key, Value, is_alike }
+
+// These laws are about `apply`, and the JSON that goes in and comes out. Steps lead to a field at
+// any depth, and find a list's item by its key, wherever it is in each record.
+
+pub proof fn omitted_field_keeps_its_value(
+  rules: Rules,
+  stored: Tree,
+  update: Tree,
+  parent: [Step],
+  name: Text,
+) {
+  spec sent = part_at(update, rules.shape, parent)
+
+  require can_follow(stored, rules.shape, parent) and is_sent(update, rules.shape, parent)
+  require sent is :object(_) and sent.member_named(name) is none
+
+  claim if rules.apply(stored, update) returns record {
+    part_at(record, rules.shape, parent).member_named(name)
+      == part_at(stored, rules.shape, parent).member_named(name)
+  }
+
+  if rules.apply(stored, update) returns record {
+    merges_in_place(record, stored, update, rules.shape, parent)
+  }
+}
+
+pub proof fn only_null_clears(rules: Rules, stored: Tree, update: Tree, field: [Step]) {
+  require can_follow(stored, rules.shape, field) and is_sent(update, rules.shape, field)
+  require part_at(stored, rules.shape, field) is not :null
+
+  claim if rules.apply(stored, update) returns record {
+    (part_at(record, rules.shape, field) is :null) == (part_at(update, rules.shape, field) is :null)
+  }
+
+  if rules.apply(stored, update) returns record {
+    merges_in_place(record, stored, update, rules.shape, field)
+  }
+}
+
+// Objects and keyed lists are merged instead.
+pub proof fn sent_value_is_taken(rules: Rules, stored: Tree, update: Tree, field: [Step]) {
+  spec sent = part_at(update, rules.shape, field)
+
+  require can_follow(stored, rules.shape, field) and is_sent(update, rules.shape, field)
+  require sent is not :object(_) and shape_at(rules.shape, field).key is none
+
+  claim if rules.apply(stored, update) returns record {
+    is_alike(part_at(record, rules.shape, field), sent)
+  }
+
+  if rules.apply(stored, update) returns record {
+    merges_in_place(record, stored, update, rules.shape, field)
+  }
+}
+
+// Each of the other laws is about one rule, at the place that `keys` picks out. `Rules.check` only
+// accepts a change that each rule `allows` at all of its places.
 
 pub proof fn current_value_is_never_forbidden(
   rule: Protection,

@@ -54,14 +54,20 @@ fn Shape.crosses_list(self, names: [Text]) -> Bool {
 pub type ShapeProblem = not_an_object | not_a_list | missing_key(Size) | repeated_key(Size)
 
 // Returns none unless the item has a string or a number as its key.
-pub fn key_of(item: Tree, key_field: Str) -> Key? {
-  spelling = match try item.get(key_field) {
-    :text(text) => json.quote(text)
-    :number(number) => normalized(number).source
-    :null | :bool(_) | :list(_) | :object(_) => return none
-  }
+fn read_key(item: Tree, key_field: Str) -> Key? {
+  claim result == key_of(item, key_field)
 
-  "{key_field}={shortened(spelling)}"
+  match try item.get(key_field) {
+    :text(text) => text_key(key_field, text)
+    :number(number) => number_key(key_field, normalized(number))
+    :null | :bool(_) | :list(_) | :object(_) => none
+  }
+}
+
+fn text_key(key_field: Str, text: Str) -> Key { "{key_field}={shortened(json.quote(text))}" }
+
+fn number_key(key_field: Str, number: json.Number) -> Key {
+  "{key_field}={shortened(number.source)}"
 }
 
 // Returns each item's position by its key.
@@ -73,7 +79,7 @@ pub fn index_by_key(items: [Tree], key_field: Str) -> Map<Key, Size> fails Shape
   for at, item in items {
     invariant is_index_of(positions, items[..at], key_field)
 
-    key = key_of(item, key_field) else fail :missing_key(at)
+    key = read_key(item, key_field) else fail :missing_key(at)
     if positions.put(key, at) is not none { fail :repeated_key(at) }
   }
 
@@ -194,6 +200,14 @@ fn misfit(
 
 // What reading a record gives, for claims.
 
+pub spec fn key_of(item: Tree, key_field: Str) -> Key? {
+  match member_of(item, key_field) {
+    :text(text) => text_key(key_field, text)
+    :number(number) => number_key(key_field, normalized(number))
+    :null | :bool(_) | :list(_) | :object(_) => none
+  }
+}
+
 // Whether each item has a key, and no two have the same one.
 pub spec fn can_pair(items: [Tree], key_field: Str) -> Bool {
   every at, item in items {
@@ -250,3 +264,6 @@ pub spec fn Shape.fits(self, tree: Tree) -> Bool {
 spec fn Shape.fits_fields(self, tree: Tree) -> Bool {
   tree is not :object(_) or every name, shape in @fields { shape.fits(member_of(tree, name)) }
 }
+
+// The shape of each item, if this is a keyed list.
+pub spec fn Shape.of_items(self) -> Shape { Shape { key: none, fields: @fields } }
