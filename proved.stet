@@ -5,6 +5,7 @@ import ./permitted { Rules }
 import ./src/growth { holds_nothing }
 import ./src/order { are_comparable, has_fallen }
 import ./src/path { field_at, item_at }
+import ./src/places { changes_as_json_does, steps_to }
 import ./src/protection { Protection }
 import ./src/steps { Step, can_follow, is_sent, merges_in_place, part_at, shape_at }
 import ./src/value { Key, Value, is_alike }
@@ -60,6 +61,30 @@ pub proof fn sent_value_is_taken(rules: Rules, stored: Tree, update: Tree, field
 
   if rules.apply(stored, update) returns record {
     merges_in_place(record, stored, update, rules.shape, field)
+  }
+}
+
+// A fixed or write-once value is still there afterward, whatever the update does to its parents.
+pub proof fn protected_json_stays(rules: Rules, stored: Tree, update: Tree, at: Size, keys: [Key]) {
+  require at < rules.protections.size
+
+  spec rule = rules.protections[at]
+  spec field = steps_to(rule.path, keys)
+  spec before = part_at(stored, rules.shape, field)
+
+  require rule.kind is :fixed | :write_once and keys.size == rule.path.lists.size
+  require can_follow(stored, rules.shape, field) and before is not :null
+
+  claim if rules.apply(stored, update) returns record and can_follow(record, rules.shape, field) {
+    is_alike(before, part_at(record, rules.shape, field))
+  }
+
+  if rules.apply(stored, update) returns record
+      and can_follow(record, rules.shape, field)
+      and rules.shape.read(stored) returns was
+      and rules.shape.read(record) returns now {
+    changes_as_json_does(rules.shape, stored, was.value, record, now.value, rule.path, keys)
+    prove not rule.forbids(was.value, now.value, keys)
   }
 }
 

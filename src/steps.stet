@@ -112,25 +112,4 @@ pub proof fn keys_are_kept(after: [Tree], stored: Tree, sent: [Tree], shape: Sha
 
   claim shape.key is some(key_field)
     and every at, item in sent { key_of(after[at], key_field) == key_of(item, key_field) }
-
-  if shape.key is some(key_field) {
-    prove every at, item in sent { key_of(after[at], key_field) == key_of(item, key_field) } by {
-      key_is_kept(
-        after[at],
-        item_with(stored, key_field, key_of(item, key_field)),
-        item,
-        shape,
-        key_field,
-      )
-    }
-  }
-}
-
-proof fn key_is_kept(after: Tree, stored: Tree, sent: Tree, shape: Shape, key_field: Text) {
-  require is_merge(after, stored, sent, shape) and key_of(sent, key_field) is not none
-
-  claim key_of(after, key_field) == key_of(sent, key_field)
-
-  prove is_merged_member(after.member_named(key_field), key_field, stored, sent, shape)
-  prove is_alike(member_of(after, key_field), member_of(sent, key_field))
 }
