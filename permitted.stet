@@ -12,7 +12,7 @@ import ./src/protection { Kind, Protection, all_allow, find_breaches }
 import ./src/report
 import ./src/shape { Reading, Shape }
 import ./src/trigger { Trigger }
-import ./src/value { Value, max_levels }
+import ./src/value { Key, Value, max_levels }
 
 // Each rule begins with the path of the field that it's about, such as "owner.email", or
 // "lines[].price" for a field of each item in a keyed list. A field is unset if it's missing or
@@ -148,6 +148,19 @@ pub fn Rules.check(self, stored: Tree, proposed: Tree) fails Forbidden | Misshap
       and if @read(stored, :stored) returns was and @read(proposed, :proposed) returns now {
         report.lists_exactly(refusal.violations, @protections, was.value, now.value)
       }
+  }
+
+  // Each violation names a field whose rule is broken.
+  claim if fails Forbidden(refusal)
+      and @shape.read(stored) returns was
+      and @shape.read(proposed) returns now {
+    every violation in refusal.violations {
+      any rule in @protections {
+        any keys: List<Key> {
+          report.is_about(violation, rule, keys) and rule.forbids(was.value, now.value, keys)
+        }
+      }
+    }
   }
 
   before = @read(stored, :stored)

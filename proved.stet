@@ -1,12 +1,15 @@
 // What the package promises to someone whose data it protects. This file is only here for its
 // proofs.
 import json { Tree }
-import ./permitted { Rules }
+import ./permitted { Forbidden, Rules }
 import ./src/growth { holds_nothing }
+import ./src/merge { merged }
 import ./src/order { are_comparable, has_fallen }
 import ./src/path { field_at, item_at }
 import ./src/places { changes_as_json_does, steps_to }
 import ./src/protection { Protection }
+import ./src/report { is_about }
+import ./src/resending { leaves_alone, stays_if_left_alone }
 import ./src/steps { Step, can_follow, is_sent, merges_in_place, part_at, shape_at }
 import ./src/value { Key, Value, is_alike }
 
@@ -62,6 +65,43 @@ pub proof fn sent_value_is_taken(rules: Rules, stored: Tree, update: Tree, field
   if rules.apply(stored, update) returns record {
     merges_in_place(record, stored, update, rules.shape, field)
   }
+}
+
+// Each violation is of a rule on a field that the update touches. So it's never of one whose
+// current value is sent, or that's left out, whatever else the update does.
+pub proof fn current_value_is_never_a_violation(rules: Rules, stored: Tree, update: Tree) {
+  claim if rules.apply(stored, update) fails Forbidden(refusal) {
+    every violation in refusal.violations {
+      any rule in rules.protections {
+        any keys: List<Key> {
+          is_about(violation, rule, keys)
+            and not is_untouched(rules, stored, update, steps_to(rule.path, keys))
+        }
+      }
+    }
+  }
+
+  if merged(stored, update, rules.shape) returns asked
+      and rules.shape.read(stored) returns was
+      and rules.shape.read(asked) returns now {
+    prove every rule in rules.protections {
+      every keys: List<Key> {
+        if is_untouched(rules, stored, update, steps_to(rule.path, keys)) {
+          not rule.forbids(was.value, now.value, keys)
+        }
+      }
+    } by {
+      if keys.size == rule.path.lists.size
+          and is_untouched(rules, stored, update, steps_to(rule.path, keys)) {
+        stays_if_left_alone(asked, stored, update, rules.shape, steps_to(rule.path, keys))
+        changes_as_json_does(rules.shape, stored, was.value, asked, now.value, rule.path, keys)
+      }
+    }
+  }
+}
+
+spec fn is_untouched(rules: Rules, stored: Tree, update: Tree, field: [Step]) -> Bool {
+  can_follow(stored, rules.shape, field) and leaves_alone(update, stored, rules.shape, field)
 }
 
 // A fixed or write-once value is still there afterward, whatever the update does to its parents.

@@ -26,6 +26,10 @@ pub fn describe(breaches: [Breach], stored: Value, proposed: Value) -> List<Viol
   proved require every breach in breaches { breach.is_real(stored, proposed) }
 
   claim result.is_empty() == breaches.is_empty()
+  claim every violation in result {
+    any breach in breaches { is_about(violation, breach.protection, breach.keys) }
+  }
+
   claim every entry: Entry {
     lists(result, entry) == any breach in breaches { calls_for(breach, entry, stored, proposed) }
   }
@@ -33,6 +37,10 @@ pub fn describe(breaches: [Breach], stored: Value, proposed: Value) -> List<Viol
   var violations = List<Violation>(), seen = Set<Entry>()
   for at, breach in breaches {
     invariant violations.is_empty() == (at == 0)
+    invariant every violation in violations {
+      any other in breaches { is_about(violation, other.protection, other.keys) }
+    }
+
     invariant every entry: Entry {
       seen.has(entry) == any done in breaches[..at] { calls_for(done, entry, stored, proposed) }
     }
@@ -50,6 +58,10 @@ pub fn describe(breaches: [Breach], stored: Value, proposed: Value) -> List<Viol
 
     for index, change in take changes {
       invariant violations.is_empty() == (at == 0 and index == 0)
+      invariant every violation in violations {
+        any other in breaches { is_about(violation, other.protection, other.keys) }
+      }
+
       invariant every entry: Entry { seen.has(entry) == lists(violations, entry) }
       invariant every entry: Entry {
         seen.has(entry)
@@ -90,6 +102,11 @@ pub spec fn lists_exactly(
       }
     }
   }
+}
+
+// Whether the violation names this rule's field, at these keys, as the one that's protected.
+pub spec fn is_about(violation: Violation, rule: Protection, keys: [Key]) -> Bool {
+  keys.size == rule.path.lists.size and violation.protected == rule.path.address(keys)
 }
 
 spec fn lists(violations: [Violation], entry: Entry) -> Bool {
