@@ -20,8 +20,13 @@ pub BadRule is Shown {
 
 // The rules may come in any order, and a field may have several, which all apply.
 pub fn Rules.new(rules: [Rule]) -> Rules fails BadRule {
+  // No rule is dropped, added, or put on another field.
+  claim if succeeds { are_made_from(result.protections, rules) }
+
   var made = Rules { shape: keyed_lists(rules), protections: [] }
-  for rule in rules {
+  for at, rule in rules {
+    invariant are_made_from(made.protections, rules[..at])
+
     match rule {
       :keyed(path, _) => _ = made.resolve(path)
       :fixed(path) => made.protect(path, :fixed)
@@ -72,6 +77,8 @@ fn Rules.protect(edit self, text: Str, take kind: Kind) {
 }
 
 fn Rules.resolve_condition(edit self, condition: Condition, frozen: Path) -> Trigger {
+  claim identical(@protections, old @protections)
+
   match condition {
     :one_of(text, values) => {
       path = @resolve_beside(text, frozen)
@@ -100,5 +107,22 @@ fn Rules.resolve_beside(edit self, text: Str, frozen: Path) -> Path {
 fn Rules.read_constant(self, raw: RawJson, text: Str, path: Path) -> Value {
   @shape.read_at(path, json.parse(raw.text()).tree()) catch _ {
     fail BadRule { path: text, problem: :bad_value }
+  }
+}
+
+// Whether there's a protection for each rule that isn't `keyed`, in the same order.
+spec fn are_made_from(protections: [Protection], rules: [Rule]) -> Bool {
+  rule = rules.last() else return protections.is_empty()
+  earlier = rules[..rules.size - 1]
+  if rule is :keyed(_, _) { return are_made_from(protections, earlier) }
+
+  protection = protections.last() else return false
+  are_made_from(protections[..protections.size - 1], earlier) and match (rule, protection.kind) {
+    (:fixed(path), :fixed)
+      | (:write_once(path), :write_once)
+      | (:increasing(path), :increasing)
+      | (:append_only(path), :append_only)
+      | (:frozen_when(path, _), :frozen_when(_)) => Path.parse(path) == protection.path
+    else => false
   }
 }

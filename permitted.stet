@@ -105,6 +105,23 @@ pub fn Rules.apply(self, stored: Tree, update: Tree) -> Tree fails Forbidden | M
 // has a field that T doesn't.
 pub fn Rules.apply_to<T: Json + Owned + Equal>(self, stored: T, update: Tree) -> T
     fails Forbidden | Misshapen | TooDeep | SkippedField | json.Error {
+  claim if succeeds { @check(tree_of(stored), tree_of(result)) succeeds }
+
+  // If what the update asks for is a T, it accepts and refuses just what `check` does, given that
+  // T.
+  claim if tree_of(stored) returns was
+      and merged(was, update, @shape) returns sent
+      and json.decode_strict<T>(sent.json()) returns record
+      and tree_of(record) returns now {
+    (if succeeds { identical(result, record) })
+      and (if @check(was, now) succeeds { succeeds or fails SkippedField {} })
+      and (if fails Forbidden(refusal) {
+        @check(was, now) fails Forbidden(same) and identical(same, refusal)
+      })
+  }
+
+  claim if fails SkippedField {} { format.features_of<T, json.Format>.skips }
+
   before = tree_of(stored)
   if format.features_of<T, json.Format>.skips and json.try_decode<T>(before.json()) != stored {
     fail SkippedField {}

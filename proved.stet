@@ -1,6 +1,6 @@
 // What the package promises to someone whose data it protects. This file is only here for its
 // proofs.
-import json { Tree }
+import json { Json, Tree }
 import ./permitted { Forbidden, Rules }
 import ./src/growth { holds_nothing }
 import ./src/merge { merged }
@@ -126,6 +126,14 @@ pub proof fn protected_json_stays(rules: Rules, stored: Tree, update: Tree, at: 
     changes_as_json_does(rules.shape, stored, was.value, record, now.value, rule.path, keys)
     prove not rule.forbids(was.value, now.value, keys)
   }
+}
+
+// A generic function's claims are proved for the types that it's called with.
+pub data Line { sku: Text, count: Int = 1 }
+pub data Order is Json { id: Int, note: Text?, lines: List<Line> }
+
+pub fn update_order(rules: Rules, stored: Order, update: Tree) -> Order {
+  rules.apply_to(stored, update)
 }
 
 // Each of the other laws is about one rule, at the place that `keys` picks out. `Rules.check` only
