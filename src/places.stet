@@ -147,10 +147,7 @@ proof fn reads_child(shape: Shape, tree: Tree, value: Value, step: Step) {
       and tree is :list(items)
       and value is :keyed(list) {
     if items.find_where(item => key_of(item, key_field) == key) is some(at) {
-      prove identical(child(tree, shape, step), items[at])
       prove items[at] is :object(_) and shape.reads_fields(items[at], value_after(value, step))
-    } else {
-      prove value_after(value, step) is :unset
     }
   }
 }
