@@ -21,7 +21,13 @@ pub const numbers: List<List<Text>> = [
   ["1e+400", "10e399"],
 ]
 
-pub const dates: List<List<Text>> = [[`"2026-12-31"`], [`"2027-01-06"`], [`"9999-01-01"`]]
+pub const dates: List<List<Text>> = [
+  [`"2026-12-31"`],
+  [`"2027-01-06"`],
+  [`"2027-01-07"`],
+  [`"2027-02-01"`],
+  [`"9999-01-01"`],
+]
 
 pub const times: List<List<Text>> = [
   [`"2027-01-06T13:00:00+02:00"`],

@@ -1,3 +1,4 @@
+import json
 import permitted { BadRule, Misshapen, Rule, Rules }
 import ./helpers { applied, tree, violations }
 
@@ -100,3 +101,33 @@ test "long keys that differ only at the end are told apart" {
   found = violations(rules, stored, proposed)
   expect found.size == 1 and found[0].starts_with(`lines[id="kkk`) and found[0].size < 200
 }
+
+// Whether an item with the second key is taken for a stored one with the first.
+fn is_paired(first: Str, second: Str) -> Bool {
+  record = `{"lines": [{"id": KEY, "sku": "a"}]}`
+  violations(rules, record.replace("KEY", first), record.replace("KEY", second)).is_empty()
+}
+
+test "two keys are paired only if they're the same" (a: Text, b: Text, n: Int) {
+  other = each<Text>(a, b, "{a} ", " {a}", a.upper_ascii(), "{a}\"")
+  expect is_paired(json.quote(a), json.quote(other)) == (a == other)
+  expect is_paired("{n}", "{n}.0e0") and not is_paired("{n}", "{n}.00000000000000000001")
+}
+
+test "long keys are told apart wherever they differ" {
+  size = each(197, 198, 199, 200, 201, 1_000)
+  at = each(0, 40, size / 2, size - 1)
+  quote = each("", `"`)
+  key = "{quote}{"1".repeat(size)}{quote}"
+  expect is_paired(key, key)
+  expect not is_paired(key, "{quote}{"1".repeat(at)}2{"1".repeat(size - at - 1)}{quote}")
+}
+
+test "a path needs [] after a keyed list at any depth" {
+  lists: List<Rule> = [:keyed("a.b.c", "id"), :keyed("a.b.c[].d.e", "id")]
+  path = each("a.b.c.x", "a.b.c[].d.e.x", "a.b.c.d.e[]", "a.b[].c", "a.b.c[].d[]")
+  expect Rules.new(lists + [Rule.fixed(path)]) fails BadRule { problem: :wrong_brackets, .. }
+  expect Rules.new(lists + [Rule.fixed("a.b.c[].d.e[].x")]) succeeds
+}
+
+expect "{BadRule { path: "a..b", problem: :not_a_path }}" == `"a..b" isn't a path`

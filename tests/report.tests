@@ -62,3 +62,9 @@ test "a long name isn't taken for one that's spelled as its path is" {
   expect twin.size < long.size
   expect violations([:fixed("")], `{}`, "\{\"{long}\":1,{json.quote(twin)}:1}").size == 2
 }
+
+test "a name is shortened only if it's over 200 bytes" {
+  name = "n".repeat(200)
+  expect violations([:fixed("")], `{}`, "\{\"{name}\":1}") == ["{name}: fixed"]
+  expect violations([:fixed("")], `{}`, "\{\"{name}n\":1}")[0].size < 200
+}

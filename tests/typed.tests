@@ -62,6 +62,7 @@ test "a value that the type skips isn't reset, whether or not a rule is on it" {
 
   team = Team { size: 1, logins: [login] }
   expect Rules.new([]).apply_to(team, tree(`{"size": 2}`)) fails SkippedField {}
+  expect "{SkippedField {}}".contains("would be lost")
 }
 
 test "a skipped field that has its default is in no update's way, and can't be sent" {
@@ -91,6 +92,9 @@ test "a current value isn't a violation, even beside a field that doesn't fit th
   expect ticket_outcome(:fixed(""), ticket, "\{{current}}") == "accepted"
   expect ticket_outcome(:fixed(each("rank", "opened")), ticket, "\{{current}, \"state\": 1}")
     == "doesn't fit"
+
+  // Nor is it listed beside a removal that's forbidden.
+  expect ticket_outcome(:fixed(""), ticket, `{"rank": 0, "opened": null}`) == "doesn't fit"
 }
 
 test "an omitted field keeps its value, whether or not the type writes it" (stored: Ticket) {
@@ -132,4 +136,13 @@ test "other rules and conditions take a default that isn't written as unset too"
     == "accepted"
   expect ticket_outcome(:frozen_when("rank", is_unset("state")), ticket, `{"rank": 4}`)
     == "rank is frozen"
+}
+
+data Folder is Json { name: Text, inside: List<Folder> = [] }
+
+test "a type that contains itself can be deeper than json.parse allows" {
+  var stored = Folder { name: "last" }
+  for _ in 0..55 { stored = Folder { name: "next", inside: [stored] } }
+  expect Rules.new([:fixed("inside")]).apply_to(stored, tree(`{"name": "top"}`))
+    == Folder { ..stored, name: "top" }
 }
