@@ -42,8 +42,11 @@ pub proof fn changes_as_json_does(
 
   claim (path.value_at(was, keys) is :unset) == (part_at(stored, shape, steps) is :null)
 
+  // In each record, the rule's place holds what was read from the JSON at the same steps.
   follows_path(was, path, keys)
   reads_in_place(shape, stored, was, steps)
+  follows_path(now, path, keys)  // The prover finds these two by itself, but a reader may not.
+  reads_in_place(shape, proposed, now, steps)  // As above.
   read_the_same(
     shape_at(shape, steps),
     part_at(stored, shape, steps),
