@@ -33,7 +33,8 @@
 - 0, false, "", [] and {} all count as set.
 - Creating a nested object can't set a fixed field in it. Only a new list item can.
 - An increasing field can't be cleared, or move between numbers, dates and times. Times are compared
-  as moments, to the nanosecond. A number whose exponent has over 15 digits has no order.
+  as moments, to the nanosecond, and a leap second counts as the next second. A number whose exponent
+  has over 15 digits has no order.
 - An append-only field that's empty can be cleared. Its first value has to be a list, a string or an
   object.
 - `differs` and `none_of` are true of an unset field. But no test is true of a list item that isn't

@@ -54,6 +54,9 @@ The last three fail with:
   whether that's the stored record or the proposed one.
 - `TooDeep`, for JSON that's nested over 4,096 levels deep.
 
+With `apply_to`, the rules see what your type's JSON writes. Under `omits_defaults`, a field that has
+its default is unset, so it can be lowered, and `equals` doesn't match it: see NOTES.md.
+
 ## Updates
 
 - A field that's left out keeps its value, and one that's sent as `null` is cleared.
@@ -86,20 +89,50 @@ The conditions are `equals(path, value)`, `differs`, `one_of(path, values)`, `no
 
 ## What's proved
 
-These hold for any rules and records, once they've been read into the package's own form:
-- `check` accepts a change only if every rule allows it, for every item in either record, paired by
-  key. Otherwise it finds each field where a rule is broken, and no others. It never refuses an allowed
-  change to records that aren't misshapen.
-- `apply` only returns a record that `check` accepts. That's checked on every call.
-- No rule is broken by a field that has the same value as before.
-- A fixed or write-once value that's set stays equal, and so does a field whose condition is true of
-  the stored record, whatever else the update does.
+proved.stet has the laws, and the other claims are at the top of their functions. They're about calls
+that return or fail, and none rules out a panic or a needless `TooDeep`.
+
+**Updates.** At any depth, unless a keyed list on the way is misshapen:
+- A field that's left out of an object stays exactly as it is. A field that's sent is cleared only if
+  it's sent as null, and one that isn't an object or a keyed list takes the value that's sent.
+- A keyed list gets the items that are sent, in that order. Each is merged with the stored item that
+  has its key, and is judged against that item.
+- No violation is of a rule on a field that's left out of its object, or whose current value is sent
+  in any spelling, whatever else the update does.
+- `apply` accepts an update exactly when `check` accepts the record that it asks for, and a
+  `Forbidden` from it is the one that `check` gives. It does so by calling `check` every time.
+
+**Rules.**
+- `check` accepts a change only if every rule allows it, for every item in either record. It accepts
+  every allowed change between records that aren't misshapen. A rule sees a change exactly when the
+  JSON at its field has another value, unless a keyed list on the way is misshapen.
+- A refusal is never empty. It has the path and the reason of each forbidden change, and no others.
+- A fixed or write-once value that's set stays the same, and so does a field whose condition is true
+  of the stored record, whatever else the update does.
 - A parent object or list item can't be removed while a rule protects a value in it. An empty
   append-only field doesn't count.
-- What an append-only field already holds is never lost, moved or edited.
+- What an append-only field already holds is never lost, moved or edited, and adding to it is allowed.
+- An increasing date or time can rise, and never goes back, however many updates there are. The same
+  is proved of a number for one update, taking std's comparison of two numbers as right.
+- `Rules.new` keeps each rule that protects a field, with its kind and its parsed path.
 
-The rest is only tested: reading rules, paths and JSON, telling that two values are the same, the
-order of numbers, dates and times, that appending is allowed, merging an update, `apply_to`, and
-turning the broken rules into violations. Most of it is compared with an independent model under
-generated rules and updates. A script runs lists and objects of 100,000 items, which each take under a
-second.
+**`apply_to`** only returns a record whose JSON `check` accepts, which is checked on every call. If the
+update makes a record of your type that `check` accepts, it returns that one. This is proved for one
+sample type, which skips no field.
+
+## What's only tested
+
+- Parsing a path, working out from the rules where lists and objects are expected, and building a
+  condition from its paths and values.
+- That two numbers or two keys are taken as the same only if they are, and the order of numbers.
+- That different places have different paths, which "each forbidden change" relies on. For a key or a
+  name of over 200 bytes, it rests on SHA-256.
+- A violation's `before` and `after`, the messages, and that violations come in order, once each.
+- What happens when a record is misshapen.
+- Converting your own type to and from JSON. So in `apply_to`, it's only tested that an omitted field
+  is kept, that a current value is no violation, and that a skipped value isn't lost.
+
+Two models that share no code with the package are compared with it, under generated rules and updates.
+One has records of any shape, with strings, dates, times, misshapen lists and every kind of condition,
+and gives the exact list of violations. The other has a typed record, and covers `apply_to` too. A
+script runs lists and objects of 100,000 items, which each take under a second.
