@@ -68,3 +68,20 @@ test "a name is shortened only if it's over 200 bytes" {
   expect violations([:fixed("")], `{}`, "\{\"{name}\":1}") == ["{name}: fixed"]
   expect violations([:fixed("")], `{}`, "\{\"{name}n\":1}")[0].size < 200
 }
+
+// An object that has `leaf` under this many levels of the same name.
+fn nested(name: Str, levels: Int, leaf: Str) -> Text {
+  "\{{json.quote(name)}:".repeat(levels) + leaf + "}".repeat(levels)
+}
+
+fn numbered_members(count: Int) -> Text {
+  "\{{List.filled_by(count, at => "\"{at}\":1").join(",")}}"
+}
+
+test "a deep object's path isn't repeated in full for each change in it" {
+  name = "n".repeat(200)
+  (stored, proposed) = (nested(name, 95, `{}`), nested(name, 95, numbered_members(1_000)))
+  found = violations([:fixed("")], stored, proposed)
+  expect found.size == 1_000
+  expect found.sum(line => line.size) < 2_000_000
+}
