@@ -85,3 +85,20 @@ test "a deep object's path isn't repeated in full for each change in it" {
   expect found.size == 1_000
   expect found.sum(line => line.size) < 2_000_000
 }
+
+type Levels = Int where 0 <= it <= 90
+type NameSize = Int where 0 <= it <= 300
+
+test "at any depth, each change has a path of its own, whose size is limited" (
+  levels: Levels,
+  size: NameSize,
+) {
+  // The two branches differ only at their tops. A dot takes two bytes in a path.
+  name = each("n", ".", "é").repeat(size)
+  (was, now) = (nested(name, levels, `{}`), nested(name, levels, `{"x":1,"y":1}`))
+  record = `{"a":BRANCH,"b":BRANCH}`
+  found = violations([:fixed("")], record.replace("BRANCH", was), record.replace("BRANCH", now))
+  expect Set.of(found).size == 4
+  expect found.all(line => line.size <= 1_500)
+  expect found[0].ends_with(".x: fixed") and found[3].ends_with(".y: fixed")
+}
