@@ -45,7 +45,8 @@
   to a list without a key, is listed at the list's. A path is listed once for each reason.
 - Violations come in the order of the rules, and then of the stored record, with what's new last.
 - In a violation's path, a key or a name from the record that's over 200 bytes is shortened to its
-  start and a hash, with a * after a name's. An empty name is written as `[""]`.
+  start and a hash, with a * after a name's. An empty name is written as `[""]`. Below a
+  protected field, a parent's path that's over 1,000 bytes is replaced by a * and its hash.
 - A keyed list that can't be paired, or a non-empty list where a path expects an object, is
   `Misshapen`, which is reported in place of any violations. If the stored record has one, other fields
   can still be updated, but it has to be repaired without this package.

@@ -151,8 +151,9 @@ pub fn field_address(parent: Str, name: Str) -> Text {
 // Like `field_address`, for a name from a record, which may be empty or very long. Changes are told
 // apart by their addresses, so no name may be written as another is, or as nothing.
 pub fn member_address(parent: Str, name: Str) -> Text {
-  if name.is_empty() { return "{parent}[\"\"]" }
-  address = field_address(parent, shortened(name))
+  start = shortened_parent(parent)
+  if name.is_empty() { return "{start}[\"\"]" }
+  address = field_address(start, shortened(name))
 
   // A * in a name is always escaped, so a sender can't choose one that looks like this.
   if name.size > longest_in_full { "{address}*" } else { address }
@@ -167,6 +168,15 @@ const longest_in_full = 200
 pub fn shortened(text: Str) -> Text {
   if text.size <= longest_in_full { return text }
   "{text.first_bytes(32)}…{codec.hex(sha256.sha256(text))}"
+}
+
+const longest_parent = 1_000
+
+// An address is repeated for every change under it too, and a record can nest thousands of names.
+// No other address begins with a *.
+fn shortened_parent(address: Str) -> Text {
+  if address.size <= longest_parent { return address }
+  "*{codec.hex(sha256.sha256(address))}"
 }
 
 // Claims say what a record has at a place by these definitions.

@@ -73,3 +73,13 @@ test "no two places have the same address" {
     }
   }
 }
+
+test "a parent's address is shortened only if it's over 1,000 bytes, and stays its own" {
+  parent = "a".repeat(1_000)
+  expect member_address(parent, "x") == "{parent}.x"
+
+  name = each("x", "")
+  short = member_address("{parent}a", name)
+  expect short.size < 100 and short != member_address("{parent}b", name)
+  expect short != member_address(member_address("", shortened_parent("{parent}a")), name)
+}

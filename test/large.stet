@@ -65,9 +65,18 @@ fn deep_object() {
   panic("a record that's too deep was accepted")
 }
 
+// Each change's path goes through all the levels above it.
+fn deep_and_wide_object() {
+  name = "\"{"n".repeat(200)}\""
+  stored = nested(1_000, "\{}").replace(`"a"`, name)
+  update = nested(1_000, "\{{joined(at => "\"f{at}\":1")}}").replace(`"a"`, name)
+  expect_violations("deep and wide object", count, Rules.new([:fixed("")]), stored, update)
+}
+
 fn main() {
   long_list()
   wide_object()
   long_key()
   deep_object()
+  deep_and_wide_object()
 }
