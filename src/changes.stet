@@ -28,17 +28,37 @@ pub fn differences(
     before.means(after) or (may_append and is_growth(before, after))
   }
 
+  var changes = List<Change>()
+  add_differences(edit changes, path, before, after, may_append)
+  changes
+}
+
+// All levels add to one list, since a list from each would move every change once for each level.
+fn add_differences(
+  edit changes: List<Change>,
+  path: Str,
+  before: Value,
+  after: Value,
+  may_append: Bool,
+) {
+  claim every target: Text {
+    has_path(changes, target)
+      == (has_path(old changes, target) or differs_at(target, path, before, after, may_append))
+  }
+
+  claim changes.size >= (old changes).size
+  claim if changes.size == (old changes).size {
+    before.means(after) or (may_append and is_growth(before, after))
+  }
+
   if before is :object(was) and after is :object(now) {
-    return differences_among(:member, path, was, now, may_append)
-  }
-
-  if before is :keyed(was) and after is :keyed(now) {
-    var changes = differences_among(:item, path, was.items, now.items, may_append)
+    add_differences_among(edit changes, :member, path, was, now, may_append)
+  } else if before is :keyed(was) and after is :keyed(now) {
+    add_differences_among(edit changes, :item, path, was.items, now.items, may_append)
     if is_reordered(was, now, may_append) { changes.push(whole_change(path, before, after)) }
-    return changes
+  } else if not before.is_same_as(after) {
+    changes.push(whole_change(path, before, after))
   }
-
-  if before.is_same_as(after) { [] } else { [whole_change(path, before, after)] }
 }
 
 // Whether a Map holds an object's members or a keyed list's items.
@@ -48,48 +68,50 @@ fn Child.address(self, parent: Str, name: Str) -> Text {
   if self is :member { member_address(parent, name) } else { item_address(parent, name) }
 }
 
-fn differences_among(
+fn add_differences_among(
+  edit changes: List<Change>,
   child: Child,
   path: Str,
   was: Map<Text, Value>,
   now: Map<Text, Value>,
   may_append: Bool,
-) -> List<Change> {
+) {
   claim every target: Text {
-    has_path(result, target) == differs_among(target, child, path, was, now, may_append)
+    has_path(changes, target)
+      == (has_path(old changes, target) or differs_among(target, child, path, was, now, may_append))
   }
 
-  claim if result.is_empty() {
+  claim changes.size >= (old changes).size
+  claim if changes.size == (old changes).size {
     (every name, before in was { now.get(name) is some(after) and before.means(after) })
       and (may_append or every name, _ in now { was.has(name) })
   }
 
-  var changes = List<Change>()
   for name, before in was {
     invariant every target: Text {
-      has_path(changes, target) == any done, value in was {
-        not _rest.has(done)
-          and differs_under(target, child.address(path, done), value, now.get(done))
-      }
+      has_path(changes, target)
+        == (has_path(old changes, target) or any done, value in was {
+          not _rest.has(done)
+            and differs_under(target, child.address(path, done), value, now.get(done))
+        })
     }
 
-    invariant if changes.is_empty() {
+    invariant changes.size >= (old changes).size
+    invariant if changes.size == (old changes).size {
       every done, value in was {
         _rest.has(done) or (now.get(done) is some(after) and value.means(after))
       }
     }
 
     address = child.address(path, name)
-    found: List<Change> = if now.get(name) is some(after) {
-      differences(address, before, after)
+    if now.get(name) is some(after) {
+      add_differences(edit changes, address, before, after, may_append: false)
     } else {
-      [whole_change(address, before, unset)]
+      changes.push(whole_change(address, before, unset))
     }
-
-    changes.append(found)
   }
 
-  if may_append { return changes }
+  if may_append { return }
   spec earlier = changes
   for name, after in now {
     invariant every target: Text {
@@ -103,8 +125,6 @@ fn differences_among(
       changes.push(whole_change(child.address(path, name), unset, after))
     }
   }
-
-  changes
 }
 
 // Whether the items that stay have changed places, or a new one was put before them when it could
