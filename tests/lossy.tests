@@ -31,3 +31,56 @@ test "a fixed RawJson isn't rewritten" {
   payload = raw(each(`{"name":"Ren\u00e9"}`, `{"a": 1}`, `"\ud800"`))
   expect kept_beside_update(payload) fails SkippedField {}
 }
+
+// Reading one changes its text.
+type Shout { words: Text }
+
+Shout is Shown, FromText {
+  fn text(self) -> Text { @words }
+  fn read(text: Str) -> Shout? { Shout { words: text.upper_ascii() } }
+}
+
+data Login { name: Text, hash: Text = "" }
+data Open { id: Int, rest: format.Flat<Map<Text, Int>> }
+data Later is Json { rest: json.Unknown }
+
+Login is Json { skip hash }
+
+// The value is returned as it was. The update is refused only if `is_lossy`.
+fn expect_kept<T: Json + Owned + Equal + Copy>(value: T, is_lossy: Bool) {
+  if is_lossy {
+    expect kept_beside_update(value) fails SkippedField {}
+  } else {
+    expect kept_beside_update(value) == value
+  }
+}
+
+test "a field that's left out is never altered, however its type is written" (
+  number: Int,
+  text: Text,
+  sample: json.Sample,
+) {
+  pin = each(0, number)
+  expect_kept(Card { number, pin }, is_lossy: pin != 0)
+  expect_kept([Card { number, pin }], is_lossy: pin != 0)
+  expect_kept(Shout { words: text }, is_lossy: text != text.upper_ascii())
+  expect_kept(Login { name: "ada", hash: text }, is_lossy: not text.is_empty())
+
+  name = each<Text>("id", text)
+  rest = format.Flat(Map.of_pairs([(name, number)]))
+  expect_kept(Open { id: 1, rest }, is_lossy: name == "id")
+
+  space = each("", " ")
+  written = "[{space}{sample.tree().json()}]"
+  expect_kept(raw(written), is_lossy: not space.is_empty())
+  expect_kept(json.decode<Later>("\{\"new\":{written}}"), is_lossy: not space.is_empty())
+  expect_kept(tree(written), is_lossy: false)
+  expect_kept((number, text), is_lossy: false)
+}
+
+data Gauge is Json { level: F64, count: Int = 0 }
+
+test "a NaN isn't taken for a loss" {
+  after = Rules.new([:fixed("level")]).apply_to(Gauge { level: 0.0 / 0.0 }, tree(`{"count": 1}`))
+  expect after.level.is_nan() and after.count == 1
+}
