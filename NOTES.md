@@ -13,6 +13,9 @@
 - **May an item be removed while its protected fields are all unset?** Here it may, since no value is
   lost. A later update can then add a new item with the same key, and other values. To rule that
   out, make the key fixed.
+- **Should `apply_to` reformat a `RawJson` or a `json.Unknown`?** Here it fails with `LossyRecord` if
+  one has spaces or needless escapes, since its bytes may be signed and can't be kept. The other choice
+  is to keep its value and rewrite its bytes, even if it's fixed. A `json.Tree` field has no such limit.
 
 ## Rules that must always hold
 1. A change that a rule forbids is never accepted, and a change that no rule forbids is never refused.
@@ -52,5 +55,7 @@
   can still be updated, but it has to be repaired without this package.
 - `apply_to` sees a record as its JSON has it. A cleared field takes its default, even if it's
   optional. A type that contains itself is limited to the depth that Stet's JSON writer allows.
+- A record that holds a NaN can't be compared with itself, so `apply_to` can't tell what it would lose.
+  It's a `LossyRecord` exactly if its type skips a field.
 - If the result of `apply_to` doesn't fit the type, the `json.Error` is reported in place of any
   violations, unless all of those are fields that were cleared or removed.

@@ -43,7 +43,7 @@ and save the result in one transaction, or two updates could be judged against t
 |-|-|
 | `Rules.new(rules)` | Fails with `BadRule` if a rule can't be enforced as it's written. In a `const`, that stops the build. |
 | `rules.apply(stored, update)` | Applies a partial update to a `json.Tree`, and returns the new one. |
-| `rules.apply_to(stored, update)` | The same, for a record of your own type that `is Json` and has `==`. It fails with a `json.Error` if the result doesn't fit the type, and with `SkippedField` if a field that the JSON skips has a value that would be lost. |
+| `rules.apply_to(stored, update)` | The same, for a record of your own type that `is Json` and has `==`. It fails with a `json.Error` if the result doesn't fit the type, and with `LossyRecord` if the stored record doesn't read back the same from its JSON, as when a skipped field has a value. |
 | `rules.check(stored, proposed)` | Checks a whole replacement, in which a missing field has been cleared. |
 
 The last three fail with:
@@ -117,8 +117,9 @@ that return or fail, and none rules out a panic or a needless `TooDeep`.
 - `Rules.new` keeps each rule that protects a field, with its kind and its parsed path.
 
 **`apply_to`** only returns a record whose JSON `check` accepts, which is checked on every call. If the
-update makes a record of your type that `check` accepts, it returns that one. This is proved for one
-sample type, which skips no field.
+update makes a record of your type that `check` accepts, it returns that one, unless the stored
+record doesn't read back the same from its JSON. Such a record is never updated, which is checked on
+every call too. This is proved for one sample type, which has no float.
 
 ## What's only tested
 
@@ -130,7 +131,7 @@ sample type, which skips no field.
 - A violation's `before` and `after`, the messages, and that violations come in order, once each.
 - What happens when a record is misshapen.
 - Converting your own type to and from JSON. So in `apply_to`, it's only tested that an omitted field
-  is kept, that a current value is no violation, and that a skipped value isn't lost.
+  is kept, that a current value is no violation, and that an ordinary record isn't called lossy.
 
 Two models that share no code with the package are compared with it, under generated rules and updates.
 One has records of any shape, with strings, dates, times, misshapen lists and every kind of condition,

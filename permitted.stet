@@ -64,13 +64,13 @@ pub Misshapen is Shown {
   }
 }
 
-// The stored record has a value in a field that its type's JSON skips. An update would reset that
-// field, and no rule could see it.
-pub data SkippedField {}
+// The stored record doesn't read back the same from its JSON, as when a field that's skipped has a
+// value. An update would alter that part, and no rule could see it.
+pub data LossyRecord {}
 
-pub SkippedField is Shown {
+pub LossyRecord is Shown {
   fn text(self) -> Text {
-    "the stored record has a value that its JSON skips, which would be lost"
+    "the stored record has something that its JSON doesn't keep, which would be lost"
   }
 }
 
@@ -104,7 +104,7 @@ pub fn Rules.apply(self, stored: Tree, update: Tree) -> Tree fails Forbidden | M
 // that's cleared takes its default. A json.Error says that the result isn't a T, as when the update
 // has a field that T doesn't.
 pub fn Rules.apply_to<T: Json + Owned + Equal>(self, stored: T, update: Tree) -> T
-    fails Forbidden | Misshapen | TooDeep | SkippedField | json.Error {
+    fails Forbidden | Misshapen | TooDeep | LossyRecord | json.Error {
   claim if succeeds { @check(tree_of(stored), tree_of(result)) succeeds }
 
   // If what the update asks for is a T, it accepts and refuses just what `check` does, given that
@@ -114,18 +114,22 @@ pub fn Rules.apply_to<T: Json + Owned + Equal>(self, stored: T, update: Tree) ->
       and json.decode_strict<T>(sent.json()) returns record
       and tree_of(record) returns now {
     (if succeeds { identical(result, record) })
-      and (if @check(was, now) succeeds { succeeds or fails SkippedField {} })
+      and (if @check(was, now) succeeds { succeeds or fails LossyRecord {} })
       and (if fails Forbidden(refusal) {
         @check(was, now) fails Forbidden(same) and identical(same, refusal)
       })
   }
 
-  claim if fails SkippedField {} { format.features_of<T, json.Format>.skips }
+  // It's called lossy only if it doesn't read back the same, and is only updated if it does.
+  claim if tree_of(stored) returns was {
+    spec reads_back = json.try_decode<T>(was.json()) == stored
+
+    (if fails LossyRecord {} { not reads_back })
+      and (if succeeds and stored == stored { reads_back })
+  }
 
   before = tree_of(stored)
-  if format.features_of<T, json.Format>.skips and json.try_decode<T>(before.json()) != stored {
-    fail SkippedField {}
-  }
+  if is_lossy(stored, before) { fail LossyRecord {} }
 
   asked = merged(before, update, @shape)
   proposed = json.decode_strict<T>(asked.json()) catch error {
@@ -141,6 +145,13 @@ pub fn Rules.apply_to<T: Json + Owned + Equal>(self, stored: T, update: Tree) ->
   // Reading a T may fill in defaults or convert values, so it's the T that has to be checked.
   @check(before, tree_of(proposed))
   proposed
+}
+
+fn is_lossy<T: Json + Owned + Equal>(record: T, written: Tree) -> Bool {
+  if json.try_decode<T>(written.json()) == record { return false }
+
+  // A record that holds a NaN isn't equal to itself, so only its type can tell.
+  record == record or format.features_of<T, json.Format>.skips
 }
 
 fn tree_of<T: Json>(record: T) -> Tree {

@@ -1,7 +1,7 @@
 // `apply_to` rebuilds a record from its JSON, which may not have all that the record does.
 import format
 import json { Json, RawJson }
-import permitted { Rules, SkippedField }
+import permitted { Rules, LossyRecord }
 import ./helpers { tree }
 
 // Its JSON has only the number.
@@ -24,12 +24,12 @@ fn kept_beside_update<T: Json + Owned + Equal>(take kept: T) -> T {
 fn raw(text: Str) -> RawJson { RawJson.read_json(text) else panic("it's JSON") }
 
 test "a fixed field doesn't lose what its stand-in leaves out" {
-  expect kept_beside_update(Card { number: 1, pin: 1234 }) fails SkippedField {}
+  expect kept_beside_update(Card { number: 1, pin: 1234 }) fails LossyRecord {}
 }
 
 test "a fixed RawJson isn't rewritten" {
   payload = raw(each(`{"name":"Ren\u00e9"}`, `{"a": 1}`, `"\ud800"`))
-  expect kept_beside_update(payload) fails SkippedField {}
+  expect kept_beside_update(payload) fails LossyRecord {}
 }
 
 // Reading one changes its text.
@@ -49,7 +49,7 @@ Login is Json { skip hash }
 // The value is returned as it was. The update is refused only if `is_lossy`.
 fn expect_kept<T: Json + Owned + Equal + Copy>(value: T, is_lossy: Bool) {
   if is_lossy {
-    expect kept_beside_update(value) fails SkippedField {}
+    expect kept_beside_update(value) fails LossyRecord {}
   } else {
     expect kept_beside_update(value) == value
   }

@@ -1,5 +1,5 @@
 import json { Json }
-import permitted { Rule, Rules, SkippedField, equals, is_unset }
+import permitted { Rule, Rules, LossyRecord, equals, is_unset }
 import ./helpers { tree }
 
 type Price = Decimal(2)
@@ -58,11 +58,11 @@ Login is Json { skip password_hash }
 test "a value that the type skips isn't reset, whether or not a rule is on it" {
   login = Login { name: "ada", password_hash: "x" }
   declared = each<List<Rule>>([], [:fixed("password_hash")], [:write_once("password_hash")])
-  expect Rules.new(declared).apply_to(login, tree(`{"name": "bo"}`)) fails SkippedField {}
+  expect Rules.new(declared).apply_to(login, tree(`{"name": "bo"}`)) fails LossyRecord {}
 
   team = Team { size: 1, logins: [login] }
-  expect Rules.new([]).apply_to(team, tree(`{"size": 2}`)) fails SkippedField {}
-  expect "{SkippedField {}}".contains("would be lost")
+  expect Rules.new([]).apply_to(team, tree(`{"size": 2}`)) fails LossyRecord {}
+  expect "{LossyRecord {}}".contains("would be lost")
 }
 
 test "a skipped field that has its default is in no update's way, and can't be sent" {
