@@ -62,7 +62,8 @@ its default is unset, so it can be lowered, and `equals` doesn't match it: see N
 - A field that's left out keeps its value, and one that's sent as `null` is cleared.
 - An object is merged field by field. A list without a key is replaced whole.
 - A keyed list is sent with **every item that it should have**, in order, so an item that's left out
-  is removed. Each needs only its key and the fields that change.
+  is removed. Each needs only its key and the fields that change. With `apply_to`, send the key as your
+  type writes it. A change to an item whose key is in another spelling, as a time's can be, is `Misshapen`.
 
 ## Rules
 
@@ -118,8 +119,8 @@ that return or fail, and none rules out a panic or a needless `TooDeep`.
 
 **`apply_to`** only returns a record whose JSON `check` accepts, which is checked on every call. If the
 update makes a record of your type that `check` accepts, it returns that one, unless the stored
-record doesn't read back the same from its JSON. Such a record is never updated, which is checked on
-every call too. This is proved for one sample type, which has no float.
+record doesn't read back the same from its JSON, or a key was sent in another spelling. A record that
+doesn't read back is never updated, which is checked on every call too. This is proved for one sample type, which has no float.
 
 ## What's only tested
 
@@ -131,7 +132,8 @@ every call too. This is proved for one sample type, which has no float.
 - A violation's `before` and `after`, the messages, and that violations come in order, once each.
 - What happens when a record is misshapen.
 - Converting your own type to and from JSON. So in `apply_to`, it's only tested that an omitted field
-  is kept, that a current value is no violation, and that an ordinary record isn't called lossy.
+  is kept, that a current value is no violation, that an ordinary record isn't called lossy,
+  and when a key counts as respelled.
 
 Two models that share no code with the package are compared with it, under generated rules and updates.
 One has records of any shape, with strings, dates, times, misshapen lists and every kind of condition,

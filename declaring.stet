@@ -23,12 +23,15 @@ pub fn Rules.new(rules: [Rule]) -> Rules fails BadRule {
   // No rule is dropped, added, or put on another field.
   claim if succeeds { are_made_from(result.protections, rules) }
 
-  var made = Rules { shape: keyed_lists(rules), protections: [] }
+  var made = Rules { shape: keyed_lists(rules), protections: [], items: [] }
   for at, rule in rules {
     invariant are_made_from(made.protections, rules[..at])
 
     match rule {
-      :keyed(path, _) => _ = made.resolve(path)
+      :keyed(path, _) => {
+        list = made.resolve(path)
+        made.items.push(Path { lists: list.lists + [list.fields] })
+      }
       :fixed(path) => made.protect(path, :fixed)
       :write_once(path) => made.protect(path, :write_once)
       :increasing(path) => made.protect(path, :increasing)

@@ -57,6 +57,7 @@ pub Misshapen is Shown {
       :not_a_list => "isn't a list"
       :missing_key(at) => "has no string or number as the key of item {at}"
       :repeated_key(at) => "repeats a key in item {at}"
+      :respelled_key => "has its key written in another way than it's stored"
     }
 
     if @path.is_empty() { return "the {@record.name} record {fault}" }
@@ -75,7 +76,11 @@ pub LossyRecord is Shown {
 }
 
 // The rules for one kind of record. Make them once, and use them for any number of updates.
-pub type Rules { internal shape: Shape, internal protections: List<Protection> }
+pub type Rules {
+  internal shape: Shape,
+  internal protections: List<Protection>,
+  items: List<Path>,  // The path of the items of each keyed list, such as "lines[]".
+}
 
 // Returns the record as it is after a partial update, or fails with every forbidden change. A field
 // that the update leaves out keeps its value, and one that it sends as null is cleared. A keyed
@@ -114,7 +119,9 @@ pub fn Rules.apply_to<T: Json + Owned + Equal>(self, stored: T, update: Tree) ->
       and json.decode_strict<T>(sent.json()) returns record
       and tree_of(record) returns now {
     (if succeeds { identical(result, record) })
-      and (if @check(was, now) succeeds { succeeds or fails LossyRecord {} })
+      and (if @check(was, now) succeeds and @refuse_unmerged_items(was, sent, now) succeeds {
+        succeeds or fails LossyRecord {}
+      })
       and (if fails Forbidden(refusal) {
         @check(was, now) fails Forbidden(same) and identical(same, refusal)
       })
@@ -143,8 +150,29 @@ pub fn Rules.apply_to<T: Json + Owned + Equal>(self, stored: T, update: Tree) ->
   }
 
   // Reading a T may fill in defaults or convert values, so it's the T that has to be checked.
-  @check(before, tree_of(proposed))
+  after = tree_of(proposed)
+  @refuse_unmerged_items(before, asked, after)
+  @check(before, after)
   proposed
+}
+
+// Reading a T can give an item the key of a stored one that it wasn't merged with, which would then
+// lose every field that the update leaves out. `converted` is the JSON of that T.
+fn Rules.refuse_unmerged_items(self, stored: Tree, asked: Tree, converted: Tree) {
+  if @items.is_empty() { return }
+
+  (was, sent, now) = (@shape.read(stored), @shape.read(asked), @shape.read(converted))
+  for path in @items {
+    for keys in path.places_in(now.value) {
+      item = path.item_in(was.value, keys) else continue
+      is_merged = path.item_in(sent.value, keys) is not none
+      if is_merged or item.is_same_as(path.value_in(now.value, keys)) { continue }
+
+      // The cause may be another item, since nothing is merged in a list that can't be paired.
+      refuse_changed_misfits(sent, :proposed, was)
+      fail Misshapen { record: :proposed, path: path.address(keys), problem: :respelled_key }
+    }
+  }
 }
 
 fn is_lossy<T: Json + Owned + Equal>(record: T, written: Tree) -> Bool {

@@ -51,7 +51,13 @@ fn Shape.crosses_list(self, names: [Text]) -> Bool {
 }
 
 // Why the rules can't see inside a value. An item's position is counted from 0.
-pub type ShapeProblem = not_an_object | not_a_list | missing_key(Size) | repeated_key(Size)
+pub type ShapeProblem =
+  | not_an_object
+  | not_a_list
+  | missing_key(Size)
+  | repeated_key(Size)
+  // The item only has a stored one's key once the record is read as the caller's type.
+  | respelled_key
 
 // Returns none unless the item has a string or a number as its key.
 fn read_key(item: Tree, key_field: Str) -> Key? {

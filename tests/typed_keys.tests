@@ -10,7 +10,11 @@ data Diary is Json { events: List<Event> }
 test "an item doesn't lose its omitted fields when its key is spelled in another way" {
   stored = Diary { events: [Event { at: Moment.epoch(), note: "keep" }] }
   update = tree(`{"events": [{"at": "1970-01-01T00:00:00Z", "count": 1}]}`)
-  expect Rules.new([:keyed("events", "at")]).apply_to(stored, update) fails Misshapen { .. }
+  expect Rules.new([:keyed("events", "at")]).apply_to(stored, update) fails Misshapen {
+    record: :proposed,
+    path: `events[at="1970-01-01T00:00:00.000Z"]`,
+    problem: :respelled_key,
+  }
 }
 
 data Task { id: Int = 0, note: Text? }
