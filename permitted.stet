@@ -2,7 +2,7 @@
 
 pub module
 
-part conditions, declaring
+part conditions, declaring, typed
 
 import format
 import json { Json, RawJson, Tree }
@@ -65,16 +65,6 @@ pub Misshapen is Shown {
   }
 }
 
-// The stored record doesn't read back the same from its JSON, as when a field that's skipped has a
-// value. An update would alter that part, and no rule could see it.
-pub data LossyRecord {}
-
-pub LossyRecord is Shown {
-  fn text(self) -> Text {
-    "the stored record has something that its JSON doesn't keep, which would be lost"
-  }
-}
-
 // The rules for one kind of record. Make them once, and use them for any number of updates.
 pub type Rules {
   internal shape: Shape,
@@ -103,87 +93,6 @@ pub fn Rules.apply(self, stored: Tree, update: Tree) -> Tree fails Forbidden | M
   proposed = merged(stored, update, @shape)
   @check(stored, proposed)
   proposed
-}
-
-// Like `apply`, for a record of your own type. The rules see it as its JSON has it, and a field
-// that's cleared takes its default. A json.Error says that the result isn't a T, as when the update
-// has a field that T doesn't.
-pub fn Rules.apply_to<T: Json + Owned + Equal>(self, stored: T, update: Tree) -> T
-    fails Forbidden | Misshapen | TooDeep | LossyRecord | json.Error {
-  claim if succeeds { @check(tree_of(stored), tree_of(result)) succeeds }
-
-  // If what the update asks for is a T, it accepts and refuses just what `check` does, given that
-  // T.
-  claim if tree_of(stored) returns was
-      and merged(was, update, @shape) returns sent
-      and json.decode_strict<T>(sent.json()) returns record
-      and tree_of(record) returns now {
-    (if succeeds { identical(result, record) })
-      and (if @check(was, now) succeeds and @refuse_unmerged_items(was, sent, now) succeeds {
-        succeeds or fails LossyRecord {}
-      })
-      and (if fails Forbidden(refusal) {
-        @check(was, now) fails Forbidden(same) and identical(same, refusal)
-      })
-  }
-
-  // It's called lossy only if it doesn't read back the same, and is only updated if it does.
-  claim if tree_of(stored) returns was {
-    spec reads_back = json.try_decode<T>(was.json()) == stored
-
-    (if fails LossyRecord {} { not reads_back })
-      and (if succeeds and stored == stored { reads_back })
-  }
-
-  before = tree_of(stored)
-  if is_lossy(stored, before) { fail LossyRecord {} }
-
-  asked = merged(before, update, @shape)
-  proposed = json.decode_strict<T>(asked.json()) catch error {
-    // A forbidden removal is the more useful thing to report. But a value that was sent can't be
-    // judged without a T, since it may be the current one, written in another way.
-    @check(before, asked) catch Forbidden(refusal) {
-      if refusal.violations.all(violation => violation.after is :null) { fail refusal }
-    }
-
-    fail error
-  }
-
-  // Reading a T may fill in defaults or convert values, so it's the T that has to be checked.
-  after = tree_of(proposed)
-  @refuse_unmerged_items(before, asked, after)
-  @check(before, after)
-  proposed
-}
-
-// Reading a T can give an item the key of a stored one that it wasn't merged with, which would then
-// lose every field that the update leaves out. `converted` is the JSON of that T.
-fn Rules.refuse_unmerged_items(self, stored: Tree, asked: Tree, converted: Tree) {
-  if @items.is_empty() { return }
-
-  (was, sent, now) = (@shape.read(stored), @shape.read(asked), @shape.read(converted))
-  for path in @items {
-    for keys in path.places_in(now.value) {
-      item = path.item_in(was.value, keys) else continue
-      is_merged = path.item_in(sent.value, keys) is not none
-      if is_merged or item.is_same_as(path.value_in(now.value, keys)) { continue }
-
-      // The cause may be another item, since nothing is merged in a list that can't be paired.
-      refuse_changed_misfits(sent, :proposed, was)
-      fail Misshapen { record: :proposed, path: path.address(keys), problem: :respelled_key }
-    }
-  }
-}
-
-fn is_lossy<T: Json + Owned + Equal>(record: T, written: Tree) -> Bool {
-  if json.try_decode<T>(written.json()) == record { return false }
-
-  // A record that holds a NaN isn't equal to itself, so only its type can tell.
-  record == record or format.features_of<T, json.Format>.skips
-}
-
-fn tree_of<T: Json>(record: T) -> Tree {
-  json.parse_with(json.encode_deep(record), json.Options { max_depth: max_levels }).tree()
 }
 
 // Fails unless the whole record `proposed` may replace `stored`.
