@@ -1,5 +1,5 @@
 import json { Json }
-import permitted { Rule, Rules, LossyRecord, equals, is_unset }
+import permitted { Rule, Rules, LossyRecord, equals }
 import ./helpers { tree }
 
 type Price = Decimal(2)
@@ -128,13 +128,13 @@ test "a write-once field can leave a default that isn't written, and can't go ba
   expect ticket_outcome(:write_once("owner"), ticket, `{"owner": "ada"}`) == "owner is already set"
 }
 
-// NOTES.md asks whether it should be so.
-test "other rules and conditions take a default that isn't written as unset too" {
-  expect ticket_outcome(:increasing("rank"), ticket, `{"rank": -4}`) == "accepted"
-  expect ticket_outcome(:append_only("state"), ticket, `{"state": "old"}`) == "accepted"
-  expect ticket_outcome(:frozen_when("rank", equals("state", "new")), ticket, `{"rank": 4}`)
+test "a default that isn't written is a value like any other" {
+  expect ticket_outcome(:increasing("rank"), ticket, `{"rank": -4}`) == "rank can't decrease"
+  expect ticket_outcome(:increasing("rank"), Ticket { ..ticket, rank: -4 }, `{"rank": 0}`)
     == "accepted"
-  expect ticket_outcome(:frozen_when("rank", is_unset("state")), ticket, `{"rank": 4}`)
+  expect ticket_outcome(:append_only("state"), ticket, `{"state": "old"}`)
+    == "state can only be added to"
+  expect ticket_outcome(:frozen_when("rank", equals("state", "new")), ticket, `{"rank": 4}`)
     == "rank is frozen"
 }
 
