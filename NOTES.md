@@ -1,10 +1,9 @@
 # Notes
 
 ## Open questions about the spec
-- **In `apply_to`, is a default that the type doesn't write (`omits_defaults`) a value?** Here it's
-  unset, as it is when `apply` is given the same JSON. That lets a write-once field leave its default.
-  But an increasing field can then go from a default of 0 to -4, an append-only one can lose a default
-  text, and `equals(path, the default)` is never true, so it freezes nothing: `is_unset(path)` does.
+- **In `apply_to`, is a write-once field set while it has its default?** Here it is, even if the type
+  doesn't write that default (`omits_defaults`), so a write-once field has to be optional to be of use.
+  The other reading would let it leave its default once.
 - **Does a keyed list in an update name every item, or only those that change?** Here it names every
   item, in the new order, so one that's left out is removed. Each item may still be partial. The
   other reading needs a marker for removal, and would ignore a client that sends a shorter list.

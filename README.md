@@ -54,8 +54,8 @@ The last three fail with:
   whether that's the stored record or the proposed one.
 - `TooDeep`, for JSON that's nested over 4,096 levels deep.
 
-With `apply_to`, the rules see what your type's JSON writes. Under `omits_defaults`, a field that has
-its default is unset, so it can be lowered, and `equals` doesn't match it: see NOTES.md.
+With `apply_to`, the rules see what your type's JSON writes, and the defaults that `omits_defaults`
+leaves out. A default is a value like any other, so make a write-once field optional.
 
 ## Updates
 
@@ -131,7 +131,7 @@ doesn't read back is never updated, which is checked on every call too. This is 
   name of over 200 bytes, it rests on SHA-256.
 - A violation's `before` and `after`, the messages, and that violations come in order, once each.
 - What happens when a record is misshapen.
-- Converting your own type to and from JSON. So in `apply_to`, it's only tested that an omitted field
+- Converting your own type to and from JSON, with its defaults. So in `apply_to`, it's only tested that an omitted field
   is kept, that a current value is no violation, that an ordinary record isn't called lossy,
   and when a key counts as respelled.
 

@@ -49,7 +49,7 @@ pub fn Rules.apply_to<T: Json + Owned + Equal>(self, stored: T, update: Tree) ->
   proposed = json.decode_strict<T>(asked.json()) catch error {
     // A forbidden removal is the more useful thing to report. But a value that was sent can't be
     // judged without a T, since it may be the current one, written in another way.
-    @check(before, asked) catch Forbidden(refusal) {
+    @check(before, with_defaults(asked, format.layout<T, json.Format>)) catch Forbidden(refusal) {
       if refusal.violations.all(violation => violation.after is :null) { fail refusal }
     }
 
@@ -90,5 +90,6 @@ fn is_lossy<T: Json + Owned + Equal>(record: T, written: Tree) -> Bool {
 }
 
 fn tree_of<T: Json>(record: T) -> Tree {
-  json.parse_with(json.encode_deep(record), json.Options { max_depth: max_levels }).tree()
+  written = json.parse_with(json.encode_deep(record), json.Options { max_depth: max_levels }).tree()
+  with_defaults(written, format.layout<T, json.Format>)
 }

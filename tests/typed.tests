@@ -94,7 +94,14 @@ test "a current value isn't a violation, even beside a field that doesn't fit th
     == "doesn't fit"
 
   // Nor is it listed beside a removal that's forbidden.
-  expect ticket_outcome(:fixed(""), ticket, `{"rank": 0, "opened": null}`) == "doesn't fit"
+  expect ticket_outcome(:fixed(""), ticket, `{"rank": 0, "opened": null}`)
+    == "opened can't change, since the record is fixed"
+
+  respelled = `{"opened": "1970-01-01T01:00:00+01:00", "owner": null, "state": 1}`
+  expect ticket_outcome(:fixed(""), ticket, respelled) == "doesn't fit"
+
+  // Clearing a field that has its default leaves it as it is.
+  expect ticket_outcome(:fixed("rank"), ticket, `{"rank": null, "state": 1}`) == "doesn't fit"
 }
 
 test "an omitted field keeps its value, whether or not the type writes it" (stored: Ticket) {
@@ -116,15 +123,14 @@ test "a fixed field can't be moved from or to a default that isn't written" {
   ) == "rank is fixed"
 }
 
-test "a write-once field can leave a default that isn't written, and can't go back" {
-  expect ticket_outcome(:write_once("rank"), ticket, `{"rank": 4}`) == "accepted"
+test "a write-once field is set by its default, whether or not that's written" {
+  expect ticket_outcome(:write_once("rank"), ticket, `{"rank": 4}`) == "rank is already set"
   expect ticket_outcome(
     :write_once("rank"),
     Ticket { ..ticket, rank: 4 },
     each(`{"rank": 0}`, `{"rank": 5}`),
   ) == "rank is already set"
 
-  // This default is written, so it's a value like any other.
   expect ticket_outcome(:write_once("owner"), ticket, `{"owner": "ada"}`) == "owner is already set"
 }
 

@@ -1,0 +1,73 @@
+// Says what a caller's type declares at each place in its JSON.
+import format { Layout, Member, Variant, Written }
+import json { Tree }
+
+// What's declared of one object or list. Nothing is known of what's written as `:anything`.
+pub type Contents {
+  pub readonly fields: List<Member> = [],
+  // An object's other members that have names of their own, which are a variant's cases.
+  cases: Map<Text, Written> = Map(),
+  other_members: Written = :anything,
+  // A tuple's items.
+  positions: List<Written> = [],
+  other_items: Written = :anything,
+}
+
+// `tree` is the value's JSON, which says what case of a variant it is.
+pub fn Contents.of(tree: Tree, written: Written, layout: Layout) -> Contents {
+  var contents = Contents {}
+  contents.add(tree, written, layout)
+  contents
+}
+
+pub fn Contents.member(self, name: Str) -> Written {
+  if @fields.first_where(field => field.name == name) is some(field) { return field.value }
+  @cases.get(name) else @other_members
+}
+
+pub fn Contents.item(self, at: Int) -> Written { @positions.get(at) else @other_items }
+
+fn Contents.add(edit self, tree: Tree, written: Written, layout: Layout) {
+  match unwrapped(written, layout) {
+    :list(item, _) | :array(item, _, _) | :set(item) => @other_items = item
+    :tuple(items) => @positions = items
+    :map(_, value, _, :object) => @other_members = value
+    :map(key, value, _, _) => @other_items = :tuple([key, value])
+    :named(at) => match layout.types[at].laid {
+      :record(record) => for field in record.members {
+        if field.role is :value { @fields.push(field) }
+
+        // allow(may-not-terminate): json refuses a type that's flattened into itself, by any means.
+        if field.role is :flat { @add(tree, field.value, layout) }
+      }
+      :variant(variant) => @add_cases(tree, variant, layout)
+      else => {}
+    }
+    else => {}
+  }
+}
+
+fn Contents.add_cases(edit self, tree: Tree, variant: Variant, layout: Layout) {
+  for case in variant.cases {
+    held: Written = if case.values is [only] { only } else { :tuple(case.values) }
+    if variant.tag is some(tag) {
+      if tree.get(tag)?.as_text() == case.name { @add(tree, held, layout) }
+    } else if variant.is_untagged {
+      // At most one case is an object and one is a list, so they declare different things.
+      @add(tree, held, layout)
+    } else {
+      @cases[case.name] = held
+    }
+  }
+}
+
+// Leaves out the layers of a type that its JSON doesn't show.
+pub fn unwrapped(written: Written, layout: Layout) -> Written {
+  match written {
+    // allow(may-not-terminate): json refuses a type that's written as itself.
+    :optional(inner) | :boxed(inner) | :frozen(inner) | :flat(inner) => unwrapped(inner, layout)
+    :named(at) if layout.types[at].laid is :wrapper(inner, _, _) | :stand_in(inner, _) =>
+      unwrapped(inner, layout)
+    else => written
+  }
+}

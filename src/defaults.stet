@@ -1,0 +1,64 @@
+// Keeps a type's defaults from hiding a value from the rules.
+import decimal
+import format { Layout, Member, TimeUnit, Written }
+import json { Tree }
+import ./contents { Contents, unwrapped }
+
+// Returns a record's JSON as it would be if its type didn't say `omits_defaults`.
+pub fn with_defaults(take record: Tree, layout: Layout) -> Tree {
+  if not has_field(layout, field => field.omits_default) { return record }
+  filled(record, layout.root, layout)
+}
+
+fn has_field(layout: Layout, test: fn(Member) -> Bool) -> Bool {
+  layout.types.any(type => type.laid is :record(record) and record.members.any(test))
+}
+
+fn filled(tree: Tree, written: Written, layout: Layout) -> Tree {
+  if written is :anything { return tree }
+
+  match tree {
+    :list(items) => {
+      contents = Contents.of(tree, written, layout)
+      :list(List.filled_by(items.size, at => filled(items[at], contents.item(at), layout)))
+    }
+    :object(fields) => {
+      contents = Contents.of(tree, written, layout)
+      var members = List<(Str, Tree)>()
+      for at, name in fields.names {
+        members.push((name, filled(fields.values[at], contents.member(name), layout)))
+      }
+
+      for field in contents.fields {
+        if field.omits_default and tree.get(field.name) is none {
+          members.push((field.name, omitted_default(field, layout)))
+        }
+      }
+
+      json.from_members(members)
+    }
+    :null | :bool(_) | :number(_) | :text(_) => tree
+  }
+}
+
+// A default is only left out if it's a single value, or is empty.
+fn omitted_default(field: Member, layout: Layout) -> Tree {
+  scalar = field.default else return match unwrapped(field.value, layout) {
+    :bytes | :ascii => :text("")
+    :map(_, _, _, :object) => json.from_members([])
+    else => :list([])
+  }
+
+  text: Text = match scalar {
+    :bool(answer) => json.encode(answer)
+    :int(number) => json.encode(number)
+    :uint(number) => json.encode(number)
+    :float(number) => json.encode(number)
+    :text(words) => json.encode(words)
+    :moment(moment) => json.encode(moment)
+    :decimal(units, places) => decimal.text(units, places)
+    :duration(micros) => TimeUnit.milliseconds.count_text(micros)
+  }
+
+  Tree.read_json(text) else panic("a single value is written as JSON")
+}
