@@ -109,9 +109,10 @@ test "an omitted field keeps its value, whether or not the type writes it" (stor
   expect Rules.new([]).apply_to(stored, tree(`{"rank": 4}`)) == Ticket { ..stored, rank: 4 }
 }
 
-test "a cleared field takes its default, even if it's optional" {
+test "a cleared field is none if it's optional, and otherwise takes its default" {
   stored = Ticket { ..ticket, rank: 4, owner: "ada" }
-  expect Rules.new([]).apply_to(stored, tree(`{"rank": null, "owner": null}`)) == ticket
+  expect Rules.new([]).apply_to(stored, tree(`{"rank": null, "owner": null}`))
+    == Ticket { ..ticket, owner: none }
 }
 
 test "a fixed field can't be moved from or to a default that isn't written" {
