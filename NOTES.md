@@ -52,8 +52,8 @@
 - A keyed list that can't be paired, or a non-empty list where a path expects an object, is
   `Misshapen`, which is reported in place of any violations. If the stored record has one, other fields
   can still be updated, but it has to be repaired without this package.
-- `apply_to` sees a record as its JSON has it. A cleared field takes its default, even if it's
-  optional. A type that contains itself is limited to the depth that Stet's JSON writer allows.
+- `apply_to` sees a record as its JSON has it. A cleared field is none if it's optional, and otherwise
+  takes its default. A type that contains itself is limited to the depth that Stet's JSON writer allows.
 - A record that holds a NaN can't be compared with itself, so `apply_to` can't tell what it would lose.
   It's a `LossyRecord` exactly if its type skips a field.
 - If the result of `apply_to` doesn't fit the type, the `json.Error` is reported in place of any

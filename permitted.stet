@@ -6,7 +6,7 @@ part conditions, declaring, typed
 
 import format
 import json { Json, RawJson, Tree }
-import ./src/defaults { with_defaults }
+import ./src/defaults { with_defaults, with_nulls }
 import ./src/merge { is_merge, merged }
 import ./src/path { Path }
 import ./src/protection { Kind, Protection, all_allow, find_breaches }

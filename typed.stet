@@ -13,8 +13,8 @@ pub LossyRecord is Shown {
 }
 
 // Like `apply`, for a record of your own type. The rules see it as its JSON has it, and a field
-// that's cleared takes its default. A json.Error says that the result isn't a T, as when the update
-// has a field that T doesn't.
+// that's cleared is none if it's optional, and otherwise takes its default. A json.Error says that
+// the result isn't a T, as when the update has a field that T doesn't.
 pub fn Rules.apply_to<T: Json + Owned + Equal>(self, stored: T, update: Tree) -> T
     fails Forbidden | Misshapen | TooDeep | LossyRecord | json.Error {
   claim if succeeds { @check(tree_of(stored), tree_of(result)) succeeds }
@@ -22,7 +22,8 @@ pub fn Rules.apply_to<T: Json + Owned + Equal>(self, stored: T, update: Tree) ->
   // If what the update asks for is a T, it accepts and refuses just what `check` does, given that
   // T.
   claim if tree_of(stored) returns was
-      and merged(was, update, @shape) returns sent
+      and merged(was, update, @shape) returns merge
+      and with_nulls(merge, update, format.layout<T, json.Format>) returns sent
       and json.decode_strict<T>(sent.json()) returns record
       and tree_of(record) returns now {
     (if succeeds { identical(result, record) })
@@ -45,7 +46,7 @@ pub fn Rules.apply_to<T: Json + Owned + Equal>(self, stored: T, update: Tree) ->
   before = tree_of(stored)
   if is_lossy(stored, before) { fail LossyRecord {} }
 
-  asked = merged(before, update, @shape)
+  asked = with_nulls(merged(before, update, @shape), update, format.layout<T, json.Format>)
   proposed = json.decode_strict<T>(asked.json()) catch error {
     // A forbidden removal is the more useful thing to report. But a value that was sent can't be
     // judged without a T, since it may be the current one, written in another way.

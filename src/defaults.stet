@@ -1,4 +1,4 @@
-// Keeps a type's defaults from hiding a value from the rules.
+// Keeps a type's defaults from hiding a value from the rules, or from undoing a null.
 import decimal
 import format { Layout, Member, TimeUnit, Written }
 import json { Tree }
@@ -61,4 +61,44 @@ fn omitted_default(field: Member, layout: Layout) -> Tree {
   }
 
   Tree.read_json(text) else panic("a single value is written as JSON")
+}
+
+// Merging removes a field that's cleared, and an optional one would then be read as its default. So
+// this puts the update's null back for each of those. `record` is the result of merging `update`.
+pub fn with_nulls(take record: Tree, update: Tree, layout: Layout) -> Tree {
+  if not has_field(layout, needs_null) { return record }
+  cleared(record, update, layout.root, layout)
+}
+
+fn needs_null(field: Member) -> Bool { field.has_default and field.value is :optional(_) }
+
+fn cleared(tree: Tree, sent: Tree, written: Written, layout: Layout) -> Tree {
+  if written is :anything { return tree }
+
+  match (tree, sent) {
+    // A list has the items that were sent, in the same order.
+    (:list(items), :list(parts)) => {
+      contents = Contents.of(tree, written, layout)
+      :list(
+        List.filled_by(items.size, at => cleared(items[at], parts[at], contents.item(at), layout))
+      )
+    }
+    (:object(fields), :object(_)) => {
+      contents = Contents.of(tree, written, layout)
+      var members = List<(Str, Tree)>()
+      for at, name in fields.names {
+        part = sent.get(name) else :null
+        members.push((name, cleared(fields.values[at], part, contents.member(name), layout)))
+      }
+
+      for field in contents.fields {
+        if needs_null(field) and sent.get(field.name) is some(:null) {
+          members.push((field.name, :null))
+        }
+      }
+
+      json.from_members(members)
+    }
+    else => tree
+  }
 }
