@@ -10,8 +10,12 @@
 - **Is the order of a keyed list part of its value?** Here it is, so a fixed, frozen or append-only
   list can't be reordered. Rules on the items' own fields don't care about the order.
 - **May an item be removed while its protected fields are all unset?** Here it may, since no value is
-  lost. A later update can then add a new item with the same key, and other values. To rule that
-  out, make the key fixed.
+  lost. But a later update can then add a new item with the same key, and other values, so two updates
+  can set a fixed field that was unset. The other reading refuses to remove any item that a fixed rule
+  is on. To get that today, make the key fixed.
+- **In `apply_to`, is the order of a Set part of its value?** Here it is, since its JSON is a list, and
+  so is that of a Map that's written as pairs. So sending a fixed Set in another order is a violation,
+  and `equals` doesn't match it, though `==` would.
 - **Should `apply_to` reformat a `RawJson` or a `json.Unknown`?** Here it fails with `LossyRecord` if
   one has spaces or needless escapes, since its bytes may be signed and can't be kept. The other choice
   is to keep its value and rewrite its bytes, even if it's fixed. A `json.Tree` field has no such limit.
@@ -54,7 +58,10 @@
   can still be updated, but it has to be repaired without this package.
 - `apply_to` sees a record as its JSON has it. A cleared field is none if it's optional, and otherwise
   takes its default. A type that contains itself is limited to the depth that Stet's JSON writer allows.
+- In `apply_to`, a variant is merged as the object that it's written as, so an update that changes its
+  case has to clear the old case's members. A Map's entry is found only by its key as it's written.
 - A record that holds a NaN can't be compared with itself, so `apply_to` can't tell what it would lose.
   It's a `LossyRecord` exactly if its type skips a field.
 - If the result of `apply_to` doesn't fit the type, the `json.Error` is reported in place of any
-  violations, unless all of those are fields that were cleared or removed.
+  violations, unless all of those are fields that were cleared or removed. There, a cleared field
+  counts as unset, and not as the default that it would take, unless the type omits that default.

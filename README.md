@@ -62,8 +62,9 @@ leaves out. A default is a value like any other, so make a write-once field opti
 - A field that's left out keeps its value, and one that's sent as `null` is cleared.
 - An object is merged field by field. A list without a key is replaced whole.
 - A keyed list is sent with **every item that it should have**, in order, so an item that's left out
-  is removed. Each needs only its key and the fields that change. With `apply_to`, send the key as your
-  type writes it. A change to an item whose key is in another spelling, as a time's can be, is `Misshapen`.
+  is removed. Each needs only its key and the fields that change. With `apply_to`, send the key as
+  your type writes it. A change to an item whose key is in another spelling, as a time's can be, is
+  `Misshapen`.
 
 ## Rules
 
@@ -81,8 +82,10 @@ it should refuse. A field is *unset* if it's missing or null.
 | `:frozen_when(path, condition)` | Any change, unless the condition is true of the **stored** record. |
 | `:keyed(path, key)` | Anything. It says that this list's items are paired by the string or number in their `key` field. |
 
-Sending a field's current value is always allowed. Removing a parent counts as clearing everything in
-it. So `:fixed("lines[].sku")`, on the key, lets lines be added and edited but never removed.
+Sending a field's current value is always allowed. Removing a parent counts as clearing everything
+in it. So `:fixed("lines[].sku")`, on the key, lets lines be added and edited but never removed.
+Without that, a line whose protected fields are all unset can be removed, and then added again with
+any values.
 
 The conditions are `equals(path, value)`, `differs`, `one_of(path, values)`, `none_of`, `is_set(path)`,
 `is_unset`, `all_of(conditions)` and `any_of`. Their paths start at the top of the record too. In
@@ -113,29 +116,32 @@ that return or fail, and none rules out a panic or a needless `TooDeep`.
 - A parent object or list item can't be removed while a rule protects a value in it. An empty
   append-only field doesn't count.
 - What an append-only field already holds is never lost, moved or edited, and adding to it is allowed.
-- An increasing date or time can rise, and never goes back, however many updates there are. The same
-  is proved of a number for one update, taking std's comparison of two numbers as right.
+- An increasing date or time can rise, and never goes back, however many updates there are. Times
+  are told apart to the nanosecond, and a leap second counts as the next second. The same is proved
+  of a number for one update, taking std's comparison of two numbers as right.
 - `Rules.new` keeps each rule that protects a field, with its kind and its parsed path.
 
-**`apply_to`** only returns a record whose JSON `check` accepts, which is checked on every call. If the
-update makes a record of your type that `check` accepts, it returns that one, unless the stored
-record doesn't read back the same from its JSON, or a key was sent in another spelling. A record that
-doesn't read back is never updated, which is checked on every call too. This is proved for one sample type, which has no float.
+**`apply_to`** only returns a record whose JSON `check` accepts, which is checked on every call. If
+the update makes a record of your type that `check` accepts, it returns that one, unless the stored
+record doesn't read back the same from its JSON, or a key was sent in another spelling. A record
+that doesn't read back is never updated, which is checked on every call too. This is proved for one
+sample type, which has no float.
 
 ## What's only tested
 
-- Parsing a path, working out from the rules where lists and objects are expected, and building a
-  condition from its paths and values.
+- Parsing a path, which rules are a `BadRule`, working out where lists and objects are expected, and
+  building a condition from its paths and values.
 - That two numbers or two keys are taken as the same only if they are, and the order of numbers.
-- That different places have different paths, which "each forbidden change" relies on. For a key or a
-  name of over 200 bytes, it rests on SHA-256.
+- That different places have different paths, which "each forbidden change" relies on, and that
+  their size is limited. For a key or a name of over 200 bytes, or a path of over 1,000, it rests on
+  SHA-256.
 - A violation's `before` and `after`, the messages, and that violations come in order, once each.
 - What happens when a record is misshapen.
-- Converting your own type to and from JSON, with its defaults. So in `apply_to`, it's only tested that an omitted field
-  is kept, that a current value is no violation, that an ordinary record isn't called lossy,
-  and when a key counts as respelled.
+- Converting your own type to and from JSON, with its defaults. So in `apply_to`, it's only tested
+  that an omitted field is kept, that null clears one, that a current value is no violation, that an
+  ordinary record isn't called lossy, and when a key counts as respelled.
 
 Two models that share no code with the package are compared with it, under generated rules and updates.
 One has records of any shape, with strings, dates, times, misshapen lists and every kind of condition,
 and gives the exact list of violations. The other has a typed record, and covers `apply_to` too. A
-script runs lists and objects of 100,000 items, which each take under a second.
+script runs lists and objects of 100,000 items, which each take about a second or less.

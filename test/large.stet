@@ -1,6 +1,6 @@
 // Runs the built package on records that are long, wide and deep. Work that grew with the square of
 // their size would make this time out.
-import json { Tree }
+import json { Json, Tree }
 import permitted { Forbidden, Rules, equals }
 
 const count = 100_000
@@ -73,8 +73,24 @@ fn deep_and_wide_object() {
   expect_violations("deep and wide object", count, Rules.new([:fixed("")]), stored, update)
 }
 
+data Row { id: Int = 0, owner: Text? = "desk" }
+data Sheet is Json { rows: List<Row> }
+
+Row is Json { omits_defaults = true }
+
+fn long_typed_list() {
+  rules = Rules.new([:keyed("rows", "id"), :fixed("rows[].id")])
+  stored = Sheet { rows: List.filled_by(count, id => Row { id }) }
+  update = tree("\{\"rows\":[{joined(at => "\{\"id\":{at},\"owner\":null}")}]}")
+  start = Clock.monotonic()
+  rows = rules.apply_to(stored, update).rows
+  Console.print("long typed list: updated in {Clock.monotonic() - start}")
+  if rows != List.filled_by(count, id => Row { id, owner: none }) { panic("the wrong rows") }
+}
+
 fn main() {
   long_list()
+  long_typed_list()
   wide_object()
   long_key()
   deep_object()

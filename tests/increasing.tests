@@ -22,6 +22,12 @@ test "times are compared as moments, and not as text" {
   expect moved(`"2027-01-06T12:00:00.000000001Z"`, noon) == ["a: decreased"]
 }
 
+test "times are told apart to the nanosecond, and a leap second is the next second" {
+  expect moved(`"2017-01-01T00:00:00.0000000009Z"`, `"2017-01-01T00:00:00Z"`) == []
+  expect moved(`"2017-01-01T00:00:00.5Z"`, `"2016-12-31T23:59:60.9Z"`) == []
+  expect moved(`"2016-12-31T23:59:60.9Z"`, `"2017-01-01T00:00:00.5Z"`) == ["a: decreased"]
+}
+
 test "dates are compared too" {
   expect moved(`"2027-01-06"`, `"9999-12-31"`) == []
   expect moved(`"2027-01-06"`, `"2026-12-31"`) == ["a: decreased"]

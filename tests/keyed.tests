@@ -23,6 +23,15 @@ test "removing an item, or its list, counts as clearing its fields" {
   expect violations(rules, `{"lines": [{"id": 1}]}`, `{}`) == []
 }
 
+// NOTES.md asks whether it should be so.
+test "two updates can set an item's unset fixed field, unless its key is fixed too" {
+  stored = `{"lines":[{"id":1}]}`
+  (removal, update) = (`{"lines":[]}`, `{"lines":[{"id":1,"sku":"a"}]}`)
+  expect applied(rules, stored, update) == "lines[id=1].sku is fixed"
+  expect applied(rules, applied(rules, stored, removal), update) == update
+  expect applied(rules + [Rule.fixed("lines[].id")], stored, removal) == "lines[id=1].id is fixed"
+}
+
 test "a key is the same in any spelling, but a string isn't a number" {
   stored = `{"lines": [{"id": 1, "sku": "a"}]}`
   expect violations(rules, stored, `{"lines": [{"id": 1.0, "sku": "a"}]}`) == []

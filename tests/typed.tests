@@ -1,5 +1,5 @@
 import json { Json }
-import permitted { Rule, Rules, LossyRecord, equals }
+import permitted { Forbidden, Rule, Rules, LossyRecord, equals }
 import ./helpers { tree }
 
 type Price = Decimal(2)
@@ -143,6 +143,25 @@ test "a default that isn't written is a value like any other" {
     == "state can only be added to"
   expect ticket_outcome(:frozen_when("rank", equals("state", "new")), ticket, `{"rank": 4}`)
     == "rank is frozen"
+}
+
+data Post is Json { tags: Set<Int> }
+
+// NOTES.md asks whether it should be so.
+test "a Set is judged as the list that it's written as" {
+  (fixed, stored) = (Rules.new([:fixed("tags")]), Post { tags: Set.of([2, 1]) })
+  expect fixed.apply_to(stored, tree(`{"tags": [2, 1]}`)) == stored
+  expect fixed.apply_to(stored, tree(`{"tags": [1, 2]}`)) fails Forbidden { .. }
+}
+
+type Payment = card(Int) | cash(Int)
+data Sale is Json { payment: Payment }
+
+test "a variant's case is changed by clearing the old one" {
+  (none_declared, stored) = (Rules.new([]), Sale { payment: :card(1) })
+  expect none_declared.apply_to(stored, tree(`{"payment": {"cash": 2}}`)) fails json.Error { .. }
+  expect none_declared.apply_to(stored, tree(`{"payment": {"card": null, "cash": 2}}`))
+    == Sale { payment: :cash(2) }
 }
 
 data Folder is Json { name: Text, inside: List<Folder> = [] }
