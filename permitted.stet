@@ -141,6 +141,11 @@ pub fn Rules.check(self, stored: Tree, proposed: Tree) fails Forbidden | Misshap
 }
 
 fn Rules.read(self, record: Tree, side: Side) -> Reading {
+  // The claims on `check` are about records that this can read, so it mustn't refuse or alter any.
+  claim if record is :object(_) and @shape.read(record) returns reading {
+    succeeds and identical(result, reading)
+  }
+
   if record is not :object(_) {
     fail Misshapen { record: side, path: "", problem: :not_an_object }
   }
