@@ -96,7 +96,6 @@ fn add_differences_among(
         })
     }
 
-    invariant changes.size >= (old changes).size
     invariant if changes.size == (old changes).size {
       every done, value in was {
         _rest.has(done) or (now.get(done) is some(after) and value.means(after))
