@@ -1,18 +1,6 @@
 # Notes
 
 ## Open questions about the spec
-- **In `apply_to`, is a write-once field set while it has its default?** Here it is, even if the type
-  doesn't write that default (`omits_defaults`), so a write-once field has to be optional to be of use.
-  The other reading would let it leave its default once.
-- **Does a keyed list in an update name every item, or only those that change?** Here it names every
-  item, in the new order, so one that's left out is removed. Each item may still be partial. The
-  other reading needs a marker for removal, and would ignore a client that sends a shorter list.
-- **Is the order of a keyed list part of its value?** Here it is, so a fixed, frozen or append-only
-  list can't be reordered. Rules on the items' own fields don't care about the order.
-- **May an item be removed while its protected fields are all unset?** Here it may, since no value is
-  lost. But a later update can then add a new item with the same key, and other values, so two updates
-  can set a fixed field that was unset. The other reading refuses to remove any item that a fixed rule
-  is on. To get that today, make the key fixed.
 - **In `apply_to`, is the order of a Set part of its value?** Here it is, since its JSON is a list, and
   so is that of a Map that's written as pairs. So sending a fixed Set in another order is a violation,
   and `equals` doesn't match it, though `==` would.
@@ -36,7 +24,12 @@
   that's cleared is removed from its object.
 - An update that only clears fields of something that isn't an object leaves it as it is, and doesn't
   create an empty object. Sending `{}` does create one.
-- 0, false, "", [] and {} all count as set.
+- 0, false, "", [] and {} all count as set. So does a default, for a write-once field too, even if the
+  type doesn't write it.
+- A keyed list that's sent as a list names every item, and its order is part of its value. So a fixed,
+  frozen or append-only one can't be reordered. Rules on the items' own fields ignore the order.
+- An item whose protected fields are all unset may be removed, and added again later with any values.
+  Fixing its key prevents that.
 - Creating a nested object can't set a fixed field in it. Only a new list item can.
 - An increasing field can't be cleared, or move between numbers, dates and times. Times are compared
   as moments, to the nanosecond, and a leap second counts as the next second. A number whose exponent
