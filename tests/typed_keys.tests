@@ -85,3 +85,10 @@ test "an item's current value can be sent with its key in any spelling" {
   update = tree(`{"events": [{"at": "1970-01-01T00:00:00Z", "note": "keep"}]}`)
   expect Rules.new([:keyed("events", "at"), :fixed("")]).apply_to(stored, update) == stored
 }
+
+data Plan is Json { tasks: List<Task> = [Task { id: 1, note: "start here" }] }
+
+test "a keyed list that's cleared takes its default, even if that has a stored key" {
+  stored = Plan { tasks: [Task { id: 1, note: "mine" }] }
+  expect Rules.new([:keyed("tasks", "id")]).apply_to(stored, tree(`{"tasks": null}`)) == Plan {}
+}
