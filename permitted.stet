@@ -8,7 +8,7 @@ import format
 import json { Json, RawJson, Tree }
 import ./src/defaults { with_defaults, with_nulls }
 import ./src/merge { is_merge, merged }
-import ./src/path { Path }
+import ./src/path { Path, field_at, item_at }
 import ./src/protection { Kind, Protection, all_allow, find_breaches }
 import ./src/report
 import ./src/shape { Reading, Shape }

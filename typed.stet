@@ -26,10 +26,12 @@ pub fn Rules.apply_to<T: Json + Owned + Equal>(self, stored: T, update: Tree) ->
       and with_nulls(merge, update, format.layout<T, json.Format>) returns sent
       and json.decode_strict<T>(sent.json()) returns record
       and tree_of(record) returns now {
+    spec keeps_keys = @shape.read(sent) returns unconverted
+      and @shape.read(now) returns converted
+      and not has_changed_key(@items, unconverted.value, converted.value)
+
     (if succeeds { identical(result, record) })
-      and (if @check(was, now) succeeds and @refuse_unmerged_items(was, sent, now) succeeds {
-        succeeds or fails LossyRecord {}
-      })
+      and (if @check(was, now) succeeds and keeps_keys { succeeds or fails LossyRecord {} })
       and (if fails Forbidden(refusal) {
         @check(was, now) fails Forbidden(same) and identical(same, refusal)
       })
@@ -79,6 +81,20 @@ fn Rules.refuse_unmerged_items(self, stored: Tree, asked: Tree, converted: Tree)
       // The cause may be another item, since nothing is merged in a list that can't be paired.
       refuse_changed_misfits(sent, :proposed, was)
       fail Misshapen { record: :proposed, path: path.address(keys), problem: :respelled_key }
+    }
+  }
+}
+
+// Whether a keyed list was asked for, and converting it gave an item a key that didn't pick one out
+// before.
+spec fn has_changed_key(items: [Path], asked: Value, converted: Value) -> Bool {
+  any path in items {
+    any keys: List<Key> {
+      path.lists.last() is some(names)
+        and item_at(asked, path.lists[..path.lists.size - 1], keys) is some(parent)
+        and field_at(parent, names) is not :unset
+        and item_at(asked, path.lists, keys) is none
+        and item_at(converted, path.lists, keys) is not none
     }
   }
 }
