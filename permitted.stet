@@ -98,6 +98,8 @@ pub fn Rules.apply(self, stored: Tree, update: Tree) -> Tree fails Forbidden | M
 
 // Fails unless the whole record `proposed` may replace `stored`.
 pub fn Rules.check(self, stored: Tree, proposed: Tree) fails Forbidden | Misshapen | TooDeep {
+  claim if succeeds { @shape.read(stored) succeeds }
+
   // Of two records that can be read, it accepts only a change that every rule allows, and calls
   // only the others forbidden.
   claim if @read(stored, :stored) returns was and @read(proposed, :proposed) returns now {

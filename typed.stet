@@ -69,14 +69,28 @@ pub fn Rules.apply_to<T: Json + Owned + Equal>(self, stored: T, update: Tree) ->
 // Reading a T can give an item the key of a stored one that it wasn't merged with, which would then
 // lose every field that the update leaves out. `converted` is the JSON of that T.
 fn Rules.refuse_unmerged_items(self, stored: Tree, asked: Tree, converted: Tree) {
+  claim if @shape.read(stored) succeeds
+      and @shape.read(asked) returns unconverted
+      and @shape.read(converted) returns reading {
+    succeeds or has_changed_key(@items, unconverted.value, reading.value)
+  }
+
   if @items.is_empty() { return }
 
   (was, sent, now) = (@shape.read(stored), @shape.read(asked), @shape.read(converted))
   for path in @items {
+    names = path.lists.last() else panic("an item is in a list")
+    list = Path { lists: path.lists[..path.lists.size - 1], fields: names }
     for keys in path.places_in(now.value) {
+      // A list that's cleared takes its default, whose items nobody sent.
+      if list.value_in(sent.value, keys) is :unset { continue }
+
       item = path.item_in(was.value, keys) else continue
       is_merged = path.item_in(sent.value, keys) is not none
       if is_merged or item.is_same_as(path.value_in(now.value, keys)) { continue }
+
+      prove is_changed_key(path.lists, keys, sent.value, now.value)
+      prove has_changed_key(@items, sent.value, now.value)
 
       // The cause may be another item, since nothing is merged in a list that can't be paired.
       refuse_changed_misfits(sent, :proposed, was)
@@ -85,18 +99,19 @@ fn Rules.refuse_unmerged_items(self, stored: Tree, asked: Tree, converted: Tree)
   }
 }
 
-// Whether a keyed list was asked for, and converting it gave an item a key that didn't pick one out
-// before.
 spec fn has_changed_key(items: [Path], asked: Value, converted: Value) -> Bool {
   any path in items {
-    any keys: List<Key> {
-      path.lists.last() is some(names)
-        and item_at(asked, path.lists[..path.lists.size - 1], keys) is some(parent)
-        and field_at(parent, names) is not :unset
-        and item_at(asked, path.lists, keys) is none
-        and item_at(converted, path.lists, keys) is not none
-    }
+    any keys: List<Key> { is_changed_key(path.lists, keys, asked, converted) }
   }
+}
+
+// Whether the list was asked for, and converting it gave an item a key that picked out none before.
+spec fn is_changed_key(lists: [List<Text>], keys: [Key], asked: Value, converted: Value) -> Bool {
+  lists.last() is some(names)
+    and item_at(asked, lists[..lists.size - 1], keys) is some(parent)
+    and field_at(parent, names) is not :unset
+    and item_at(asked, lists, keys) is none
+    and item_at(converted, lists, keys) is not none
 }
 
 fn is_lossy<T: Json + Owned + Equal>(record: T, written: Tree) -> Bool {

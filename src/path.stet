@@ -99,6 +99,7 @@ pub fn Path.places_in(self, record: Value) -> List<List<Key>> { places_under(rec
 fn places_under(start: Value, lists: [List<Text>]) -> List<List<Key>> {
   decreases lists.size
   claim every keys in result { keys.size == lists.size }
+  claim every keys in result { item_at(start, lists, keys) is not none }
   claim every keys: List<Key> {
     if keys.size == lists.size and item_at(start, lists, keys) is not none { result.has(keys) }
   }
