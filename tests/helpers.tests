@@ -1,4 +1,4 @@
-import json { Tree }
+import json { Json, Tree }
 import permitted { Forbidden, Rule, Rules }
 
 pub fn tree(text: Str) -> Tree { json.parse(text).tree() }
@@ -20,4 +20,10 @@ pub fn applied(rules: [Rule], stored: Str, update: Str) -> Text {
 // Lists the forbidden changes when the field "a" goes from one value to another.
 pub fn change_a(rules: [Rule], before: Str, after: Str) -> List<Text> {
   violations(rules, `{"a": ` + before + "}", `{"a": ` + after + "}")
+}
+
+// Returns "accepted", or else the message that `apply_to` refuses the update with.
+pub fn verdict<T: Json + Owned + Equal>(rules: [Rule], stored: T, update: Str) -> Text {
+  _ = Rules.new(rules).apply_to(stored, tree(update)) catch e { return "{e}" }
+  "accepted"
 }

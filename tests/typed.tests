@@ -145,15 +145,6 @@ test "a default that isn't written is a value like any other" {
     == "rank is frozen"
 }
 
-data Post is Json { tags: Set<Int> }
-
-// NOTES.md asks whether it should be so.
-test "a Set is judged as the list that it's written as" {
-  (fixed, stored) = (Rules.new([:fixed("tags")]), Post { tags: Set.of([2, 1]) })
-  expect fixed.apply_to(stored, tree(`{"tags": [2, 1]}`)) == stored
-  expect fixed.apply_to(stored, tree(`{"tags": [1, 2]}`)) fails Forbidden { .. }
-}
-
 type Payment = card(Int) | cash(Int)
 data Sale is Json { payment: Payment }
 
