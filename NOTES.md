@@ -1,9 +1,6 @@
 # Notes
 
 ## Open questions about the spec
-- **In `apply_to`, is the order of a Set part of its value?** Here it is, since its JSON is a list, and
-  so is that of a Map that's written as pairs. So sending a fixed Set in another order is a violation,
-  and `equals` doesn't match it, though `==` would.
 - **Should `apply_to` reformat a `RawJson` or a `json.Unknown`?** Here it fails with `LossyRecord` if
   one has spaces or needless escapes, since its bytes may be signed and can't be kept. The other choice
   is to keep its value and rewrite its bytes, even if it's fixed. A `json.Tree` field has no such limit.
@@ -11,7 +8,7 @@
 ## Rules that must always hold
 1. A change that a rule forbids is never accepted, and a change that no rule forbids is never refused.
 2. A refusal lists every forbidden change, and not just the first.
-3. Sending a field's current value is never a violation.
+3. Sending a field's current value is never a violation, and equal values meet the same conditions.
 4. One update can't unlock a field and edit it: a freeze is judged on the stored record.
 5. Removing or replacing a parent can't get around the rules on its children.
 6. A field that I leave out keeps its value, and only null clears it.
@@ -53,6 +50,9 @@
   takes its default. A type that contains itself is limited to the depth that Stet's JSON writer allows.
 - In `apply_to`, a variant is merged as the object that it's written as, so an update that changes its
   case has to clear the old case's members. A Map's entry is found only by its key as it's written.
+- A refusal shows a Set, or a Map that's written as pairs, sorted by its members' JSON or keys, with the
+  new ones last. That goes for `before` and `after`, the order of violations, and an item's position.
+  A type that's written as a List, as a `SortedSet` is, counts as one.
 - A record that holds a NaN can't be compared with itself, so `apply_to` can't tell what it would lose.
   It's a `LossyRecord` exactly if its type skips a field.
 - If the result of `apply_to` doesn't fit the type, the `json.Error` is reported in place of any

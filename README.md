@@ -55,7 +55,9 @@ The last three fail with:
 - `TooDeep`, for JSON that's nested over 4,096 levels deep.
 
 With `apply_to`, the rules see what your type's JSON writes, and the defaults that `omits_defaults`
-leaves out. A default is a value like any other, so make a write-once field optional.
+leaves out. A default is a value like any other, so make a write-once field optional. Order is no
+part of the value of a Set, or of a Map that's written as pairs, for any rule or condition. Under
+`:append_only`, either may gain members in any position. One that's sent may come back in any order.
 
 ## Updates
 

@@ -4,15 +4,17 @@ pub module
 
 part conditions, declaring, typed
 
-import format
 import json { Json, RawJson, Tree }
+import ./src/constants { typed_trigger }
 import ./src/defaults { with_defaults, with_nulls }
 import ./src/merge { is_merge, merged }
 import ./src/path { Path, field_at, item_at }
 import ./src/protection { Kind, Protection, all_allow, find_breaches }
+import ./src/record_type { RecordType, type_of }
 import ./src/report
 import ./src/shape { Reading, Shape }
 import ./src/trigger { Trigger }
+import ./src/unordered { in_order }
 import ./src/value { Key, Value, max_levels }
 
 // Each rule begins with the path of the field that it's about, such as "owner.email", or

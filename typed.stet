@@ -2,6 +2,8 @@
 
 part of permitted
 
+import format
+
 // The stored record doesn't read back the same from its JSON, as when a field that's skipped has a
 // value. An update would alter that part, and no rule could see it.
 pub data LossyRecord {}
@@ -17,23 +19,30 @@ pub LossyRecord is Shown {
 // the result isn't a T, as when the update has a field that T doesn't.
 pub fn Rules.apply_to<T: Json + Owned + Equal>(self, stored: T, update: Tree) -> T
     fails Forbidden | Misshapen | TooDeep | LossyRecord | json.Error {
-  claim if succeeds { @check(tree_of(stored), tree_of(result)) succeeds }
+  claim if succeeds
+      and in_order(tree_of(stored), :null, @shape, type_of<T>) returns was
+      and in_order(tree_of(result), was, @shape, type_of<T>) returns now {
+    @check_as(type_of<T>, was, now) succeeds
+  }
 
   // If what the update asks for is a T, it accepts and refuses just what `check` does, given that
   // T.
-  claim if tree_of(stored) returns was
-      and merged(was, update, @shape) returns merge
-      and with_nulls(merge, update, format.layout<T, json.Format>) returns sent
+  claim if tree_of(stored) returns tree
+      and in_order(tree, :null, @shape, type_of<T>) returns was
+      and merged(tree, update, @shape) returns merge
+      and with_nulls(merge, update, type_of<T>.layout) returns sent
       and json.decode_strict<T>(sent.json()) returns record
-      and tree_of(record) returns now {
+      and in_order(tree_of(record), was, @shape, type_of<T>) returns now {
     spec keeps_keys = @shape.read(sent) returns unconverted
       and @shape.read(now) returns converted
       and not has_changed_key(@items, unconverted.value, converted.value)
 
     (if succeeds { identical(result, record) })
-      and (if @check(was, now) succeeds and keeps_keys { succeeds or fails LossyRecord {} })
+      and (if @check_as(type_of<T>, was, now) succeeds and keeps_keys {
+        succeeds or fails LossyRecord {}
+      })
       and (if fails Forbidden(refusal) {
-        @check(was, now) fails Forbidden(same) and identical(same, refusal)
+        @check_as(type_of<T>, was, now) fails Forbidden(same) and identical(same, refusal)
       })
   }
 
@@ -45,14 +54,18 @@ pub fn Rules.apply_to<T: Json + Owned + Equal>(self, stored: T, update: Tree) ->
       and (if succeeds and stored == stored { reads_back })
   }
 
-  before = tree_of(stored)
-  if is_lossy(stored, before) { fail LossyRecord {} }
+  type = type_of<T>
+  written = tree_of(stored)
+  if is_lossy(stored, written) { fail LossyRecord {} }
 
-  asked = with_nulls(merged(before, update, @shape), update, format.layout<T, json.Format>)
+  // The merge comes first, so that a Set that's left out keeps its order.
+  asked = with_nulls(merged(written, update, @shape), update, type.layout)
+  before = in_order(written, :null, @shape, type)
   proposed = json.decode_strict<T>(asked.json()) catch error {
     // A forbidden removal is the more useful thing to report. But a value that was sent can't be
     // judged without a T, since it may be the current one, written in another way.
-    @check(before, with_defaults(asked, format.layout<T, json.Format>)) catch Forbidden(refusal) {
+    unconverted = in_order(with_defaults(asked, type.layout), before, @shape, type)
+    @check_as(type, before, unconverted) catch Forbidden(refusal) {
       if refusal.violations.all(violation => violation.after is :null) { fail refusal }
     }
 
@@ -60,10 +73,23 @@ pub fn Rules.apply_to<T: Json + Owned + Equal>(self, stored: T, update: Tree) ->
   }
 
   // Reading a T may fill in defaults or convert values, so it's the T that has to be checked.
-  after = tree_of(proposed)
+  after = in_order(tree_of(proposed), before, @shape, type)
   @refuse_unmerged_items(before, asked, after)
-  @check(before, after)
+  @check_as(type, before, after)
   proposed
+}
+
+// Like `check`, with each condition's values taken as values of the type that's at its path.
+fn Rules.check_as(self, type: RecordType, stored: Tree, proposed: Tree) {
+  if not (type.has_unordered or type.omits_defaults) { return @check(stored, proposed) }
+
+  protections = @protections.map(protection => {
+    :frozen_when(trigger) = protection.kind else return protection
+    kind: Kind = :frozen_when(typed_trigger(trigger, stored, @shape, type.layout))
+    Protection { path: protection.path, kind }
+  })
+
+  Rules { ..self, protections }.check(stored, proposed)
 }
 
 // Reading a T can give an item the key of a stored one that it wasn't merged with, which would then
@@ -123,5 +149,5 @@ fn is_lossy<T: Json + Owned + Equal>(record: T, written: Tree) -> Bool {
 
 fn tree_of<T: Json>(record: T) -> Tree {
   written = json.parse_with(json.encode_deep(record), json.Options { max_depth: max_levels }).tree()
-  with_defaults(written, format.layout<T, json.Format>)
+  with_defaults(written, type_of<T>.layout)
 }

@@ -11,7 +11,11 @@ pub type Contents {
   // A tuple's items.
   positions: List<Written> = [],
   other_items: Written = :anything,
+  pub readonly list_kind: ListKind = :sequence,
 }
+
+// What a list stands for. Only a sequence's order is part of its value, and `pairs` is a Map.
+pub type ListKind = sequence | set | pairs
 
 // `tree` is the value's JSON, which says what case of a variant it is.
 pub fn Contents.of(tree: Tree, written: Written, layout: Layout) -> Contents {
@@ -29,10 +33,17 @@ pub fn Contents.item(self, at: Int) -> Written { @positions.get(at) else @other_
 
 fn Contents.add(edit self, tree: Tree, written: Written, layout: Layout) {
   match unwrapped(written, layout) {
-    :list(item, _) | :array(item, _, _) | :set(item) => @other_items = item
+    :list(item, _) | :array(item, _, _) => @other_items = item
+    :set(item) => {
+      @other_items = item
+      @list_kind = :set
+    }
     :tuple(items) => @positions = items
     :map(_, value, _, :object) => @other_members = value
-    :map(key, value, _, _) => @other_items = :tuple([key, value])
+    :map(key, value, _, _) => {
+      @other_items = :tuple([key, value])
+      @list_kind = :pairs
+    }
     :named(at) => match layout.types[at].laid {
       :record(record) => for field in record.members {
         if field.role is :value { @fields.push(field) }

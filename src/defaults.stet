@@ -6,15 +6,18 @@ import ./contents { Contents, unwrapped }
 
 // Returns a record's JSON as it would be if its type didn't say `omits_defaults`.
 pub fn with_defaults(take record: Tree, layout: Layout) -> Tree {
-  if not has_field(layout, field => field.omits_default) { return record }
+  if not omits_defaults(layout) { return record }
   filled(record, layout.root, layout)
 }
+
+pub fn omits_defaults(layout: Layout) -> Bool { has_field(layout, field => field.omits_default) }
 
 fn has_field(layout: Layout, test: fn(Member) -> Bool) -> Bool {
   layout.types.any(type => type.laid is :record(record) and record.members.any(test))
 }
 
-fn filled(tree: Tree, written: Written, layout: Layout) -> Tree {
+// Like `with_defaults`, for one part of a record.
+pub fn filled(tree: Tree, written: Written, layout: Layout) -> Tree {
   if written is :anything { return tree }
 
   match tree {

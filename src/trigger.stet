@@ -7,6 +7,8 @@ pub type Trigger =
   | none_of(Path, List<Value>)
   | all_of(List<Trigger>)
   | any_of(List<Trigger>)
+  // The frozen field is in one of these items, each of which is `depth` keyed lists down.
+  | in_items(depth: Size, Set<List<Key>>)
 
 // This is only given the stored record, so nothing in an update can turn it on or off. A test of an
 // item that isn't stored yet is false, even `none_of`, or an item could be frozen before it's
@@ -19,6 +21,7 @@ pub fn Trigger.holds(self, stored: Value, keys: [Key]) -> Bool {
     :none_of(path, values) => is_among(values, path, stored, keys) == false
     :all_of(triggers) => triggers.all(trigger => trigger.holds(stored, keys))
     :any_of(triggers) => triggers.any(trigger => trigger.holds(stored, keys))
+    :in_items(depth, items) => items.has(copy keys.first_items(depth))
   }
 }
 
@@ -42,5 +45,6 @@ pub spec fn Trigger.is_true_of(self, record: Value, keys: [Key]) -> Bool {
       and every value in values { not value.means(path.value_at(record, keys)) }
     :all_of(triggers) => every trigger in triggers { trigger.is_true_of(record, keys) }
     :any_of(triggers) => any trigger in triggers { trigger.is_true_of(record, keys) }
+    :in_items(depth, items) => items.has(keys[..min(depth, keys.size)])
   }
 }

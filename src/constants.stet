@@ -1,0 +1,91 @@
+// A condition is declared without the record's type. This writes its values as the rules see that
+// type's, with their defaults and with their Sets in order, so that equal values match.
+import format { Layout, Written }
+import json { Tree }
+import ./contents { Contents }
+import ./defaults { filled }
+import ./pairing { items_of, member, positions_by_key }
+import ./path { Path }
+import ./shape { Shape }
+import ./trigger { Trigger }
+import ./unordered { ordered }
+import ./value { Key, Value }
+
+// The result is only for this stored record, whose variants' cases say what type is at each path.
+pub fn typed_trigger(trigger: Trigger, stored: Tree, shape: Shape, layout: Layout) -> Trigger {
+  match trigger {
+    :all_of(parts) => :all_of(parts.map(part => typed_trigger(part, stored, shape, layout)))
+    :any_of(parts) => :any_of(parts.map(part => typed_trigger(part, stored, shape, layout)))
+    :one_of(path, values) | :none_of(path, values) if values.any(has_parts) => {
+      :any_of(uses_of(path, stored, shape, layout).map(use => {
+        typed = values.map(value => typed_value(value, path, shape, use.written, layout))
+        test: Trigger = if trigger is :one_of(_, _) {
+          :one_of(path, typed)
+        } else {
+          :none_of(path, typed)
+        }
+
+        Trigger.all_of([:in_items(path.lists.size, use.items), test])
+      }))
+    }
+    else => trigger
+  }
+}
+
+fn has_parts(value: Value) -> Bool { value is :list(_) | :object(_) | :keyed(_) }
+
+fn typed_value(value: Value, path: Path, shape: Shape, written: Written, layout: Layout) -> Value {
+  whole = filled(value.tree(), written, layout)
+  shape.read_at(path, ordered(whole, :null, shape.at(path.names()), written, layout))
+}
+
+// A type, and the keys of the items that have it at some path.
+data Use { written: Written, items: Set<List<Key>> }
+
+fn uses_of(path: Path, stored: Tree, shape: Shape, layout: Layout) -> List<Use> {
+  var places: List<Place> = [Place { keys: [], tree: stored, shape, written: layout.root }]
+  for names in path.lists {
+    var inner = List<Place>()
+    for place in take places { inner.append(place.field(names, layout).items(layout)) }
+    places = inner
+  }
+
+  var uses = List<Use>()
+  for item in take places {
+    Place { keys, written, .. } = item.field(path.fields, layout)
+    if edit uses.first_where(use => use.written == written) is some(use) {
+      use.items.add(keys)
+    } else {
+      uses.push(Use { written, items: Set.of([keys]) })
+    }
+  }
+
+  uses
+}
+
+data Place { keys: List<Key>, tree: read Tree, shape: read Shape, written: Written }
+
+fn Place.field(take self, names: [Text], layout: Layout) -> Place {
+  from self
+
+  for name in names {
+    @written = Contents.of(@tree, @written, layout).member(name)
+    @tree = member(@tree, name)
+    @shape = @shape.field(name)
+  }
+
+  self
+}
+
+fn Place.items(take self, layout: Layout) -> List<Place> {
+  from self
+
+  contents = Contents.of(@tree, @written, layout)
+  var places = List<Place>()
+  for key, at in positions_by_key(items_of(@tree), @shape) {
+    tree = items_of(@tree)[at]
+    places.push(Place { keys: @keys + [key], tree, shape: @shape, written: contents.item(at) })
+  }
+
+  places
+}
