@@ -1,6 +1,10 @@
 # Notes
 
 ## Open questions about the spec
+- **Is null for a name that isn't a valid key of its Map refused?** Here it is, so that a mistyped UUID
+  doesn't seem to revoke a grant. It's accepted if the update leaves that Map empty.
+- **Should null remove a Map's entry whose value is itself none?** Here it doesn't, since that's also
+  how its current value is sent. Otherwise sending a record back would drop entries from a fixed Map.
 - **Should `apply_to` reformat a `RawJson` or a `json.Unknown`?** Here it fails with `LossyRecord` if
   one has spaces or needless escapes, since its bytes may be signed and can't be kept. The other choice
   is to keep its value and rewrite its bytes, even if it's fixed. A `json.Tree` field has no such limit.
@@ -11,7 +15,7 @@
 3. Sending a field's current value is never a violation, and equal values meet the same conditions.
 4. One update can't unlock a field and edit it: a freeze is judged on the stored record.
 5. Removing or replacing a parent can't get around the rules on its children.
-6. A field that I leave out keeps its value, and only null clears it.
+6. An accepted update clears what I cleared, and alters nothing that I left out. Only null clears.
 7. A list item is compared with the stored item that has its key, wherever it is in the list.
 
 ## Other rules that a user would notice
@@ -49,7 +53,9 @@
 - `apply_to` sees a record as its JSON has it. A cleared field is none if it's optional, and otherwise
   takes its default. A type that contains itself is limited to the depth that Stet's JSON writer allows.
 - In `apply_to`, a variant is merged as the object that it's written as, so an update that changes its
-  case has to clear the old case's members. A Map's entry is found only by its key as it's written.
+  case has to clear the old case's members.
+- Clearing something inside a Map's entry is refused under another spelling of its key too. So is null
+  for a name in a Map that's written as pairs, unless it's empty. Violations are reported first.
 - A refusal shows a Set, or a Map that's written as pairs, sorted by its members' JSON or keys, with the
   new ones last. That goes for `before` and `after`, the order of violations, and an item's position.
   A type that's written as a List, as a `SortedSet` is, counts as one.

@@ -67,6 +67,8 @@ part of the value of a Set, or of a Map that's written as pairs, for any rule or
   is removed. Each needs only its key and the fields that change. With `apply_to`, send the key as
   your type writes it. A change to an item whose key is in another spelling, as a time's can be, is
   `Misshapen`.
+- With `apply_to`, send a Map's key as your type writes it too. Setting or clearing its entry under
+  another spelling, such as a UUID in capitals, is a `json.Error`.
 
 ## Rules
 

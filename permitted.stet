@@ -7,6 +7,7 @@ part conditions, declaring, typed
 import json { Json, RawJson, Tree }
 import ./src/constants { typed_trigger }
 import ./src/defaults { with_defaults, with_nulls }
+import ./src/entries { misses, refuse_misspelled }
 import ./src/merge { is_merge, merged }
 import ./src/path { Path, field_at, item_at }
 import ./src/protection { Kind, Protection, all_allow, find_breaches }

@@ -30,12 +30,13 @@ pub fn Rules.apply_to<T: Json + Owned + Equal>(self, stored: T, update: Tree) ->
   claim if tree_of(stored) returns tree
       and in_order(tree, :null, @shape, type_of<T>) returns was
       and merged(tree, update, @shape) returns merge
-      and with_nulls(merge, update, type_of<T>.layout) returns sent
+      and with_nulls(merge, update, type_of<T>) returns sent
       and json.decode_strict<T>(sent.json()) returns record
       and in_order(tree_of(record), was, @shape, type_of<T>) returns now {
     spec keeps_keys = @shape.read(sent) returns unconverted
       and @shape.read(now) returns converted
       and not has_changed_key(@items, unconverted.value, converted.value)
+      and misses<T>(sent.json(), sent, tree, update, @shape) returns []
 
     (if succeeds { identical(result, record) })
       and (if @check_as(type_of<T>, was, now) succeeds and keeps_keys {
@@ -59,12 +60,13 @@ pub fn Rules.apply_to<T: Json + Owned + Equal>(self, stored: T, update: Tree) ->
   if is_lossy(stored, written) { fail LossyRecord {} }
 
   // The merge comes first, so that a Set that's left out keeps its order.
-  asked = with_nulls(merged(written, update, @shape), update, type.layout)
+  asked = with_nulls(merged(written, update, @shape), update, type)
   before = in_order(written, :null, @shape, type)
-  proposed = json.decode_strict<T>(asked.json()) catch error {
+  text = asked.json()
+  proposed = json.decode_strict<T>(text) catch error {
     // A forbidden removal is the more useful thing to report. But a value that was sent can't be
     // judged without a T, since it may be the current one, written in another way.
-    unconverted = in_order(with_defaults(asked, type.layout), before, @shape, type)
+    unconverted = in_order(with_defaults(asked, type), before, @shape, type)
     @check_as(type, before, unconverted) catch Forbidden(refusal) {
       if refusal.violations.all(violation => violation.after is :null) { fail refusal }
     }
@@ -76,6 +78,7 @@ pub fn Rules.apply_to<T: Json + Owned + Equal>(self, stored: T, update: Tree) ->
   after = in_order(tree_of(proposed), before, @shape, type)
   @refuse_unmerged_items(before, asked, after)
   @check_as(type, before, after)
+  refuse_misspelled<T>(text, misses<T>(text, asked, written, update, @shape))
   proposed
 }
 
@@ -149,5 +152,5 @@ fn is_lossy<T: Json + Owned + Equal>(record: T, written: Tree) -> Bool {
 
 fn tree_of<T: Json>(record: T) -> Tree {
   written = json.parse_with(json.encode_deep(record), json.Options { max_depth: max_levels }).tree()
-  with_defaults(written, type_of<T>.layout)
+  with_defaults(written, type_of<T>)
 }

@@ -1,13 +1,14 @@
 // Says what a caller's type declares at each place in its JSON.
-import format { Layout, Member, Variant, Written }
+import format { Layout, Member, Variant, Written, version_member }
 import json { Tree }
 
 // What's declared of one object or list. Nothing is known of what's written as `:anything`.
 pub type Contents {
   pub readonly fields: List<Member> = [],
-  // An object's other members that have names of their own, which are a variant's cases.
+  // An object's other members that have names of their own, which are a variant's cases or its tag.
   cases: Map<Text, Written> = Map(),
   other_members: Written = :anything,
+  has_parsed_keys: Bool = false,
   // A tuple's items.
   positions: List<Written> = [],
   other_items: Written = :anything,
@@ -29,6 +30,12 @@ pub fn Contents.member(self, name: Str) -> Written {
   @cases.get(name) else @other_members
 }
 
+// Whether a member with this name is the entry of a Map whose keys aren't plain text.
+pub fn Contents.is_parsed_key(self, name: Str) -> Bool {
+  @has_parsed_keys
+    and not (@fields.any(field => field.name == name) or @cases.has(name) or name == version_member)
+}
+
 pub fn Contents.item(self, at: Int) -> Written { @positions.get(at) else @other_items }
 
 fn Contents.add(edit self, tree: Tree, written: Written, layout: Layout) {
@@ -39,7 +46,10 @@ fn Contents.add(edit self, tree: Tree, written: Written, layout: Layout) {
       @list_kind = :set
     }
     :tuple(items) => @positions = items
-    :map(_, value, _, :object) => @other_members = value
+    :map(key, value, _, :object) => {
+      @other_members = value
+      @has_parsed_keys = key is not :text
+    }
     :map(key, value, _, _) => {
       @other_items = :tuple([key, value])
       @list_kind = :pairs
@@ -62,6 +72,7 @@ fn Contents.add_cases(edit self, tree: Tree, variant: Variant, layout: Layout) {
   for case in variant.cases {
     held: Written = if case.values is [only] { only } else { :tuple(case.values) }
     if variant.tag is some(tag) {
+      @cases[tag] = :text
       if tree.get(tag)?.as_text() == case.name { @add(tree, held, layout) }
     } else if variant.is_untagged {
       // At most one case is an object and one is a list, so they declare different things.

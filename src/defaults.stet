@@ -3,17 +3,12 @@ import decimal
 import format { Layout, Member, TimeUnit, Written }
 import json { Tree }
 import ./contents { Contents, unwrapped }
+import ./record_type { RecordType, is_optional_with_default }
 
 // Returns a record's JSON as it would be if its type didn't say `omits_defaults`.
-pub fn with_defaults(take record: Tree, layout: Layout) -> Tree {
-  if not omits_defaults(layout) { return record }
-  filled(record, layout.root, layout)
-}
-
-pub fn omits_defaults(layout: Layout) -> Bool { has_field(layout, field => field.omits_default) }
-
-fn has_field(layout: Layout, test: fn(Member) -> Bool) -> Bool {
-  layout.types.any(type => type.laid is :record(record) and record.members.any(test))
+pub fn with_defaults(take record: Tree, type: RecordType) -> Tree {
+  if not type.omits_defaults { return record }
+  filled(record, type.layout.root, type.layout)
 }
 
 // Like `with_defaults`, for one part of a record.
@@ -68,12 +63,10 @@ fn omitted_default(field: Member, layout: Layout) -> Tree {
 
 // Merging removes a field that's cleared, and an optional one would then be read as its default. So
 // this puts the update's null back for each of those. `record` is the result of merging `update`.
-pub fn with_nulls(take record: Tree, update: Tree, layout: Layout) -> Tree {
-  if not has_field(layout, needs_null) { return record }
-  cleared(record, update, layout.root, layout)
+pub fn with_nulls(take record: Tree, update: Tree, type: RecordType) -> Tree {
+  if not (type.has_optional_defaults or type.has_unordered) { return record }
+  cleared(record, update, type.layout.root, type.layout)
 }
-
-fn needs_null(field: Member) -> Bool { field.has_default and field.value is :optional(_) }
 
 fn cleared(tree: Tree, sent: Tree, written: Written, layout: Layout) -> Tree {
   if written is :anything { return tree }
@@ -86,6 +79,9 @@ fn cleared(tree: Tree, sent: Tree, written: Written, layout: Layout) -> Tree {
         List.filled_by(items.size, at => cleared(items[at], parts[at], contents.item(at), layout))
       )
     }
+    // Merging ignores a null that's sent for a name in a list. If that's a Map, it's put back to be
+    // refused, since the entry would still be there.
+    (:list([_, ..]), :object(_)) if unwrapped(written, layout) is :map(_, _, _, :pairs) => sent
     (:object(fields), :object(_)) => {
       contents = Contents.of(tree, written, layout)
       var members = List<(Str, Tree)>()
@@ -95,7 +91,7 @@ fn cleared(tree: Tree, sent: Tree, written: Written, layout: Layout) -> Tree {
       }
 
       for field in contents.fields {
-        if needs_null(field) and sent.get(field.name) is some(:null) {
+        if is_optional_with_default(field) and sent.get(field.name) is some(:null) {
           members.push((field.name, :null))
         }
       }
