@@ -1,7 +1,9 @@
-import json { Json, Tree }
+import json { Json, RawJson, Tree }
 import permitted { Forbidden, Rule, Rules }
 
 pub fn tree(text: Str) -> Tree { json.parse(text).tree() }
+
+pub fn raw(text: Str) -> RawJson { RawJson.read_json(text) else panic("it's JSON") }
 
 // Lists each forbidden change as "path: reason".
 pub fn violations(rules: [Rule], stored: Str, proposed: Str) -> List<Text> {

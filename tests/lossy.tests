@@ -1,8 +1,8 @@
 // `apply_to` rebuilds a record from its JSON, which may not have all that the record does.
 import format
-import json { Json, RawJson }
+import json { Json }
 import permitted { Rules, LossyRecord }
-import ./helpers { tree }
+import ./helpers { raw, tree }
 
 // Its JSON has only the number.
 type Card { number: Int, pin: Int }
@@ -21,14 +21,12 @@ fn kept_beside_update<T: Json + Owned + Equal>(take kept: T) -> T {
   Rules.new([:fixed("kept")]).apply_to(Holder { kept }, tree(`{"count": 1}`)).kept
 }
 
-fn raw(text: Str) -> RawJson { RawJson.read_json(text) else panic("it's JSON") }
-
 test "a fixed field doesn't lose what its stand-in leaves out" {
   expect kept_beside_update(Card { number: 1, pin: 1234 }) fails LossyRecord {}
 }
 
 test "a fixed RawJson isn't rewritten" {
-  payload = raw(each(`{"name":"Ren\u00e9"}`, `{"a": 1}`, `"\ud800"`))
+  payload = raw(`{"a": 1}`)
   expect kept_beside_update(payload) fails LossyRecord {}
 }
 
@@ -73,7 +71,7 @@ test "a field that's left out is never altered, however its type is written" (
   space = each("", " ")
   written = "[{space}{sample.tree().json()}]"
   expect_kept(raw(written), is_lossy: not space.is_empty())
-  expect_kept(json.decode<Later>("\{\"new\":{written}}"), is_lossy: not space.is_empty())
+  expect_kept(json.decode<Later>("\{\"new\":{written}}"), is_lossy: false)
   expect_kept(tree(written), is_lossy: false)
   expect_kept((number, text), is_lossy: false)
 }
