@@ -48,8 +48,8 @@ pub fn Rules.apply_to<T: Json + Owned + Equal>(self, stored: T, update: Tree) ->
   }
 
   // It's called lossy only if it doesn't read back the same, and is only updated if it does.
-  claim if tree_of(stored) returns was {
-    spec reads_back = json.try_decode<T>(was.json()) == stored
+  claim if json.encode_deep(stored) returns encoded {
+    spec reads_back = json.try_decode<T>(encoded) == stored
 
     (if fails LossyRecord {} { not reads_back })
       and (if succeeds and stored == stored { reads_back })
