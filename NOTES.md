@@ -5,9 +5,6 @@
   doesn't seem to revoke a grant. It's accepted if the update leaves that Map empty.
 - **Should null remove a Map's entry whose value is itself none?** Here it doesn't, since that's also
   how its current value is sent. Otherwise sending a record back would drop entries from a fixed Map.
-- **Should `apply_to` reformat a `RawJson` or a `json.Unknown`?** Here it fails with `LossyRecord` if
-  one has spaces or needless escapes, since its bytes may be signed and can't be kept. The other choice
-  is to keep its value and rewrite its bytes, even if it's fixed. A `json.Tree` field has no such limit.
 
 ## Rules that must always hold
 1. A change that a rule forbids is never accepted, and a change that no rule forbids is never refused.
@@ -59,6 +56,8 @@
 - A refusal shows a Set, or a Map that's written as pairs, sorted by its members' JSON or keys, with the
   new ones last. That goes for `before` and `after`, the order of violations, and an item's position.
   A type that's written as a List, as a `SortedSet` is, counts as one.
+- A raw value is sent again unchanged if it has the same value, in any spelling. In a list without a key,
+  its item has to be unchanged too, or stay in its place. If it repeats a name, the rules see the last.
 - A record that holds a NaN can't be compared with itself, so `apply_to` can't tell what it would lose.
   It's a `LossyRecord` exactly if its type skips a field.
 - If the result of `apply_to` doesn't fit the type, the `json.Error` is reported in place of any

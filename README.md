@@ -59,6 +59,14 @@ leaves out. A default is a value like any other, so make a write-once field opti
 part of the value of a Set, or of a Map that's written as pairs, for any rule or condition. Under
 `:append_only`, either may gain members in any position. One that's sent may come back in any order.
 
+### Records that JSON doesn't keep
+
+A stored record is a `LossyRecord` unless `json.encode` and then `json.decode` give an equal one. A
+`RawJson` or a `json.Unknown` that's left out, or sent again unchanged, keeps its text, and one that's
+changed may be rewritten. But `json.encode` drops the spaces between a `RawJson`'s tokens, so a record
+with such spaces is lossy. To avoid that, store `json.encode_raw(raw)`, which has none, or keep the
+JSON in a `Text` if its exact bytes matter.
+
 ## Updates
 
 - A field that's left out keeps its value, and one that's sent as `null` is cleared.

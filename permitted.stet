@@ -14,6 +14,7 @@ import ./src/protection { Kind, Protection, all_allow, find_breaches }
 import ./src/record_type { RecordType, type_of }
 import ./src/report
 import ./src/shape { Reading, Shape }
+import ./src/source { text_of, tree_of }
 import ./src/trigger { Trigger }
 import ./src/unordered { in_order }
 import ./src/value { Key, Value, max_levels }

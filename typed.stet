@@ -31,12 +31,13 @@ pub fn Rules.apply_to<T: Json + Owned + Equal>(self, stored: T, update: Tree) ->
       and in_order(tree, :null, @shape, type_of<T>) returns was
       and merged(tree, update, @shape) returns merge
       and with_nulls(merge, update, type_of<T>) returns sent
-      and json.decode_strict<T>(sent.json()) returns record
+      and text_of(sent, stored, tree, @shape) returns spelled
+      and @converted(spelled, sent, stored, tree) returns record
       and in_order(tree_of(record), was, @shape, type_of<T>) returns now {
     spec keeps_keys = @shape.read(sent) returns unconverted
       and @shape.read(now) returns converted
       and not has_changed_key(@items, unconverted.value, converted.value)
-      and misses<T>(sent.json(), sent, tree, update, @shape) returns []
+      and misses<T>(spelled, sent, tree, update, @shape) returns []
 
     (if succeeds { identical(result, record) })
       and (if @check_as(type_of<T>, was, now) succeeds and keeps_keys {
@@ -56,14 +57,14 @@ pub fn Rules.apply_to<T: Json + Owned + Equal>(self, stored: T, update: Tree) ->
   }
 
   type = type_of<T>
-  written = tree_of(stored)
-  if is_lossy(stored, written) { fail LossyRecord {} }
+  if is_lossy(stored) { fail LossyRecord {} }
 
   // The merge comes first, so that a Set that's left out keeps its order.
+  written = tree_of(stored)
   asked = with_nulls(merged(written, update, @shape), update, type)
   before = in_order(written, :null, @shape, type)
-  text = asked.json()
-  proposed = json.decode_strict<T>(text) catch error {
+  text = text_of(asked, stored, written, @shape)
+  proposed = @converted(text, asked, stored, written) catch json.Error(error) {
     // A forbidden removal is the more useful thing to report. But a value that was sent can't be
     // judged without a T, since it may be the current one, written in another way.
     unconverted = in_order(with_defaults(asked, type), before, @shape, type)
@@ -143,14 +144,31 @@ spec fn is_changed_key(lists: [List<Text>], keys: [Key], asked: Value, converted
     and item_at(converted, lists, keys) is not none
 }
 
-fn is_lossy<T: Json + Owned + Equal>(record: T, written: Tree) -> Bool {
-  if json.try_decode<T>(written.json()) == record { return false }
+// Reads what an update asks for, whose `text_of` is `text`.
+fn Rules.converted<T: Json + Owned + Equal>(
+  self,
+  text: Str,
+  asked: Tree,
+  stored: T,
+  was: Tree,
+) -> T {
+  if not type_of<T>.keeps_text { return json.decode_strict<T>(text) }
+
+  record = json.decode_strict<T>(text) catch json.Error { cause: :duplicate_name, .. } {
+    // A stored raw value may repeat a name, which only the lenient reader takes.
+    _ = json.decode_strict<T>(asked.json())
+    json.decode<T>(text)
+  }
+
+  // An item that was sent in another spelling can only now be paired with the stored one.
+  now = tree_of(record)
+  if now == asked or is_lossy(record) { return record }
+  json.decode<T>(text_of(now, stored, was, @shape))
+}
+
+fn is_lossy<T: Json + Owned + Equal>(record: T) -> Bool {
+  if json.try_decode<T>(json.encode_deep(record)) == record { return false }
 
   // A record that holds a NaN isn't equal to itself, so only its type can tell.
   record == record or format.features_of<T, json.Format>.skips
-}
-
-fn tree_of<T: Json>(record: T) -> Tree {
-  written = json.parse_with(json.encode_deep(record), json.Options { max_depth: max_levels }).tree()
-  with_defaults(written, type_of<T>)
 }

@@ -12,11 +12,11 @@ pub type Contents {
   // A tuple's items.
   positions: List<Written> = [],
   other_items: Written = :anything,
-  pub readonly list_kind: ListKind = :sequence,
+  pub readonly list_kind: ListKind = :positions,
 }
 
-// What a list stands for. Only a sequence's order is part of its value, and `pairs` is a Map.
-pub type ListKind = sequence | set | pairs
+// What a list stands for. `pairs` is a Map, and `positions` is a tuple, or is inside a raw value.
+pub type ListKind = positions | sequence | set | pairs
 
 // `tree` is the value's JSON, which says what case of a variant it is.
 pub fn Contents.of(tree: Tree, written: Written, layout: Layout) -> Contents {
@@ -36,11 +36,16 @@ pub fn Contents.is_parsed_key(self, name: Str) -> Bool {
     and not (@fields.any(field => field.name == name) or @cases.has(name) or name == version_member)
 }
 
+pub fn Contents.keeps_unknown(self) -> Bool { @other_members is :unknown }
+
 pub fn Contents.item(self, at: Int) -> Written { @positions.get(at) else @other_items }
 
 fn Contents.add(edit self, tree: Tree, written: Written, layout: Layout) {
   match unwrapped(written, layout) {
-    :list(item, _) | :array(item, _, _) => @other_items = item
+    :list(item, _) | :array(item, _, _) => {
+      @other_items = item
+      @list_kind = :sequence
+    }
     :set(item) => {
       @other_items = item
       @list_kind = :set
@@ -57,6 +62,7 @@ fn Contents.add(edit self, tree: Tree, written: Written, layout: Layout) {
     :named(at) => match layout.types[at].laid {
       :record(record) => for field in record.members {
         if field.role is :value { @fields.push(field) }
+        if field.role is :keeps { @other_members = :unknown }
 
         // allow(may-not-terminate): json refuses a type that's flattened into itself, by any means.
         if field.role is :flat { @add(tree, field.value, layout) }
@@ -71,7 +77,9 @@ fn Contents.add(edit self, tree: Tree, written: Written, layout: Layout) {
 fn Contents.add_cases(edit self, tree: Tree, variant: Variant, layout: Layout) {
   for case in variant.cases {
     held: Written = if case.values is [only] { only } else { :tuple(case.values) }
-    if variant.tag is some(tag) {
+    if case.role is :keeps {
+      if @other_members is :anything { @other_members = :unknown }
+    } else if variant.tag is some(tag) {
       @cases[tag] = :text
       if tree.get(tag)?.as_text() == case.name { @add(tree, held, layout) }
     } else if variant.is_untagged {
@@ -80,6 +88,15 @@ fn Contents.add_cases(edit self, tree: Tree, variant: Variant, layout: Layout) {
     } else {
       @cases[case.name] = held
     }
+  }
+}
+
+// Whether the type has a reader of its own, which may keep the text that it's given.
+pub fn is_raw(written: Written, layout: Layout) -> Bool {
+  match unwrapped(written, layout) {
+    :by_hand(_) | :unknown => true
+    :named(at) => layout.types[at].laid is :by_hand
+    else => false
   }
 }
 

@@ -25,7 +25,7 @@ pub fn ordered(tree: Tree, stored: Tree, shape: Shape, written: Written, layout:
         at => ordered(items[at], were[at], shape, contents.item(at), layout),
       )
 
-      if contents.list_kind is :sequence { return :list(inner) }
+      if contents.list_kind is not :set | :pairs { return :list(inner) }
       :list(sorted(inner, items_of(stored), shape, contents.list_kind))
     }
     :object(fields) => {

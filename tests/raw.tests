@@ -17,6 +17,9 @@ test "a fixed RawJson keeps its text, unless json.encode wouldn't" {
   payload = raw(each(`"Ren\u00e9"`, `{"name":"Ren\u00e9"}`, `"\ud800"`, `{"a":1,"a":2}`))
   expect rules.apply_to(Letter { payload }, update) == Letter { seen: true, payload }
   expect rules.apply_to(Letter { payload: raw(`{"a": 1}`) }, update) fails LossyRecord {}
+
+  compact = json.encode_raw(raw(`{"a": 1}`))
+  expect rules.apply_to(Letter { payload: compact }, update).payload == compact
 }
 
 // Each is stored in one way, and sent again in another.
