@@ -1,7 +1,7 @@
 // `apply_to` rebuilds a record from its JSON, which may not have all that the record does.
 import format
 import json { Json }
-import permitted { Rules, LossyRecord }
+import permitted { LossyRecord, Misshapen, Rules }
 import ./helpers { raw, tree }
 
 // Its JSON has only the number.
@@ -81,4 +81,22 @@ data Gauge is Json { level: F64, count: Int = 0 }
 test "a NaN isn't taken for a loss" {
   after = Rules.new([:fixed("level")]).apply_to(Gauge { level: 0.0 / 0.0 }, tree(`{"count": 1}`))
   expect after.level.is_nan() and after.count == 1
+}
+
+data Cached { level: F64, cache: Text = "" }
+data Wallet is Json { level: F64, count: Int, card: Card }
+
+Cached is Json { skip cache }
+
+test "an update can't lock a record by sending a NaN" {
+  (rules, update) = (Rules.new([]), tree(`{"level":"NaN"}`))
+  expect rules.apply_to(Cached { level: 1.0 }, update) fails Misshapen { record: :proposed, .. }
+
+  after = rules.apply_to(rules.apply_to(Gauge { level: 1.0 }, update), tree(`{"count":1}`))
+  expect after.level.is_nan() and after.count == 1
+}
+
+test "a NaN doesn't hide a loss" {
+  stored = Wallet { level: 0.0 / 0.0, count: 0, card: Card { number: 1, pin: 1234 } }
+  expect Rules.new([:fixed("card")]).apply_to(stored, tree(`{"count":1}`)) fails LossyRecord {}
 }
