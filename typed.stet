@@ -56,6 +56,9 @@ pub fn Rules.apply_to<T: Json + Owned + Equal>(self, stored: T, update: Tree) ->
       and (if succeeds and stored == stored { reads_back })
   }
 
+  // So the next update doesn't call the result lossy.
+  claim if succeeds { not is_lossy(result) }
+
   type = type_of<T>
   if is_lossy(stored) { fail LossyRecord {} }
 

@@ -1,7 +1,11 @@
 // `apply_to` rebuilds a record from its JSON, which may not have all that the record does.
+import bytes
 import format
 import json { Json }
 import permitted { LossyRecord, Misshapen, Rules }
+import sorted { SortedMap, SortedSet }
+import time
+import uuid { Uuid }
 import ./helpers { raw, tree }
 
 // Its JSON has only the number.
@@ -99,4 +103,68 @@ test "an update can't lock a record by sending a NaN" {
 test "a NaN doesn't hide a loss" {
   stored = Wallet { level: 0.0 / 0.0, count: 0, card: Card { number: 1, pin: 1234 } }
   expect Rules.new([:fixed("card")]).apply_to(stored, tree(`{"count":1}`)) fails LossyRecord {}
+}
+
+data Metered<T> { kept: T, level: F64 = 1.0 }
+
+Metered<T: Json> is Json
+
+// A NaN is taken beside the value, both when it's stored and when it's sent, exactly if `is_plain`.
+fn expect_nan<T: Json + Owned + Equal + Copy>(written: Str, is_plain: Bool) {
+  (rules, kept) = (Rules.new([]), json.decode<Metered<T>>("\{\"kept\":{written}}").kept)
+  (stored, update) = (Metered { kept, level: 0.0 / 0.0 }, tree(`{"level":"NaN"}`))
+  if is_plain {
+    expect rules.apply_to(stored, tree(`{"level":1}`)) == Metered { kept }
+    expect rules.apply_to(Metered { kept }, update).kept == kept
+  } else {
+    expect rules.apply_to(stored, tree(`{"level":1}`)) fails LossyRecord {}
+    expect rules.apply_to(Metered { kept }, update) fails Misshapen { record: :proposed, .. }
+  }
+}
+
+// Its JSON has only the tens.
+type Rough { number: Int }
+
+Rough is Json {
+  fn put_to(self, edit out: json.Out, _: format.Levels) { out.put_int(@number / 10 * 10) }
+
+  fn get_from<I: format.Reader of json.In>(edit input: I, _: format.Levels) -> Rough? {
+    Rough { number: try input.int() }
+  }
+}
+
+data Rollback { rest: bytes.Unknown }
+type Choice = nothing | number(Int)
+
+test "a NaN is refused exactly if the type could lose something, at any depth" {
+  expect_nan<Card>("1", is_plain: false)
+  expect_nan<Map<Text, List<Card?>>>("\{}", is_plain: false)
+  expect_nan<Shout>(`"A"`, is_plain: false)
+  expect_nan<Rough>("10", is_plain: false)
+  expect_nan<Login>(`{"name":"ada"}`, is_plain: false)
+  expect_nan<Open>(`{"id":1}`, is_plain: false)
+  expect_nan<json.RawJson>("1", is_plain: false)
+  expect_nan<Later>("\{}", is_plain: false)
+  expect_nan<Rollback>("\{}", is_plain: false)
+
+  expect_nan<(Text, Set<Int>, Map<Int, Bool>, Choice)>(
+    `["NaN",[1],[],{"number":1}]`,
+    is_plain: true,
+  )
+  expect_nan<(json.Tree, json.Number, json.QuotedInt, i128)>(`[[1.0],1.0,"1","1"]`, is_plain: true)
+  expect_nan<List<(Uuid, Moment, time.Date, time.Timestamp, time.Seconds, time.UnixSeconds)>>(
+    "[]",
+    is_plain: true,
+  )
+  expect_nan<(Deque<Int>, SortedSet<Int>, SortedMap<Int, Int>)>("[[1],[1],[]]", is_plain: true)
+}
+
+test "a record that's returned can be updated again" (number: Int) {
+  (rules, stored) = (Rules.new([]), Holder { kept: Rough { number: 0 } })
+  update = tree("\{\"kept\":{number}}")
+  if number % 10 == 0 {
+    expect rules.apply_to(rules.apply_to(stored, update), tree("\{}")).kept == Rough { number }
+  } else {
+    expect rules.apply_to(stored, update) fails Misshapen { record: :proposed, .. }
+  }
 }
