@@ -14,6 +14,7 @@
 5. Removing or replacing a parent can't get around the rules on its children.
 6. An accepted update clears what I cleared, and alters nothing that I left out. Only null clears.
 7. A list item is compared with the stored item that has its key, wherever it is in the list.
+8. A record that `apply_to` returns is never refused as lossy by the next update.
 
 ## Other rules that a user would notice
 - Numbers are the same if their exact values are, so 1 is 1.0, and an object's order doesn't matter.
@@ -58,8 +59,6 @@
   A type that's written as a List, as a `SortedSet` is, counts as one.
 - A raw value is sent again unchanged if it has the same value, in any spelling. In a list without a key,
   its item has to be unchanged too, or stay in its place. If it repeats a name, the rules see the last.
-- A record that holds a NaN can't be compared with itself, so `apply_to` can't tell what it would lose.
-  It's a `LossyRecord` exactly if its type skips a field.
 - If the result of `apply_to` doesn't fit the type, the `json.Error` is reported in place of any
   violations, unless all of those are fields that were cleared or removed. There, a cleared field
   counts as unset, and not as the default that it would take, unless the type omits that default.

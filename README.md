@@ -67,6 +67,16 @@ changed may be rewritten. But `json.encode` drops the spaces between a `RawJson`
 with such spaces is lossy. To avoid that, store `json.encode_raw(raw)`, which has none, or keep the
 JSON in a `Text` if its exact bytes matter.
 
+A NaN isn't equal to itself, so there the type decides:
+- **A plain type** takes NaN like any other value. That's numbers, text, Bools, times and dates, UUIDs,
+  addresses, `json.Tree`, and records, variants, optionals and collections of those. A stand-in counts
+  if it says `is_lossless = true`.
+- **A type that could lose something** is a `LossyRecord` whenever it holds a NaN. That's one that has,
+  at any depth, a skipped field, a flattened Map, a `RawJson`, an `Unknown`, an optional that reads a
+  null inside it as none, or any other stand-in, `FromText` type or hand-written JSON.
+
+An update that would make a lossy record is `Misshapen`, with `record: :proposed` and `problem: :lossy`.
+
 ## Updates
 
 - A field that's left out keeps its value, and one that's sent as `null` is cleared.

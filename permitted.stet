@@ -63,6 +63,7 @@ pub Misshapen is Shown {
       :missing_key(at) => "has no string or number as the key of item {at}"
       :repeated_key(at) => "repeats a key in item {at}"
       :respelled_key => "has its key written in another way than it's stored"
+      :lossy => "has a NaN, or something else that wouldn't read back the same from its JSON"
     }
 
     if @path.is_empty() { return "the {@record.name} record {fault}" }

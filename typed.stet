@@ -2,10 +2,9 @@
 
 part of permitted
 
-import format
-
 // The stored record doesn't read back the same from its JSON, as when a field that's skipped has a
-// value. An update would alter that part, and no rule could see it.
+// value. An update would alter that part, and no rule could see it. A NaN would hide such a loss,
+// so one counts too, if the type could have any.
 pub data LossyRecord {}
 
 pub LossyRecord is Shown {
@@ -38,6 +37,7 @@ pub fn Rules.apply_to<T: Json + Owned + Equal>(self, stored: T, update: Tree) ->
       and @shape.read(now) returns converted
       and not has_changed_key(@items, unconverted.value, converted.value)
       and misses<T>(spelled, sent, tree, update, @shape) returns []
+      and not is_lossy(record)
 
     (if succeeds { identical(result, record) })
       and (if @check_as(type_of<T>, was, now) succeeds and keeps_keys {
@@ -53,7 +53,7 @@ pub fn Rules.apply_to<T: Json + Owned + Equal>(self, stored: T, update: Tree) ->
     spec reads_back = json.try_decode<T>(encoded) == stored
 
     (if fails LossyRecord {} { not reads_back })
-      and (if succeeds and stored == stored { reads_back })
+      and (if succeeds and (stored == stored or type_of<T>.could_lose) { reads_back })
   }
 
   // So the next update doesn't call the result lossy.
@@ -83,6 +83,10 @@ pub fn Rules.apply_to<T: Json + Owned + Equal>(self, stored: T, update: Tree) ->
   @refuse_unmerged_items(before, asked, after)
   @check_as(type, before, after)
   refuse_misspelled<T>(text, misses<T>(text, asked, written, update, @shape))
+  if is_lossy(proposed) {
+    fail Misshapen { record: :proposed, path: "", problem: :lossy }
+  }
+
   proposed
 }
 
@@ -170,8 +174,9 @@ fn Rules.converted<T: Json + Owned + Equal>(
 }
 
 fn is_lossy<T: Json + Owned + Equal>(record: T) -> Bool {
-  if json.try_decode<T>(json.encode_deep(record)) == record { return false }
+  read_back = json.try_decode<T>(json.encode_deep(record)) else return true
+  if read_back == record { return false }
 
   // A record that holds a NaN isn't equal to itself, so only its type can tell.
-  record == record or format.features_of<T, json.Format>.skips
+  record == record or type_of<T>.could_lose
 }

@@ -1,5 +1,5 @@
 // What `apply_to` has to know of a caller's type, which is worked out when the program is built.
-import format { Layout, Member, Written }
+import format { Declared, Layout, Member, Written }
 import json { Json }
 
 pub data RecordType {
@@ -10,6 +10,7 @@ pub data RecordType {
   has_parsed_keys: Bool,  // It has a Map that's written as an object, whose keys aren't plain text.
   // Some of its JSON is held as it's spelled, which a Tree or a new order would lose.
   keeps_text: Bool,
+  could_lose: Bool,  // Its JSON may not have all that a value does.
 }
 
 pub const type_of<T: Json>: RecordType = RecordType.of(format.layout<T, json.Format>)
@@ -30,7 +31,35 @@ fn RecordType.of(layout: Layout) -> RecordType {
     has_unordered,
     has_parsed_keys: parts.any(part => part is :map(key, _, _, :object) and key is not :text),
     keeps_text: has_raw or (has_trees and has_unordered),
+    could_lose: layout.may_lose_a_part()
+      or layout.types.any(has_inexact_conversion)
+      or parts.any(is_inexact),
   }
+}
+
+// The starts of the names of Stet's own types that lose nothing, though their layouts don't say so.
+const exact_types: [Str] = [
+  "i128",
+  "json.Number",
+  "json.QuotedInt",
+  "json.Tree",
+  "sorted/sorted.",
+  "std/addr.",
+  "std/prelude.Deque<",
+  "std/time.",
+  "std/u128.",
+  "std/uuid.",
+  "time.Unix",
+]
+
+fn is_exact(name: Str) -> Bool { exact_types.any(start => name.starts_with(start)) }
+
+fn has_inexact_conversion(type: Declared) -> Bool {
+  type.laid is :stand_in(_, false) | :text(_) | :by_hand and not is_exact(type.full_name)
+}
+
+fn is_inexact(part: Written) -> Bool {
+  part is :unknown or (part is :by_hand(name) and not is_exact(name))
 }
 
 fn with_parts(written: Written) -> List<Written> {

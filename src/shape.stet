@@ -58,6 +58,8 @@ pub type ShapeProblem =
   | repeated_key(Size)
   // The item only has a stored one's key once the record is read as the caller's type.
   | respelled_key
+  // As the caller's type, the record would be a LossyRecord to the next update.
+  | lossy
 
 // Returns none unless the item has a string or a number as its key.
 fn read_key(item: Tree, key_field: Str) -> Key? {
