@@ -60,5 +60,7 @@
 - A raw value is sent again unchanged if it has the same value, in any spelling. In a list without a key,
   its item has to be unchanged too, or stay in its place. If it repeats a name, the rules see the last.
 - If the result of `apply_to` doesn't fit the type, the `json.Error` is reported in place of any
-  violations, unless all of those are fields that were cleared or removed. There, a cleared field
-  counts as unset, and not as the default that it would take, unless the type omits that default.
+  violations, unless all of those are fields that were cleared or removed. There, a cleared field is
+  judged by the default that it would take. It's the `json.Error` if a violation depends on what can't
+  be told: a default that isn't a single value, a stand-in's conversion, a case that isn't named, or a
+  new key that may be a removed one in another spelling.

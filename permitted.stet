@@ -12,6 +12,7 @@ import ./src/merge { is_merge, merged }
 import ./src/path { Path, field_at, item_at }
 import ./src/protection { Kind, Protection, all_allow, find_breaches }
 import ./src/record_type { RecordType, type_of }
+import ./src/removals { guessed }
 import ./src/report
 import ./src/shape { Reading, Shape }
 import ./src/source { text_of, tree_of }

@@ -68,13 +68,7 @@ pub fn Rules.apply_to<T: Json + Owned + Equal>(self, stored: T, update: Tree) ->
   before = in_order(written, :null, @shape, type)
   text = text_of(asked, stored, written, @shape)
   proposed = @converted(text, asked, stored, written) catch json.Error(error) {
-    // A forbidden removal is the more useful thing to report. But a value that was sent can't be
-    // judged without a T, since it may be the current one, written in another way.
-    unconverted = in_order(with_defaults(asked, type), before, @shape, type)
-    @check_as(type, before, unconverted) catch Forbidden(refusal) {
-      if refusal.violations.all(violation => violation.after is :null) { fail refusal }
-    }
-
+    @refuse_removals(type, before, asked)
     fail error
   }
 
@@ -101,6 +95,26 @@ fn Rules.check_as(self, type: RecordType, stored: Tree, proposed: Tree) {
   })
 
   Rules { ..self, protections }.check(stored, proposed)
+}
+
+// When what's asked for doesn't fit the type, a forbidden removal is the more useful thing to
+// report. But it's only reported if every violation is certain.
+fn Rules.refuse_removals(self, type: RecordType, stored: Tree, asked: Tree) {
+  // A value that was sent can't be judged, since it may be the current one, written in another way.
+  as_sent = @violations(type, stored, with_defaults(asked, type))
+  if as_sent.is_empty() or as_sent.any(violation => violation.after is not :null) { return }
+
+  violations = @violations(type, stored, guessed(:gone, asked, stored, @shape, type.layout))
+  if_kept = @violations(type, stored, guessed(:kept, asked, stored, @shape, type.layout))
+  if violations == if_kept and not violations.is_empty() { fail Forbidden { violations } }
+}
+
+fn Rules.violations(self, type: RecordType, stored: Tree, take proposed: Tree) -> List<Violation> {
+  @check_as(type, stored, in_order(proposed, stored, @shape, type)) catch Forbidden(refusal) {
+    return refusal.violations
+  }
+
+  []
 }
 
 // Reading a T can give an item the key of a stored one that it wasn't merged with, which would then

@@ -9,6 +9,7 @@ pub type Contents {
   cases: Map<Text, Written> = Map(),
   other_members: Written = :anything,
   has_parsed_keys: Bool = false,
+  lacks_case: Bool = false,  // It's a tagged variant, and its tag isn't one of the cases.
   // A tuple's items.
   positions: List<Written> = [],
   other_items: Written = :anything,
@@ -34,6 +35,12 @@ pub fn Contents.member(self, name: Str) -> Written {
 pub fn Contents.is_parsed_key(self, name: Str) -> Bool {
   @has_parsed_keys
     and not (@fields.any(field => field.name == name) or @cases.has(name) or name == version_member)
+}
+
+// Whether a member with this name might take a default, if it were missing.
+pub fn Contents.may_have_default(self, name: Str) -> Bool {
+  if @fields.first_where(field => field.name == name) is some(field) { return field.has_default }
+  @lacks_case and not @cases.has(name)
 }
 
 pub fn Contents.keeps_unknown(self) -> Bool { @other_members is :unknown }
@@ -75,12 +82,16 @@ fn Contents.add(edit self, tree: Tree, written: Written, layout: Layout) {
 }
 
 fn Contents.add_cases(edit self, tree: Tree, variant: Variant, layout: Layout) {
+  if variant.tag is some(tag) {
+    @cases[tag] = :text
+    if not variant.cases.any(case => tree.get(tag)?.as_text() == case.name) { @lacks_case = true }
+  }
+
   for case in variant.cases {
     held: Written = if case.values is [only] { only } else { :tuple(case.values) }
     if case.role is :keeps {
       if @other_members is :anything { @other_members = :unknown }
     } else if variant.tag is some(tag) {
-      @cases[tag] = :text
       if tree.get(tag)?.as_text() == case.name { @add(tree, held, layout) }
     } else if variant.is_untagged {
       // At most one case is an object and one is a list, so they declare different things.

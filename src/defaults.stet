@@ -39,6 +39,15 @@ pub fn filled(tree: Tree, written: Written, layout: Layout) -> Tree {
   }
 }
 
+// A layout only has the defaults that could be left out.
+pub fn known_default(field: Member, layout: Layout) -> Tree? {
+  if field.omits_default or field.default is not none {
+    omitted_default(field, layout)
+  } else {
+    none
+  }
+}
+
 // A default is only left out if it's a single value, or is empty.
 fn omitted_default(field: Member, layout: Layout) -> Tree {
   scalar = field.default else return match unwrapped(field.value, layout) {

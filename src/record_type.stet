@@ -52,7 +52,7 @@ const exact_types: [Str] = [
   "time.Unix",
 ]
 
-fn is_exact(name: Str) -> Bool { exact_types.any(start => name.starts_with(start)) }
+pub fn is_exact(name: Str) -> Bool { exact_types.any(start => name.starts_with(start)) }
 
 fn has_inexact_conversion(type: Declared) -> Bool {
   type.laid is :stand_in(_, false) | :text(_) | :by_hand and not is_exact(type.full_name)
