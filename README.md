@@ -143,11 +143,11 @@ that return or fail, and none rules out a panic or a needless `TooDeep`.
   of a number for one update, taking std's comparison of two numbers as right.
 - `Rules.new` keeps each rule that protects a field, with its kind and its parsed path.
 
-**`apply_to`** only returns a record whose JSON `check` accepts, which is checked on every call. If
-the update makes a record of your type that `check` accepts, it returns that one, unless the stored
-record doesn't read back the same from its JSON, or a key was sent in another spelling. A record
-that doesn't read back is never updated, which is checked on every call too. This is proved for one
-sample type, which has no float.
+**`apply_to`** only returns a record whose JSON `check` accepts, with its Sets and its conditions'
+values put in order. It never updates a lossy record, or returns one. Those are checked on every call.
+If the update makes a record of your type that `check` accepts, it returns that one, unless either
+record is lossy, converting to the type changed an item's key, or the update clears a name that a Map
+with parsed keys doesn't have. This is proved for sample types with no float, Set, Map or raw value.
 
 ## What's only tested
 
@@ -161,9 +161,13 @@ sample type, which has no float.
 - What happens when a record is misshapen.
 - Converting your own type to and from JSON, with its defaults. So in `apply_to`, it's only tested
   that an omitted field is kept, that null clears one, that a current value is no violation, that an
-  ordinary record isn't called lossy, and when a key counts as respelled.
+  ordinary record isn't called lossy, and which types could lose something.
+- Putting Sets in order, keeping raw text, finding and refusing a null that misses a Map's entry, and
+  what's listed when an update doesn't fit the type.
 
 Two models that share no code with the package are compared with it, under generated rules and updates.
 One has records of any shape, with strings, dates, times, misshapen lists and every kind of condition,
 and gives the exact list of violations. The other has a typed record, and covers `apply_to` too. A
 script runs lists and objects of 100,000 items, which each take about a second or less.
+But a null for a Map's key that isn't stored can cost a few reads of the whole record, if that Map is
+at its size limit or the key is sent in two spellings. So limit the size of updates from outside.

@@ -32,15 +32,16 @@ pub fn Rules.apply_to<T: Json + Owned + Equal>(self, stored: T, update: Tree) ->
       and with_nulls(merge, update, type_of<T>) returns sent
       and text_of(sent, stored, tree, @shape) returns spelled
       and @converted(spelled, sent, stored, tree) returns record
-      and in_order(tree_of(record), was, @shape, type_of<T>) returns now {
-    spec keeps_keys = @shape.read(sent) returns unconverted
+      and tree_of(record) returns made
+      and in_order(made, was, @shape, type_of<T>) returns now {
+    spec is_sound = @shape.read(sent) returns unconverted
       and @shape.read(now) returns converted
       and not has_changed_key(@items, unconverted.value, converted.value)
       and misses<T>(spelled, sent, tree, update, @shape) returns []
-      and not is_lossy(record)
+      and is_lossy(record) returns false
 
     (if succeeds { identical(result, record) })
-      and (if @check_as(type_of<T>, was, now) succeeds and keeps_keys {
+      and (if @check_as(type_of<T>, was, now) succeeds and is_sound {
         succeeds or fails LossyRecord {}
       })
       and (if fails Forbidden(refusal) {
@@ -88,11 +89,12 @@ pub fn Rules.apply_to<T: Json + Owned + Equal>(self, stored: T, update: Tree) ->
 fn Rules.check_as(self, type: RecordType, stored: Tree, proposed: Tree) {
   if not (type.has_unordered or type.omits_defaults) { return @check(stored, proposed) }
 
-  protections = @protections.map(protection => {
-    :frozen_when(trigger) = protection.kind else return protection
-    kind: Kind = :frozen_when(typed_trigger(trigger, stored, @shape, type.layout))
-    Protection { path: protection.path, kind }
-  })
+  var protections = copy @protections
+  for edit protection in protections {
+    if protection.kind is :frozen_when(trigger) {
+      protection.kind = :frozen_when(typed_trigger(trigger, stored, @shape, type.layout))
+    }
+  }
 
   Rules { ..self, protections }.check(stored, proposed)
 }

@@ -9,10 +9,12 @@ import ./path { Path }
 import ./shape { Shape }
 import ./trigger { Trigger }
 import ./unordered { ordered }
-import ./value { Key, Value }
+import ./value { Key, Value, max_levels }
 
 // The result is only for this stored record, whose variants' cases say what type is at each path.
 pub fn typed_trigger(trigger: Trigger, stored: Tree, shape: Shape, layout: Layout) -> Trigger {
+  max_depth max_levels
+
   match trigger {
     :all_of(parts) => :all_of(parts.map(part => typed_trigger(part, stored, shape, layout)))
     :any_of(parts) => :any_of(parts.map(part => typed_trigger(part, stored, shape, layout)))

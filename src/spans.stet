@@ -25,6 +25,8 @@ const in_word = ascii_set_where(c => c is 'a'..='z' | '0'..='9' | 'E' | '+' | '-
 
 fn span_at(text: [u8], label: Size, start: Size) -> Span {
   if text[start] == '"' { return Span { label, start, end: string_end(text, start) } }
+
+  // allow(deep-input): a raw value may be as deep as any JSON that the package takes.
   if text[start] is '[' | '{' { return container_at(text, label, start) }
   Span { label, start, end: text.skip(start + 1, in_word) }
 }

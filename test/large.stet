@@ -88,7 +88,23 @@ fn long_typed_list() {
   if rows != List.filled_by(count, id => Row { id, owner: none }) { panic("the wrong rows") }
 }
 
+data Store is Json { ids: Set<Int>, counts: Map<i128, Int>, rest: json.Unknown }
+
+fn long_collections() {
+  rules = Rules.new([:append_only("ids"), :fixed("counts"), :fixed("deep")])
+  (ids, counts) = (joined(at => "{at}"), joined(at => "\"{at}\":1"))
+  stored =
+    json.decode<Store>("\{\"ids\":[{ids}],\"counts\":\{{counts}},\"deep\": {nested(4_000, "1")}}")
+  (reversed, nulls) = (joined(at => "{count - at}"), joined(at => "\"{count + at}\":null"))
+  update = tree("\{\"ids\":[{reversed},0],\"counts\":\{{nulls}}}")
+  start = Clock.monotonic()
+  after = rules.apply_to(stored, update)
+  Console.print("long collections: updated in {Clock.monotonic() - start}")
+  if after.ids.size != count + 1 or after.rest != stored.rest { panic("the wrong record") }
+}
+
 fn main() {
+  long_collections()
   long_list()
   long_typed_list()
   wide_object()
