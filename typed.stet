@@ -142,9 +142,6 @@ fn Rules.refuse_unmerged_items(self, stored: Tree, asked: Tree, converted: Tree)
       is_merged = path.item_in(sent.value, keys) is not none
       if is_merged or item.is_same_as(path.value_in(now.value, keys)) { continue }
 
-      prove is_changed_key(path.lists, keys, sent.value, now.value)
-      prove has_changed_key(@items, sent.value, now.value)
-
       // The cause may be another item, since nothing is merged in a list that can't be paired.
       refuse_changed_misfits(sent, :proposed, was)
       fail Misshapen { record: :proposed, path: path.address(keys), problem: :respelled_key }
