@@ -1,10 +1,9 @@
 # Notes
 
 ## Open questions about the spec
-- **Is null for a name that isn't a valid key of its Map refused?** Here it is, so that a mistyped UUID
-  doesn't seem to revoke a grant. It's accepted if the update leaves that Map empty.
-- **Should null remove a Map's entry whose value is itself none?** Here it doesn't, since that's also
-  how its current value is sent. Otherwise sending a record back would drop entries from a fixed Map.
+- **May part of a misshapen value be sent back?** If an object is stored where a keyed list belongs,
+  sending some of its members unchanged is accepted, by rule 3, and isn't taken as malformed edits.
+  Sending none of them, as in `{}`, counts as edits, and is `Misshapen`.
 
 ## Rules that must always hold
 1. A change that a rule forbids is never accepted, and a change that no rule forbids is never refused.
@@ -15,6 +14,10 @@
 6. An accepted update clears what I cleared, and alters nothing that I left out. Only null clears.
 7. A list item is compared with the stored item that has its key, wherever it is in the list.
 8. A record that `apply_to` returns is never refused as lossy by the next update.
+9. Items that a list's edits don't name stay exactly as they're stored, and in the same order.
+10. Edits that are neither stale nor malformed get the same record, or the same violations, as that
+    change sent as a whole list.
+11. A stale edit is never accepted.
 
 ## Other rules that a user would notice
 - Numbers are the same if their exact values are, so 1 is 1.0, and an object's order doesn't matter.
@@ -22,11 +25,15 @@
 - `apply` keeps the stored spelling of a value that's sent again, including a stored null. A field
   that's cleared is removed from its object.
 - An update that only clears fields of something that isn't an object leaves it as it is, and doesn't
-  create an empty object. Sending `{}` does create one.
+  create an empty object. Sending `{}` does create one, except for a keyed list.
 - 0, false, "", [] and {} all count as set. So does a default, for a write-once field too, even if the
   type doesn't write it.
 - A keyed list that's sent as a list names every item, and its order is part of its value. So a fixed,
   frozen or append-only one can't be reordered. Rules on the items' own fields ignore the order.
+- Any `Misshapen` that `apply` could give is reported before a `Conflict`, even one inside a stale item.
+  Edits that are malformed, for a stored list that can't be paired, blame the proposed record.
+- In `apply_to`, a `Conflict` is reported before a `json.Error`. A key that isn't stored may be added in
+  any spelling that the type reads, as in a whole list, and 1.0 isn't a respelling of the key 1.
 - An item whose protected fields are all unset may be removed, and added again later with any values.
   Fixing its key prevents that.
 - Creating a nested object can't set a fixed field in it. Only a new list item can.
@@ -52,6 +59,10 @@
   takes its default. A type that contains itself is limited to the depth that Stet's JSON writer allows.
 - In `apply_to`, a variant is merged as the object that it's written as, so an update that changes its
   case has to clear the old case's members.
+- Null for a name that isn't a valid key of its Map is refused, so that a mistyped UUID doesn't seem to
+  revoke a grant. It's accepted if the update leaves that Map empty.
+- Null doesn't remove a Map's entry whose value is itself none, since that's also how its current value
+  is sent.
 - Clearing something inside a Map's entry is refused under another spelling of its key too. So is null
   for a name in a Map that's written as pairs, unless it's empty. Violations are reported first.
 - A refusal shows a Set, or a Map that's written as pairs, sorted by its members' JSON or keys, with the
