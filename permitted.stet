@@ -7,7 +7,9 @@ part conditions, declaring, typed
 import json { Json, RawJson, Tree }
 import ./src/constants { typed_trigger }
 import ./src/defaults { with_defaults, with_nulls }
+import ./src/edits
 import ./src/entries { misses, refuse_misspelled }
+import ./src/expansion { expanded }
 import ./src/merge { is_merge, merged }
 import ./src/path { Path, field_at, item_at }
 import ./src/protection { Kind, Protection, all_allow, find_breaches }
@@ -49,12 +51,26 @@ pub Forbidden is Shown {
   fn text(self) -> Text { @violations.map(violation => "{violation}").join("; ") }
 }
 
+pub type StaleItem = edits.StaleItem
+pub type Staleness = edits.Staleness
+
+// The update's edits were made for another version of the record, so its sender should reload. This
+// has every stale key once, in the order in which the update is written.
+pub data Conflict { items: List<StaleItem> }
+
+pub Conflict is Json
+
+pub Conflict is Shown {
+  fn text(self) -> Text { @items.map(item => "{item}").join("; ") }
+}
+
 // The rules can't be applied, since part of a record isn't the object or keyed list that they
-// expect.
+// expect, or a list's edits are malformed.
 pub data Misshapen { record: Side, path: Text, problem: ShapeProblem }
 
 pub type Side = stored | proposed
 pub type ShapeProblem = shape.ShapeProblem
+pub type Verb = shape.Verb
 
 pub Misshapen is Shown {
   fn text(self) -> Text {
@@ -65,6 +81,10 @@ pub Misshapen is Shown {
       :repeated_key(at) => "repeats a key in item {at}"
       :respelled_key => "has its key written in another way than it's stored"
       :lossy => "has a NaN, or something else that wouldn't read back the same from its JSON"
+      :unknown_edit => "has an edit that isn't remove, change, add or move"
+      :edits_not_a_list(verb) => "needs a list for {verb.name}"
+      :edit_without_key(verb, at) => "has no string or number as a key in entry {at} of {verb.name}"
+      :key_edited_twice(verb, at) => "repeats a key in entry {at} of {verb.name}"
     }
 
     if @path.is_empty() { return "the {@record.name} record {fault}" }
@@ -82,24 +102,43 @@ pub type Rules {
 // Returns the record as it is after a partial update, or fails with every forbidden change. A field
 // that the update leaves out keeps its value, and one that it sends as null is cleared. A keyed
 // list is sent with all the items that it should have, each with its key and any fields that
-// change.
-pub fn Rules.apply(self, stored: Tree, update: Tree) -> Tree fails Forbidden | Misshapen | TooDeep {
-  claim if succeeds { is_merge(result, stored, update, @shape) }
+// change, or else as an object of edits, which README.md describes.
+pub fn Rules.apply(self, stored: Tree, update: Tree) -> Tree
+    fails Forbidden | Conflict | Misshapen | TooDeep {
+  claim if succeeds {
+    @without_edits(stored, update) returns whole and is_merge(result, stored, whole, @shape)
+  }
+
   claim if succeeds { @check(stored, result) succeeds }
 
   // It accepts and refuses just what `check` does, given the record that the update asks for.
-  claim if merged(stored, update, @shape) returns asked {
+  claim if @without_edits(stored, update) returns whole
+      and merged(stored, whole, @shape) returns asked {
     (if @check(stored, asked) succeeds { succeeds and identical(result, asked) })
       and (if fails Forbidden(refusal) {
         @check(stored, asked) fails Forbidden(same) and identical(same, refusal)
       })
   }
 
-  claim if merged(stored, update, @shape) fails _ { fails TooDeep {} }
+  claim if @without_edits(stored, update) returns whole and merged(stored, whole, @shape) fails _ {
+    fails TooDeep {}
+  }
 
-  proposed = merged(stored, update, @shape)
+  proposed = merged(stored, @without_edits(stored, update), @shape)
   @check(stored, proposed)
   proposed
+}
+
+// Returns the update that makes the same change with each keyed list sent whole.
+internal fn Rules.without_edits(self, stored: Tree, update: Tree) -> Tree
+    fails Conflict | Misshapen | TooDeep {
+  var stale = List<StaleItem>()
+  whole = expanded(stored, update, @shape, "", edit stale)
+  if stale.is_empty() { return whole }
+
+  // What's misshapen is reported first, since reloading wouldn't mend it.
+  @check(stored, merged(stored, whole, @shape)) catch Forbidden(_) {}
+  fail Conflict { items: stale }
 }
 
 // Fails unless the whole record `proposed` may replace `stored`.

@@ -111,7 +111,7 @@ fn replaced(stored: Tree, sent: Tree) -> Tree {
   if is_same(stored, sent) { stored } else { sent }
 }
 
-fn is_same(a: Tree, b: Tree) -> Bool {
+pub fn is_same(a: Tree, b: Tree) -> Bool {
   claim if succeeds { result == is_alike(a, b) }
 
   (first, second) = (Value.of(a), Value.of(b))

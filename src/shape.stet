@@ -50,7 +50,22 @@ fn Shape.crosses_list(self, names: [Text]) -> Bool {
   any size in 1..names.size { @at(names[..size]).key is not none }
 }
 
-// Why the rules can't see inside a value. An item's position is counted from 0.
+// Whether an update has an object in place of a keyed list, at any depth.
+pub fn Shape.finds_edits(self, sent: Tree) -> Bool {
+  if @key is none { return @finds_edits_in_fields(sent) }
+  sent is :object(_) or (sent is :list(items) and items.any(item => @finds_edits_in_fields(item)))
+}
+
+fn Shape.finds_edits_in_fields(self, sent: Tree) -> Bool {
+  for name, shape in @fields {
+    // allow(deep-input): it goes no deeper than a rule's path.
+    if sent.get(name) is some(value) and shape.finds_edits(value) { return true }
+  }
+
+  false
+}
+
+// Why the rules can't see inside a value. A position in a list is counted from 0.
 pub type ShapeProblem =
   | not_an_object
   | not_a_list
@@ -60,12 +75,24 @@ pub type ShapeProblem =
   | respelled_key
   // As the caller's type, the record would be a LossyRecord to the next update.
   | lossy
+  // The rest are about malformed edits. A position is in the list that's sent for that verb.
+  | unknown_edit
+  | edits_not_a_list(Verb)
+  | edit_without_key(Verb, Size)
+  | key_edited_twice(Verb, Size)
+
+// The lists that an object of edits may have.
+pub type Verb = remove | change | add
 
 // Returns none unless the item has a string or a number as its key.
-fn read_key(item: Tree, key_field: Str) -> Key? {
+pub fn read_key(item: Tree, key_field: Str) -> Key? {
   claim result == key_of(item, key_field)
 
-  match try item.get(key_field) {
+  key_from(try item.get(key_field), key_field)
+}
+
+pub fn key_from(value: Tree, key_field: Str) -> Key? {
+  match value {
     :text(text) => text_key(key_field, text)
     :number(number) => number_key(key_field, normalized(number))
     :null | :bool(_) | :list(_) | :object(_) => none

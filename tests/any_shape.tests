@@ -2,7 +2,7 @@
 // and position. The model is written from README.md and NOTES.md, and calls nothing of the
 // package's. It finds the order of two values on drawn.tests's ladders, and doesn't parse them.
 import json { Tree }
-import permitted { Forbidden, Misshapen, Reason, Violation }
+import permitted { Conflict, Forbidden, Misshapen, Reason, Violation }
 import random { Rng }
 import ./drawn {
   Mark, Policy, Route, Test, dates, draw_object, draw_policy, draw_update, numbers, times,
@@ -108,6 +108,7 @@ fn Spot.is_paired(self, policy: Policy) -> Bool {
 // The record that's asked for, when the spot's second side is an update.
 fn updated(policy: Policy, spot: Spot) -> Tree {
   (stored, sent) = (spot.before(), spot.after())
+  if spot.is_edited(policy) { return stored }
   if sent is :list(items) {
     if spot.is_paired(policy) {
       return :list(keys_of(sent).map(key => updated(policy, spot.item(key))))
@@ -138,6 +139,49 @@ fn updated(policy: Policy, spot: Spot) -> Tree {
 
   only_clears = names_of(record).is_empty() and not names_of(sent).is_empty()
   if only_clears and stored is not :object(_) { stored } else { record }
+}
+
+// Whether edits are sent for the spot, and not all or part of a misshapen value that it has.
+fn Spot.is_edited(self, policy: Policy) -> Bool {
+  (stored, sent) = (@before(), @after())
+  if not policy.keyed.has(@route) or sent is not :object(_) or is_same(stored, sent) {
+    return false
+  }
+
+  stored is not :object(_)
+    or set_names(sent).is_empty()
+    or updated(Policy { keyed: [], marks: [] }, self) != stored
+}
+
+fn Spot.has_object_for_list(self, policy: Policy) -> Bool {
+  if not policy.keyed.has(@route) {
+    return names_of(@after()).any(name => @member(name).has_object_for_list(policy))
+  }
+
+  @after() is :object(_) or items_of(@after()).any(item => {
+    Spot { route: @route + ["[]"], was: none, now: item }.has_object_for_list(policy)
+  })
+}
+
+// Why the update's edits can't be carried out, in the order in which they're written.
+fn edit_faults(policy: Policy, spot: Spot) -> List<Text> {
+  (stored, sent) = (spot.before(), spot.after())
+  if not policy.keyed.has(spot.route) {
+    return names_of(sent).flat_map(name => edit_faults(policy, spot.member(name)))
+  }
+
+  holds_edits = sent is :list(_) and spot.has_object_for_list(policy) and not is_same(stored, sent)
+  if not (holds_edits or spot.is_edited(policy)) { return [] }
+
+  problem = if holds_edits { pairing_problem(sent) } else { malformation(sent) }
+  if problem is some(fault) { return ["{spot.path} {fault}, in the proposed record"] }
+  if pairing_problem(stored) is some(fault) { return ["{spot.path} {fault}, in the stored record"] }
+  keys_of(sent).flat_map(key => edit_faults(policy, spot.item(key)))
+}
+
+fn malformation(edits: Tree) -> Text? {
+  if names_of(edits).is_empty() { return none }
+  "has an edit that isn't remove, change, add or move"
 }
 
 fn routes_in(test: Test) -> List<Route> {
@@ -294,7 +338,7 @@ fn refusal(policy: Policy, stored: Tree, proposed: Tree) -> List<Text> {
 }
 
 // The new record's JSON, or else the lines of the refusal.
-fn outcome(call: fn() -> Tree fails Forbidden | Misshapen | TooDeep) -> List<Text> {
+fn outcome(call: fn() -> Tree fails Forbidden | Conflict | Misshapen | TooDeep) -> List<Text> {
   record = call() catch error {
     return if error is Forbidden(e) { e.violations.map(found => line(found)) } else { ["{error}"] }
   }
@@ -309,7 +353,13 @@ fn compare_one(edit rng: Rng) -> List<Text> {
   proposed = updated(policy, Spot { was: stored, now: update })
   rules = policy.rules()
 
-  refused = refusal(policy, stored, proposed)
+  faults = edit_faults(policy, Spot { was: stored, now: update })
+  refused: List<Text> = if faults.is_empty() {
+    refusal(policy, stored, proposed)
+  } else {
+    [faults[0]]
+  }
+
   expected = if refused.is_empty() { [proposed.json()] } else { refused }
   expect outcome(() => rules.apply(stored, update)) == expected
 

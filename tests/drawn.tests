@@ -102,7 +102,11 @@ pub fn resent(edit rng: Rng, stored: Tree, is_partial: Bool) -> Tree {
       var object = tree(`{}`)
       for at, name in reverse fields.names {
         if (is_partial or fields.values[at] is :null) and one_in(edit rng, 3) { continue }
-        _ = object.put(name, resent(edit rng, fields.values[at], is_partial))
+        value = resent(edit rng, fields.values[at], is_partial)
+
+        // For a keyed list, an object with nothing set is edits, and not a current value.
+        is_edits = name == "list" and value is :object(sent) and sent.values.all(x => x is :null)
+        _ = object.put(name, if is_edits { fields.values[at] } else { value })
       }
 
       if one_in(edit rng, 4) { _ = object.put("unknown", :null) }

@@ -63,7 +63,8 @@ test "items that can't be paired are refused" {
     `{"lines": [ITEM]}`.replace("ITEM", each(`{}`, `{"id": null}`, `{"id": [1]}`, `1`)),
   ) == "lines has no string or number as the key of item 0, in the proposed record"
   expect applied(rules, two_lines, `{"lines": {"id": 1}}`)
-    == "lines isn't a list, in the proposed record"
+    == "lines has an edit that isn't remove, change, add or move, in the proposed record"
+  expect applied(rules, two_lines, `{"lines": 1}`) == "lines isn't a list, in the proposed record"
 }
 
 test "a stored list that can't be paired has to be left as it is" {

@@ -1,0 +1,121 @@
+// Rewrites each object of edits in an update as the whole list that makes the same change, so that
+// nothing else has to know about edits.
+import json { Tree }
+import ../permitted { Misshapen, Side }
+import ./edits { Edits, StaleItem }
+import ./merge { is_same, merged }
+import ./pairing { items_of, member }
+import ./path { field_address, item_address }
+import ./shape { Shape, index_by_key }
+import ./value { Key, max_levels }
+
+const unset: Tree = :null
+
+// Returns `sent` with no edits in it. If this adds to `stale`, the result mustn't be accepted.
+pub fn expanded(
+  stored: Tree,
+  sent: Tree,
+  shape: Shape,
+  address: Str,
+  edit stale: List<StaleItem>,
+) -> Tree fails Misshapen | TooDeep {
+  max_depth max_levels
+
+  if not shape.finds_edits(sent) { return sent }
+  key_field = shape.key else return expanded_fields(stored, sent, shape, address, edit stale)
+
+  if sent is :object(fields) {
+    if is_sent_back(stored, sent, shape) { return sent }
+    edits = Edits.read(fields, key_field) catch problem {
+      fail Misshapen { record: :proposed, path: address, problem }
+    }
+
+    return edited(stored, edits, shape, key_field, address, edit stale)
+  }
+
+  // The list is sent whole, with edits in its items.
+  if is_same(stored, sent) { return sent }
+  sent_positions = paired(sent, key_field, :proposed, address)
+  positions = paired(stored, key_field, :stored, address)
+  var items = List<Tree>()
+  for key, at in sent_positions {
+    (before, path) = (stored_item(stored, positions, key), item_address(address, key))
+    items.push(expanded_fields(before, items_of(sent)[at], shape, path, edit stale))
+  }
+
+  :list(items)
+}
+
+fn expanded_fields(
+  stored: Tree,
+  sent: Tree,
+  shape: Shape,
+  address: Str,
+  edit stale: List<StaleItem>,
+) -> Tree fails Misshapen | TooDeep {
+  :object(fields) = sent else return sent
+
+  var members = List<(Str, Tree)>()
+  for at, name in fields.names {
+    (before, path) = (member(stored, name), field_address(address, name))
+    members.push((name, expanded(before, fields.values[at], shape.field(name), path, edit stale)))
+  }
+
+  json.from_members(members)
+}
+
+fn edited(
+  stored: Tree,
+  edits: Edits,
+  shape: Shape,
+  key_field: Str,
+  address: Str,
+  edit stale: List<StaleItem>,
+) -> Tree fails Misshapen | TooDeep {
+  positions = paired(stored, key_field, :stored, address)
+
+  // An item that's sent with only its key is left as it is.
+  var items = Map<Key, Tree>()
+  for key, at in positions {
+    if edits.removes(key) { continue }
+    items[key] = json.from_members([(key_field, member(items_of(stored)[at], key_field))])
+  }
+
+  var listed = Set<Key>()
+  for mention in edits.mentions {
+    (path, earlier) = (item_address(address, mention.key), stale.size)
+    if mention.verb is :change | :add {
+      before = stored_item(stored, positions, mention.key)
+      items[mention.key] = expanded_fields(before, mention.entry, shape, path, edit stale)
+    }
+
+    if edits.staleness(mention, positions.has(mention.key)) is some(reason) {
+      // Nothing inside a stale item is listed. It was only read in case it's malformed.
+      stale.truncate(earlier)
+      if listed.add(mention.key) { stale.push(StaleItem { path, reason }) }
+    }
+  }
+
+  // Null leaves the list unset, and creates no parent for it.
+  if stored is :null and items.is_empty() { return :null }
+  :list(items.values())
+}
+
+// An object may be stored where a keyed list belongs. Sending that again, or some of its members,
+// isn't an edit.
+fn is_sent_back(stored: Tree, sent: Tree, shape: Shape) -> Bool {
+  if stored is not :object(_) { return false }
+  sends_a_value = sent is :object(fields) and fields.values.any(value => value is not :null)
+  is_same(stored, sent) or (sends_a_value and merged(stored, sent, shape) == stored)
+}
+
+fn paired(list: Tree, key_field: Str, record: Side, path: Str) -> Map<Key, Size> fails Misshapen {
+  if list is not :list(_) | :null { fail Misshapen { record, path, problem: :not_a_list } }
+  index_by_key(items_of(list), key_field) catch problem { fail Misshapen { record, path, problem } }
+}
+
+fn stored_item(stored: Tree, positions: Map<Key, Size>, key: Key) -> read Tree {
+  from stored
+
+  if positions.get(key) is some(at) { items_of(stored)[at] } else { unset }
+}
