@@ -82,6 +82,7 @@ pub Misshapen is Shown {
       :respelled_key => "has its key written in another way than it's stored"
       :lossy => "has a NaN, or something else that wouldn't read back the same from its JSON"
       :unknown_edit => "has an edit that isn't remove, change, add or move"
+      :unknown_in_move(at) => "has a member that isn't key or before in entry {at} of move"
       :edits_not_a_list(verb) => "needs a list for {verb.name}"
       :edit_without_key(verb, at) => "has no string or number as a key in entry {at} of {verb.name}"
       :key_edited_twice(verb, at) => "repeats a key in entry {at} of {verb.name}"

@@ -4,6 +4,7 @@ import json { Tree }
 import ../permitted { Misshapen, Side }
 import ./edits { Edits, StaleItem }
 import ./merge { is_same, merged }
+import ./moves { Move, order_after }
 import ./pairing { items_of, member }
 import ./path { field_address, item_address }
 import ./shape { Shape, index_by_key }
@@ -98,7 +99,20 @@ fn edited(
 
   // Null leaves the list unset, and creates no parent for it.
   if stored is :null and items.is_empty() { return :null }
-  :list(items.values())
+  :list(if listed.is_empty() { rearranged(items, edits.moves) } else { items.values() })
+}
+
+fn rearranged(items: Map<Key, Tree>, moves: [(Key, Key?)]) -> List<Tree> {
+  by_position = moves.map(((key, before)) => Move {
+    item: position_of(items, key),
+    before: if before is some(other) { position_of(items, other) } else { items.size },
+  })
+
+  order_after(items.size, by_position).map(at => items.value_at(at))
+}
+
+fn position_of(items: Map<Key, Tree>, key: Key) -> Size {
+  items.position(key) else panic("a move that isn't stale only names items of the list")
 }
 
 // An object may be stored where a keyed list belongs. Sending that again, or some of its members,

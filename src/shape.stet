@@ -77,12 +77,13 @@ pub type ShapeProblem =
   | lossy
   // The rest are about malformed edits. A position is in the list that's sent for that verb.
   | unknown_edit
+  | unknown_in_move(Size)
   | edits_not_a_list(Verb)
   | edit_without_key(Verb, Size)
   | key_edited_twice(Verb, Size)
 
 // The lists that an object of edits may have.
-pub type Verb = remove | change | add
+pub type Verb = remove | change | add | move
 
 // Returns none unless the item has a string or a number as its key.
 pub fn read_key(item: Tree, key_field: Str) -> Key? {

@@ -1,5 +1,5 @@
 import json
-import permitted { Conflict, Misshapen, Rule, Rules }
+import permitted { Conflict, Misshapen, Rule, Rules, equals }
 import ./helpers { applied, tree }
 
 const keyed: List<Rule> = [:keyed("lines", "sku")]
@@ -48,6 +48,13 @@ test "malformed edits blame the proposed record, even if they're stale too" {
     (`{"add":[{"n":1}]}`, "has no string or number as a key in entry 0 of add"),
     (`{"change":[{"sku":"x"},"a"]}`, "has no string or number as a key in entry 1 of change"),
     (`{"remove":["x","a"],"add":[{"sku":"a"}]}`, "repeats a key in entry 0 of add"),
+    (
+      `{"move":[{"key":"a","after":"b"}]}`,
+      "has a member that isn't key or before in entry 0 of move",
+    ),
+    (`{"move":[{"before":"b"}]}`, "has no string or number as a key in entry 0 of move"),
+    (`{"move":[{"key":"a","before":[]}]}`, "has no string or number as a key in entry 0 of move"),
+    (`{"move":[{"key":"x"},"a"]}`, "has no string or number as a key in entry 1 of move"),
     (`{"remove":[1,1.0]}`, "repeats a key in entry 1 of remove"),
   )
 
@@ -87,6 +94,39 @@ test "the rules judge the record that results" {
   expect edited(`{"change":[{"sku":"c","n":0}],"remove":["a"]}`, rules)
     == `lines[sku="a"].sku is fixed; lines[sku="a"].n can't be cleared; `
       + `lines[sku="c"].n can't decrease`
+}
+
+test "moves come last, however the edits are written, and are carried out in turn" {
+  expect edited(
+    `{"move":[{"key":"d","before":"b"},{"key":"b"}],"add":[{"sku":"d","n":4}],`
+      + `"change":[{"sku":"b","note":null}],"remove":["a"]}`
+  ) == paid(`[{"sku":"d","n":4},{"sku":"c","n":3},{"sku":"b","n":2}]`)
+  expect edited(`{"add":null,"move":[{"key":"b","before":"b"}]}`) == invoice
+  expect edited(`{"move":[{"key":"a","before":null},{"key":"a","before":"b"}]}`) == invoice
+}
+
+test "each stale key is listed once, in the order written, and before any violation" {
+  update = `{"status":"draft","lines":{"add":[{"sku":"a","n":1}],"change":[{"sku":"x","n":9}],`
+    + `"remove":["c","y"],"move":[{"key":"x","before":"c"}]}}`
+  expect applied(each(keyed, keyed + [Rule.fixed("status")]), invoice, update)
+    == `lines[sku="a"] is already there; lines[sku="x"] isn't there; `
+      + `lines[sku="y"] isn't there; lines[sku="c"] isn't there`
+  expect edited(`{"move":[{"before":1,"key":2},{"key":3,"before":3}],"remove":[1]}`)
+    == "lines[sku=1] isn't there; lines[sku=2] isn't there; lines[sku=3] isn't there"
+}
+
+test "an append-only list takes new items only at its end" {
+  rules = [Rule.append_only("lines")]
+  expect edited(`{"add":[{"sku":"d"}]}`, rules) == invoice.replace("]", `,{"sku":"d"}]`)
+  expect edited(`{"add":[{"sku":"d"}],"move":[{"key":"d","before":"a"}]}`, rules)
+    == "lines can only be added to"
+}
+
+test "a frozen list takes only edits that leave it as it was" {
+  rules = [Rule.frozen_when("lines", equals("status", "paid"))]
+  expect edited(`{"change":[{"sku":"a","n":1.0}],"move":[{"key":"a","before":"b"}]}`, rules)
+    == invoice
+  expect edited(`{"move":[{"key":"a"}]}`, rules) == "lines is frozen"
 }
 
 const nested = keyed + [Rule.keyed("lines[].parts", "id")]
