@@ -5,7 +5,8 @@ import json { Tree }
 import permitted { Conflict, Forbidden, Misshapen, Reason, Violation }
 import random { Rng }
 import ./drawn {
-  Mark, Policy, Route, Test, dates, draw_object, draw_policy, draw_update, numbers, times,
+  Mark, Policy, Route, Test, dates, draw_editing, draw_object, draw_policy, draw_update, numbers,
+  times,
 }
 
 // Two values mean the same if this is the same.
@@ -43,8 +44,9 @@ fn items_of(value: Tree) -> List<Tree> {
 
 fn union(a: [Text], b: [Text]) -> List<Text> { a + b.filter(name => not a.has(name)) }
 
-fn key_of(item: Tree) -> Text? {
-  key = at(item, "id")
+fn key_of(item: Tree) -> Text? { as_key(at(item, "id")) }
+
+fn as_key(key: Tree) -> Text? {
   match key {
     :text(_) => key.json()
     :number(_) => numbers[try rung(numbers, key)][0]
@@ -108,7 +110,7 @@ fn Spot.is_paired(self, policy: Policy) -> Bool {
 // The record that's asked for, when the spot's second side is an update.
 fn updated(policy: Policy, spot: Spot) -> Tree {
   (stored, sent) = (spot.before(), spot.after())
-  if spot.is_edited(policy) { return stored }
+  if spot.is_edited(policy) { return edited(policy, spot) }
   if sent is :list(items) {
     if spot.is_paired(policy) {
       return :list(keys_of(sent).map(key => updated(policy, spot.item(key))))
@@ -176,12 +178,104 @@ fn edit_faults(policy: Policy, spot: Spot) -> List<Text> {
   problem = if holds_edits { pairing_problem(sent) } else { malformation(sent) }
   if problem is some(fault) { return ["{spot.path} {fault}, in the proposed record"] }
   if pairing_problem(stored) is some(fault) { return ["{spot.path} {fault}, in the stored record"] }
-  keys_of(sent).flat_map(key => edit_faults(policy, spot.item(key)))
+  if holds_edits {
+    return keys_of(sent).flat_map(key => edit_faults(policy, spot.item(key)))
+  }
+
+  by_then = keys_of(stored).filter(key => not named(sent, "remove").has(key)) + named(sent, "add")
+  var faults = List<Text>()
+  for verb in names_of(sent) {
+    for entry in items_of(at(sent, verb)) {
+      for key in keys_in(verb, entry) {
+        item = Spot { ..spot.item(key), now: entry }
+        var inner: List<Text> = if verb is "change" | "add" {
+          edit_faults(policy, item)
+        } else {
+          []
+        }
+
+        is_there = if verb == "move" { by_then.has(key) } else { item.was is not none }
+        if is_there == (verb == "add") {
+          inner.retain(fault => is_misshapen(fault))
+          faults.push_unique(
+            "{item.path} {if is_there { "is already there" } else { "isn't there" }}"
+          )
+        }
+
+        faults.append(inner)
+      }
+    }
+  }
+
+  faults
+}
+
+fn is_misshapen(fault: Str) -> Bool { fault.ends_with(" record") }
+
+fn keys_in(verb: Str, entry: Tree) -> List<Text> {
+  values: List<Tree> = match verb {
+    "remove" => [entry]
+    "move" => names_of(entry).map(name => at(entry, name))
+    else => [at(entry, "id")]
+  }
+
+  values.filter_map(value => as_key(value))
+}
+
+fn named(edits: Tree, verb: Str) -> List<Text> {
+  items_of(at(edits, verb)).flat_map(entry => keys_in(verb, entry))
 }
 
 fn malformation(edits: Tree) -> Text? {
-  if names_of(edits).is_empty() { return none }
-  "has an edit that isn't remove, change, add or move"
+  var seen = Set<Text>()
+  for verb in names_of(edits) {
+    if verb is not "remove" | "change" | "add" | "move" {
+      return "has an edit that isn't remove, change, add or move"
+    }
+
+    if at(edits, verb) is not :list(_) | :null { return "needs a list for {verb}" }
+    for index, entry in items_of(at(edits, verb)) {
+      (place, keys) = ("in entry {index} of {verb}", keys_in(verb, entry))
+      keyless = "has no string or number as a key {place}"
+      if verb != "move" {
+        if not seen.add(keys.first() else return keyless) { return "repeats a key {place}" }
+      } else if names_of(entry).any(name => name is not "key" | "before") {
+        return "has a member that isn't key or before {place}"
+      } else if at(entry, "key") is :null or keys.size < set_names(entry).size {
+        return keyless
+      }
+    }
+  }
+
+  none
+}
+
+// Stale edits are carried out as far as they can be, to find what else is misshapen.
+fn edited(policy: Policy, spot: Spot) -> Tree {
+  (stored, edits) = (spot.before(), spot.after())
+  var items = paired_items(stored)
+  for key in named(edits, "remove") { items.retain(item => key_of(item) != key) }
+  for entry in items_of(at(edits, "change")) + items_of(at(edits, "add")) {
+    key = key_of(entry) else continue
+    item = updated(policy, Spot { ..spot.item(key), now: entry })
+    if position(items, at(entry, "id")) is some(index) {
+      items[index] = item
+    } else {
+      items.push(item)
+    }
+  }
+
+  for move in items_of(at(edits, "move")) {
+    if is_same(at(move, "key"), at(move, "before")) { continue }
+    item = items.remove(position(items, at(move, "key")) else continue)
+    items.insert(position(items, at(move, "before")) else items.size, item)
+  }
+
+  if stored is :null and items.is_empty() { :null } else { :list(items) }
+}
+
+fn position(items: [Tree], key: Tree) -> Int? {
+  items.find_where(item => is_same(at(item, "id"), key))
 }
 
 fn routes_in(test: Test) -> List<Route> {
@@ -346,18 +440,19 @@ fn outcome(call: fn() -> Tree fails Forbidden | Conflict | Misshapen | TooDeep) 
   [record.json()]
 }
 
-fn compare_one(edit rng: Rng) -> List<Text> {
+fn compare_one(edit rng: Rng, sends_edits: Bool = false) -> List<Text> {
   stored = draw_object(edit rng)
   policy = draw_policy(edit rng, stored)
-  update = draw_update(edit rng, stored)
+  update = if sends_edits { draw_editing(edit rng, stored) } else { draw_update(edit rng, stored) }
   proposed = updated(policy, Spot { was: stored, now: update })
   rules = policy.rules()
 
   faults = edit_faults(policy, Spot { was: stored, now: update })
-  refused: List<Text> = if faults.is_empty() {
-    refusal(policy, stored, proposed)
-  } else {
-    [faults[0]]
+  var refused = refusal(policy, stored, proposed)
+  if (faults + refused).first_where(fault => is_misshapen(fault)) is some(first) {
+    refused = [first]
+  } else if not faults.is_empty() {
+    refused = [faults.join("; ")]
   }
 
   expected = if refused.is_empty() { [proposed.json()] } else { refused }
@@ -387,4 +482,31 @@ test "the drawn cases reach every kind of answer" {
   for words in Reason.all.map(reason => "{reason.name} ") + faults {
     expect lines.count(text => text.contains(words)) >= 5
   }
+}
+
+test "edits at any depth agree with the model" (seed: Int) {
+  var rng = random.new(seed)
+  for _ in 0..10 { _ = compare_one(edit rng, sends_edits: true) }
+}
+
+test "the drawn edits reach every kind of answer" {
+  set_time_limit(120s)
+  var rng = random.new(1)
+  lines = List.filled_by(2_000, _ => compare_one(edit rng, sends_edits: true)[0])
+  answers: List<Text> = [
+    "isn't there",
+    "is already there",
+    "there; ",
+    "].list[id=1] isn't there",
+    "has an edit",
+    "needs a list",
+    "as a key in entry",
+    "repeats a key in entry",
+    "isn't key or before",
+    "the stored record",
+    "frozen ",
+    "not_appended ",
+    "accepted",
+  ]
+  expect answers.filter(words => lines.count(text => text.contains(words)) < 5) == []
 }

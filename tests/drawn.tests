@@ -155,6 +155,67 @@ pub fn draw_update(edit rng: Rng, stored: Tree) -> Tree {
   }
 }
 
+// Like `draw_update` for an object, but most of its lists are sent as edits.
+pub fn draw_editing(edit rng: Rng, stored: Tree) -> Tree {
+  var update = draw_update(edit rng, if stored is :object(_) { stored } else { tree(`{}`) })
+  if one_in(edit rng, 4) {
+    _ = update.put("a", draw_editing(edit rng, stored.get("a") else :null))
+  }
+
+  items: [Tree] = stored.list_at("list") else []
+  _ = match rng.below(if items.is_empty() { 16 } else { 6 }) {
+    0 => update.put("list", :list(items.map(item => draw_editing(edit rng, item))))
+    1..=4 => update.put("list", draw_edits(edit rng, items))
+    else => false
+  }
+
+  update
+}
+
+// A few of these are stale or malformed.
+fn draw_edits(edit rng: Rng, items: [Tree]) -> Tree {
+  var lists = Map<Text, List<Tree>>(), present = List<Tree>()
+  for item in items + [draw_item(edit rng, "10", 1), draw_item(edit rng, "0.5", 1)] {
+    key = resent(edit rng, item.get("id") else :null, is_partial: false)
+    seems_stored = items.has(item) != one_in(edit rng, 20)
+    choice = rng.below(3)
+    if choice == 0 {
+      verb = if seems_stored { "change" } else { "add" }
+      lists.get_or_insert(verb, []).push(draw_editing(edit rng, item))
+    } else if choice == 1 and seems_stored {
+      lists.get_or_insert("remove", []).push(key)
+    }
+
+    if choice == 0 or (choice == 2 and seems_stored) or one_in(edit rng, 20) { present.push(key) }
+  }
+
+  while not present.is_empty() and one_in(edit rng, 2) {
+    var move: List<(Str, Tree)> = [("key", pick(edit rng, present))]
+    if one_in(edit rng, 2) { move.push(("before", pick(edit rng, present + [Tree.null]))) }
+    if one_in(edit rng, 60) { move.push(("after", :null)) }
+    rng.shuffle(edit move)
+    lists.get_or_insert("move", []).push(json.from_members(move))
+  }
+
+  var verbs: List<Text> = ["remove", "change", "add", "move"]
+  rng.shuffle(edit verbs)
+  if one_in(edit rng, 12) {
+    odd = pick<Text>(edit rng, ["1", "null", `{}`, `{"id":1}`, `{"key":1}`, `{"key":true}`])
+    lists.get_or_insert(verbs[0], []).push(tree(odd))
+  }
+
+  var edits = tree(`{}`)
+  for verb in verbs {
+    if lists.get(verb) is some(entries) {
+      _ = edits.put(verb, :list(entries))
+    } else if one_in(edit rng, 20) {
+      _ = edits.put(verb, tree(pick<Text>(edit rng, ["null", "[]", `{}`])))
+    }
+  }
+
+  edits
+}
+
 // A path's names, with "[]" wherever it goes into a keyed list.
 pub type Route = List<Text>
 
