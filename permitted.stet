@@ -5,6 +5,7 @@ pub module
 part conditions, declaring, typed
 
 import json { Json, RawJson, Tree }
+import ./src/additions { respelled_in }
 import ./src/constants { typed_trigger }
 import ./src/defaults { with_defaults, with_nulls }
 import ./src/edits
@@ -80,6 +81,7 @@ pub Misshapen is Shown {
       :missing_key(at) => "has no string or number as the key of item {at}"
       :repeated_key(at) => "repeats a key in item {at}"
       :respelled_key => "has its key written in another way than it's stored"
+      :respelled_new_key => "has a new item that respells another's key"
       :lossy => "has a NaN, or something else that wouldn't read back the same from its JSON"
       :unknown_edit => "has an edit that isn't remove, change, add or move"
       :unknown_in_move(at) => "has a member that isn't key or before in entry {at} of move"

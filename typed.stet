@@ -17,7 +17,7 @@ pub LossyRecord is Shown {
 // that's cleared is none if it's optional, and otherwise takes its default. A json.Error says that
 // the result isn't a T, as when the update has a field that T doesn't.
 pub fn Rules.apply_to<T: Json + Owned + Equal>(self, stored: T, update: Tree) -> T
-    fails Forbidden | Misshapen | TooDeep | LossyRecord | json.Error {
+    fails Forbidden | Conflict | Misshapen | TooDeep | LossyRecord | json.Error {
   claim if succeeds
       and in_order(tree_of(stored), :null, @shape, type_of<T>) returns was
       and in_order(tree_of(result), was, @shape, type_of<T>) returns now {
@@ -28,8 +28,9 @@ pub fn Rules.apply_to<T: Json + Owned + Equal>(self, stored: T, update: Tree) ->
   // T.
   claim if tree_of(stored) returns tree
       and in_order(tree, :null, @shape, type_of<T>) returns was
-      and merged(tree, update, @shape) returns merge
-      and with_nulls(merge, update, type_of<T>) returns sent
+      and @without_edits(tree, update) returns patch
+      and merged(tree, patch, @shape) returns merge
+      and with_nulls(merge, patch, type_of<T>) returns sent
       and text_of(sent, stored, tree, @shape) returns spelled
       and @converted(spelled, sent, stored, tree) returns record
       and tree_of(record) returns made
@@ -37,7 +38,8 @@ pub fn Rules.apply_to<T: Json + Owned + Equal>(self, stored: T, update: Tree) ->
     spec is_sound = @shape.read(sent) returns unconverted
       and @shape.read(now) returns converted
       and not has_changed_key(@items, unconverted.value, converted.value)
-      and misses<T>(spelled, sent, tree, update, @shape) returns []
+      and respelled_in(tree, update, now, @shape, "") returns none
+      and misses<T>(spelled, sent, tree, patch, @shape) returns []
       and is_lossy(record) returns false
 
     (if succeeds { identical(result, record) })
@@ -65,7 +67,8 @@ pub fn Rules.apply_to<T: Json + Owned + Equal>(self, stored: T, update: Tree) ->
 
   // The merge comes first, so that a Set that's left out keeps its order.
   written = tree_of(stored)
-  asked = with_nulls(merged(written, update, @shape), update, type)
+  whole = @without_edits_as(type, written, update)
+  asked = with_nulls(merged(written, whole, @shape), whole, type)
   before = in_order(written, :null, @shape, type)
   text = text_of(asked, stored, written, @shape)
   proposed = @converted(text, asked, stored, written) catch json.Error(error) {
@@ -76,13 +79,28 @@ pub fn Rules.apply_to<T: Json + Owned + Equal>(self, stored: T, update: Tree) ->
   // Reading a T may fill in defaults or convert values, so it's the T that has to be checked.
   after = in_order(tree_of(proposed), before, @shape, type)
   @refuse_unmerged_items(before, asked, after)
+  if respelled_in(written, update, after, @shape, "") is some(path) {
+    fail Misshapen { record: :proposed, path, problem: :respelled_new_key }
+  }
+
   @check_as(type, before, after)
-  refuse_misspelled<T>(text, misses<T>(text, asked, written, update, @shape))
+  refuse_misspelled<T>(text, misses<T>(text, asked, written, whole, @shape))
   if is_lossy(proposed) {
     fail Misshapen { record: :proposed, path: "", problem: :lossy }
   }
 
   proposed
+}
+
+// Like `without_edits`, but a refusal counts a stored Set's items in the order that the rules see.
+fn Rules.without_edits_as(self, type: RecordType, stored: Tree, update: Tree) -> Tree {
+  @without_edits(stored, update) catch Misshapen(error) {
+    if type.has_unordered {
+      _ = @without_edits(in_order(stored, :null, @shape, type), update)
+    }
+
+    fail error
+  }
 }
 
 // Like `check`, with each condition's values taken as values of the type that's at its path.

@@ -56,7 +56,7 @@ pub fn Shape.finds_edits(self, sent: Tree) -> Bool {
   sent is :object(_) or (sent is :list(items) and items.any(item => @finds_edits_in_fields(item)))
 }
 
-fn Shape.finds_edits_in_fields(self, sent: Tree) -> Bool {
+pub fn Shape.finds_edits_in_fields(self, sent: Tree) -> Bool {
   for name, shape in @fields {
     // allow(deep-input): it goes no deeper than a rule's path.
     if sent.get(name) is some(value) and shape.finds_edits(value) { return true }
@@ -73,6 +73,8 @@ pub type ShapeProblem =
   | repeated_key(Size)
   // The item only has a stored one's key once the record is read as the caller's type.
   | respelled_key
+  // The same, of an item in this list that edits took as new.
+  | respelled_new_key
   // As the caller's type, the record would be a LossyRecord to the next update.
   | lossy
   // The rest are about malformed edits. A position is in the list that's sent for that verb.
