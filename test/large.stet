@@ -1,7 +1,7 @@
 // Runs the built package on records that are long, wide and deep. Work that grew with the square of
 // their size would make this time out.
 import json { Json, Tree }
-import permitted { Forbidden, Rules, equals }
+import permitted { Conflict, Forbidden, Rules, equals }
 
 const count = 100_000
 
@@ -88,6 +88,41 @@ fn long_typed_list() {
   if rows != List.filled_by(count, id => Row { id, owner: none }) { panic("the wrong rows") }
 }
 
+fn rows(value: Str) -> Text { "\{\"rows\":{value}}" }
+fn row(id: Int, owner: Str = "a") -> Text { "\{\"id\":{id},\"owner\":\"{owner}\"}" }
+fn edits(verb: Str, entries: Str) -> Tree { tree(rows("\{\"{verb}\":[{entries}]}")) }
+
+const keyed_rows = Rules.new([:keyed("rows", "id")])
+
+fn expect_edited(verb: Str, entries: Str, expected: Str) {
+  (stored, update) = (rows("[{joined(at => row(at))}]"), edits(verb, entries))
+  (before, sheet) = (tree(stored), json.decode<Sheet>(stored))
+  start = Clock.monotonic()
+  after = keyed_rows.apply(before, update)
+  middle = Clock.monotonic()
+  typed = keyed_rows.apply_to(sheet, update)
+  Console.print("{verb}: edited in {middle - start}, and typed in {Clock.monotonic() - middle}")
+  record = rows("[{expected}]")
+  if after.json() != record or typed != json.decode<Sheet>(record) { panic("the wrong rows") }
+}
+
+fn many_edits() {
+  (all, more) = (joined(at => row(at)), joined(at => row(count + at)))
+  reversed = joined(at => row(count - 1 - at))
+  expect_edited("remove", joined(at => "{at}"), "")
+  expect_edited("change", joined(at => row(count - 1 - at, "b")), joined(at => row(at, "b")))
+  expect_edited("add", more, "{all},{more}")
+  expect_edited("move", joined(at => "\{\"key\":{count - 1 - at}}"), reversed)
+  expect_edited("move", joined(at => "\{\"key\":{at},\"before\":{max(at - 1, 0)}}"), reversed)
+
+  (stored, update) = (tree(rows("[{all}]")), edits("change", more))
+  start = Clock.monotonic()
+  var found = 0
+  _ = keyed_rows.apply(stored, update) catch Conflict(conflict) { found = conflict.items.size }
+  Console.print("stale edits: {found} found in {Clock.monotonic() - start}")
+  if found != count { panic("the wrong number of stale keys") }
+}
+
 data Store is Json { ids: Set<Int>, counts: Map<i128, Int>, rest: json.Unknown }
 
 fn long_collections() {
@@ -107,6 +142,7 @@ fn main() {
   long_collections()
   long_list()
   long_typed_list()
+  many_edits()
   wide_object()
   long_key()
   deep_object()
