@@ -10,7 +10,7 @@ import ./src/constants { typed_trigger }
 import ./src/defaults { with_defaults, with_nulls }
 import ./src/edits
 import ./src/entries { misses, refuse_misspelled }
-import ./src/expansion { expanded }
+import ./src/expansion { expanded, is_expansion }
 import ./src/merge { is_merge, merged }
 import ./src/path { Path, field_at, item_at }
 import ./src/protection { Kind, Protection, all_allow, find_breaches }
@@ -135,6 +135,9 @@ pub fn Rules.apply(self, stored: Tree, update: Tree) -> Tree
 // Returns the update that makes the same change with each keyed list sent whole.
 internal fn Rules.without_edits(self, stored: Tree, update: Tree) -> Tree
     fails Conflict | Misshapen | TooDeep {
+  claim if succeeds { is_expansion(result, stored, update, @shape) }
+  claim if not @shape.has_edits(update) { succeeds and identical(result, update) }
+
   var stale = List<StaleItem>()
   whole = expanded(stored, update, @shape, "", edit stale)
   if stale.is_empty() { return whole }

@@ -10,6 +10,7 @@ import ./src/places { changes_as_json_does, steps_to }
 import ./src/protection { Protection }
 import ./src/report { is_about }
 import ./src/resending { leaves_alone, stays_if_left_alone }
+import ./src/rewriting { expands_in_place, still_leaves_alone }
 import ./src/steps { Step, can_follow, is_sent, merges_in_place, part_at, shape_at }
 import ./src/value { Key, Value, is_alike }
 
@@ -33,8 +34,10 @@ pub proof fn omitted_field_keeps_its_value(
       == part_at(stored, rules.shape, parent).member_named(name)
   }
 
-  if rules.apply(stored, update) returns record {
-    merges_in_place(record, stored, update, rules.shape, parent)
+  if rules.apply(stored, update) returns record
+      and rules.without_edits(stored, update) returns whole {
+    expands_in_place(whole, stored, update, rules.shape, parent)
+    merges_in_place(record, stored, whole, rules.shape, parent)
   }
 }
 
@@ -46,8 +49,10 @@ pub proof fn only_null_clears(rules: Rules, stored: Tree, update: Tree, field: [
     (part_at(record, rules.shape, field) is :null) == (part_at(update, rules.shape, field) is :null)
   }
 
-  if rules.apply(stored, update) returns record {
-    merges_in_place(record, stored, update, rules.shape, field)
+  if rules.apply(stored, update) returns record
+      and rules.without_edits(stored, update) returns whole {
+    expands_in_place(whole, stored, update, rules.shape, field)
+    merges_in_place(record, stored, whole, rules.shape, field)
   }
 }
 
@@ -62,8 +67,10 @@ pub proof fn sent_value_is_taken(rules: Rules, stored: Tree, update: Tree, field
     is_alike(part_at(record, rules.shape, field), sent)
   }
 
-  if rules.apply(stored, update) returns record {
-    merges_in_place(record, stored, update, rules.shape, field)
+  if rules.apply(stored, update) returns record
+      and rules.without_edits(stored, update) returns whole {
+    expands_in_place(whole, stored, update, rules.shape, field)
+    merges_in_place(record, stored, whole, rules.shape, field)
   }
 }
 
@@ -81,7 +88,8 @@ pub proof fn current_value_is_never_a_violation(rules: Rules, stored: Tree, upda
     }
   }
 
-  if merged(stored, update, rules.shape) returns asked
+  if rules.without_edits(stored, update) returns whole
+      and merged(stored, whole, rules.shape) returns asked
       and rules.shape.read(stored) returns was
       and rules.shape.read(asked) returns now {
     prove every rule in rules.protections {
@@ -93,7 +101,8 @@ pub proof fn current_value_is_never_a_violation(rules: Rules, stored: Tree, upda
     } by {
       if keys.size == rule.path.lists.size
           and is_untouched(rules, stored, update, steps_to(rule.path, keys)) {
-        stays_if_left_alone(asked, stored, update, rules.shape, steps_to(rule.path, keys))
+        still_leaves_alone(whole, stored, update, rules.shape, steps_to(rule.path, keys))
+        stays_if_left_alone(asked, stored, whole, rules.shape, steps_to(rule.path, keys))
         changes_as_json_does(rules.shape, stored, was.value, asked, now.value, rule.path, keys)
       }
     }

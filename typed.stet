@@ -38,7 +38,7 @@ pub fn Rules.apply_to<T: Json + Owned + Equal>(self, stored: T, update: Tree) ->
     spec is_sound = @shape.read(sent) returns unconverted
       and @shape.read(now) returns converted
       and not has_changed_key(@items, unconverted.value, converted.value)
-      and respelled_in(tree, update, now, @shape, "") returns none
+      and respelled_in(tree, update, now, @shape, "") is none
       and misses<T>(spelled, sent, tree, patch, @shape) returns []
       and is_lossy(record) returns false
 
@@ -94,6 +94,12 @@ pub fn Rules.apply_to<T: Json + Owned + Equal>(self, stored: T, update: Tree) ->
 
 // Like `without_edits`, but a refusal counts a stored Set's items in the order that the rules see.
 fn Rules.without_edits_as(self, type: RecordType, stored: Tree, update: Tree) -> Tree {
+  claim if @without_edits(stored, update) returns whole {
+    succeeds and identical(result, whole)
+  } else {
+    fails
+  }
+
   @without_edits(stored, update) catch Misshapen(error) {
     if type.has_unordered {
       _ = @without_edits(in_order(stored, :null, @shape, type), update)

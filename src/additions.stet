@@ -4,13 +4,14 @@ import json { Tree }
 import ./pairing { items_of, member, positions_by_key }
 import ./path { field_address, item_address }
 import ./shape { Shape }
-import ./value { max_levels }
 
 // Returns the address of a list in which that happened. `made` is the JSON of what was read.
 pub fn respelled_in(stored: Tree, sent: Tree, made: Tree, shape: Shape, address: Str) -> Text? {
-  max_depth max_levels
+  claim if not shape.has_edits(sent) { result is none }
 
   if not shape.finds_edits(sent) { return none }
+
+  // allow(may-not-terminate): it stops where there are no edits, so no deeper than a rule's path.
   if shape.key is none {
     return respelled_in_fields(stored, sent, made, shape, address)
   }

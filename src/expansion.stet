@@ -1,14 +1,14 @@
 // Rewrites each object of edits in an update as the whole list that makes the same change, so that
 // nothing else has to know about edits.
-import json { Tree }
+import json { Tree, last_value_of }
 import ../permitted { Misshapen, Side }
 import ./edits { Edits, StaleItem }
-import ./merge { is_same, merged }
+import ./merge { is_paired, is_same, item_with, merged }
 import ./moves { Move, order_after }
 import ./pairing { items_of, member }
 import ./path { field_address, item_address }
-import ./shape { Shape, index_by_key }
-import ./value { Key, max_levels }
+import ./shape { Shape, index_by_key, key_of }
+import ./value { Key, member_of }
 
 const unset: Tree = :null
 
@@ -20,9 +20,14 @@ pub fn expanded(
   address: Str,
   edit stale: List<StaleItem>,
 ) -> Tree fails Misshapen | TooDeep {
-  max_depth max_levels
+  claim if succeeds { is_expansion(result, stored, sent, shape) }
+  claim if not shape.has_edits(sent) {
+    succeeds and identical(result, sent) and stale.size == (old stale).size
+  }
 
   if not shape.finds_edits(sent) { return sent }
+
+  // allow(may-not-terminate): it stops where there are no edits, so no deeper than a rule's path.
   key_field = shape.key else return expanded_fields(stored, sent, shape, address, edit stale)
 
   if sent is :object(fields) {
@@ -35,12 +40,20 @@ pub fn expanded(
   }
 
   // The list is sent whole, with edits in its items.
-  if is_same(stored, sent) { return sent }
-  sent_positions = paired(sent, key_field, :proposed, address)
+  sent_positions = paired(sent, key_field, :proposed, address) catch error {
+    if is_same(stored, sent) { return sent }
+    fail error
+  }
+
   positions = paired(stored, key_field, :stored, address)
   var items = List<Tree>()
   for key, at in sent_positions {
+    invariant items.size + _rest.size() == items_of(sent).size
+    invariant are_expanded_items(items, stored, items_of(sent)[..items.size], shape)
+
     (before, path) = (stored_item(stored, positions, key), item_address(address, key))
+    prove at == items.size and key_of(items_of(sent)[at], key_field) == key
+    prove identical(before, item_with(stored, key_field, key))
     items.push(expanded_fields(before, items_of(sent)[at], shape, path, edit stale))
   }
 
@@ -54,10 +67,20 @@ fn expanded_fields(
   address: Str,
   edit stale: List<StaleItem>,
 ) -> Tree fails Misshapen | TooDeep {
+  claim if succeeds { has_expanded_fields(result, stored, sent, shape) }
+
   :object(fields) = sent else return sent
 
   var members = List<(Str, Tree)>()
   for at, name in fields.names {
+    invariant every other: Text {
+      if fields.names[..at].has(other) {
+        is_expanded_member(last_value_of(members, other), other, stored, sent, shape)
+      } else {
+        last_value_of(members, other) is none
+      }
+    }
+
     (before, path) = (member(stored, name), field_address(address, name))
     members.push((name, expanded(before, fields.values[at], shape.field(name), path, edit stale)))
   }
@@ -73,6 +96,12 @@ fn edited(
   address: Str,
   edit stale: List<StaleItem>,
 ) -> Tree fails Misshapen | TooDeep {
+  require shape.key == key_field
+
+  claim if succeeds {
+    is_paired(stored, [], shape) and is_edited_list(result, stored)
+  }
+
   positions = paired(stored, key_field, :stored, address)
 
   // An item that's sent with only its key is left as it is.
@@ -118,6 +147,8 @@ fn position_of(items: Map<Key, Tree>, key: Key) -> Size {
 // An object may be stored where a keyed list belongs. Sending that again, or some of its members,
 // isn't an edit.
 fn is_sent_back(stored: Tree, sent: Tree, shape: Shape) -> Bool {
+  claim if succeeds and result { stored is :object(_) }
+
   if stored is not :object(_) { return false }
   sends_a_value = sent is :object(fields) and fields.values.any(value => value is not :null)
   is_same(stored, sent) or (sends_a_value and merged(stored, sent, shape) == stored)
@@ -132,4 +163,70 @@ fn stored_item(stored: Tree, positions: Map<Key, Size>, key: Key) -> read Tree {
   from stored
 
   if positions.get(key) is some(at) { items_of(stored)[at] } else { unset }
+}
+
+// What rewriting an update does, for claims.
+
+// Whether `whole` is `sent`, with a list in place of each object of edits and no other difference.
+pub spec fn is_expansion(whole: Tree, stored: Tree, sent: Tree, shape: Shape) -> Bool {
+  decreases (sent.weight(), 2)
+
+  if identical(whole, sent) and not shape.has_edits(sent) { return true }
+  if shape.key is none {
+    has_expanded_fields(whole, stored, sent, shape)
+  } else if sent is :list(items) and is_paired(stored, items, shape) {
+    whole is :list(now) and are_expanded_items(now, stored, items, shape)
+  } else if sent is :object(_) and is_paired(stored, [], shape) {
+    is_edited_list(whole, stored)
+  } else {
+    identical(whole, sent)
+  }
+}
+
+pub spec fn are_expanded_items(whole: [Tree], stored: Tree, sent: [Tree], shape: Shape) -> Bool {
+  decreases (2 + sent.sum(item => item.weight()), 0)
+
+  shape.key is some(key_field) and whole.size == sent.size and every at, item in sent {
+    has_expanded_fields(
+      whole[at],
+      item_with(stored, key_field, key_of(item, key_field)),
+      item,
+      shape,
+    )
+  }
+}
+
+pub spec fn has_expanded_fields(whole: Tree, stored: Tree, sent: Tree, shape: Shape) -> Bool {
+  decreases (sent.weight(), 1)
+
+  if sent is not :object(_) { return identical(whole, sent) }
+  whole is :object(_) and every name: Text {
+    is_expanded_member(whole.member_named(name), name, stored, sent, shape)
+  }
+}
+
+pub spec fn is_expanded_member(
+  whole: Tree?,
+  name: Text,
+  stored: Tree,
+  sent: Tree,
+  shape: Shape,
+) -> Bool {
+  decreases (sent.weight(), 0)
+
+  value = sent.member_named(name) else return whole is none
+  whole is some(now) and is_expansion(now, member_of(stored, name), value, shape.field(name))
+}
+
+spec fn is_edited_list(whole: Tree, stored: Tree) -> Bool {
+  whole is :list(_) or (whole is :null and stored is :null)
+}
+
+pub proof fn keeps_key(whole: Tree, stored: Tree, sent: Tree, shape: Shape, key_field: Text) {
+  require has_expanded_fields(whole, stored, sent, shape) and key_of(sent, key_field) is not none
+
+  claim key_of(whole, key_field) == key_of(sent, key_field)
+
+  prove is_expanded_member(whole.member_named(key_field), key_field, stored, sent, shape)
+  prove identical(member_of(whole, key_field), member_of(sent, key_field))
 }

@@ -52,11 +52,15 @@ fn Shape.crosses_list(self, names: [Text]) -> Bool {
 
 // Whether an update has an object in place of a keyed list, at any depth.
 pub fn Shape.finds_edits(self, sent: Tree) -> Bool {
+  claim result == @has_edits(sent)
+
   if @key is none { return @finds_edits_in_fields(sent) }
   sent is :object(_) or (sent is :list(items) and items.any(item => @finds_edits_in_fields(item)))
 }
 
 pub fn Shape.finds_edits_in_fields(self, sent: Tree) -> Bool {
+  claim result == @has_edits_in_fields(sent)
+
   for name, shape in @fields {
     // allow(deep-input): it goes no deeper than a rule's path.
     if sent.get(name) is some(value) and shape.finds_edits(value) { return true }
@@ -301,6 +305,18 @@ pub spec fn Shape.fits(self, tree: Tree) -> Bool {
 
 spec fn Shape.fits_fields(self, tree: Tree) -> Bool {
   tree is not :object(_) or every name, shape in @fields { shape.fits(member_of(tree, name)) }
+}
+
+// Whether an update sends edits for any keyed list.
+pub spec fn Shape.has_edits(self, sent: Tree) -> Bool {
+  if @key is none { return @has_edits_in_fields(sent) }
+  sent is :object(_) or (sent is :list(items) and any item in items { @has_edits_in_fields(item) })
+}
+
+pub spec fn Shape.has_edits_in_fields(self, sent: Tree) -> Bool {
+  any name, shape in @fields {
+    sent.member_named(name) is some(value) and shape.has_edits(value)
+  }
 }
 
 // The shape of each item, if this is a keyed list.
