@@ -50,8 +50,9 @@ The last three fail with:
 - `Forbidden { violations }`. Each violation has its `path`, the `protected` field that the rule is
   on, a `reason`, and the values `before` and `after`. Its message leaves out those two values, but its
   JSON has them.
-- `Misshapen`, if the rules can't see inside a record, as when two items have the same key. It says
-  whether that's the stored record or the proposed one.
+- `Misshapen`, if the rules can't see inside a record, as when two items have the same key, or a list's
+  edits are malformed. It says whether that's the stored record or the proposed one.
+- `Conflict { items }`, if a list's edits are stale. `check` takes no edits, so it never gives this.
 - `TooDeep`, for JSON that's nested over 4,096 levels deep.
 
 With `apply_to`, the rules see what your type's JSON writes, and the defaults that `omits_defaults`
@@ -81,12 +82,51 @@ An update that would make a lossy record is `Misshapen`, with `record: :proposed
 
 - A field that's left out keeps its value, and one that's sent as `null` is cleared.
 - An object is merged field by field. A list without a key is replaced whole.
-- A keyed list is sent with **every item that it should have**, in order, so an item that's left out
-  is removed. Each needs only its key and the fields that change. With `apply_to`, send the key as
-  your type writes it. A change to an item whose key is in another spelling, as a time's can be, is
-  `Misshapen`.
+- A keyed list is sent as edits (below), or with **every item that it should have**, in order, so an
+  item that's left out is removed. Each needs only its key and the fields that change. With `apply_to`,
+  send the key as your type writes it. A change to an item whose key is in another spelling, as a
+  time's can be, is `Misshapen`.
 - With `apply_to`, send a Map's key as your type writes it too. Setting or clearing its entry under
   another spelling, such as a UUID in capitals, is a `json.Error`.
+
+### Editing a keyed list
+
+Wherever an update can send a keyed list, at any depth, it may send an object of edits instead. Items
+that it doesn't name stay as they are. If the stored lines are a, b and c, this leaves d, b and c:
+
+```json
+{"lines": {
+  "remove": ["a"],
+  "change": [{"sku": "b", "cents": 7}],
+  "add": [{"sku": "d", "cents": 4}],
+  "move": [{"key": "d", "before": "b"}]
+}}
+```
+
+| List | What it has | It's stale if |
+|-|-|-|
+| `remove` | The keys of items to take out. | A key isn't stored. |
+| `change` | Items, each with its key and the fields that change. Each keeps its place. | A key isn't stored. |
+| `add` | New items, which go at the end in the order sent. | A key is stored. |
+| `move` | Moves, which are carried out in turn. Without `before`, the item goes to the end. | Either key isn't in the list by then. |
+
+They take effect in that order, however they're written, and any may be left out or null. The rules
+then judge the record that results. An unset list stays unset unless something is added, and removing
+the last item leaves `[]`.
+
+**Stale edits** fail with `Conflict`, so that you can tell the client to reload. It has each stale key
+once, in the order written, with its item's `path` and a `reason` of `not_there` or `already_there`.
+Nothing inside such an item is listed. It can be written as JSON, or shown as text:
+
+    lines[sku="a"] isn't there; lines[sku="d"] is already there
+
+**Malformed edits** are `Misshapen`, at the list's path. That's an unknown member, one of the four that
+isn't a list, a key that's missing or isn't a string or a number, or a key that's named twice among
+`remove`, `change` and `add`. So are edits to a stored list that can't be paired. `Misshapen` is
+reported before a `Conflict`, and that before any violations.
+
+With `apply_to`, send each key as your type writes it. A stored key in another spelling, such as a UUID
+in capitals, "isn't there". Adding one is `Misshapen`, or a `json.Error` if your type refuses it first.
 
 ## Rules
 
@@ -159,6 +199,7 @@ with parsed keys doesn't have. This is proved for sample types with no float, Se
   SHA-256.
 - A violation's `before` and `after`, the messages, and that violations come in order, once each.
 - What happens when a record is misshapen.
+- What a list's edits do to it, and which are stale, malformed or respell a key.
 - Converting your own type to and from JSON, with its defaults. So in `apply_to`, it's only tested
   that an omitted field is kept, that null clears one, that a current value is no violation, that an
   ordinary record isn't called lossy, and which types could lose something.
@@ -166,8 +207,9 @@ with parsed keys doesn't have. This is proved for sample types with no float, Se
   what's listed when an update doesn't fit the type.
 
 Two models that share no code with the package are compared with it, under generated rules and updates.
-One has records of any shape, with strings, dates, times, misshapen lists and every kind of condition,
-and gives the exact list of violations. The other has a typed record, and covers `apply_to` too. A
-script runs lists and objects of 100,000 items, which each take about a second or less.
+One has records of any shape, with strings, dates, times, misshapen lists, edits and every kind of
+condition, and gives the exact list of violations or stale keys. The other has a typed record, and
+covers `apply_to` too. A script runs lists and objects of 100,000 items, and 100,000 edits of each kind,
+which each take about two seconds or less.
 But a null for a Map's key that isn't stored can cost a few reads of the whole record, if that Map is
 at its size limit or the key is sent in two spellings. So limit the size of updates from outside.
