@@ -18,6 +18,14 @@ pub LossyRecord is Shown {
 // the result isn't a T, as when the update has a field that T doesn't.
 pub fn Rules.apply_to<T: Json + Owned + Equal>(self, stored: T, update: Tree) -> T
     fails Forbidden | Conflict | Misshapen | TooDeep | LossyRecord | json.Error {
+  // This names `check` itself, so that no slip in `check_as` or `in_order` can turn the rules off.
+  claim if succeeds
+      and is_ordinary(type_of<T>)
+      and tree_of(stored) returns was
+      and tree_of(result) returns now {
+    @check(was, now) succeeds
+  }
+
   claim if succeeds
       and in_order(tree_of(stored), :null, @shape, type_of<T>) returns was
       and in_order(tree_of(result), was, @shape, type_of<T>) returns now {
@@ -108,6 +116,9 @@ fn Rules.without_edits_as(self, type: RecordType, stored: Tree, update: Tree) ->
     fail error
   }
 }
+
+// Whether the rules see the type's JSON just as it's written.
+spec fn is_ordinary(type: RecordType) -> Bool { not type.has_unordered and not type.omits_defaults }
 
 // Like `check`, with each condition's values taken as values of the type that's at its path.
 fn Rules.check_as(self, type: RecordType, stored: Tree, proposed: Tree) {
