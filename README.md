@@ -161,12 +161,13 @@ that return or fail, and none rules out a panic or a needless `TooDeep`.
 **Updates.** At any depth, unless a keyed list on the way is misshapen:
 - A field that's left out of an object stays exactly as it is. A field that's sent is cleared only if
   it's sent as null, and one that isn't an object or a keyed list takes the value that's sent.
-- A keyed list gets the items that are sent, in that order. Each is merged with the stored item that
+- A keyed list that's sent whole gets those items, in order. Each is merged with the stored item that
   has its key, and is judged against that item.
 - No violation is of a rule on a field that's left out of its object, or whose current value is sent
   in any spelling, whatever else the update does.
 - `apply` accepts an update exactly when `check` accepts the record that it asks for, and a
-  `Forbidden` from it is the one that `check` gives. It does so by calling `check` every time.
+  `Forbidden` from it is the one that `check` gives. It does so by calling `check` every time. Edits
+  are first rewritten as whole lists, or refused, and that leaves the rest of the update as it is.
 
 **Rules.**
 - `check` accepts a change only if every rule allows it, for every item in either record. It accepts
@@ -183,11 +184,13 @@ that return or fail, and none rules out a panic or a needless `TooDeep`.
   of a number for one update, taking std's comparison of two numbers as right.
 - `Rules.new` keeps each rule that protects a field, with its kind and its parsed path.
 
-**`apply_to`** only returns a record whose JSON `check` accepts, with its Sets and its conditions'
-values put in order. It never updates a lossy record, or returns one. Those are checked on every call.
-If the update makes a record of your type that `check` accepts, it returns that one, unless either
-record is lossy, converting to the type changed an item's key, or the update clears a name that a Map
-with parsed keys doesn't have. This is proved for sample types with no float, Set, Map or raw value.
+**`apply_to`** only returns a record whose JSON `check` accepts in place of the stored record's. It
+never updates a lossy record, or returns one. Those are checked on every call. If the update makes a
+record of your type that `check` accepts, it returns that one, unless either record is lossy,
+converting to the type changed an item's key or dropped one that edits add, or the update clears a name
+that a Map with parsed keys doesn't have. This is proved for sample types with no float, Set, Map or raw
+value. For a type with a Set, a Map written as pairs or `omits_defaults`, `check` is called through code
+that adapts the conditions to that type, which is only tested.
 
 ## What's only tested
 
