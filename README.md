@@ -168,6 +168,7 @@ that return or fail, and none rules out a panic or a needless `TooDeep`.
 - `apply` accepts an update exactly when `check` accepts the record that it asks for, and a
   `Forbidden` from it is the one that `check` gives. It does so by calling `check` every time. Edits
   are first rewritten as whole lists, or refused, and that leaves the rest of the update as it is.
+- Neither `apply` nor `apply_to` accepts a stale edit.
 
 **Rules.**
 - `check` accepts a change only if every rule allows it, for every item in either record. It accepts
@@ -202,7 +203,8 @@ that adapts the conditions to that type, which is only tested.
   SHA-256.
 - A violation's `before` and `after`, the messages, and that violations come in order, once each.
 - What happens when a record is misshapen.
-- What a list's edits do to it, and which are stale, malformed or respell a key.
+- What a list's edits do to it, which are malformed or respell a key, that only stale ones give a
+  `Conflict`, and what it lists.
 - Converting your own type to and from JSON, with its defaults. So in `apply_to`, it's only tested
   that an omitted field is kept, that null clears one, that a current value is no violation, that an
   ordinary record isn't called lossy, and which types could lose something.

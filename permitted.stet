@@ -11,6 +11,7 @@ import ./src/defaults { with_defaults, with_nulls }
 import ./src/edits
 import ./src/entries { misses, refuse_misspelled }
 import ./src/expansion { expanded, is_expansion }
+import ./src/freshness { is_fresh }
 import ./src/merge { is_merge, merged }
 import ./src/path { Path, field_at, item_at }
 import ./src/protection { Kind, Protection, all_allow, find_breaches }
@@ -114,6 +115,9 @@ pub fn Rules.apply(self, stored: Tree, update: Tree) -> Tree
 
   claim if succeeds { @check(stored, result) succeeds }
 
+  // A stale edit is never accepted.
+  claim if succeeds { is_fresh(stored, update, @shape) }
+
   // It accepts and refuses just what `check` does, given the record that the update asks for.
   claim if @without_edits(stored, update) returns whole
       and merged(stored, whole, @shape) returns asked {
@@ -136,6 +140,7 @@ pub fn Rules.apply(self, stored: Tree, update: Tree) -> Tree
 internal fn Rules.without_edits(self, stored: Tree, update: Tree) -> Tree
     fails Conflict | Misshapen | TooDeep {
   claim if succeeds { is_expansion(result, stored, update, @shape) }
+  claim if succeeds { is_fresh(stored, update, @shape) }
   claim if not @shape.has_edits(update) { succeeds and identical(result, update) }
 
   var stale = List<StaleItem>()

@@ -32,6 +32,9 @@ pub fn Rules.apply_to<T: Json + Owned + Equal>(self, stored: T, update: Tree) ->
     @check_as(type_of<T>, was, now) succeeds
   }
 
+  // A stale edit is never accepted.
+  claim if succeeds and tree_of(stored) returns was { is_fresh(was, update, @shape) }
+
   // If what the update asks for is a T, it accepts and refuses just what `check` does, given that
   // T.
   claim if tree_of(stored) returns tree

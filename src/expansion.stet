@@ -3,6 +3,7 @@
 import json { Tree, last_value_of }
 import ../permitted { Misshapen, Side }
 import ./edits { Edits, StaleItem }
+import ./freshness { has_fresh_fields, is_as_expected, is_fresh }
 import ./merge { is_paired, is_same, item_with, merged }
 import ./moves { Move, order_after }
 import ./pairing { items_of, member }
@@ -21,6 +22,8 @@ pub fn expanded(
   edit stale: List<StaleItem>,
 ) -> Tree fails Misshapen | TooDeep {
   claim if succeeds { is_expansion(result, stored, sent, shape) }
+  claim stale.size >= (old stale).size
+  claim if succeeds and stale.size == (old stale).size { is_fresh(stored, sent, shape) }
   claim if not shape.has_edits(sent) {
     succeeds and identical(result, sent) and stale.size == (old stale).size
   }
@@ -30,13 +33,9 @@ pub fn expanded(
   // allow(may-not-terminate): it stops where there are no edits, so no deeper than a rule's path.
   key_field = shape.key else return expanded_fields(stored, sent, shape, address, edit stale)
 
-  if sent is :object(fields) {
+  if sent is :object(_) {
     if is_sent_back(stored, sent, shape) { return sent }
-    edits = Edits.read(fields, key_field) catch problem {
-      fail Misshapen { record: :proposed, path: address, problem }
-    }
-
-    return edited(stored, edits, shape, key_field, address, edit stale)
+    return edited(stored, sent, shape, key_field, address, edit stale)
   }
 
   // The list is sent whole, with edits in its items.
@@ -50,6 +49,10 @@ pub fn expanded(
   for key, at in sent_positions {
     invariant items.size + _rest.size() == items_of(sent).size
     invariant are_expanded_items(items, stored, items_of(sent)[..items.size], shape)
+    invariant stale.size >= (old stale).size
+    invariant stale.size > (old stale).size or every item in items_of(sent)[..items.size] {
+      has_fresh_fields(item_with(stored, key_field, key_of(item, key_field)), item, shape)
+    }
 
     (before, path) = (stored_item(stored, positions, key), item_address(address, key))
     prove at == items.size and key_of(items_of(sent)[at], key_field) == key
@@ -68,6 +71,8 @@ fn expanded_fields(
   edit stale: List<StaleItem>,
 ) -> Tree fails Misshapen | TooDeep {
   claim if succeeds { has_expanded_fields(result, stored, sent, shape) }
+  claim stale.size >= (old stale).size
+  claim if succeeds and stale.size == (old stale).size { has_fresh_fields(stored, sent, shape) }
 
   :object(fields) = sent else return sent
 
@@ -81,6 +86,11 @@ fn expanded_fields(
       }
     }
 
+    invariant stale.size >= (old stale).size
+    invariant stale.size > (old stale).size or every i, done in fields.names[..at] {
+      is_fresh(member_of(stored, done), fields.values[i], shape.field(done))
+    }
+
     (before, path) = (member(stored, name), field_address(address, name))
     members.push((name, expanded(before, fields.values[at], shape.field(name), path, edit stale)))
   }
@@ -90,16 +100,23 @@ fn expanded_fields(
 
 fn edited(
   stored: Tree,
-  edits: Edits,
+  sent: Tree,
   shape: Shape,
   key_field: Str,
   address: Str,
   edit stale: List<StaleItem>,
 ) -> Tree fails Misshapen | TooDeep {
-  require shape.key == key_field
+  require shape.key == key_field and sent is :object(_)
 
   claim if succeeds {
     is_paired(stored, [], shape) and is_edited_list(result, stored)
+  }
+
+  claim stale.size >= (old stale).size
+  claim if succeeds and stale.size == (old stale).size { is_fresh(stored, sent, shape) }
+
+  edits = Edits.read(sent, key_field) catch problem {
+    fail Misshapen { record: :proposed, path: address, problem }
   }
 
   positions = paired(stored, key_field, :stored, address)
@@ -112,10 +129,22 @@ fn edited(
   }
 
   var listed = Set<Key>()
-  for mention in edits.mentions {
+  for index, mention in edits.mentions {
+    invariant stale.size >= (old stale).size + listed.size
+    invariant stale.size > (old stale).size or every done in edits.mentions[..index] {
+      is_as_expected(stored, sent, done.verb, key_field, done.key)
+        and (done.verb is :remove | :move
+          or has_fresh_fields(item_with(stored, key_field, done.key), done.entry, shape))
+    }
+
+    prove if edits.staleness(mention, positions.has(mention.key)) is none {
+      is_as_expected(stored, sent, mention.verb, key_field, mention.key)
+    }
+
     (path, earlier) = (item_address(address, mention.key), stale.size)
     if mention.verb is :change | :add {
       before = stored_item(stored, positions, mention.key)
+      prove identical(before, item_with(stored, key_field, mention.key))
       items[mention.key] = expanded_fields(before, mention.entry, shape, path, edit stale)
     }
 

@@ -99,6 +99,8 @@ pub fn read_key(item: Tree, key_field: Str) -> Key? {
 }
 
 pub fn key_from(value: Tree, key_field: Str) -> Key? {
+  claim result == as_key(value, key_field)
+
   match value {
     :text(text) => text_key(key_field, text)
     :number(number) => number_key(key_field, normalized(number))
@@ -243,7 +245,11 @@ fn misfit(
 // What reading a record gives, for claims.
 
 pub spec fn key_of(item: Tree, key_field: Str) -> Key? {
-  match member_of(item, key_field) {
+  as_key(member_of(item, key_field), key_field)
+}
+
+pub spec fn as_key(value: Tree, key_field: Str) -> Key? {
+  match value {
     :text(text) => text_key(key_field, text)
     :number(number) => number_key(key_field, normalized(number))
     :null | :bool(_) | :list(_) | :object(_) => none
