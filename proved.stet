@@ -11,6 +11,7 @@ import ./src/protection { Protection }
 import ./src/report { is_about }
 import ./src/resending { leaves_alone, stays_if_left_alone }
 import ./src/rewriting { expands_in_place, still_leaves_alone }
+import ./src/source { tree_of }
 import ./src/steps { Step, can_follow, is_sent, merges_in_place, part_at, shape_at }
 import ./src/value { Key, Value, is_alike }
 
@@ -142,6 +143,11 @@ pub data Line { sku: Text, count: Int = 1 }
 pub data Order is Json { id: Int, note: Text?, lines: List<Line> }
 
 pub fn update_order(rules: Rules, stored: Order, update: Tree) -> Order {
+  // Unlike the claim on `apply_to`, this doesn't rely on an Order being taken as ordinary.
+  claim if succeeds and tree_of(stored) returns was and tree_of(result) returns now {
+    rules.check(was, now) succeeds
+  }
+
   rules.apply_to(stored, update)
 }
 

@@ -125,6 +125,14 @@ spec fn is_ordinary(type: RecordType) -> Bool { not type.has_unordered and not t
 
 // Like `check`, with each condition's values taken as values of the type that's at its path.
 fn Rules.check_as(self, type: RecordType, stored: Tree, proposed: Tree) {
+  claim if succeeds { @shape.read(stored) succeeds }
+
+  // The claims on `apply_to` call this too, so they wouldn't notice if it refused too much.
+  claim if is_ordinary(type) and fails { @check(stored, proposed) fails _ }
+  claim if is_ordinary(type) and fails Forbidden(refusal) {
+    @check(stored, proposed) fails Forbidden(same) and identical(same, refusal)
+  }
+
   if not (type.has_unordered or type.omits_defaults) { return @check(stored, proposed) }
 
   var protections = copy @protections

@@ -9,6 +9,8 @@ import ./shape { Shape }
 
 // Sorts each of them, but puts what `stored` doesn't have last, so that any growth is at the end.
 pub fn in_order(take record: Tree, stored: Tree, shape: Shape, type: RecordType) -> Tree {
+  claim if not type.has_unordered { succeeds and identical(result, old record) }
+
   if not type.has_unordered { return record }
   ordered(record, stored, shape, type.layout.root, type.layout)
 }
