@@ -34,6 +34,8 @@
   Edits that are malformed, for a stored list that can't be paired, blame the proposed record.
 - In `apply_to`, a `Conflict` is reported before a `json.Error`. A key that isn't stored may be added in
   any spelling that the type reads, as in a whole list, and 1.0 isn't a respelling of the key 1.
+- In `apply_to`, edits to a list in a new item or object start from an empty list, and not from its
+  default. If they add nothing, it's as if the list were cleared.
 - An item whose protected fields are all unset may be removed, and added again later with any values.
   Fixing its key prevents that.
 - Creating a nested object can't set a fixed field in it. Only a new list item can.

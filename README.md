@@ -214,7 +214,8 @@ that adapts the conditions to that type, which is only tested.
 Two models that share no code with the package are compared with it, under generated rules and updates.
 One has records of any shape, with strings, dates, times, misshapen lists, edits and every kind of
 condition, and gives the exact list of violations or stale keys. The other has a typed record, and
-covers `apply_to` too. A script runs lists and objects of 100,000 items, and 100,000 edits of each kind,
-which each take about two seconds or less.
+covers `apply_to` too. Drawn edits to a typed List and Set are also compared with the same change sent
+as a whole list. A script runs lists and objects of 100,000 items, and 100,000 edits of each kind, which
+each take a few seconds at most.
 But a null for a Map's key that isn't stored can cost a few reads of the whole record, if that Map is
 at its size limit or the key is sent in two spellings. So limit the size of updates from outside.

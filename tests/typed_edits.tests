@@ -122,3 +122,16 @@ test "edits clear optional fields, keep raw text, and refuse a null that misses 
 test "an unset list stays unset, and doesn't take its default" {
   expect by_id.apply_to(Sheet { lines: none }, tree(lines(`{}`))).lines is none
 }
+
+data Crate { id: Int, spares: List<Crate>? = [], slots: List<Part> = [] }
+data Depot is Json { lines: List<Crate> = [] }
+
+test "in a new item, edits that add nothing leave a list as null would" {
+  rules = Rules.new([
+    :keyed("lines", "id"),
+    :keyed("lines[].spares", "id"),
+    :keyed("lines[].slots", "id"),
+  ])
+  update = tree(lines(`{"add":[{"id":1,"spares":{},"slots":{}}]}`))
+  expect rules.apply_to(Depot {}, update).lines == [Crate { id: 1, spares: none }]
+}
