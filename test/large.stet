@@ -123,6 +123,23 @@ fn many_edits() {
   if found != count { panic("the wrong number of stale keys") }
 }
 
+data Part { id: Int }
+data Kit { id: Int, parts: List<Part> }
+data Shelf is Json { rows: List<Kit> }
+
+fn many_inner_edits() {
+  rules = Rules.new([:keyed("rows", "id"), :keyed("rows[].parts", "id")])
+  stored = Shelf { rows: List.filled_by(count, id => Kit { id, parts: [Part { id: 0 }] }) }
+  inner = `{"remove":[0],"add":[{"id":1}]}`
+  update = edits("change", joined(at => "\{\"id\":{at},\"parts\":{inner}}"))
+  start = Clock.monotonic()
+  kits = rules.apply_to(stored, update).rows
+  Console.print("inner edits: edited in {Clock.monotonic() - start}")
+  if kits != List.filled_by(count, id => Kit { id, parts: [Part { id: 1 }] }) {
+    panic("the wrong kits")
+  }
+}
+
 data Store is Json { ids: Set<Int>, counts: Map<i128, Int>, rest: json.Unknown }
 
 fn long_collections() {
@@ -143,6 +160,7 @@ fn main() {
   long_list()
   long_typed_list()
   many_edits()
+  many_inner_edits()
   wide_object()
   long_key()
   deep_object()
