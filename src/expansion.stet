@@ -250,12 +250,3 @@ pub spec fn is_expanded_member(
 spec fn is_edited_list(whole: Tree, stored: Tree) -> Bool {
   whole is :list(_) or (whole is :null and stored is :null)
 }
-
-pub proof fn keeps_key(whole: Tree, stored: Tree, sent: Tree, shape: Shape, key_field: Text) {
-  require has_expanded_fields(whole, stored, sent, shape) and key_of(sent, key_field) is not none
-
-  claim key_of(whole, key_field) == key_of(sent, key_field)
-
-  prove is_expanded_member(whole.member_named(key_field), key_field, stored, sent, shape)
-  prove identical(member_of(whole, key_field), member_of(sent, key_field))
-}

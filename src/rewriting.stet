@@ -1,9 +1,7 @@
 // Shows that rewriting an update's edits as whole lists doesn't disturb the rest of it. Only proofs
 // use this.
 import json { Tree }
-import ./expansion {
-  are_expanded_items, has_expanded_fields, is_expanded_member, is_expansion, keeps_key,
-}
+import ./expansion { are_expanded_items, has_expanded_fields, is_expanded_member, is_expansion }
 import ./merge { is_paired, item_with }
 import ./places { have_same_keys }
 import ./resending { leaves_alone }
@@ -49,6 +47,11 @@ proof fn expands_child(whole: Tree, stored: Tree, sent: Tree, shape: Shape, step
     shape_after(shape, step),
   )
 
+  // Without this, the proof needs a long search.
+  prove if shape.key is not none {
+    sent is :list(items) and is_paired(stored, items, shape) and whole is :list(_)
+  }
+
   if step is :member(name) and shape.has_edits(sent) {
     prove is_expanded_member(whole.member_named(name), name, stored, sent, shape)
   }
@@ -75,33 +78,14 @@ proof fn expands_item(whole: Tree, stored: Tree, sent: Tree, shape: Shape) {
   require has_expanded_fields(whole, stored, sent, shape)
 
   claim is_expansion(whole, stored, sent, shape.of_items())
-
-  if sent is :object(_) {
-    prove every name: Text {
-      is_expanded_member(whole.member_named(name), name, stored, sent, shape.of_items())
-    } by {
-      prove is_expanded_member(whole.member_named(name), name, stored, sent, shape)
-    }
-  }
 }
 
 proof fn keeps_keys(whole: [Tree], stored: Tree, sent: [Tree], shape: Shape) {
   require is_paired(stored, sent, shape) and are_expanded_items(whole, stored, sent, shape)
 
+  claim is_paired(stored, whole, shape)
   claim shape.key is some(key_field)
     and every at, item in sent { key_of(whole[at], key_field) == key_of(item, key_field) }
-
-  if shape.key is some(key_field) {
-    prove every at, item in sent { key_of(whole[at], key_field) == key_of(item, key_field) } by {
-      keeps_key(
-        whole[at],
-        item_with(stored, key_field, key_of(item, key_field)),
-        item,
-        shape,
-        key_field,
-      )
-    }
-  }
 }
 
 pub proof fn still_leaves_alone(
@@ -129,8 +113,6 @@ pub proof fn still_leaves_alone(
       shape_after(shape, step),
       steps[1..],
     )
-  } else if steps[0] is :member(name) and not identical(whole, sent) {
-    prove is_expanded_member(whole.member_named(name), name, stored, sent, shape)
   }
 }
 
@@ -143,8 +125,6 @@ proof fn is_still_resent(whole: Tree, stored: Tree, sent: Tree, shape: Shape) {
   if identical(whole, sent) { return }
   if shape.key is none {
     prove every name: Text { is_alike(member_of(stored, name), member_of(whole, name)) } by {
-      prove is_expanded_member(whole.member_named(name), name, stored, sent, shape)
-      prove is_alike(member_of(stored, name), member_of(sent, name))
       if sent.member_named(name) is some(value) {
         is_still_resent(member_of(whole, name), member_of(stored, name), value, shape.field(name))
       }
@@ -155,7 +135,6 @@ proof fn is_still_resent(whole: Tree, stored: Tree, sent: Tree, shape: Shape) {
       and whole is :list(now) {
     have_same_keys(was, items, key_field)
     prove every at in 0..was.size { is_alike(was[at], now[at]) } by {
-      prove identical(item_with(stored, key_field, key_of(items[at], key_field)), was[at])
       expands_item(now[at], was[at], items[at], shape)
       is_still_resent(now[at], was[at], items[at], shape.of_items())
     }
