@@ -170,6 +170,8 @@ that return or fail, and none rules out a panic or a needless `TooDeep`.
   are first rewritten as whole lists, or refused, and that leaves the rest of the update as it is.
 - Neither `apply` nor `apply_to` accepts a stale edit.
 
+The first three cover the rest of an update that has edits, but not the list that those edits are for.
+
 **Rules.**
 - `check` accepts a change only if every rule allows it, for every item in either record. It accepts
   every allowed change between records that aren't misshapen. A rule sees a change exactly when the
@@ -203,8 +205,8 @@ that adapts the conditions to that type, which is only tested.
   SHA-256.
 - A violation's `before` and `after`, the messages, and that violations come in order, once each.
 - What happens when a record is misshapen.
-- What a list's edits do to it, which are malformed or respell a key, that only stale ones give a
-  `Conflict`, and what it lists.
+- What a list's edits do to it and its items, including that the items they don't name stay as they are.
+- Which edits are malformed or respell a key, that only stale ones are a `Conflict`, and what it lists.
 - Converting your own type to and from JSON, with its defaults. So in `apply_to`, it's only tested
   that an omitted field is kept, that null clears one, that a current value is no violation, that an
   ordinary record isn't called lossy, and which types could lose something.
