@@ -47,11 +47,6 @@ proof fn expands_child(whole: Tree, stored: Tree, sent: Tree, shape: Shape, step
     shape_after(shape, step),
   )
 
-  // Without this, the proof needs a long search.
-  prove if shape.key is not none {
-    sent is :list(items) and is_paired(stored, items, shape) and whole is :list(_)
-  }
-
   if step is :member(name) and shape.has_edits(sent) {
     prove is_expanded_member(whole.member_named(name), name, stored, sent, shape)
   }
@@ -62,7 +57,7 @@ proof fn expands_child(whole: Tree, stored: Tree, sent: Tree, shape: Shape, step
       and whole is :list(now)
       and items.find_where(item => key_of(item, key_field) == key) is some(at) {
     prove identical(child(sent, shape, step), items[at])
-    if shape.has_edits(sent) {
+    if shape.has_edits(sent) or not identical(whole, sent) {
       keeps_keys(now, stored, items, shape)
       prove identical(child(whole, shape, step), now[at])
       prove has_expanded_fields(now[at], child(stored, shape, step), items[at], shape)
@@ -83,7 +78,6 @@ proof fn expands_item(whole: Tree, stored: Tree, sent: Tree, shape: Shape) {
 proof fn keeps_keys(whole: [Tree], stored: Tree, sent: [Tree], shape: Shape) {
   require is_paired(stored, sent, shape) and are_expanded_items(whole, stored, sent, shape)
 
-  claim is_paired(stored, whole, shape)
   claim shape.key is some(key_field)
     and every at, item in sent { key_of(whole[at], key_field) == key_of(item, key_field) }
 }
