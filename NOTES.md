@@ -1,9 +1,10 @@
 # Notes
 
 ## Open questions about the spec
-- **May part of a misshapen value be sent back?** If an object is stored where a keyed list belongs,
-  sending some of its members unchanged is accepted, by rule 3, and isn't taken as malformed edits.
-  Sending none of them, as in `{}`, counts as edits, and is `Misshapen`.
+- **Should a rule on something inside an editable field still apply?** The ticket says that an editable
+  field can always be changed or cleared "along with whatever is inside it". But with `customer` editable
+  and `customer.id` fixed, that would break rules 1 and 5, so the id stays fixed, and a customer that has
+  one can't be cleared. If that pair is a mistake, it could be a `BadRule` instead.
 
 ## Rules that must always hold
 1. A change that a rule forbids is never accepted, and a change that no rule forbids is never refused.
@@ -18,6 +19,8 @@
 10. Edits that are neither stale nor malformed get the same record, or the same violations, as that
     change sent as a whole list.
 11. A stale edit is never accepted.
+12. In a frozen record, nothing changes but its editable fields and the objects that hold only those.
+13. Where no field is editable, every answer is as it would be if there were no such rule.
 
 ## Other rules that a user would notice
 - Numbers are the same if their exact values are, so 1 is 1.0, and an object's order doesn't matter.
@@ -28,8 +31,14 @@
   create an empty object. Sending `{}` does create one, except for a keyed list.
 - 0, false, "", [] and {} all count as set. So does a default, for a write-once field too, even if the
   type doesn't write it.
+- An object on the way to an editable field that holds nothing else, even `{}`, counts as unset for each
+  rule on it or above it. So it can be filled in later in an append-only object, and it doesn't keep its
+  item from being added or removed. The record itself always counts as set, and so does an empty list.
+- A condition sees editable fields, and the objects that hold them, as they're stored.
 - A keyed list that's sent as a list names every item, and its order is part of its value. So a fixed,
   frozen or append-only one can't be reordered. Rules on the items' own fields ignore the order.
+- Part of a misshapen value may be sent back. If an object is stored where a keyed list belongs, sending
+  some of its members unchanged is accepted. Sending none, as in `{}`, counts as edits, and is `Misshapen`.
 - Any `Misshapen` that `apply` could give is reported before a `Conflict`, even one inside a stale item.
   Edits that are malformed, for a stored list that can't be paired, blame the proposed record.
 - In `apply_to`, a `Conflict` is reported before a `json.Error`. A key that isn't stored may be added in
