@@ -23,6 +23,7 @@ pub fn Rules.new(rules: [Rule]) -> Rules fails BadRule {
   // No rule is dropped, added, or put on another field.
   claim if succeeds { are_made_from(result.protections, rules) }
 
+  editable = editable_fields(rules)
   var made = Rules { shape: keyed_lists(rules), protections: [], items: [] }
   for at, rule in rules {
     invariant are_made_from(made.protections, rules[..at])
@@ -32,14 +33,15 @@ pub fn Rules.new(rules: [Rule]) -> Rules fails BadRule {
         list = made.resolve(path)
         made.items.push(Path { lists: list.lists + [list.fields] })
       }
-      :fixed(path) => made.protect(path, :fixed)
-      :write_once(path) => made.protect(path, :write_once)
-      :increasing(path) => made.protect(path, :increasing)
-      :append_only(path) => made.protect(path, :append_only)
+      :fixed(path) => made.protect(path, :fixed, editable)
+      :write_once(path) => made.protect(path, :write_once, editable)
+      :increasing(path) => made.protect(path, :increasing, editable)
+      :append_only(path) => made.protect(path, :append_only, editable)
       :frozen_when(path, condition) => {
         trigger = made.resolve_condition(condition, parse_path(path))
-        made.protect(path, :frozen_when(trigger))
+        made.protect(path, :frozen_when(trigger), editable)
       }
+      :editable(path) => _ = made.resolve(path)
     }
   }
 
@@ -62,6 +64,15 @@ fn keyed_lists(rules: [Rule]) -> Shape {
   lists
 }
 
+fn editable_fields(rules: [Rule]) -> Editable {
+  var fields = copy editable.nothing
+  for rule in rules {
+    if rule is :editable(text) { fields.add(parts_of(parse_path(text))) }
+  }
+
+  fields
+}
+
 fn parse_path(text: Str) -> Path {
   Path.parse(text) else fail BadRule { path: text, problem: :not_a_path }
 }
@@ -74,9 +85,9 @@ fn Rules.resolve(edit self, text: Str) -> Path {
   path
 }
 
-fn Rules.protect(edit self, text: Str, take kind: Kind) {
+fn Rules.protect(edit self, text: Str, take kind: Kind, editable: Editable) {
   path = @resolve(text)
-  @protections.push(Protection { path, kind })
+  @protections.push(Protection { path, kind, editable: editable.at(parts_of(path)) })
 }
 
 fn Rules.resolve_condition(edit self, condition: Condition, frozen: Path) -> Trigger {
@@ -113,11 +124,11 @@ fn Rules.read_constant(self, raw: RawJson, text: Str, path: Path) -> Value {
   }
 }
 
-// Whether there's a protection for each rule that isn't `keyed`, in the same order.
+// Whether there's a protection for each rule that isn't `keyed` or `editable`, in the same order.
 spec fn are_made_from(protections: [Protection], rules: [Rule]) -> Bool {
   rule = rules.last() else return protections.is_empty()
   earlier = rules[..rules.size - 1]
-  if rule is :keyed(_, _) { return are_made_from(protections, earlier) }
+  if rule is :keyed(_, _) | :editable(_) { return are_made_from(protections, earlier) }
 
   protection = protections.last() else return false
   are_made_from(protections[..protections.size - 1], earlier) and match (rule, protection.kind) {

@@ -8,6 +8,7 @@ import json { Json, RawJson, Tree }
 import ./src/additions { respelled_in }
 import ./src/constants { typed_trigger }
 import ./src/defaults { with_defaults, with_nulls }
+import ./src/editable { Editable, parts_of }
 import ./src/edits
 import ./src/entries { misses, refuse_misspelled }
 import ./src/expansion { expanded, is_expansion }
@@ -42,6 +43,8 @@ pub type Rule =
   | append_only(Text)
   // The field can't be set, changed or cleared while the condition is true of the stored record.
   | frozen_when(Text, Condition)
+  // The field doesn't count for any rule on the record, object or keyed list that it's in.
+  | editable(Text)
 
 pub type Violation = report.Violation
 pub type Reason = protection.Reason

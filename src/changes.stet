@@ -1,5 +1,6 @@
-// Finds each place where two values differ.
+// Finds each place where two values differ, apart from what's editable.
 import json { Tree }
+import ./editable { Editable }
 import ./growth { is_growth }
 import ./path { item_address, member_address }
 import ./value { KeyedList, Value }
@@ -18,18 +19,19 @@ pub fn differences(
   path: Str,
   before: Value,
   after: Value,
+  editable: Editable,
   may_append: Bool = false,
 ) -> List<Change> {
   claim every target: Text {
-    has_path(result, target) == differs_at(target, path, before, after, may_append)
+    has_path(result, target) == differs_at(target, path, before, after, editable, may_append)
   }
 
   claim if result.is_empty() {
-    before.means(after) or (may_append and is_growth(before, after))
+    editable.is_unchanged(before, after) or (may_append and is_growth(before, after, editable))
   }
 
   var changes = List<Change>()
-  add_differences(edit changes, path, before, after, may_append)
+  add_differences(edit changes, path, before, after, editable, may_append)
   changes
 }
 
@@ -39,24 +41,28 @@ fn add_differences(
   path: Str,
   before: Value,
   after: Value,
+  editable: Editable,
   may_append: Bool,
 ) {
   claim every target: Text {
     has_path(changes, target)
-      == (has_path(old changes, target) or differs_at(target, path, before, after, may_append))
+      == (has_path(old changes, target)
+        or differs_at(target, path, before, after, editable, may_append))
   }
 
   claim changes.size >= (old changes).size
   claim if changes.size == (old changes).size {
-    before.means(after) or (may_append and is_growth(before, after))
+    editable.is_unchanged(before, after) or (may_append and is_growth(before, after, editable))
   }
 
+  if editable.is_whole { return }
+
   if before is :object(was) and after is :object(now) {
-    add_differences_among(edit changes, :member, path, was, now, may_append)
+    add_differences_among(edit changes, :member, path, was, now, editable, may_append)
   } else if before is :keyed(was) and after is :keyed(now) {
-    add_differences_among(edit changes, :item, path, was.items, now.items, may_append)
+    add_differences_among(edit changes, :item, path, was.items, now.items, editable, may_append)
     if is_reordered(was, now, may_append) { changes.push(whole_change(path, before, after)) }
-  } else if not before.is_same_as(after) {
+  } else if not editable.sees_no_change(before, after) {
     changes.push(whole_change(path, before, after))
   }
 }
@@ -68,23 +74,39 @@ fn Child.address(self, parent: Str, name: Str) -> Text {
   if self is :member { member_address(parent, name) } else { item_address(parent, name) }
 }
 
+fn Child.editable_in(self, parent: Editable, name: Str) -> read Editable {
+  from parent
+
+  if self is :member { parent.member(name) } else { parent.part(:item) }
+}
+
+// An item always counts, whatever it holds.
+fn Child.counts_as_unset(self, parent: Editable, name: Str, value: Value) -> Bool {
+  self is :member and parent.member(name).covers(value)
+}
+
 fn add_differences_among(
   edit changes: List<Change>,
   child: Child,
   path: Str,
   was: Map<Text, Value>,
   now: Map<Text, Value>,
+  editable: Editable,
   may_append: Bool,
 ) {
   claim every target: Text {
     has_path(changes, target)
-      == (has_path(old changes, target) or differs_among(target, child, path, was, now, may_append))
+      == (has_path(old changes, target)
+        or differs_among(target, child, path, was, now, editable, may_append))
   }
 
   claim changes.size >= (old changes).size
   claim if changes.size == (old changes).size {
-    (every name, before in was { now.get(name) is some(after) and before.means(after) })
-      and (may_append or every name, _ in now { was.has(name) })
+    (every name, before in was {
+      is_kept(child, name, before, now.get(name), editable, may_append)
+    })
+      and (may_append
+        or every name, after in now { was.has(name) or child.is_unset(editable, name, after) })
   }
 
   for name, before in was {
@@ -92,19 +114,25 @@ fn add_differences_among(
       has_path(changes, target)
         == (has_path(old changes, target) or any done, value in was {
           not _rest.has(done)
-            and differs_under(target, child.address(path, done), value, now.get(done))
+            and differs_under(target, child, path, done, value, now.get(done), editable, may_append)
         })
     }
 
     invariant if changes.size == (old changes).size {
       every done, value in was {
-        _rest.has(done) or (now.get(done) is some(after) and value.means(after))
+        _rest.has(done) or is_kept(child, done, value, now.get(done), editable, may_append)
       }
+    }
+
+    // What counts as unset may be removed, or may be filled in where members can be added.
+    if (may_append or not now.has(name)) and child.counts_as_unset(editable, name, before) {
+      continue
     }
 
     address = child.address(path, name)
     if now.get(name) is some(after) {
-      add_differences(edit changes, address, before, after, may_append: false)
+      inner = child.editable_in(editable, name)
+      add_differences(edit changes, address, before, after, inner, may_append: false)
     } else {
       changes.push(whole_change(address, before, unset))
     }
@@ -115,12 +143,15 @@ fn add_differences_among(
   for name, after in now {
     invariant every target: Text {
       has_path(changes, target)
-        == (has_path(earlier, target) or any done, _ in now {
-          not _rest.has(done) and not was.has(done) and child.address(path, done) == target
+        == (has_path(earlier, target) or any done, value in now {
+          not _rest.has(done)
+            and not was.has(done)
+            and not child.is_unset(editable, done, value)
+            and child.address(path, done) == target
         })
     }
 
-    if not was.has(name) {
+    if not was.has(name) and not child.counts_as_unset(editable, name, after) {
       changes.push(whole_change(child.address(path, name), unset, after))
     }
   }
@@ -146,15 +177,18 @@ pub spec fn differs_at(
   path: Str,
   before: Value,
   after: Value,
+  editable: Editable,
   may_append: Bool,
 ) -> Bool {
+  if editable.is_whole { return false }
+
   if before is :object(was) and after is :object(now) {
-    differs_among(target, :member, path, was, now, may_append)
+    differs_among(target, :member, path, was, now, editable, may_append)
   } else if before is :keyed(was) and after is :keyed(now) {
-    differs_among(target, :item, path, was.items, now.items, may_append)
+    differs_among(target, :item, path, was.items, now.items, editable, may_append)
       or (target == path and has_moved(was, now, may_append))
   } else {
-    target == path and not before.means(after)
+    target == path and not editable.is_unchanged(before, after)
   }
 }
 
@@ -164,17 +198,49 @@ spec fn differs_among(
   path: Str,
   was: Map<Text, Value>,
   now: Map<Text, Value>,
+  editable: Editable,
   may_append: Bool,
 ) -> Bool {
   (any name, before in was {
-    differs_under(target, child.address(path, name), before, now.get(name))
+    differs_under(target, child, path, name, before, now.get(name), editable, may_append)
   })
-    or (not may_append
-      and any name, _ in now { not was.has(name) and child.address(path, name) == target })
+    or (not may_append and any name, after in now {
+      not was.has(name)
+        and not child.is_unset(editable, name, after)
+        and child.address(path, name) == target
+    })
 }
 
-spec fn differs_under(target: Str, path: Str, before: Value, after: Value?) -> Bool {
-  if after is some(now) { differs_at(target, path, before, now, false) } else { target == path }
+spec fn differs_under(
+  target: Str,
+  child: Child,
+  path: Str,
+  name: Text,
+  before: Value,
+  after: Value?,
+  editable: Editable,
+  may_append: Bool,
+) -> Bool {
+  if (may_append or after is none) and child.is_unset(editable, name, before) { return false }
+  address = child.address(path, name)
+  now = after else return target == address
+  differs_at(target, address, before, now, child.editable_in(editable, name), false)
+}
+
+spec fn is_kept(
+  child: Child,
+  name: Text,
+  before: Value,
+  after: Value?,
+  editable: Editable,
+  may_append: Bool,
+) -> Bool {
+  ((may_append or after is none) and child.is_unset(editable, name, before))
+    or (after is some(now) and child.editable_in(editable, name).is_unchanged(before, now))
+}
+
+spec fn Child.is_unset(self, parent: Editable, name: Text, value: Value) -> Bool {
+  self is :member and parent.member(name).is_all_of(value)
 }
 
 spec fn has_moved(was: KeyedList, now: KeyedList, may_append: Bool) -> Bool {

@@ -1,45 +1,58 @@
 // What it means for an append-only field to grow.
-import ./value { Value, keeps_all, starts_with }
+import ./editable { Editable }
+import ./value { Value, starts_with }
 
 // Whether `after` has all that `before` does, unchanged and in its place, with anything new at the
-// end. An unset field counts as empty, so an empty one can be cleared.
-pub fn has_only_grown(before: Value, after: Value) -> Bool {
-  claim result == is_growth(before, after)
+// end. An unset field counts as empty, so an empty one can be cleared. What's `editable` doesn't
+// count.
+pub fn has_only_grown(before: Value, after: Value, editable: Editable) -> Bool {
+  claim result == is_growth(before, after, editable)
 
-  // Nothing that was there is lost, moved or edited.
-  claim if result and before is :list(was) {
+  spec is_enforced = result and not editable.is_whole
+
+  // Nothing that was there is lost, moved or edited, unless it's editable.
+  claim if is_enforced and before is :list(was) {
     every at, item in was {
       after is :list(now) and at < now.size and item.means(now[at])
     }
   }
 
-  claim if result and before is :text(was) and not was.is_empty() {
+  claim if is_enforced and before is :text(was) and not was.is_empty() {
     after is :text(now) and was.bytes.is_prefix_of(now.bytes)
   }
 
-  claim if result and before is :keyed(was) {
+  claim if is_enforced and before is :keyed(was) {
     every key, item in was.items {
       after is :keyed(now)
         and was.order.is_prefix_of(now.order)
         and now.items.get(key) is some(kept)
-        and item.means(kept)
+        and editable.part(:item).is_unchanged(item, kept)
     }
   }
 
-  claim if result and before is :object(was) {
+  claim if is_enforced and before is :object(was) {
     every name, member in was {
-      after is :object(now) and now.get(name) is some(kept) and member.means(kept)
+      editable.member(name).is_all_of(member)
+        or (after is :object(now)
+          and now.get(name) is some(kept)
+          and editable.member(name).is_unchanged(member, kept))
     }
   }
+
+  if editable.covers(before) { return after is not :bool(_) | :number(_) }
+  if is_empty(before) and editable.covers(after) { return true }
 
   match (before, after) {
     (_, :unset) => is_empty(before)
     (:unset, :text(_) | :list(_) | :keyed(_) | :object(_)) => true
     (:text(was), :text(now)) => now.starts_with(was)
     (:list(was), :list(now)) => starts_with(now, was)
-    (:keyed(was), :keyed(now)) =>
-      now.order.first_items(was.order.size) == was.order and keeps_all(was.items, now.items)
-    (:object(was), :object(now)) => keeps_all(was, now)
+    (:keyed(was), :keyed(now)) => now.order.first_items(was.order.size) == was.order
+      and editable.keeps_items(was.items, now.items)
+    (:object(was), :object(now)) => was.all((name, member) => {
+      inner = editable.member(name)
+      inner.covers(member) or (now.get(name) is some(kept) and inner.sees_no_change(member, kept))
+    })
     else => false
   }
 }
@@ -56,7 +69,9 @@ fn is_empty(value: Value) -> Bool {
 }
 
 // The rule itself, which shares nothing with the code above.
-pub spec fn is_growth(before: Value, after: Value) -> Bool {
+pub spec fn is_growth(before: Value, after: Value, editable: Editable) -> Bool {
+  if editable.is_all_of(before) { return after is not :bool(_) | :number(_) }
+  if editable.is_all_of(after) and holds_nothing(before) { return true }
   if after is :unset { return holds_nothing(before) }
   match before {
     :unset => after is not :bool(_) | :number(_)
@@ -66,9 +81,13 @@ pub spec fn is_growth(before: Value, after: Value) -> Bool {
       and every at, item in was { at < now.size and item.means(now[at]) }
     :keyed(was) => after is :keyed(now)
       and was.order.is_prefix_of(now.order)
-      and every key, item in was.items { now.items.get(key) is some(kept) and item.means(kept) }
-    :object(was) => after is :object(now)
-      and every name, member in was { now.get(name) is some(kept) and member.means(kept) }
+      and every key, item in was.items {
+        now.items.get(key) is some(kept) and editable.part(:item).is_unchanged(item, kept)
+      }
+    :object(was) => after is :object(now) and every name, member in was {
+      editable.member(name).is_all_of(member)
+        or (now.get(name) is some(kept) and editable.member(name).is_unchanged(member, kept))
+    }
   }
 }
 

@@ -1,4 +1,5 @@
 // Decides which changes are forbidden.
+import ./editable { Editable }
 import ./growth { has_only_grown, is_growth }
 import ./order { are_comparable, has_fallen, has_order, is_at_most }
 import ./path { Path, item_at }
@@ -7,8 +8,8 @@ import ./value { Key, Value }
 
 pub type Kind = fixed | write_once | increasing | append_only | frozen_when(Trigger)
 
-// A rule whose path has been parsed.
-pub data Protection { path: Path, kind: Kind }
+// A rule whose path has been parsed. `editable` has the fields inside its own that don't count.
+pub data Protection { path: Path, kind: Kind, editable: Editable }
 
 pub table Reason | message: Str {
   fixed          | "is fixed"
@@ -27,16 +28,25 @@ fn Protection.objection(self, stored: Value, proposed: Value, keys: [Key]) -> Re
 
   before = @path.value_in(stored, keys)
   after = @path.value_in(proposed, keys)
-  if before.is_same_as(after) { return none }
+  if @editable.sees_no_change(before, after) { return none }
 
   match @kind {
     // A new item's fields have to start with some value.
     :fixed => if @path.item_in(stored, keys) is none { none } else { :fixed }
-    :write_once => if before is :unset { none } else { :already_set }
-    :increasing => objection_to_move(before, after)
-    :append_only => if has_only_grown(before, after) { none } else { :not_appended }
+    :write_once => if @finds_unset(before) { none } else { :already_set }
+    :increasing => objection_to_move(if @finds_unset(before) { unset } else { before }, after)
+    :append_only => if has_only_grown(before, after, @editable) { none } else { :not_appended }
     :frozen_when(trigger) => if trigger.holds(stored, keys) { :frozen } else { none }
   }
+}
+
+const unset: Value = :unset
+
+// The record itself is always set, however little it holds.
+fn Protection.finds_unset(self, value: Value) -> Bool {
+  claim result == @counts_as_unset(value)
+
+  value is :unset or (@path != Path {} and @editable.covers(value))
 }
 
 fn objection_to_move(before: Value, after: Value) -> Reason? {
@@ -111,17 +121,22 @@ fn places_in_either(path: Path, stored: Value, proposed: Value) -> List<List<Key
 pub spec fn Protection.allows(self, stored: Value, proposed: Value, keys: [Key]) -> Bool {
   before = @path.value_at(stored, keys)
   after = @path.value_at(proposed, keys)
-  before.means(after) or match @kind {
+  @editable.is_unchanged(before, after) or match @kind {
     :fixed => item_at(stored, @path.lists, keys) is none
-    :write_once => before is :unset
-    :increasing => if before is :unset {
+    :write_once => @counts_as_unset(before)
+    :increasing => if @counts_as_unset(before) {
       are_comparable(after, after)
     } else {
       are_comparable(before, after) and not has_fallen(before, after)
     }
-    :append_only => is_growth(before, after)
+    :append_only => is_growth(before, after, @editable)
     :frozen_when(trigger) => not trigger.is_true_of(stored, keys)
   }
+}
+
+pub spec fn Protection.counts_as_unset(self, value: Value) -> Bool {
+  is_record = @path.lists.is_empty() and @path.fields.is_empty()
+  value is :unset or (not is_record and @editable.is_all_of(value))
 }
 
 pub spec fn Protection.forbids(self, stored: Value, proposed: Value, keys: [Key]) -> Bool {

@@ -1,6 +1,7 @@
 // Describes forbidden changes to whoever asked for them.
 import json { Json, Tree }
 import ./changes { Change, differences, differs_at, has_path, whole_change }
+import ./editable { Editable }
 import ./protection { Breach, Protection, Reason }
 import ./value { Key, Value }
 
@@ -49,7 +50,7 @@ pub fn describe(breaches: [Breach], stored: Value, proposed: Value) -> List<Viol
     protected = protection.path.address(keys)
     before = protection.path.value_in(stored, keys)
     after = protection.path.value_in(proposed, keys)
-    changes = forbidden_changes(reason, protected, before, after)
+    changes = forbidden_changes(reason, protected, before, after, protection.editable)
     spec all = changes
     spec earlier = seen
     prove every path: Text {
@@ -78,10 +79,16 @@ pub fn describe(breaches: [Breach], stored: Value, proposed: Value) -> List<Viol
   violations
 }
 
-fn forbidden_changes(reason: Reason, path: Str, before: Value, after: Value) -> List<Change> {
+fn forbidden_changes(
+  reason: Reason,
+  path: Str,
+  before: Value,
+  after: Value,
+  editable: Editable,
+) -> List<Change> {
   match reason {
-    :fixed | :already_set | :frozen => differences(path, before, after)
-    :not_appended => differences(path, before, after, may_append: true)
+    :fixed | :already_set | :frozen => differences(path, before, after, editable)
+    :not_appended => differences(path, before, after, editable, may_append: true)
     :cleared | :decreased | :not_comparable => [whole_change(path, before, after)]
   }
 }
@@ -132,6 +139,13 @@ spec fn is_changed_at(
     and if rule.kind is :increasing {
       target == rule.path.address(keys)
     } else {
-      differs_at(target, rule.path.address(keys), before, after, rule.kind is :append_only)
+      differs_at(
+        target,
+        rule.path.address(keys),
+        before,
+        after,
+        rule.editable,
+        rule.kind is :append_only,
+      )
     }
 }

@@ -101,7 +101,7 @@ pub fn starts_with(items: [Value], start: [Value]) -> Bool {
   true
 }
 
-pub fn keeps_all(was: Map<Text, Value>, now: Map<Text, Value>) -> Bool {
+fn keeps_all(was: Map<Text, Value>, now: Map<Text, Value>) -> Bool {
   claim result == every name, member in was { now.get(name) is some(kept) and member.means(kept) }
 
   for name, member in was {
