@@ -12,6 +12,9 @@ pub table RuleProblem | message: Str {
   two_keys            | "is given two different keys"
   other_list          | "goes into a list that the frozen field isn't in"
   bad_value           | "is compared with JSON that's too deep or repeats a name"
+  no_field_to_edit    | "has to end in a field's name to be editable"
+  editable_key        | "is the key of a list's items, so it can't be editable"
+  also_protected      | "can't be both editable and protected"
 }
 
 pub BadRule is Shown {
@@ -41,7 +44,7 @@ pub fn Rules.new(rules: [Rule]) -> Rules fails BadRule {
         trigger = made.resolve_condition(condition, parse_path(path))
         made.protect(path, :frozen_when(trigger), editable)
       }
-      :editable(path) => _ = made.resolve(path)
+      :editable(path) => made.resolve_editable(path)
     }
   }
 
@@ -87,7 +90,18 @@ fn Rules.resolve(edit self, text: Str) -> Path {
 
 fn Rules.protect(edit self, text: Str, take kind: Kind, editable: Editable) {
   path = @resolve(text)
-  @protections.push(Protection { path, kind, editable: editable.at(parts_of(path)) })
+  inside = editable.at(parts_of(path))
+  if inside.is_whole { fail BadRule { path: text, problem: :also_protected } }
+  @protections.push(Protection { path, kind, editable: inside })
+}
+
+fn Rules.resolve_editable(edit self, text: Str) {
+  path = @resolve(text)
+  name = path.fields.last() else fail BadRule { path: text, problem: :no_field_to_edit }
+  names = path.names()
+  if @shape.at(names[..names.size - 1]).key == name {
+    fail BadRule { path: text, problem: :editable_key }
+  }
 }
 
 fn Rules.resolve_condition(edit self, condition: Condition, frozen: Path) -> Trigger {

@@ -1,4 +1,4 @@
-import permitted { Conflict, Forbidden, Misshapen, Rule, Rules, Violation, equals, is_set }
+import permitted { BadRule, Conflict, Forbidden, Misshapen, Rule, Rules, Violation, equals, is_set }
 import ./helpers { applied, change_a, tree, violations }
 
 const open: List<Rule> = [
@@ -142,4 +142,35 @@ test "a condition sees editable fields, and one update can't unlock a record and
   expect applied(rules, `{"lock":{"by":"A"}}`, `{"lock":null}`) == `{}`
   expect applied(rules, `{"lock":{"by":"A"}}`, `{"lock":null,"a":1}`)
     == "a can't change, since the record is frozen"
+}
+
+test "only a field that isn't a key can be editable" {
+  lists: List<Rule> = [:keyed("lines", "sku"), :keyed("lines[].parts", "id")]
+  (path, message) = each<(Text, Text)>(
+    ("", "has to end in a field's name to be editable"),
+    ("lines[]", "has to end in a field's name to be editable"),
+    ("lines[].sku", "is the key of a list's items, so it can't be editable"),
+    ("lines[].parts[].id", "is the key of a list's items, so it can't be editable"),
+    ("lines.memo", "needs [] after each keyed list that it goes into, and nowhere else"),
+    ("note[].memo", "needs [] after each keyed list that it goes into, and nowhere else"),
+    ("note.", "isn't a path"),
+  )
+  rules = lists + [Rule.editable(path)]
+  expect applied(each(rules, rules.reversed()), `{}`, `{}`) == "\"{path}\" {message}"
+
+  other = each("sku", "lines", "lines[].id", "lines[].maker.sku", "lines[].parts[].sku")
+  expect applied(lists + [Rule.editable(other), Rule.editable(other)], `{}`, `{}`) == `{}`
+}
+
+test "a field can't be both editable and protected" {
+  path = each("note", "lines[].memo")
+  protection = each<Rule>(
+    :fixed(path),
+    :write_once(path),
+    :increasing(path),
+    :append_only(path),
+    :frozen_when(path, is_set("a")),
+  )
+  rules = open + [protection]
+  expect Rules.new(each(rules, rules.reversed())) fails BadRule { problem: :also_protected, .. }
 }
