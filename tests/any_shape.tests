@@ -285,16 +285,19 @@ fn routes_in(test: Test) -> List<Route> {
   }
 }
 
+fn is_below(route: Route, parent: Route) -> Bool {
+  route.size > parent.size and route[..parent.size] == parent
+}
+
 // The first part of the spot's second side that the rules can't see inside, and that has changed.
 fn misfit(policy: Policy, spot: Spot) -> Text? {
-  routes = policy.keyed + policy.marks.flat_map(((route, mark)) => {
+  routes = policy.keyed + policy.editable + policy.marks.flat_map(((route, mark)) => {
     [route] + if mark is :frozen(test) { routes_in(test) } else { [] }
   })
 
   value = spot.after()
   is_keyed = policy.keyed.has(spot.route)
-  is_entered =
-    routes.any(route => route.size > spot.route.size and route[..spot.route.size] == spot.route)
+  is_entered = routes.any(route => is_below(route, spot.route))
   problem: Text? = if is_keyed {
     pairing_problem(value)
   } else if is_entered and not items_of(value).is_empty() {
@@ -350,9 +353,31 @@ fn has_grown(was: Tree, now: Tree) -> Bool {
   }
 }
 
-fn objection(mark: Mark, trail: [Spot]) -> Reason? {
+// The value without its editable fields, or the objects on the way that hold nothing else.
+fn counted(policy: Policy, route: Route, value: Tree) -> Tree {
+  if policy.editable.has(route) { return :null }
+  if not policy.editable.any(field => is_below(field, route)) { return value }
+  if policy.keyed.has(route) {
+    if paired_items(value).is_empty() { return value }
+    return :list(items_of(value).map(item => counted(policy, route + ["[]"], item)))
+  }
+
+  if value is not :object(_) { return value }
+  var rest = json.from_members([])
+  for name in names_of(value) {
+    _ = rest.put(name, counted(policy, route + [name], at(value, name)))
+  }
+
+  if set_names(rest).is_empty() and not route.is_empty() { :null } else { rest }
+}
+
+fn Spot.counted(self, policy: Policy) -> (Tree, Tree) {
+  (counted(policy, @route, @before()), counted(policy, @route, @after()))
+}
+
+fn objection(policy: Policy, mark: Mark, trail: [Spot]) -> Reason? {
   spot = trail[trail.size - 1]
-  (was, now) = (spot.before(), spot.after())
+  (was, now) = spot.counted(policy)
   if is_same(was, now) { return none }
 
   match mark {
@@ -361,7 +386,7 @@ fn objection(mark: Mark, trail: [Spot]) -> Reason? {
     :frozen(test) => if is_true(test, trail) { :frozen } else { none }
     :append_only => if has_grown(was, now) { none } else { :not_appended }
     :increasing => {
-      if now is :null { return :cleared }
+      if spot.after() is :null { return :cleared }
       for ladder in [numbers, dates, times] {
         to = rung(ladder, now) else continue
         if was is :null { return none }
@@ -377,9 +402,10 @@ fn objection(mark: Mark, trail: [Spot]) -> Reason? {
 
 fn changes(policy: Policy, spot: Spot, may_append: Bool) -> List<Spot> {
   (was, now) = (spot.before(), spot.after())
-  if is_same(was, now) { return [] }
+  (counted_was, counted_now) = spot.counted(policy)
+  if is_same(counted_was, counted_now) { return [] }
   if was is :object(_) and now is :object(_) {
-    names = union(set_names(was), if may_append { [] } else { set_names(now) })
+    names = if may_append { set_names(counted_was) } else { union(set_names(was), set_names(now)) }
     return names.flat_map(name => changes(policy, spot.member(name), may_append: false))
   }
 
@@ -412,14 +438,16 @@ fn refusal(policy: Policy, stored: Tree, proposed: Tree) -> List<Text> {
 
   var found = List<Violation>()
   for (route, mark) in policy.marks {
+    // A rule still applies inside an editable field.
+    own = Policy { ..policy, editable: policy.editable.filter(field => is_below(field, route)) }
     all = trails([top], route)
     for trail in all.sorted_by(trail => trail[trail.size - 1].was is none) {
-      reason = objection(mark, trail) else continue
+      reason = objection(own, mark, trail) else continue
       spot = trail[trail.size - 1]
       for change in if mark is :increasing {
         [spot]
       } else {
-        changes(policy, spot, mark is :append_only)
+        changes(own, spot, mark is :append_only)
       } {
         if found.any(other => other.path == change.path and other.reason == reason) { continue }
         (before, after) = (change.before(), change.after())
@@ -444,6 +472,10 @@ fn compare_one(edit rng: Rng, sends_edits: Bool = false) -> List<Text> {
   stored = draw_object(edit rng)
   policy = draw_policy(edit rng, stored)
   update = if sends_edits { draw_editing(edit rng, stored) } else { draw_update(edit rng, stored) }
+  compare(policy, stored, update)
+}
+
+fn compare(policy: Policy, stored: Tree, update: Tree) -> List<Text> {
   proposed = updated(policy, Spot { was: stored, now: update })
   rules = policy.rules()
 
@@ -509,4 +541,37 @@ test "the drawn edits reach every kind of answer" {
     "accepted",
   ]
   expect answers.filter(words => lines.count(text => text.contains(words)) < 5) == []
+}
+
+// Returns the answer, and what it would be if no field were editable.
+fn compare_editable(edit rng: Rng) -> (List<Text>, List<Text>) {
+  stored = draw_object(edit rng)
+  var policy = draw_policy(edit rng, stored)
+  policy.draw_editable(edit rng)
+  update = if rng.below(4) == 0 {
+    draw_editing(edit rng, stored)
+  } else {
+    draw_update(edit rng, stored)
+  }
+
+  (compare(policy, stored, update), compare(Policy { ..policy, editable: [] }, stored, update))
+}
+
+test "editable fields agree with the model" (seed: Int) {
+  var rng = random.new(seed)
+  for _ in 0..5 { _ = compare_editable(edit rng) }
+}
+
+test "the drawn editable fields lift each kind of rule, wholly or in part" {
+  set_time_limit(120s)
+  var rng = random.new(1)
+  answers = List.filled_by(1_000, _ => compare_editable(edit rng))
+  for reason in ["fixed ", "already_set ", "not_appended ", "frozen "] {
+    lifted = answers.filter(((with_editable, without)) => {
+      without.any(text => text.starts_with(reason) and not with_editable.has(text))
+    })
+
+    expect lifted.count(answer => answer.0 == ["accepted"]) >= 3
+    expect lifted.count(answer => answer.0[0].starts_with(reason)) >= 3
+  }
 }

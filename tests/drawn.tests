@@ -226,7 +226,7 @@ pub type Test =
   | any(List<Test>)
 
 pub type Mark = fixed | write_once | increasing | append_only | frozen(Test)
-pub data Policy { keyed: List<Route>, marks: List<(Route, Mark)> }
+pub data Policy { keyed: List<Route>, marks: List<(Route, Mark)>, editable: List<Route> = [] }
 
 pub fn draw_policy(edit rng: Rng, record: Tree) -> Policy {
   var keyed = List<Route>()
@@ -248,6 +248,21 @@ pub fn draw_policy(edit rng: Rng, record: Tree) -> Policy {
   })
 
   Policy { keyed, marks }
+}
+
+// Most of these are inside a protected field, which is often one that holds many others.
+pub fn Policy.draw_editable(edit self, edit rng: Rng) {
+  for edit mark in @marks {
+    if mark.1 is not :frozen(_) and one_in(edit rng, 2) { mark.0.truncate(rng.below(2)) }
+  }
+
+  for _ in 0..1 + rng.below(8) {
+    var start = if one_in(edit rng, 4) { [] } else { pick(edit rng, @marks).0 }
+    if @keyed.has(start) { start.push("[]") }
+    route = draw_route(edit rng, @keyed, start, may_enter: true)
+    is_bad = route is [] | [.., "[]"] | [.., "[]", "id"] or @marks.any(mark => mark.0 == route)
+    if not is_bad { @editable.push(route) }
+  }
 }
 
 fn draw_route(edit rng: Rng, keyed: [Route], start: [Text], may_enter: Bool) -> Route {
@@ -326,5 +341,6 @@ pub fn Policy.rules(self) -> Rules {
     :frozen(test) => :frozen_when(path_of(route), condition_of(test))
   })
 
-  Rules.new(marks + @keyed.map(route => Rule.keyed(path_of(route), "id")))
+  editable = @editable.map(route => Rule.editable(path_of(route)))
+  Rules.new(marks + editable + @keyed.map(route => Rule.keyed(path_of(route), "id")))
 }
