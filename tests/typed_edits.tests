@@ -135,3 +135,12 @@ test "in a new item, edits that add nothing leave a list as null would" {
   update = tree(lines(`{"add":[{"id":1,"spares":{},"slots":{}}]}`))
   expect rules.apply_to(Depot {}, update).lines == [Crate { id: 1, spares: none }]
 }
+
+data Kit { id: Int, tools: List<Kit> = [Kit { id: 9, tools: [] }] }
+data Shed is Json { lines: List<Kit> = [] }
+
+test "in a new item, edits start from an empty list, and not from its default" {
+  rules = Rules.new([:keyed("lines", "id"), :keyed("lines[].tools", "id")])
+  update = tree(lines(`{"add":[{"id":1,"tools":{"add":[{"id":2}]}}]}`))
+  expect rules.apply_to(Shed {}, update).lines == [Kit { id: 1, tools: [Kit { id: 2 }] }]
+}
