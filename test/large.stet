@@ -41,6 +41,20 @@ fn long_list() {
   )
 }
 
+fn editable_fields() {
+  rules = Rules.new([:keyed("a", "id"), :fixed(""), :editable("a[].info.memo")])
+  stored = "\{\"a\":[{joined(at => "\{\"id\":{at},\"n\":5}")}]}"
+  update = "\{\"a\":[{joined(at => "\{\"id\":{at},\"n\":5,\"info\":\{\"memo\":1}}")}]}"
+  expect_violations("editable fields", 0, rules, stored, update)
+  expect_violations(
+    "editable and fixed fields",
+    count,
+    rules,
+    stored,
+    update.replace(`"n":5`, `"n":6`),
+  )
+}
+
 fn wide_object() {
   stored = "\{{joined(at => "\"f{at}\":1")}}"
   update = "\{{joined(at => "\"f{at}\":null")}}"
@@ -158,6 +172,7 @@ fn long_collections() {
 fn main() {
   long_collections()
   long_list()
+  editable_fields()
   long_typed_list()
   many_edits()
   many_inner_edits()
