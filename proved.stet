@@ -2,6 +2,7 @@
 // proofs.
 import json { Json, Tree }
 import ./permitted { Forbidden, Rules }
+import ./src/editable { is_all_editable, is_unchanged }
 import ./src/growth { holds_nothing }
 import ./src/merge { merged }
 import ./src/order { are_comparable, has_fallen }
@@ -114,7 +115,8 @@ spec fn is_untouched(rules: Rules, stored: Tree, update: Tree, field: [Step]) ->
   can_follow(stored, rules.shape, field) and leaves_alone(update, stored, rules.shape, field)
 }
 
-// A fixed or write-once value is still there afterward, whatever the update does to its parents.
+// A fixed or write-once value with nothing editable in it is still there afterward, whatever the
+// update does to its parents.
 pub proof fn protected_json_stays(rules: Rules, stored: Tree, update: Tree, at: Size, keys: [Key]) {
   require at < rules.protections.size
 
@@ -124,6 +126,7 @@ pub proof fn protected_json_stays(rules: Rules, stored: Tree, update: Tree, at: 
 
   require rule.kind is :fixed | :write_once and keys.size == rule.path.lists.size
   require can_follow(stored, rules.shape, field) and before is not :null
+  require rule.editable.is_nothing()
 
   claim if rules.apply(stored, update) returns record and can_follow(record, rules.shape, field) {
     is_alike(before, part_at(record, rules.shape, field))
@@ -166,18 +169,26 @@ pub proof fn current_value_is_never_forbidden(
 }
 
 pub proof fn set_value_stays(rule: Protection, stored: Value, proposed: Value, keys: [Key]) {
-  require rule.kind is :fixed | :write_once and rule.path.value_at(stored, keys) is not :unset
+  spec before = rule.path.value_at(stored, keys)
+  spec after = rule.path.value_at(proposed, keys)
+
+  require rule.kind is :fixed | :write_once and not rule.counts_as_unset(before)
   require rule.allows(stored, proposed, keys)
 
-  claim rule.path.value_at(stored, keys).means(rule.path.value_at(proposed, keys))
+  claim is_unchanged(before, after, rule.editable)
+  claim if rule.editable.is_nothing() { before.means(after) }
 }
 
 // This holds whatever `proposed` does to the fields in the condition.
 pub proof fn update_cannot_unlock(rule: Protection, stored: Value, proposed: Value, keys: [Key]) {
+  spec before = rule.path.value_at(stored, keys)
+  spec after = rule.path.value_at(proposed, keys)
+
   require rule.kind is :frozen_when(trigger) and trigger.is_true_of(stored, keys)
   require rule.allows(stored, proposed, keys)
 
-  claim rule.path.value_at(stored, keys).means(rule.path.value_at(proposed, keys))
+  claim is_unchanged(before, after, rule.editable)
+  claim if rule.editable.is_nothing() { before.means(after) }
 }
 
 // However many updates are allowed, an increasing date or time never ends up earlier. This is the
@@ -199,10 +210,10 @@ pub proof fn date_or_time_never_goes_back(
 }
 
 // Whether the place has a value that the rule keeps. An empty append-only field has nothing to
-// lose.
+// lose, and nor has an object that holds only editable fields.
 spec fn is_guarding(rule: Protection, stored: Value, keys: [Key]) -> Bool {
   value = rule.path.value_at(stored, keys)
-  value is not :unset and match rule.kind {
+  value is not :unset and not is_all_editable(value, rule.editable) and match rule.kind {
     :fixed | :write_once | :increasing => true
     :append_only => not holds_nothing(value)
     :frozen_when(trigger) => trigger.is_true_of(stored, keys)

@@ -1,9 +1,9 @@
 // Finds each place where two values differ, apart from what's editable.
 import json { Tree }
-import ./editable { Editable }
+import ./editable { Editable, is_all_editable, is_unchanged }
 import ./growth { is_growth }
 import ./path { item_address, member_address }
-import ./value { KeyedList, Value }
+import ./value { KeyedList, Value, weight_of }
 
 pub data Change { path: Text, was: Tree, now: Tree }
 
@@ -27,7 +27,7 @@ pub fn differences(
   }
 
   claim if result.is_empty() {
-    editable.is_unchanged(before, after) or (may_append and is_growth(before, after, editable))
+    is_unchanged(before, after, editable) or (may_append and is_growth(before, after, editable))
   }
 
   var changes = List<Change>()
@@ -52,7 +52,7 @@ fn add_differences(
 
   claim changes.size >= (old changes).size
   claim if changes.size == (old changes).size {
-    editable.is_unchanged(before, after) or (may_append and is_growth(before, after, editable))
+    is_unchanged(before, after, editable) or (may_append and is_growth(before, after, editable))
   }
 
   if editable.is_whole { return }
@@ -62,6 +62,15 @@ fn add_differences(
   } else if before is :keyed(was) and after is :keyed(now) {
     add_differences_among(edit changes, :item, path, was.items, now.items, editable, may_append)
     if is_reordered(was, now, may_append) { changes.push(whole_change(path, before, after)) }
+    prove if changes.size == (old changes).size {
+      every key, item in was.items {
+        now.items.get(key) is some(kept)
+          and is_unchanged(item, kept, editable.part(:item))
+          and (not editable.is_nothing() or item.means(kept))
+      }
+    }
+
+    prove if changes.size == (old changes).size and not may_append { was.order == now.order }
   } else if not editable.sees_no_change(before, after) {
     changes.push(whole_change(path, before, after))
   }
@@ -180,6 +189,8 @@ pub spec fn differs_at(
   editable: Editable,
   may_append: Bool,
 ) -> Bool {
+  decreases (before.weight(), 0)
+
   if editable.is_whole { return false }
 
   if before is :object(was) and after is :object(now) {
@@ -188,7 +199,7 @@ pub spec fn differs_at(
     differs_among(target, :item, path, was.items, now.items, editable, may_append)
       or (target == path and has_moved(was, now, may_append))
   } else {
-    target == path and not editable.is_unchanged(before, after)
+    target == path and not is_unchanged(before, after, editable)
   }
 }
 
@@ -201,6 +212,8 @@ spec fn differs_among(
   editable: Editable,
   may_append: Bool,
 ) -> Bool {
+  decreases (weight_of(was), 2)
+
   (any name, before in was {
     differs_under(target, child, path, name, before, now.get(name), editable, may_append)
   })
@@ -221,6 +234,8 @@ spec fn differs_under(
   editable: Editable,
   may_append: Bool,
 ) -> Bool {
+  decreases (before.weight(), 1)
+
   if (may_append or after is none) and child.is_unset(editable, name, before) { return false }
   address = child.address(path, name)
   now = after else return target == address
@@ -236,11 +251,11 @@ spec fn is_kept(
   may_append: Bool,
 ) -> Bool {
   ((may_append or after is none) and child.is_unset(editable, name, before))
-    or (after is some(now) and child.editable_in(editable, name).is_unchanged(before, now))
+    or (after is some(now) and is_unchanged(before, now, child.editable_in(editable, name)))
 }
 
 spec fn Child.is_unset(self, parent: Editable, name: Text, value: Value) -> Bool {
-  self is :member and parent.member(name).is_all_of(value)
+  self is :member and is_all_editable(value, parent.member(name))
 }
 
 spec fn has_moved(was: KeyedList, now: KeyedList, may_append: Bool) -> Bool {

@@ -20,6 +20,16 @@ fn members_named(names: [Text]) -> List<Part> { names.map(name => Part.member(na
 pub fn Editable.add(edit self, route: [Part]) {
   decreases route.size
 
+  // It makes that field editable and no other, and leads nowhere else.
+  claim every other: List<Part> {
+    editable_at(self, other).is_whole == (editable_at(old self, other).is_whole or other == route)
+  }
+
+  claim every other: List<Part> {
+    editable_at(self, other).is_nothing()
+      == (editable_at(old self, other).is_nothing() and not other.is_prefix_of(route))
+  }
+
   if route.first() is some(part) {
     // allow(deep-input): it goes no deeper than a rule's path.
     @parts.get_or_insert(part, Editable {}).add(route[1..])
@@ -32,9 +42,19 @@ pub fn Editable.add(edit self, route: [Part]) {
 // is left out, or replacing that one would get around the rules on its children.
 pub fn Editable.at(self, route: [Part]) -> read Editable {
   from self
+  claim every rest: List<Part> {
+    identical(editable_at(result, rest), editable_at(self, route + rest))
+  }
 
   var found: read Editable = self
-  for part in route { found = found.part(part) }
+  for done, part in route {
+    invariant every rest: List<Part> {
+      identical(editable_at(found, route[done..] + rest), editable_at(self, route + rest))
+    }
+
+    found = found.part(part)
+  }
+
   found
 }
 
@@ -53,7 +73,7 @@ pub fn Editable.member(self, name: Str) -> read Editable {
 // Whether the value is editable, or is an object on the way to an editable field that holds nothing
 // else. Such a value counts as unset.
 pub fn Editable.covers(self, value: Value) -> Bool {
-  claim result == @is_all_of(value)
+  claim result == is_all_editable(value, self)
 
   if @is_whole { return true }
   if @parts.is_empty() or @parts.has(:item) { return false }
@@ -68,7 +88,7 @@ pub fn Editable.covers(self, value: Value) -> Bool {
 
 // Whether the values are the same, apart from what's editable.
 pub fn Editable.sees_no_change(self, before: Value, after: Value) -> Bool {
-  claim result == @is_unchanged(before, after)
+  claim result == is_unchanged(before, after, self)
 
   if @is_whole { return true }
   if @parts.is_empty() { return before.is_same_as(after) }
@@ -85,7 +105,13 @@ pub fn Editable.sees_no_change(self, before: Value, after: Value) -> Bool {
 }
 
 fn Editable.keeps_members(self, was: Map<Text, Value>, now: Map<Text, Value>) -> Bool {
-  claim result == every name, member in was { @member(name).stays(member, now.get(name)) }
+  claim result == every name, member in was {
+    if now.get(name) is some(kept) {
+      is_unchanged(member, kept, @member(name))
+    } else {
+      is_all_editable(member, @member(name))
+    }
+  }
 
   for name, member in was {
     inner = @member(name)
@@ -103,7 +129,7 @@ fn Editable.keeps_members(self, was: Map<Text, Value>, now: Map<Text, Value>) ->
 
 pub fn Editable.keeps_items(self, was: Map<Key, Value>, now: Map<Key, Value>) -> Bool {
   claim result == every key, item in was {
-    now.get(key) is some(kept) and @part(:item).is_unchanged(item, kept)
+    now.get(key) is some(kept) and is_unchanged(item, kept, @part(:item))
   }
 
   inner = @part(:item)
@@ -121,36 +147,48 @@ pub spec fn Editable.is_nothing(self) -> Bool { not @is_whole and @parts.is_empt
 // Whether an editable field is in a member of the value here, which is then meant to be an object.
 pub spec fn Editable.is_on_the_way(self) -> Bool { not @parts.is_empty() and not @parts.has(:item) }
 
-pub spec fn Editable.is_all_of(self, value: Value) -> Bool {
-  @is_whole
-    or (@is_on_the_way()
-      and value is :object(members)
-      and every name, member in members { @member(name).is_all_of(member) })
+pub spec fn editable_at(editable: Editable, route: [Part]) -> Editable {
+  decreases route.size
+  claim if editable.is_nothing() { result.is_nothing() }
+
+  part = route.first() else return editable
+  editable_at(editable.part(part), route[1..])
 }
 
-pub spec fn Editable.is_unchanged(self, before: Value, after: Value) -> Bool {
-  if @is_whole { return true }
-  if @is_nothing() { return before.means(after) }
+pub spec fn is_all_editable(value: Value, editable: Editable) -> Bool {
+  decreases value.weight()
+
+  editable.is_whole
+    or (editable.is_on_the_way()
+      and value is :object(members)
+      and every name, member in members { is_all_editable(member, editable.member(name)) })
+}
+
+pub spec fn is_unchanged(before: Value, after: Value, editable: Editable) -> Bool {
+  decreases before.weight()
+  claim if before.means(after) { result }
+
+  if editable.is_whole { return true }
+  if editable.is_nothing() { return before.means(after) }
 
   if before is :object(was) and after is :object(now) {
     (every name, member in was {
       if now.get(name) is some(kept) {
-        @member(name).is_unchanged(member, kept)
+        is_unchanged(member, kept, editable.member(name))
       } else {
-        @member(name).is_all_of(member)
+        is_all_editable(member, editable.member(name))
       }
-    }) and every name, member in now { was.has(name) or @member(name).is_all_of(member) }
+    })
+      and every name, member in now {
+        was.has(name) or is_all_editable(member, editable.member(name))
+      }
   } else if before is :keyed(was) and after is :keyed(now) {
     was.order == now.order and every key, item in was.items {
-      now.items.get(key) is some(kept) and @part(:item).is_unchanged(item, kept)
+      now.items.get(key) is some(kept) and is_unchanged(item, kept, editable.part(:item))
     }
   } else {
     before.means(after)
-      or (before is :unset and @is_all_of(after))
-      or (after is :unset and @is_all_of(before))
+      or (before is :unset and is_all_editable(after, editable))
+      or (after is :unset and is_all_editable(before, editable))
   }
-}
-
-pub spec fn Editable.stays(self, before: Value, after: Value?) -> Bool {
-  if after is some(now) { @is_unchanged(before, now) } else { @is_all_of(before) }
 }

@@ -1,5 +1,5 @@
 // What it means for an append-only field to grow.
-import ./editable { Editable }
+import ./editable { Editable, is_all_editable, is_unchanged }
 import ./value { Value, starts_with }
 
 // Whether `after` has all that `before` does, unchanged and in its place, with anything new at the
@@ -26,16 +26,16 @@ pub fn has_only_grown(before: Value, after: Value, editable: Editable) -> Bool {
       after is :keyed(now)
         and was.order.is_prefix_of(now.order)
         and now.items.get(key) is some(kept)
-        and editable.part(:item).is_unchanged(item, kept)
+        and is_unchanged(item, kept, editable.part(:item))
     }
   }
 
   claim if is_enforced and before is :object(was) {
     every name, member in was {
-      editable.member(name).is_all_of(member)
+      is_all_editable(member, editable.member(name))
         or (after is :object(now)
           and now.get(name) is some(kept)
-          and editable.member(name).is_unchanged(member, kept))
+          and is_unchanged(member, kept, editable.member(name)))
     }
   }
 
@@ -70,8 +70,8 @@ fn is_empty(value: Value) -> Bool {
 
 // The rule itself, which shares nothing with the code above.
 pub spec fn is_growth(before: Value, after: Value, editable: Editable) -> Bool {
-  if editable.is_all_of(before) { return after is not :bool(_) | :number(_) }
-  if editable.is_all_of(after) and holds_nothing(before) { return true }
+  if is_all_editable(before, editable) { return after is not :bool(_) | :number(_) }
+  if is_all_editable(after, editable) and holds_nothing(before) { return true }
   if after is :unset { return holds_nothing(before) }
   match before {
     :unset => after is not :bool(_) | :number(_)
@@ -82,11 +82,11 @@ pub spec fn is_growth(before: Value, after: Value, editable: Editable) -> Bool {
     :keyed(was) => after is :keyed(now)
       and was.order.is_prefix_of(now.order)
       and every key, item in was.items {
-        now.items.get(key) is some(kept) and editable.part(:item).is_unchanged(item, kept)
+        now.items.get(key) is some(kept) and is_unchanged(item, kept, editable.part(:item))
       }
     :object(was) => after is :object(now) and every name, member in was {
-      editable.member(name).is_all_of(member)
-        or (now.get(name) is some(kept) and editable.member(name).is_unchanged(member, kept))
+      is_all_editable(member, editable.member(name))
+        or (now.get(name) is some(kept) and is_unchanged(member, kept, editable.member(name)))
     }
   }
 }

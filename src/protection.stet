@@ -1,5 +1,5 @@
 // Decides which changes are forbidden.
-import ./editable { Editable }
+import ./editable { Editable, is_all_editable, is_unchanged }
 import ./growth { has_only_grown, is_growth }
 import ./order { are_comparable, has_fallen, has_order, is_at_most }
 import ./path { Path, item_at }
@@ -9,7 +9,7 @@ import ./value { Key, Value }
 pub type Kind = fixed | write_once | increasing | append_only | frozen_when(Trigger)
 
 // A rule whose path has been parsed. `editable` has the fields inside its own that don't count.
-pub data Protection { path: Path, kind: Kind, editable: Editable }
+pub data Protection { path: Path, kind: Kind, editable: Editable } where not editable.is_whole
 
 pub table Reason | message: Str {
   fixed          | "is fixed"
@@ -121,7 +121,7 @@ fn places_in_either(path: Path, stored: Value, proposed: Value) -> List<List<Key
 pub spec fn Protection.allows(self, stored: Value, proposed: Value, keys: [Key]) -> Bool {
   before = @path.value_at(stored, keys)
   after = @path.value_at(proposed, keys)
-  @editable.is_unchanged(before, after) or match @kind {
+  is_unchanged(before, after, @editable) or match @kind {
     :fixed => item_at(stored, @path.lists, keys) is none
     :write_once => @counts_as_unset(before)
     :increasing => if @counts_as_unset(before) {
@@ -136,7 +136,7 @@ pub spec fn Protection.allows(self, stored: Value, proposed: Value, keys: [Key])
 
 pub spec fn Protection.counts_as_unset(self, value: Value) -> Bool {
   is_record = @path.lists.is_empty() and @path.fields.is_empty()
-  value is :unset or (not is_record and @editable.is_all_of(value))
+  value is :unset or (not is_record and is_all_editable(value, @editable))
 }
 
 pub spec fn Protection.forbids(self, stored: Value, proposed: Value, keys: [Key]) -> Bool {

@@ -159,6 +159,31 @@ pub spec fn has_names_of(members: Map<Text, Value>, tree: Tree) -> Bool {
     and every name: Text { members.has(name) == (member_of(tree, name) is not :null) }
 }
 
+// A measure for recursions that go into objects and keyed lists.
+pub spec fn Value.weight(self) -> Int {
+  claim result >= 1
+
+  match self {
+    :object(members) => 1 + weight_of(members)
+    :keyed(list) => 1 + weight_of(list.items)
+    else => 1
+  }
+}
+
+pub spec fn weight_of(children: Map<Text, Value>) -> Int {
+  claim result >= 0 and every _, child in children { child.weight() <= result }
+
+  var total = 0
+  for _, child in children {
+    invariant total >= 0
+      and every name, done in children { _rest.has(name) or done.weight() <= total }
+
+    total += child.weight()
+  }
+
+  total
+}
+
 // When two values are the same, for claims.
 pub spec fn Value.means(self, other: Value) -> Bool {
   match self {
