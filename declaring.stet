@@ -26,10 +26,16 @@ pub fn Rules.new(rules: [Rule]) -> Rules fails BadRule {
   // No rule is dropped, added, or put on another field.
   claim if succeeds { are_made_from(result.protections, rules) }
 
+  // A rule leaves out the fields that were made editable inside its own, and no others.
+  claim if succeeds {
+    every protection in result.protections { has_editable_of(protection, rules) }
+  }
+
   editable = editable_fields(rules)
   var made = Rules { shape: keyed_lists(rules), protections: [], items: [] }
   for at, rule in rules {
     invariant are_made_from(made.protections, rules[..at])
+    invariant every protection in made.protections { has_editable_of(protection, rules) }
 
     match rule {
       :keyed(path, _) => {
@@ -68,8 +74,12 @@ fn keyed_lists(rules: [Rule]) -> Shape {
 }
 
 fn editable_fields(rules: [Rule]) -> Editable {
+  claim if succeeds { is_made_from(result, rules) }
+
   var fields = copy editable.nothing
-  for rule in rules {
+  for at, rule in rules {
+    invariant is_made_from(fields, rules[..at])
+
     if rule is :editable(text) { fields.add(parts_of(parse_path(text))) }
   }
 
@@ -89,6 +99,14 @@ fn Rules.resolve(edit self, text: Str) -> Path {
 }
 
 fn Rules.protect(edit self, text: Str, take kind: Kind, editable: Editable) {
+  claim if succeeds {
+    @protections.last() is some(added)
+      and identical(@protections, old @protections + [added])
+      and every rules: List<Rule> {
+        if is_made_from(editable, rules) { has_editable_of(added, rules) }
+      }
+  }
+
   path = @resolve(text)
   inside = editable.at(parts_of(path))
   if inside.is_whole { fail BadRule { path: text, problem: :also_protected } }
@@ -153,4 +171,35 @@ spec fn are_made_from(protections: [Protection], rules: [Rule]) -> Bool {
       | (:frozen_when(path, _), :frozen_when(_)) => Path.parse(path) == protection.path
     else => false
   }
+}
+
+spec fn has_editable_of(protection: Protection, rules: [Rule]) -> Bool {
+  opaque
+
+  start = parts_of(protection.path)
+  every route: [Part] {
+    if start.is_prefix_of(route) {
+      agrees_at(route, editable_at(protection.editable, route[start.size..]), rules)
+    }
+  }
+}
+
+spec fn is_made_from(editable: Editable, rules: [Rule]) -> Bool {
+  every route: [Part] { agrees_at(route, editable_at(editable, route), rules) }
+}
+
+// Whether what's `found` at the route is editable just if a rule says so, and has something
+// editable just if a rule's path goes that way.
+spec fn agrees_at(route: [Part], found: Editable, rules: [Rule]) -> Bool {
+  opaque
+
+  found.is_whole == (any rule in rules { editable_route(rule) is some(field) and field == route })
+    and found.is_nothing() == (not any rule in rules {
+      editable_route(rule) is some(field) and route.is_prefix_of(field)
+    })
+}
+
+spec fn editable_route(rule: Rule) -> List<Part>? {
+  :editable(text) = rule else return none
+  parts_of(try Path.parse(text))
 }

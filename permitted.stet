@@ -8,7 +8,7 @@ import json { Json, RawJson, Tree }
 import ./src/additions { respelled_in }
 import ./src/constants { typed_trigger }
 import ./src/defaults { with_defaults, with_nulls }
-import ./src/editable { Editable, parts_of }
+import ./src/editable { Editable, Part, editable_at, parts_of }
 import ./src/edits
 import ./src/entries { misses, refuse_misspelled }
 import ./src/expansion { expanded, is_expansion }

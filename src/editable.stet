@@ -21,11 +21,11 @@ pub fn Editable.add(edit self, route: [Part]) {
   decreases route.size
 
   // It makes that field editable and no other, and leads nowhere else.
-  claim every other: List<Part> {
+  claim every other: [Part] {
     editable_at(self, other).is_whole == (editable_at(old self, other).is_whole or other == route)
   }
 
-  claim every other: List<Part> {
+  claim every other: [Part] {
     editable_at(self, other).is_nothing()
       == (editable_at(old self, other).is_nothing() and not other.is_prefix_of(route))
   }
@@ -42,14 +42,18 @@ pub fn Editable.add(edit self, route: [Part]) {
 // is left out, or replacing that one would get around the rules on its children.
 pub fn Editable.at(self, route: [Part]) -> read Editable {
   from self
-  claim every rest: List<Part> {
-    identical(editable_at(result, rest), editable_at(self, route + rest))
+  claim every longer: [Part] {
+    if route.is_prefix_of(longer) {
+      identical(editable_at(result, longer[route.size..]), editable_at(self, longer))
+    }
   }
 
   var found: read Editable = self
   for done, part in route {
-    invariant every rest: List<Part> {
-      identical(editable_at(found, route[done..] + rest), editable_at(self, route + rest))
+    invariant every longer: [Part] {
+      if route.is_prefix_of(longer) {
+        identical(editable_at(found, longer[done..]), editable_at(self, longer))
+      }
     }
 
     found = found.part(part)
