@@ -4,10 +4,11 @@ import json { Json, Tree }
 import ./permitted { Forbidden, Rules }
 import ./src/editable { is_all_editable, is_unchanged }
 import ./src/growth { holds_nothing }
+import ./src/locked { editable_below, json_stays_below, stays_below }
 import ./src/merge { merged }
 import ./src/order { are_comparable, has_fallen }
 import ./src/path { field_at, item_at }
-import ./src/places { changes_as_json_does, steps_to }
+import ./src/places { changes_as_json_does, steps_to, value_at }
 import ./src/protection { Protection }
 import ./src/report { is_about }
 import ./src/resending { leaves_alone, stays_if_left_alone }
@@ -141,6 +142,50 @@ pub proof fn protected_json_stays(rules: Rules, stored: Tree, update: Tree, at: 
   }
 }
 
+// Whatever is in a frozen, fixed or write-once value stays the same, at any depth, unless it's in
+// an editable field or on the way to one.
+pub proof fn locked_json_stays(
+  rules: Rules,
+  stored: Tree,
+  update: Tree,
+  at: Size,
+  keys: [Key],
+  inside: [Step],
+) {
+  require at < rules.protections.size
+
+  spec rule = rules.protections[at]
+  spec field = steps_to(rule.path, keys) + inside
+
+  require keys.size == rule.path.lists.size and can_follow(stored, rules.shape, field)
+  require editable_below(rule.editable, inside).is_nothing()
+
+  claim if rules.apply(stored, update) returns record
+      and can_follow(record, rules.shape, field)
+      and rules.shape.read(stored) returns was
+      and is_locked(rule, was.value, keys) {
+    is_alike(part_at(stored, rules.shape, field), part_at(record, rules.shape, field))
+  }
+
+  if rules.apply(stored, update) returns record
+      and can_follow(record, rules.shape, field)
+      and rules.shape.read(stored) returns was
+      and rules.shape.read(record) returns now
+      and is_locked(rule, was.value, keys) {
+    prove not rule.forbids(was.value, now.value, keys)
+    json_stays_below(rules.shape, stored, was.value, record, now.value, rule, keys, inside)
+  }
+}
+
+spec fn is_locked(rule: Protection, stored: Value, keys: [Key]) -> Bool {
+  match rule.kind {
+    :fixed => item_at(stored, rule.path.lists, keys) is not none
+    :write_once => not rule.counts_as_unset(rule.path.value_at(stored, keys))
+    :frozen_when(trigger) => trigger.is_true_of(stored, keys)
+    :increasing | :append_only => false
+  }
+}
+
 // A generic function's claims are proved for the types that it's called with.
 pub data Line { sku: Text, count: Int = 1 }
 pub data Order is Json { id: Int, note: Text?, lines: List<Line> }
@@ -189,6 +234,38 @@ pub proof fn update_cannot_unlock(rule: Protection, stored: Value, proposed: Val
 
   claim is_unchanged(before, after, rule.editable)
   claim if rule.editable.is_nothing() { before.means(after) }
+}
+
+// On the way to an editable field, a keyed list keeps its items and their order, and only an object
+// that holds nothing else may come or go.
+pub proof fn way_to_editable_field_stays(
+  rule: Protection,
+  stored: Value,
+  proposed: Value,
+  keys: [Key],
+  inside: [Step],
+) {
+  spec before = value_at(rule.path.value_at(stored, keys), inside)
+  spec after = value_at(rule.path.value_at(proposed, keys), inside)
+  spec editable = editable_below(rule.editable, inside)
+
+  require is_locked(rule, stored, keys) and not editable.is_whole
+  require rule.allows(stored, proposed, keys)
+
+  claim match (before, after) {
+    (:object(_), :object(_)) => true
+    (:keyed(was), :keyed(now)) => was.order == now.order
+    (:unset, :object(_)) => is_all_editable(after, editable)
+    (:object(_), :unset) => is_all_editable(before, editable)
+    else => before.means(after)
+  }
+
+  stays_below(
+    rule.path.value_at(stored, keys),
+    rule.path.value_at(proposed, keys),
+    rule.editable,
+    inside,
+  )
 }
 
 // However many updates are allowed, an increasing date or time never ends up earlier. This is the

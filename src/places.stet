@@ -56,12 +56,12 @@ pub proof fn changes_as_json_does(
   )
 }
 
-spec fn value_at(start: Value, steps: [Step]) -> Value {
+pub spec fn value_at(start: Value, steps: [Step]) -> Value {
   step = steps.first() else return start
   value_at(value_after(start, step), steps[1..])
 }
 
-spec fn value_after(start: Value, step: Step) -> Value {
+pub spec fn value_after(start: Value, step: Step) -> Value {
   match (start, step) {
     (:object(members), :member(name)) => members.get(name) else :unset
     (:keyed(list), :item(key)) => list.items.get(key) else :unset
@@ -69,7 +69,7 @@ spec fn value_after(start: Value, step: Step) -> Value {
   }
 }
 
-proof fn follows_path(record: Value, path: Path, keys: [Key]) {
+pub proof fn follows_path(record: Value, path: Path, keys: [Key]) {
   require keys.size == path.lists.size
 
   claim identical(path.value_at(record, keys), value_at(record, steps_to(path, keys)))
@@ -111,7 +111,7 @@ proof fn follows_names(start: Value, names: [Text]) {
   }
 }
 
-proof fn follows_both(start: Value, first: [Step], second: [Step]) {
+pub proof fn follows_both(start: Value, first: [Step], second: [Step]) {
   decreases first.size
 
   claim identical(value_at(start, first + second), value_at(value_at(start, first), second))
@@ -123,7 +123,7 @@ proof fn follows_both(start: Value, first: [Step], second: [Step]) {
 
 proof fn stays_unset(steps: [Step]) { claim value_at(:unset, steps) is :unset }
 
-proof fn reads_in_place(shape: Shape, tree: Tree, value: Value, steps: [Step]) {
+pub proof fn reads_in_place(shape: Shape, tree: Tree, value: Value, steps: [Step]) {
   require shape.reads(tree, value) and can_follow(tree, shape, steps)
   decreases steps.size
 
@@ -155,7 +155,7 @@ proof fn reads_child(shape: Shape, tree: Tree, value: Value, step: Step) {
   }
 }
 
-proof fn read_the_same(shape: Shape, a: Tree, first: Value, b: Tree, second: Value) {
+pub proof fn read_the_same(shape: Shape, a: Tree, first: Value, b: Tree, second: Value) {
   require shape.reads(a, first) and shape.reads(b, second)
   decreases a.weight()
 
