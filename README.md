@@ -1,8 +1,9 @@
 # permitted
 
 A Stet package for records that are valid on their own, but may not replace what came before. You
-mark fields as fixed, write-once, increasing, append-only or frozen under a condition. Given the
-stored record and a partial update, it returns the new record, or fails with every forbidden change.
+mark fields as fixed, write-once, increasing, append-only or frozen under a condition, and can
+leave a few editable inside those. Given the stored record and a partial update, it returns the new
+record, or fails with every forbidden change.
 
 Add it to your project with `stet add PATH/TO/THIS/FOLDER local/permitted`.
 
@@ -142,6 +143,7 @@ it should refuse. A field is *unset* if it's missing or null.
 | `:increasing(path)` | Setting or raising a number, a date (`2027-01-06`) or an RFC 3339 time. |
 | `:append_only(path)` | Adding to the end of a list or a string, or adding members to an object. What's there can't be edited. |
 | `:frozen_when(path, condition)` | Any change, unless the condition is true of the **stored** record. |
+| `:editable(path)` | Any change to this field, even if what it's in is protected (below). |
 | `:keyed(path, key)` | Anything. It says that this list's items are paired by the string or number in their `key` field. |
 
 Sending a field's current value is always allowed. Removing a parent counts as clearing everything
@@ -152,6 +154,37 @@ any values.
 The conditions are `equals(path, value)`, `differs`, `one_of(path, values)`, `none_of`, `is_set(path)`,
 `is_unset`, `all_of(conditions)` and `any_of`. Their paths start at the top of the record too. In
 `:frozen_when("lines[].cents", equals("lines[].shipped", true))`, both mean the same line.
+
+### Editable fields
+
+This freezes a paid invoice, and any field that it gains later, apart from three fields:
+
+```stet
+const rules = Rules.new([
+  :frozen_when("", equals("status", "paid")),
+  :editable("note"),
+  :editable("customer.phone"),
+  :editable("lines[].memo"),
+  :keyed("lines", "sku"),
+])
+```
+
+| Update to a paid invoice | Answer |
+|-|-|
+| `{"note":"y","customer":{"phone":null}}` | Accepted |
+| `{"lines":{"change":[{"sku":"a","memo":"late"}]}}` | Accepted |
+| `{"note":"y","total":6}` | total can't change, since the record is frozen |
+| `{"lines":{"add":[{"sku":"c","memo":"m"}]}}` | lines[sku="c"] can't change, since the record is frozen |
+
+- An editable field can be set, changed, replaced or cleared, with whatever is inside it. It doesn't
+  count for any rule on the record, object or keyed list that it's in. But a rule on something **inside**
+  it still applies, so a fixed `customer.id` stays fixed in an editable `customer`.
+- An object on the way to one, such as `customer`, may be created or removed if it holds nothing else,
+  and then doesn't use up a write-once rule. With `apply_to`, a default counts as something else.
+- Adding, removing or moving a keyed list's item counts as a change to the list, whatever it holds.
+- A violation's `before` and `after` are whole, with any editable fields in them.
+- It's a `BadRule` if the path doesn't end in a field's name, is the key of a list's items, or is the
+  very path that another rule protects.
 
 ## What's proved
 
@@ -174,18 +207,21 @@ The first three cover the rest of an update that has edits, but not the list tha
 
 **Rules.**
 - `check` accepts a change only if every rule allows it, for every item in either record. It accepts
-  every allowed change between records that aren't misshapen. A rule sees a change exactly when the
-  JSON at its field has another value, unless a keyed list on the way is misshapen.
+  every allowed change between records that aren't misshapen. A rule with nothing editable in its field
+  sees a change exactly when the JSON there has another value, unless a keyed list on the way is misshapen.
 - A refusal is never empty. It has the path and the reason of each forbidden change, and no others.
 - A fixed or write-once value that's set stays the same, and so does a field whose condition is true
-  of the stored record, whatever else the update does.
+  of the stored record, whatever else the update does. If it has editable fields, nothing in it changes
+  but those and the objects that hold only those, and its keyed lists keep their items and their order.
 - A parent object or list item can't be removed while a rule protects a value in it. An empty
-  append-only field doesn't count.
-- What an append-only field already holds is never lost, moved or edited, and adding to it is allowed.
+  append-only field doesn't count, and nor does an object that holds only editable fields.
+- What an append-only field already holds is never lost, moved or edited, apart from editable fields
+  and the objects that hold only those. Adding to it is allowed.
 - An increasing date or time can rise, and never goes back, however many updates there are. Times
   are told apart to the nanosecond, and a leap second counts as the next second. The same is proved
   of a number for one update, taking std's comparison of two numbers as right.
-- `Rules.new` keeps each rule that protects a field, with its kind and its parsed path.
+- `Rules.new` keeps each rule that protects a field, with its kind and its parsed path. Each leaves out
+  the fields that were made editable inside its own, and no others.
 
 **`apply_to`** only returns a record whose JSON `check` accepts in place of the stored record's. It
 never updates a lossy record, or returns one. Those are checked on every call. If the update makes a
@@ -197,8 +233,8 @@ that adapts the conditions to that type, which is only tested.
 
 ## What's only tested
 
-- Parsing a path, which rules are a `BadRule`, working out where lists and objects are expected, and
-  building a condition from its paths and values.
+- Parsing a path and turning it into steps, which rules are a `BadRule`, working out where lists and
+  objects are expected, and building a condition from its paths and values.
 - That two numbers or two keys are taken as the same only if they are, and the order of numbers.
 - That different places have different paths, which "each forbidden change" relies on, and that
   their size is limited. For a key or a name of over 200 bytes, or a path of over 1,000, it rests on
@@ -214,10 +250,10 @@ that adapts the conditions to that type, which is only tested.
   what's listed when an update doesn't fit the type.
 
 Two models that share no code with the package are compared with it, under generated rules and updates.
-One has records of any shape, with strings, dates, times, misshapen lists, edits and every kind of
-condition, and gives the exact list of violations or stale keys. The other has a typed record, and
-covers `apply_to` too. Drawn edits to a typed List and Set are also compared with the same change sent
-as a whole list. A script runs lists and objects of 100,000 items, and 100,000 edits of each kind, which
-each take a few seconds at most.
+One has records of any shape, with strings, dates, times, misshapen lists, edits, editable fields and
+every kind of condition, and gives the exact list of violations or stale keys. The other has a typed
+record with nothing editable, and covers `apply_to` too. Drawn edits to a typed List and Set are also
+compared with the same change sent as a whole list. A script runs lists and objects of 100,000 items,
+and 100,000 edits of each kind, which each take a few seconds at most.
 But a null for a Map's key that isn't stored can cost a few reads of the whole record, if that Map is
 at its size limit or the key is sent in two spellings. So limit the size of updates from outside.
