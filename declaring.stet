@@ -35,7 +35,6 @@ pub fn Rules.new(rules: [Rule]) -> Rules fails BadRule {
   var made = Rules { shape: keyed_lists(rules), protections: [], items: [] }
   for at, rule in rules {
     invariant are_made_from(made.protections, rules[..at])
-    invariant every protection in made.protections { has_editable_of(protection, rules) }
 
     match rule {
       :keyed(path, _) => {

@@ -49,15 +49,7 @@ pub fn Editable.at(self, route: [Part]) -> read Editable {
   }
 
   var found: read Editable = self
-  for done, part in route {
-    invariant every longer: [Part] {
-      if route.is_prefix_of(longer) {
-        identical(editable_at(found, longer[done..]), editable_at(self, longer))
-      }
-    }
-
-    found = found.part(part)
-  }
+  for part in route { found = found.part(part) }
 
   found
 }

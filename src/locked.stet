@@ -34,7 +34,6 @@ pub proof fn stays_below(before: Value, after: Value, editable: Editable, steps:
   )
 
   if steps.first() is some(step) {
-    child_stays(before, after, editable, step)
     stays_below(
       value_after(before, step),
       value_after(after, step),
@@ -42,16 +41,6 @@ pub proof fn stays_below(before: Value, after: Value, editable: Editable, steps:
       steps[1..],
     )
   }
-}
-
-proof fn child_stays(before: Value, after: Value, editable: Editable, step: Step) {
-  require is_unchanged(before, after, editable)
-
-  claim is_unchanged(
-    value_after(before, step),
-    value_after(after, step),
-    editable_after(editable, step),
-  )
 }
 
 pub proof fn json_stays_below(
@@ -82,7 +71,7 @@ pub proof fn json_stays_below(
   reads_in_place(shape, stored, was, steps)
   follows_path(now, rule.path, keys)
   follows_both(now, steps_to(rule.path, keys), inside)
-  reads_in_place(shape, proposed, now, steps)
+  reads_in_place(shape, proposed, now, steps)  // For the reader, as the prover finds it.
   read_the_same(
     shape_at(shape, steps),
     part_at(stored, shape, steps),
