@@ -191,7 +191,12 @@ const rules = Rules.new([
 proved.stet has the laws, and the other claims are at the top of their functions. They're about calls
 that return or fail, and none rules out a panic or a needless `TooDeep`.
 
-**Updates.** At any depth, unless a keyed list on the way is misshapen:
+They're also about JSON, in which they take **a null member to be the same as a missing one**, at any
+depth. So `[{"a":null}]` has the same value as `[{"b":null}]`, and sending one in place of the other
+changes nothing. Your own type may tell them apart, as with a Map's entry or a variant's case that holds
+none. The proofs don't protect such a value, and REVIEWS.md has cases that go wrong.
+
+**Updates, in `apply`.** At any depth, unless a keyed list on the way is misshapen:
 - A field that's left out of an object stays exactly as it is. A field that's sent is cleared only if
   it's sent as null, and one that isn't an object or a keyed list takes the value that's sent.
 - A keyed list that's sent whole gets those items, in order. Each is merged with the stored item that
@@ -201,9 +206,9 @@ that return or fail, and none rules out a panic or a needless `TooDeep`.
 - `apply` accepts an update exactly when `check` accepts the record that it asks for, and a
   `Forbidden` from it is the one that `check` gives. It does so by calling `check` every time. Edits
   are first rewritten as whole lists, or refused, and that leaves the rest of the update as it is.
-- Neither `apply` nor `apply_to` accepts a stale edit.
+- A stale edit is never accepted.
 
-The first three cover the rest of an update that has edits, but not the list that those edits are for.
+If an update has edits, the first three cover everything but the lists that are edited.
 
 **Rules.**
 - `check` accepts a change only if every rule allows it, for every item in either record. It accepts
@@ -223,13 +228,17 @@ The first three cover the rest of an update that has edits, but not the list tha
 - `Rules.new` keeps each rule that protects a field, with its kind and its parsed path. Each leaves out
   the fields that were made editable inside its own, and no others.
 
-**`apply_to`** only returns a record whose JSON `check` accepts in place of the stored record's. It
-never updates a lossy record, or returns one. Those are checked on every call. If the update makes a
-record of your type that `check` accepts, it returns that one, unless either record is lossy,
-converting to the type changed an item's key or dropped one that edits add, or the update clears a name
-that a Map with parsed keys doesn't have. This is proved for sample types with no float, Set, Map or raw
-value. For a type with a Set, a Map written as pairs or `omits_defaults`, `check` is called through code
-that adapts the conditions to that type, which is only tested.
+**`apply_to`.** These are proved for a few sample types, and not for every type:
+- It only returns a record whose JSON `check` accepts in place of the stored record's. It never updates
+  a lossy record, or returns one. Those are checked on every call.
+- A stale edit is never accepted.
+- If the merged JSON reads as a record that `check` accepts, it returns that record. It may still refuse
+  if either record is lossy, if reading changed an item's key or dropped an added item, or if the update
+  clears a key that a Map doesn't have.
+
+It isn't proved that the record which is read has the values that were sent. If your type has a Set, a
+Map written as pairs or `omits_defaults`, the JSON and the conditions are adapted to it before `check`
+sees them, and that's only tested.
 
 ## What's only tested
 
@@ -244,8 +253,9 @@ that adapts the conditions to that type, which is only tested.
 - What a list's edits do to it and its items, including that the items they don't name stay as they are.
 - Which edits are malformed or respell a key, that only stale ones are a `Conflict`, and what it lists.
 - Converting your own type to and from JSON, with its defaults. So in `apply_to`, it's only tested
-  that an omitted field is kept, that null clears one, that a current value is no violation, that an
-  ordinary record isn't called lossy, and which types could lose something.
+  that a sent value is taken, that an omitted field is kept, that null clears one, that a current value
+  is no violation, that an ordinary record isn't called lossy, and which types could lose something.
+  A saved type with a `version` isn't tested, and can be given **wrong values** (see REVIEWS.md).
 - Putting Sets in order, keeping raw text, finding and refusing a null that misses a Map's entry, and
   what's listed when an update doesn't fit the type.
 
@@ -256,4 +266,5 @@ record with nothing editable, and covers `apply_to` too. Drawn edits to a typed 
 compared with the same change sent as a whole list. A script runs lists and objects of 100,000 items,
 and 100,000 edits of each kind, which each take a few seconds at most.
 But a null for a Map's key that isn't stored can cost a few reads of the whole record, if that Map is
-at its size limit or the key is sent in two spellings. So limit the size of updates from outside.
+at its size limit, its first entry is large or the key is sent in two spellings. One update with 25,000
+of those can take a minute, so limit the size of updates from outside.
