@@ -81,3 +81,81 @@ These look deliberate, but could hurt a user.
 - **Some typed values can't rise or grow.** An increasing `i128` can't go from 1 to 2, and an append-only
   `List<u8>` can't go from `[1]` to `[1, 2]`, since both are written as text.
 - **A keyed list with a repeated key can't be cleared,** even if it's editable.
+
+## 2027-01-07, at 855e0ee
+
+The code is as it was in the review above, so its four bugs are still open. I called the package from a
+program of its own, and tried defaults inside new items, changes of a variant's case, renamed and retired
+fields, `written_as`, sorted collections, Maps with a `where`, conditions in a `const`, 4,090 levels inside
+a task, and 100,000 members in an `Unknown`, a flattened Map or an update that doesn't fit.
+
+I also drew pairs of values of 13 types, which mix variants, Sets, pairs and `omits_defaults`, and sent the
+difference between their JSON. That should give the second value, and a fixed rule and a condition should
+agree with `==`. Eleven types passed, and the other two found bug 6. Nothing panicked.
+
+### Bugs, worst first
+
+These are all in `apply_to`, and their numbers follow on from those above.
+
+**5. In a new item or object, a nested null is ignored, and the field takes its default.** `docs` is keyed
+by `id`, and `lines` by `sku`. Both are stored empty.
+
+    data Doc { id: Int, grants: Map<Text, Text> = Map.of_pairs<Text, Text>([("everyone", "read")]) }
+    data Line { sku: Text, ship: Ship = Ship {} }
+    data Ship { carrier: Text? = "post", days: Int = 3 }
+
+| Update | Right answer | What it did |
+|-|-|-|
+| `{"docs":{"add":[{"id":1,"grants":{"everyone":null}}]}}` | No grants | Accepted, and **everyone can read it**. |
+| `{"lines":{"add":[{"sku":"c","ship":{"carrier":null}}]}}` | No carrier | Accepted, with the carrier **"post"**. |
+| `{"lines":[{"sku":"c","ship":{"carrier":null}}]}` | No carrier | The same |
+| The last, if `ship` has no default | No carrier | `"lines[0].ship": is needed` |
+
+Rule 6 of NOTES.md says that an accepted update clears what I cleared. The same null does clear if the item
+is already stored, or if anything is set beside it, as in `{"carrier":null,"days":3}`. NOTES.md's line on
+not creating an empty object doesn't excuse the first three rows, since the object is there in the result,
+with the value that was cleared. It also happens inside a new optional record, and a Map's new entry. If
+the carrier is write-once, the unwanted "post" can never be changed.
+
+**6. A variant's case can't be changed by clearing what it's written with, if it omits a default.** `pay`
+is `card(Card) | bank(Bank) | cash`, with `tag = :member("type")`. `Card { last4: Text, is_debit: Bool =
+false }` says `omits_defaults`, and `Bank` has an `iban`. There are no rules.
+- The record is written as `{"pay":{"type":"card","last4":"1234"}}`.
+- The update `{"pay":{"type":"bank","iban":"X","last4":null}}` should give the bank, since NOTES.md says
+  that a variant is merged as the object that it's written as, and this clears all of the old case's.
+- It fails with `"pay": line 1: the name at column 23 isn't allowed here`. It's only accepted with
+  `"is_debit":null` too, though that name isn't in the record's JSON, the update or the message.
+
+**7. Nulls for keys that a Map doesn't have take a minute if the Map has a `where`.** `rows` is keyed by
+`id`, and each has `shares: Shares`, which is `Map<Uuid, Int> where it.values().sum() == 100`. Each row has
+one share, of 100. The update takes away another UUID's share in every row, though none has one, with
+`{"id":0,"shares":{"aaaaaaaa-aaaa-4aaa-8aaa-000000000002":null}}` and so on.
+
+That takes 3 s for 2,500 rows, 13 s for 5,000 and **62 s** for 10,000, which is an update of 670 KB. It
+should take about as long as it does without the `where`, which is 0.13 s. It resembles bug 4, but it has
+none of the three things that README.md warns of: a size limit, a large first entry or two spellings.
+
+**8. Null for a name in a Map of pairs is accepted, if the Map is in an untagged variant.** `limits` is
+`by_tier(Map<Int, Int>) | flat(Int)`, with `tag = :untagged`, and is stored as `[[1,5]]`. By NOTES.md,
+`{"limits":{"1":null}}` should be refused, as it is for the Map alone. It's accepted, and the entry stays.
+
+**Bug 2 also reaches plain records.** `seats` is a list of `Seat { n: Int, owner: Text? = "desk" }` with no
+key, and is stored as `[{"n":1,"owner":null}]`. Sending `[{"n":1}]` should replace it whole and give the
+owner "desk", as `[{"n":2}]` does. It's accepted, and the owner is still none.
+
+### For the owner to decide
+
+These look deliberate, but could hurt a user.
+- **Edits to a list without a key replace it.** In `apply`, `{"tags":{"add":["c"]}}` turns the stored
+  `["a","b"]` into the object `{"add":["c"]}`, so both tags are lost. `apply_to` refuses it for a List.
+- **Null for a Set's member seems to remove it.** `{"roles":{"admin":null}}` is accepted for the Set
+  `["admin"]`, and the role stays. The same update to a Map of pairs is refused for just that reason.
+- **A condition that leaves out `[]` can fail to freeze, with no warning.** With no key for `payments`,
+  `equals("payments.status", "paid")` is false of `[{"status":"paid"}]`, so a frozen total can change.
+- **A refusal's JSON shows stored values that the sender didn't name.** For a fixed record,
+  `{"login":null}` gets back `"before":{"hash":"s3cret"}`. That matters if violations go to a client.
+- **`apply_to` accepts a value for a retired field, and drops it.** With `removed = ["tel"]`, an old
+  client's `{"tel":"1"}` succeeds and changes nothing, where a name that was never there is refused.
+- **A record with a `RawJson` that was read from spaced JSON can't be updated.** After
+  `json.decode` of `{"r": {"a": 1}}`, an update to another field is a `LossyRecord`. README.md says so, but
+  indented files and Postgres's jsonb both write such spaces.
