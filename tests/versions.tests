@@ -64,3 +64,93 @@ test "a version doesn't keep an object from being created or removed for an edit
   expect created == Bill { ..bill, customer: Client { phone: "2" } }
   expect rules.apply_to(created, tree(`{"customer":null}`)) == bill
 }
+
+// The rest compare a saved type with a twin that has no versions.
+
+type Small = Int where 0 <= it <= 2
+data Bare is Json { id: Small, n: Small? }
+data Third { id: Small, n: Small? }
+data Second { id: Small }
+
+Second is Json {
+  version = 2
+  fn upgrade(take _old: ItemV1) -> Second { Second { id: 0 } }
+}
+
+Third is Json {
+  version = 3
+  fn upgrade(take old: Second) -> Third { Third { id: old.id, n: 2 } }
+}
+
+type Named<T> = empty | one(T)
+type Tagged<T> = empty | one(T)
+
+data Places<T: Key> {
+  field: T,
+  optional: T?,
+  list: List<T>,
+  set: Set<T>,
+  entries: Map<Bool, T>,
+  by_name: Map<Text, T>,
+  named: Named<T>,
+  tagged: Tagged<T>,
+  keyed: List<T>,
+}
+
+data Saved { held: Places<Third>, mark: Int = 0 }
+data Twin is Json { held: Places<Bare>, mark: Int = 0 }
+
+Saved is Json { is_saved = true }
+Tagged<T: Json> is Json { tag = :member("type") }
+
+// Only the outermost type says whether versions are written, so this leaves them out.
+data Envelope<T> { record: T }
+
+Envelope<T: Json> is Json
+
+fn outcome<T: Json + Owned + Equal>(rules: [Rule], stored: Twin, update: Str) -> Text {
+  envelope = json.decode<Envelope<T>>("\{\"record\":{json.encode(stored)}}")
+  record = envelope.record
+  after = Rules.new(rules).apply_to(record, tree(update)) catch e {
+    return if e is Forbidden(refusal) { json.encode_deep(refusal.violations) } else { "{e}" }
+  }
+
+  json.encode(Envelope { record: after })
+}
+
+fn twin(take held: Places<Bare>) -> Twin {
+  held.keyed = Map.of(held.keyed, item => (item.id, item)).values()
+  Twin { held }
+}
+
+test "versions make no difference to any answer, wherever their records are held" (
+  was: Places<Bare>,
+  now: Places<Bare>,
+) {
+  (stored, sent) = (twin(was), json.encode(twin(each(was, now))))
+  versioned = json.decode<Envelope<Saved>>("\{\"record\":{json.encode(stored)}}").record
+  for rule in [Rule.editable("mark"), Rule.fixed("held"), Rule.append_only("held.keyed")] {
+    rules: List<Rule> = [:keyed("held.keyed", "id"), rule]
+    expected = outcome<Twin>(rules, stored, sent)
+    expect outcome<Saved>(rules, stored, sent) == expected
+    expect outcome<Saved>(rules, stored, sent.replace(`"id"`, `"stet_version":3,"id"`)) == expected
+  }
+
+  conditions = [equals("", stored), equals("", versioned), equals("held.list", versioned.held.list)]
+  for condition in conditions {
+    expect outcome<Saved>([:frozen_when("mark", condition)], stored, `{"mark":1}`)
+      == outcome<Twin>([:fixed("mark")], stored, `{"mark":1}`).replace("fixed", "frozen")
+  }
+}
+
+test "a version that isn't the current one is refused in any record" (was: Places<Bare>) {
+  stored = twin(was)
+  pieces = json.encode(stored).split_text(`"id"`).list()
+  for at in 1..pieces.size {
+    (start, end) = (pieces[..at].join(`"id"`), pieces[at..].join(`"id"`))
+    for version in ["1", "2", "4", "null", `"3"`, `{"a":null}`] {
+      update = "{start}\"stet_version\":{version},\"id\"{end}"
+      expect outcome<Saved>([], stored, update).contains("stet_version")
+    }
+  }
+}
