@@ -68,6 +68,9 @@
   can still be updated, but it has to be repaired without this package.
 - `apply_to` sees a record as its JSON has it. A cleared field is none if it's optional, and otherwise
   takes its default. A type that contains itself is limited to the depth that Stet's JSON writer allows.
+- In `apply_to`, an update is always in the current version, and nothing in it is upgraded. It may repeat
+  a record's current `stet_version`, which is 1 if none is declared. Any other value there, even null, is
+  a `json.Error`. Rules and conditions ignore it.
 - In `apply_to`, a variant is merged as the object that it's written as, so an update that changes its
   case has to clear the old case's members.
 - Null for a name that isn't a valid key of its Map is refused, so that a mistyped UUID doesn't seem to

@@ -255,7 +255,7 @@ sees them, and that's only tested.
 - Converting your own type to and from JSON, with its defaults. So in `apply_to`, it's only tested
   that a sent value is taken, that an omitted field is kept, that null clears one, that a current value
   is no violation, that an ordinary record isn't called lossy, and which types could lose something.
-  A saved type with a `version` isn't tested, and can be given **wrong values** (see REVIEWS.md).
+- That versions make no difference. A saved type is compared with a twin that has none.
 - Putting Sets in order, keeping raw text, finding and refusing a null that misses a Map's entry, and
   what's listed when an update doesn't fit the type.
 

@@ -4,6 +4,7 @@ pub module
 
 part conditions, declaring, typed
 
+import format { version_member }
 import json { Json, RawJson, Tree }
 import ./src/additions { respelled_in }
 import ./src/constants { typed_trigger }
@@ -23,7 +24,8 @@ import ./src/shape { Reading, Shape }
 import ./src/source { text_of, tree_of }
 import ./src/trigger { Trigger }
 import ./src/unordered { in_order }
-import ./src/value { Key, Value, max_levels }
+import ./src/value { Key, Value, has_member, max_levels }
+import ./src/versions { decoded, decoded_strictly, without_versions }
 
 // Each rule begins with the path of the field that it's about, such as "owner.email", or
 // "lines[].price" for a field of each item in a keyed list. A field is unset if it's missing or

@@ -39,7 +39,8 @@ pub fn Rules.apply_to<T: Json + Owned + Equal>(self, stored: T, update: Tree) ->
   // T.
   claim if tree_of(stored) returns tree
       and in_order(tree, :null, @shape, type_of<T>) returns was
-      and @without_edits(tree, update) returns patch
+      and @without_edits(tree, update) returns expansion
+      and @in_current_version(type_of<T>, tree, expansion) returns patch
       and merged(tree, patch, @shape) returns merge
       and with_nulls(merge, patch, type_of<T>) returns sent
       and text_of(sent, stored, tree, @shape) returns spelled
@@ -78,7 +79,7 @@ pub fn Rules.apply_to<T: Json + Owned + Equal>(self, stored: T, update: Tree) ->
 
   // The merge comes first, so that a Set that's left out keeps its order.
   written = tree_of(stored)
-  whole = @without_edits_as(type, written, update)
+  whole = @in_current_version(type, written, @without_edits_as(type, written, update))
   asked = with_nulls(merged(written, whole, @shape), whole, type)
   before = in_order(written, :null, @shape, type)
   text = text_of(asked, stored, written, @shape)
@@ -120,8 +121,15 @@ fn Rules.without_edits_as(self, type: RecordType, stored: Tree, update: Tree) ->
   }
 }
 
+fn Rules.in_current_version(self, type: RecordType, stored: Tree, take update: Tree) -> Tree {
+  if not has_member(update, (name, _) => name == version_member) { return update }
+  without_versions(update, merged(stored, update, @shape), type.layout.root, type.layout)
+}
+
 // Whether the rules see the type's JSON just as it's written.
-spec fn is_ordinary(type: RecordType) -> Bool { not type.has_unordered and not type.omits_defaults }
+spec fn is_ordinary(type: RecordType) -> Bool {
+  not type.has_unordered and not type.omits_defaults and not type.has_versions
+}
 
 // Like `check`, with each condition's values taken as values of the type that's at its path.
 fn Rules.check_as(self, type: RecordType, stored: Tree, proposed: Tree) {
@@ -133,7 +141,9 @@ fn Rules.check_as(self, type: RecordType, stored: Tree, proposed: Tree) {
     @check(stored, proposed) fails Forbidden(same) and identical(same, refusal)
   }
 
-  if not (type.has_unordered or type.omits_defaults) { return @check(stored, proposed) }
+  if not (type.has_unordered or type.omits_defaults or type.has_versions) {
+    return @check(stored, proposed)
+  }
 
   var protections = copy @protections
   for edit protection in protections {
@@ -218,18 +228,18 @@ fn Rules.converted<T: Json + Owned + Equal>(
   stored: T,
   was: Tree,
 ) -> T {
-  if not type_of<T>.keeps_text { return json.decode_strict<T>(text) }
+  if not type_of<T>.keeps_text { return decoded_strictly<T>(text) }
 
-  record = json.decode_strict<T>(text) catch json.Error { cause: :duplicate_name, .. } {
+  record = decoded_strictly<T>(text) catch json.Error { cause: :duplicate_name, .. } {
     // A stored raw value may repeat a name, which only the lenient reader takes.
-    _ = json.decode_strict<T>(asked.json())
-    json.decode<T>(text)
+    _ = decoded_strictly<T>(asked.json())
+    decoded<T>(text)
   }
 
   // An item that was sent in another spelling can only now be paired with the stored one.
   now = tree_of(record)
   if now == asked or is_lossy(record) { return record }
-  json.decode<T>(text_of(now, stored, was, @shape))
+  decoded<T>(text_of(now, stored, was, @shape))
 }
 
 fn is_lossy<T: Json + Owned + Equal>(record: T) -> Bool {

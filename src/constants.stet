@@ -6,6 +6,7 @@ import ./contents { Contents }
 import ./defaults { filled }
 import ./pairing { items_of, member, positions_by_key }
 import ./path { Path }
+import ./seen { stripped }
 import ./shape { Shape }
 import ./trigger { Trigger }
 import ./unordered { ordered }
@@ -37,7 +38,7 @@ pub fn typed_trigger(trigger: Trigger, stored: Tree, shape: Shape, layout: Layou
 fn has_parts(value: Value) -> Bool { value is :list(_) | :object(_) | :keyed(_) }
 
 fn typed_value(value: Value, path: Path, shape: Shape, written: Written, layout: Layout) -> Value {
-  whole = filled(value.tree(), written, layout)
+  whole = filled(stripped(value.tree(), written, layout), written, layout)
   shape.read_at(path, ordered(whole, :null, shape.at(path.names()), written, layout))
 }
 

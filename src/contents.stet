@@ -5,6 +5,7 @@ import json { Tree }
 // What's declared of one object or list. Nothing is known of what's written as `:anything`.
 pub type Contents {
   pub readonly fields: List<Member> = [],
+  pub readonly version: Int? = none,  // Only a record has one.
   // An object's other members that have names of their own, which are a variant's cases or its tag.
   cases: Map<Text, Written> = Map(),
   other_members: Written = :anything,
@@ -67,12 +68,15 @@ fn Contents.add(edit self, tree: Tree, written: Written, layout: Layout) {
       @list_kind = :pairs
     }
     :named(at) => match layout.types[at].laid {
-      :record(record) => for field in record.members {
-        if field.role is :value { @fields.push(field) }
-        if field.role is :keeps { @other_members = :unknown }
+      :record(record) => {
+        if @version is none { @version = record.version }
+        for field in record.members {
+          if field.role is :value { @fields.push(field) }
+          if field.role is :keeps { @other_members = :unknown }
 
-        // allow(may-not-terminate): json refuses a type that's flattened into itself, by any means.
-        if field.role is :flat { @add(tree, field.value, layout) }
+          // allow(may-not-terminate): json refuses a type that's flattened into itself, by any means.
+          if field.role is :flat { @add(tree, field.value, layout) }
+        }
       }
       :variant(variant) => @add_cases(tree, variant, layout)
       else => {}

@@ -7,6 +7,7 @@ import ./pairing { member, stored_items }
 import ./record_type { type_of }
 import ./shape { Shape }
 import ./spans { Span }
+import ./versions { Current }
 
 // A name that an update clears, or clears something under, and that its Map doesn't have as it's
 // spelled. `entry` is one that the Map does have.
@@ -83,14 +84,14 @@ pub fn refuse_misspelled<T: Json + Owned>(text: Str, misses: [Miss]) {
 
   if misses.is_empty() { return }
   if misses is [miss] {
-    error = json.find_read_error<T>(with_entries(text, misses)) else return
+    error = json.find_read_error<Current<T>>(with_entries(text, misses)) else return
     if is_misspelled<T>(text, miss) { fail error }
     return
   }
 
   // One read usually settles them all. But many copies of a large entry would fill the memory.
   is_small = misses.sum(miss => miss.entry.end - miss.entry.start) <= text.size
-  if is_small and json.find_read_error<T>(with_entries(text, misses)) is none { return }
+  if is_small and json.find_read_error<Current<T>>(with_entries(text, misses)) is none { return }
   refuse_misspelled<T>(text, misses[..misses.size / 2])
   refuse_misspelled<T>(text, misses[misses.size / 2..])
 }
@@ -111,9 +112,9 @@ fn with_entries(text: Str, misses: [Miss]) -> Text {
 // one, and sees whether it's the name that's refused, or whether that makes no difference.
 fn is_misspelled<T: Json + Owned>(text: Str, miss: Miss) -> Bool {
   start = "{text[..miss.entry.label]}{json.quote(miss.name)}:"
-  renamed = json.decode<T>(start + text[miss.entry.start..]) catch error {
+  renamed = json.decode<Current<T>>(start + text[miss.entry.start..]) catch error {
     return error.cause is :duplicate_name or error.offset == start.size
   }
 
-  json.encode_deep(renamed) == json.encode_deep(json.decode<T>(text))
+  json.encode_deep(renamed) == json.encode_deep(json.decode<Current<T>>(text))
 }

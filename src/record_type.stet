@@ -4,6 +4,7 @@ import json { Json }
 
 pub data RecordType {
   layout: Layout,
+  has_versions: Bool,  // It has a record that's past its first version.
   omits_defaults: Bool,
   has_optional_defaults: Bool,
   has_unordered: Bool,    // It has a Set, or a Map that's written as pairs.
@@ -26,6 +27,7 @@ fn RecordType.of(layout: Layout) -> RecordType {
   has_trees = parts.any(part => part is :by_hand("json.Tree" | "json.Number"))
   RecordType {
     layout,
+    has_versions: layout.types.any(type => type.laid is :record(record) and record.version > 1),
     omits_defaults: has_field(layout, field => field.omits_default),
     has_optional_defaults: has_field(layout, is_optional_with_default),
     has_unordered,

@@ -9,11 +9,10 @@ import ./record_type { type_of }
 import ./shape { Shape }
 import ./spans { Span }
 import ./value { max_levels }
+import ./versions { encoded }
 
-// A record's JSON, with all its defaults.
-pub fn tree_of<T: Json>(record: T) -> Tree {
-  with_defaults(parsed(json.encode_deep(record)), type_of<T>)
-}
+// A record's JSON, with all its defaults and no versions.
+pub fn tree_of<T: Json>(record: T) -> Tree { with_defaults(parsed(encoded(record)), type_of<T>) }
 
 // A raw value may repeat a name.
 fn parsed(text: Str) -> Tree {
@@ -25,7 +24,7 @@ pub fn text_of<T: Json>(tree: Tree, stored: T, was: Tree, shape: Shape) -> Text 
   if not type_of<T>.keeps_text { return tree.json() }
 
   layout = type_of<T>.layout
-  var text = json.encode_deep(stored)
+  var text = encoded(stored)
 
   // What's copied has to have its defaults, since a variant's new case may have others.
   if type_of<T>.omits_defaults { text = respelled(was, text, parsed(text), shape, layout) }

@@ -57,6 +57,23 @@ pub fn Value.of(tree: Tree) -> Value {
   }
 }
 
+// Whether an object at any depth has a member that passes the test.
+pub fn has_member(tree: Tree, test: fn(Str, Tree) -> Bool) -> Bool {
+  max_depth max_levels
+
+  match tree {
+    :list(items) => for item in items {
+      if has_member(item, test) { return true }
+    }
+    :object(fields) => for at, name in fields.names {
+      if test(name, fields.values[at]) or has_member(fields.values[at], test) { return true }
+    }
+    :null | :bool(_) | :number(_) | :text(_) => {}
+  }
+
+  false
+}
+
 pub fn normalized(number: json.Number) -> json.Number {
   spelling = json.normalize(number.source) catch _ { panic("a Number is valid JSON") }
   json.Number.of(spelling) else panic("a normalized number is still a number")

@@ -123,6 +123,13 @@ fn twin(take held: Places<Bare>) -> Twin {
   Twin { held }
 }
 
+// Cuts the text before the first field of each record. A Map's key may be "id" too.
+fn pieces_of(text: Str) -> List<Text> {
+  var marked: Text = text
+  for id in 0..=2 { marked = marked.replace("\"id\":{id}", "\n\"id\":{id}") }
+  marked.lines().map(line => copy line)
+}
+
 test "versions make no difference to any answer, wherever their records are held" (
   was: Places<Bare>,
   now: Places<Bare>,
@@ -133,7 +140,7 @@ test "versions make no difference to any answer, wherever their records are held
     rules: List<Rule> = [:keyed("held.keyed", "id"), rule]
     expected = outcome<Twin>(rules, stored, sent)
     expect outcome<Saved>(rules, stored, sent) == expected
-    expect outcome<Saved>(rules, stored, sent.replace(`"id"`, `"stet_version":3,"id"`)) == expected
+    expect outcome<Saved>(rules, stored, pieces_of(sent).join(`"stet_version":3,`)) == expected
   }
 
   conditions = [equals("", stored), equals("", versioned), equals("held.list", versioned.held.list)]
@@ -143,14 +150,21 @@ test "versions make no difference to any answer, wherever their records are held
   }
 }
 
-test "a version that isn't the current one is refused in any record" (was: Places<Bare>) {
-  stored = twin(was)
-  pieces = json.encode(stored).split_text(`"id"`).list()
-  for at in 1..pieces.size {
-    (start, end) = (pieces[..at].join(`"id"`), pieces[at..].join(`"id"`))
-    for version in ["1", "2", "4", "null", `"3"`, `{"a":null}`] {
-      update = "{start}\"stet_version\":{version},\"id\"{end}"
-      expect outcome<Saved>([], stored, update).contains("stet_version")
-    }
-  }
+test "a version that isn't the current one is refused in any record" (
+  was: Places<Bare>,
+  place: Size,
+) {
+  (stored, version) = (twin(was), each("1", "2", "4", "null", `"3"`, `{"a":null}`))
+  pieces = pieces_of(json.encode(stored))
+  at = 1 + place % (pieces.size - 1)
+  update = "{pieces[..at].join("")}\"stet_version\":{version},{pieces[at..].join("")}"
+  expect outcome<Saved>([], stored, update).ends_with(`": isn't a version that can be read here`)
+}
+
+data Notes is Json { by_name: Map<Text, Int>, rest: json.Tree }
+
+test "a Map's key or a raw value's member can have the same name as a version" {
+  stored = Notes { by_name: Map(), rest: :null }
+  update = `{"by_name":{"stet_version":1},"rest":{"stet_version":5}}`
+  expect json.encode(Rules.new([]).apply_to(stored, tree(update))) == update
 }
