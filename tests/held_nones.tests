@@ -1,7 +1,8 @@
 // In `apply_to`, a Map's entry or a variant's case that holds none is part of its parent's value.
-import json { Json }
-import permitted { Forbidden, Rule, Rules, equals, is_unset }
+import json { Json, Tree }
+import permitted { Forbidden, Rule, Rules, differs, equals, is_set, is_unset }
 import ./helpers { tree, verdict }
+import ./nones { Bit, Nones, Who, fields, setting }
 
 data Order is Json { status: Text, approvals: Map<Text, Text?> = Map() }
 
@@ -52,4 +53,64 @@ test "a condition tells two cases apart, though both hold none" {
   rule: Rule = :frozen_when("n", equals("e", Event.closed(none)))
   expect verdict([rule], Latest { e: :opened(none) }, `{"n":1}`) == "accepted"
   expect verdict([rule], Latest { e: :closed(none) }, `{"n":1}`) == "n is frozen"
+}
+
+// A rule may only refuse an update that would change the value, and has to refuse each that would.
+fn expect_locked<T: Json + Owned + Equal>(stored: T, field: Str, update: Tree) {
+  changed = Rules.new([]).apply_to(stored, update) catch json.Error(_) { return }
+  rules: List<Rule> = [:fixed(""), :write_once(field), :frozen_when(field, is_set("mark"))]
+  for rule in rules {
+    if changed == stored {
+      expect Rules.new([rule]).apply_to(stored, update) == stored
+    } else {
+      expect Rules.new([rule]).apply_to(stored, update) fails Forbidden { .. }
+    }
+  }
+}
+
+test "a locked value stays equal to what it was, however it holds none" (was: Nones, now: Nones) {
+  for field in fields {
+    for sent in [Tree.null, was.written(field), now.written(field)] {
+      expect_locked(was.only(field), field, setting(field, sent))
+    }
+  }
+}
+
+test "a condition agrees with ==, however a value holds none" (was: Nones, other: Nones) {
+  now = each(was, other)
+  for field in fields {
+    (stored, value) = (was.only(field), now.written(field))
+    is_equal = stored == now.only(field)
+    for (condition, is_met) in [
+      (equals(field, value), is_equal),
+      (differs(field, value), not is_equal),
+    ] {
+      expect verdict([:frozen_when("mark", condition)], stored, `{"mark":1}`)
+        == if is_met { "mark is frozen" } else { "accepted" }
+    }
+  }
+}
+
+test "an append-only Map loses no entry, and only fills in those that hold none" (
+  was: Map<Who, Bit?>,
+  sent: Map<Who, Bit?>?,
+) {
+  (stored, update) = (Nones { entries: was }, "\{\"entries\":{written(sent)}}")
+  now = Rules.new([]).apply_to(stored, tree(update)).entries
+  has_grown = was.all((who, held) => now.get(who) is some(kept) and (held is none or kept == held))
+  expect (verdict([:append_only("entries")], stored, update) == "accepted") == has_grown
+}
+
+fn written(entries: Map<Who, Bit?>?) -> Text {
+  if entries is some(map) { json.encode(map) } else { "null" }
+}
+
+data Raw is Json { mark: Int = 0, held: Tree = json.from_members([]) }
+
+test "a raw value's null member is part of it too" {
+  values = [`{}`, `{"a":null}`, `{"a":{"b":null}}`, `[{"a":null}]`, `[{"b":null}]`, `[{}]`]
+  (was, now) = (tree(each(values)), tree(each(values)))
+  expect_locked(Raw { held: was }, "held", setting("held", each<Tree>(now, :null)))
+  expect verdict([:frozen_when("mark", equals("held", now))], Raw { held: was }, `{"mark":1}`)
+    == if was == now { "mark is frozen" } else { "accepted" }
 }
