@@ -21,6 +21,7 @@
 11. A stale edit is never accepted.
 12. In a frozen record, nothing changes but its editable fields and the objects that hold only those.
 13. Where no field is editable, every answer is as it would be if there were no such rule.
+14. A fixed or frozen value never changes, even if all that it holds is none.
 
 ## Other rules that a user would notice
 - Numbers are the same if their exact values are, so 1 is 1.0, and an object's order doesn't matter.
@@ -77,6 +78,8 @@
   revoke a grant. It's accepted if the update leaves that Map empty.
 - Null doesn't remove a Map's entry whose value is itself none, since that's also how its current value
   is sent.
+- In `apply_to`, a null in a `T??` field or inside a raw value is part of its parent's value, as an entry
+  that holds none is. If one comes or goes, its violation has null as both `before` and `after`.
 - Clearing something inside a Map's entry is refused under another spelling of its key too. So is null
   for a name in a Map that's written as pairs, unless it's empty. Violations are reported first.
 - A refusal shows a Set, or a Map that's written as pairs, sorted by its members' JSON or keys, with the

@@ -61,6 +61,10 @@ leaves out. A default is a value like any other, so make a write-once field opti
 part of the value of a Set, or of a Map that's written as pairs, for any rule or condition. Under
 `:append_only`, either may gain members in any position. One that's sent may come back in any order.
 
+A Map's entry or a variant's case that holds none, as in `{"ann":null}`, is part of its parent's value
+there, so a frozen Map can't lose it. The entry itself is unset, and can be filled in under `:append_only`
+or `:write_once`. `apply` and `check` have no type to go by, and take a null member as a missing one.
+
 ### Records that JSON doesn't keep
 
 A stored record is a `LossyRecord` unless `json.encode` and then `json.decode` give an equal one. A

@@ -127,11 +127,13 @@ fn Rules.resolve_condition(edit self, condition: Condition, frozen: Path) -> Tri
   match condition {
     :one_of(text, values) => {
       path = @resolve_beside(text, frozen)
-      :one_of(path, values.map(value => @read_constant(value, text, path)))
+      (constants, written) = @read_constants(values, text, path)
+      :one_of(path, constants, written)
     }
     :none_of(text, values) => {
       path = @resolve_beside(text, frozen)
-      :none_of(path, values.map(value => @read_constant(value, text, path)))
+      (constants, written) = @read_constants(values, text, path)
+      :none_of(path, constants, written)
     }
     :all_of(parts) => :all_of(parts.map(part => @resolve_condition(part, frozen)))
     :any_of(parts) => :any_of(parts.map(part => @resolve_condition(part, frozen)))
@@ -148,9 +150,12 @@ fn Rules.resolve_beside(edit self, text: Str, frozen: Path) -> Path {
   path
 }
 
-// Reads a condition's value as the field itself is read, so that keyed lists can be compared.
-fn Rules.read_constant(self, raw: RawJson, text: Str, path: Path) -> Value {
-  @shape.read_at(path, json.parse(raw.text()).tree()) catch _ {
+// Reads a condition's values as the field itself is read, so that keyed lists can be compared.
+fn Rules.read_constants(self, raws: [RawJson], text: Str, path: Path) -> (List<Value>, List<Tree>) {
+  {
+    trees = raws.map(raw => json.parse(raw.text()).tree())
+    (trees.map(tree => @shape.read_at(path, tree)), trees)
+  } catch _ {
     fail BadRule { path: text, problem: :bad_value }
   }
 }

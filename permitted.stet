@@ -20,11 +20,11 @@ import ./src/protection { Kind, Protection, all_allow, find_breaches }
 import ./src/record_type { RecordType, type_of }
 import ./src/removals { guessed }
 import ./src/report
+import ./src/seen { as_seen }
 import ./src/shape { Reading, Shape }
 import ./src/source { text_of, tree_of }
 import ./src/trigger { Trigger }
-import ./src/unordered { in_order }
-import ./src/value { Key, Value, has_member, max_levels }
+import ./src/value { Key, Nulls, Value, has_member, max_levels }
 import ./src/versions { decoded, decoded_strictly, without_versions }
 
 // Each rule begins with the path of the field that it's about, such as "owner.email", or
@@ -192,8 +192,10 @@ pub fn Rules.check(self, stored: Tree, proposed: Tree) fails Forbidden | Misshap
     }
   }
 
-  before = @read(stored, :stored)
-  after = @read(proposed, :proposed)
+  @judge(@read(stored, :stored), @read(proposed, :proposed))
+}
+
+fn Rules.judge(self, before: Reading, after: Reading) {
   refuse_changed_misfits(after, :proposed, before)
   refuse_changed_misfits(before, :stored, after)
 
@@ -203,9 +205,9 @@ pub fn Rules.check(self, stored: Tree, proposed: Tree) fails Forbidden | Misshap
   }
 }
 
-fn Rules.read(self, record: Tree, side: Side) -> Reading {
+fn Rules.read(self, record: Tree, side: Side, nulls: Nulls = :missing) -> Reading {
   // The claims on `check` are about records that this can read, so it mustn't refuse or alter any.
-  claim if record is :object(_) and @shape.read(record) returns reading {
+  claim if record is :object(_) and @shape.read(record, nulls) returns reading {
     succeeds and identical(result, reading)
   }
 
@@ -213,7 +215,7 @@ fn Rules.read(self, record: Tree, side: Side) -> Reading {
     fail Misshapen { record: side, path: "", problem: :not_an_object }
   }
 
-  @shape.read(record)
+  @shape.read(record, nulls)
 }
 
 // A misshapen part that's left as it was breaks no rule, so old data doesn't block other updates.

@@ -18,7 +18,7 @@ pub LossyRecord is Shown {
 // the result isn't a T, as when the update has a field that T doesn't.
 pub fn Rules.apply_to<T: Json + Owned + Equal>(self, stored: T, update: Tree) -> T
     fails Forbidden | Conflict | Misshapen | TooDeep | LossyRecord | json.Error {
-  // This names `check` itself, so that no slip in `check_as` or `in_order` can turn the rules off.
+  // This names `check` itself, so that no slip in `check_as` or `as_seen` can turn the rules off.
   claim if succeeds
       and is_ordinary(type_of<T>)
       and tree_of(stored) returns was
@@ -27,8 +27,8 @@ pub fn Rules.apply_to<T: Json + Owned + Equal>(self, stored: T, update: Tree) ->
   }
 
   claim if succeeds
-      and in_order(tree_of(stored), :null, @shape, type_of<T>) returns was
-      and in_order(tree_of(result), was, @shape, type_of<T>) returns now {
+      and as_seen(tree_of(stored), :null, @shape, type_of<T>) returns was
+      and as_seen(tree_of(result), was, @shape, type_of<T>) returns now {
     @check_as(type_of<T>, was, now) succeeds
   }
 
@@ -38,7 +38,7 @@ pub fn Rules.apply_to<T: Json + Owned + Equal>(self, stored: T, update: Tree) ->
   // If what the update asks for is a T, it accepts and refuses just what `check` does, given that
   // T.
   claim if tree_of(stored) returns tree
-      and in_order(tree, :null, @shape, type_of<T>) returns was
+      and as_seen(tree, :null, @shape, type_of<T>) returns was
       and @without_edits(tree, update) returns expansion
       and @in_current_version(type_of<T>, tree, expansion) returns patch
       and merged(tree, patch, @shape) returns merge
@@ -46,9 +46,9 @@ pub fn Rules.apply_to<T: Json + Owned + Equal>(self, stored: T, update: Tree) ->
       and text_of(sent, stored, tree, @shape) returns spelled
       and @converted(spelled, sent, stored, tree) returns record
       and tree_of(record) returns made
-      and in_order(made, was, @shape, type_of<T>) returns now {
+      and as_seen(made, was, @shape, type_of<T>) returns now {
     spec is_sound = @shape.read(sent) returns unconverted
-      and @shape.read(now) returns converted
+      and @shape.read(now, type_of<T>.nulls) returns converted
       and not has_changed_key(@items, unconverted.value, converted.value)
       and respelled_in(tree, update, now, @shape, "") is none
       and misses<T>(spelled, sent, tree, patch, @shape) returns []
@@ -81,7 +81,7 @@ pub fn Rules.apply_to<T: Json + Owned + Equal>(self, stored: T, update: Tree) ->
   written = tree_of(stored)
   whole = @in_current_version(type, written, @without_edits_as(type, written, update))
   asked = with_nulls(merged(written, whole, @shape), whole, type)
-  before = in_order(written, :null, @shape, type)
+  before = as_seen(written, :null, @shape, type)
   text = text_of(asked, stored, written, @shape)
   proposed = @converted(text, asked, stored, written) catch json.Error(error) {
     @refuse_removals(type, before, asked)
@@ -89,8 +89,8 @@ pub fn Rules.apply_to<T: Json + Owned + Equal>(self, stored: T, update: Tree) ->
   }
 
   // Reading a T may fill in defaults or convert values, so it's the T that has to be checked.
-  after = in_order(tree_of(proposed), before, @shape, type)
-  @refuse_unmerged_items(before, asked, after)
+  after = as_seen(tree_of(proposed), before, @shape, type)
+  @refuse_unmerged_items(type.nulls, before, asked, after)
   if respelled_in(written, update, after, @shape, "") is some(path) {
     fail Misshapen { record: :proposed, path, problem: :respelled_new_key }
   }
@@ -114,7 +114,7 @@ fn Rules.without_edits_as(self, type: RecordType, stored: Tree, update: Tree) ->
 
   @without_edits(stored, update) catch Misshapen(error) {
     if type.has_unordered {
-      _ = @without_edits(in_order(stored, :null, @shape, type), update)
+      _ = @without_edits(as_seen(stored, :null, @shape, type), update)
     }
 
     fail error
@@ -128,12 +128,16 @@ fn Rules.in_current_version(self, type: RecordType, stored: Tree, take update: T
 
 // Whether the rules see the type's JSON just as it's written.
 spec fn is_ordinary(type: RecordType) -> Bool {
-  not type.has_unordered and not type.omits_defaults and not type.has_versions
+  not type.has_unordered
+    and not type.omits_defaults
+    and not type.has_versions
+    and type.nulls is :missing
 }
 
-// Like `check`, with each condition's values taken as values of the type that's at its path.
+// Like `check`, with the type's nulls, and with each condition's values taken as values of the type
+// that's at its path.
 fn Rules.check_as(self, type: RecordType, stored: Tree, proposed: Tree) {
-  claim if succeeds { @shape.read(stored) succeeds }
+  claim if succeeds { @shape.read(stored, type.nulls) succeeds }
 
   // The claims on `apply_to` call this too, so they wouldn't notice if it refused too much.
   claim if is_ordinary(type) and fails { @check(stored, proposed) fails _ }
@@ -141,18 +145,21 @@ fn Rules.check_as(self, type: RecordType, stored: Tree, proposed: Tree) {
     @check(stored, proposed) fails Forbidden(same) and identical(same, refusal)
   }
 
-  if not (type.has_unordered or type.omits_defaults or type.has_versions) {
+  if not (type.has_unordered or type.omits_defaults or type.has_versions or type.nulls is :held) {
     return @check(stored, proposed)
   }
 
   var protections = copy @protections
   for edit protection in protections {
     if protection.kind is :frozen_when(trigger) {
-      protection.kind = :frozen_when(typed_trigger(trigger, stored, @shape, type.layout))
+      protection.kind = :frozen_when(typed_trigger(trigger, stored, @shape, type))
     }
   }
 
-  Rules { ..self, protections }.check(stored, proposed)
+  Rules { ..self, protections }.judge(
+    @read(stored, :stored, type.nulls),
+    @read(proposed, :proposed, type.nulls),
+  )
 }
 
 // When what's asked for doesn't fit the type, a forbidden removal is the more useful thing to
@@ -160,7 +167,9 @@ fn Rules.check_as(self, type: RecordType, stored: Tree, proposed: Tree) {
 fn Rules.refuse_removals(self, type: RecordType, stored: Tree, asked: Tree) {
   // A value that was sent can't be judged, since it may be the current one, written in another way.
   as_sent = @violations(type, stored, with_defaults(asked, type))
-  if as_sent.is_empty() or as_sent.any(violation => violation.after is not :null) { return }
+  are_removals =
+    as_sent.all(violation => violation.before is not :null and violation.after is :null)
+  if as_sent.is_empty() or not are_removals { return }
 
   violations = @violations(type, stored, guessed(:gone, asked, stored, @shape, type.layout))
   if_kept = @violations(type, stored, guessed(:kept, asked, stored, @shape, type.layout))
@@ -168,7 +177,7 @@ fn Rules.refuse_removals(self, type: RecordType, stored: Tree, asked: Tree) {
 }
 
 fn Rules.violations(self, type: RecordType, stored: Tree, take proposed: Tree) -> List<Violation> {
-  @check_as(type, stored, in_order(proposed, stored, @shape, type)) catch Forbidden(refusal) {
+  @check_as(type, stored, as_seen(proposed, stored, @shape, type)) catch Forbidden(refusal) {
     return refusal.violations
   }
 
@@ -177,16 +186,16 @@ fn Rules.violations(self, type: RecordType, stored: Tree, take proposed: Tree) -
 
 // Reading a T can give an item the key of a stored one that it wasn't merged with, which would then
 // lose every field that the update leaves out. `converted` is the JSON of that T.
-fn Rules.refuse_unmerged_items(self, stored: Tree, asked: Tree, converted: Tree) {
-  claim if @shape.read(stored) succeeds
+fn Rules.refuse_unmerged_items(self, nulls: Nulls, stored: Tree, asked: Tree, converted: Tree) {
+  claim if @shape.read(stored, nulls) succeeds
       and @shape.read(asked) returns unconverted
-      and @shape.read(converted) returns reading {
+      and @shape.read(converted, nulls) returns reading {
     succeeds or has_changed_key(@items, unconverted.value, reading.value)
   }
 
   if @items.is_empty() { return }
 
-  (was, sent, now) = (@shape.read(stored), @shape.read(asked), @shape.read(converted))
+  (was, sent, now) = (@shape.read(stored, nulls), @shape.read(asked), @shape.read(converted, nulls))
   for path in @items {
     names = path.lists.last() else panic("an item is in a list")
     list = Path { lists: path.lists[..path.lists.size - 1], fields: names }
@@ -199,7 +208,7 @@ fn Rules.refuse_unmerged_items(self, stored: Tree, asked: Tree, converted: Tree)
       if is_merged or item.is_same_as(path.value_in(now.value, keys)) { continue }
 
       // The cause may be another item, since nothing is merged in a list that can't be paired.
-      refuse_changed_misfits(sent, :proposed, was)
+      refuse_changed_misfits(sent, :proposed, @shape.read(stored))
       fail Misshapen { record: :proposed, path: path.address(keys), problem: :respelled_key }
     }
   }

@@ -138,6 +138,9 @@ fn add_differences_among(
       continue
     }
 
+    // A member that holds none may be filled in too, but has to stay.
+    if may_append and child is :member and before is :unset and now.has(name) { continue }
+
     address = child.address(path, name)
     if now.get(name) is some(after) {
       inner = child.editable_in(editable, name)
@@ -239,6 +242,7 @@ spec fn differs_under(
   if (may_append or after is none) and child.is_unset(editable, name, before) { return false }
   address = child.address(path, name)
   now = after else return target == address
+  if child.may_fill(before, may_append) { return false }
   differs_at(target, address, before, now, child.editable_in(editable, name), false)
 }
 
@@ -251,7 +255,12 @@ spec fn is_kept(
   may_append: Bool,
 ) -> Bool {
   ((may_append or after is none) and child.is_unset(editable, name, before))
+    or (after is not none and child.may_fill(before, may_append))
     or (after is some(now) and is_unchanged(before, now, child.editable_in(editable, name)))
+}
+
+spec fn Child.may_fill(self, value: Value, may_append: Bool) -> Bool {
+  may_append and self is :member and value is :unset
 }
 
 spec fn Child.is_unset(self, parent: Editable, name: Text, value: Value) -> Bool {

@@ -6,6 +6,7 @@ import ./contents { Contents }
 import ./defaults { filled }
 import ./pairing { items_of, member, positions_by_key }
 import ./path { Path }
+import ./record_type { RecordType }
 import ./seen { stripped }
 import ./shape { Shape }
 import ./trigger { Trigger }
@@ -13,19 +14,19 @@ import ./unordered { ordered }
 import ./value { Key, Value, max_levels }
 
 // The result is only for this stored record, whose variants' cases say what type is at each path.
-pub fn typed_trigger(trigger: Trigger, stored: Tree, shape: Shape, layout: Layout) -> Trigger {
+pub fn typed_trigger(trigger: Trigger, stored: Tree, shape: Shape, type: RecordType) -> Trigger {
   max_depth max_levels
 
   match trigger {
-    :all_of(parts) => :all_of(parts.map(part => typed_trigger(part, stored, shape, layout)))
-    :any_of(parts) => :any_of(parts.map(part => typed_trigger(part, stored, shape, layout)))
-    :one_of(path, values) | :none_of(path, values) if values.any(has_parts) => {
-      :any_of(uses_of(path, stored, shape, layout).map(use => {
-        typed = values.map(value => typed_value(value, path, shape, use.written, layout))
-        test: Trigger = if trigger is :one_of(_, _) {
-          :one_of(path, typed)
+    :all_of(parts) => :all_of(parts.map(part => typed_trigger(part, stored, shape, type)))
+    :any_of(parts) => :any_of(parts.map(part => typed_trigger(part, stored, shape, type)))
+    :one_of(path, values, trees) | :none_of(path, values, trees) if values.any(has_parts) => {
+      :any_of(uses_of(path, stored, shape, type.layout).map(use => {
+        typed = trees.map(tree => typed_value(tree, path, shape, use.written, type))
+        test: Trigger = if trigger is :one_of(_, _, _) {
+          :one_of(path, typed, trees)
         } else {
-          :none_of(path, typed)
+          :none_of(path, typed, trees)
         }
 
         Trigger.all_of([:in_items(path.lists.size, use.items), test])
@@ -37,9 +38,9 @@ pub fn typed_trigger(trigger: Trigger, stored: Tree, shape: Shape, layout: Layou
 
 fn has_parts(value: Value) -> Bool { value is :list(_) | :object(_) | :keyed(_) }
 
-fn typed_value(value: Value, path: Path, shape: Shape, written: Written, layout: Layout) -> Value {
-  whole = filled(stripped(value.tree(), written, layout), written, layout)
-  shape.read_at(path, ordered(whole, :null, shape.at(path.names()), written, layout))
+fn typed_value(tree: Tree, path: Path, shape: Shape, written: Written, type: RecordType) -> Value {
+  whole = stripped(filled(tree, written, type.layout), written, type.layout)
+  shape.read_at(path, ordered(whole, :null, shape.at(path.names()), written, type), type.nulls)
 }
 
 // A type, and the keys of the items that have it at some path.

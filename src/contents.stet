@@ -1,6 +1,7 @@
 // Says what a caller's type declares at each place in its JSON.
 import format { Layout, Member, Variant, Written, version_member }
 import json { Tree }
+import ./record_type { is_exact }
 
 // What's declared of one object or list. Nothing is known of what's written as `:anything`.
 pub type Contents {
@@ -10,6 +11,7 @@ pub type Contents {
   cases: Map<Text, Written> = Map(),
   other_members: Written = :anything,
   has_parsed_keys: Bool = false,
+  pub readonly is_raw: Bool = false,
   lacks_case: Bool = false,  // It's a tagged variant, and its tag isn't one of the cases.
   // A tuple's items.
   positions: List<Written> = [],
@@ -44,11 +46,23 @@ pub fn Contents.may_have_default(self, name: Str) -> Bool {
   @lacks_case and not @cases.has(name)
 }
 
+// Whether null under this name is another value than having no such member, as it is for a Map's
+// entry or a variant's case that can hold none.
+pub fn Contents.holds_null(self, name: Str, layout: Layout) -> Bool {
+  if @fields.first_where(field => field.name == name) is some(field) {
+    return field.presence is :omits_none_keeps_null
+  }
+
+  @is_raw or takes_null(@member(name), layout)
+}
+
 pub fn Contents.keeps_unknown(self) -> Bool { @other_members is :unknown }
 
 pub fn Contents.item(self, at: Int) -> Written { @positions.get(at) else @other_items }
 
 fn Contents.add(edit self, tree: Tree, written: Written, layout: Layout) {
+  if is_raw(written, layout) { @is_raw = true }
+
   match unwrapped(written, layout) {
     :list(item, _) | :array(item, _, _) => {
       @other_items = item
@@ -111,6 +125,23 @@ pub fn is_raw(written: Written, layout: Layout) -> Bool {
   match unwrapped(written, layout) {
     :by_hand(_) | :unknown => true
     :named(at) => layout.types[at].laid is :by_hand
+    else => false
+  }
+}
+
+// Whether one of the type's values may be written as null.
+pub fn takes_null(written: Written, layout: Layout) -> Bool {
+  match written {
+    :optional(_) | :unknown | :by_hand("json.Tree") => true
+    :by_hand(name) => not is_exact(name)
+
+    // allow(may-not-terminate): json refuses a type that's written as itself.
+    :boxed(inner) | :frozen(inner) => takes_null(inner, layout)
+    :named(at) => match layout.types[at].laid {
+      :wrapper(inner, _, _) | :stand_in(inner, _) => takes_null(inner, layout)
+      :by_hand => not is_exact(layout.types[at].full_name)
+      else => false
+    }
     else => false
   }
 }

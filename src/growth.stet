@@ -4,7 +4,7 @@ import ./value { Value, starts_with }
 
 // Whether `after` has all that `before` does, unchanged and in its place, with anything new at the
 // end. An unset field counts as empty, so an empty one can be cleared. What's `editable` doesn't
-// count.
+// count, and a member that's there but unset may be filled in.
 pub fn has_only_grown(before: Value, after: Value, editable: Editable) -> Bool {
   claim result == is_growth(before, after, editable)
 
@@ -35,7 +35,7 @@ pub fn has_only_grown(before: Value, after: Value, editable: Editable) -> Bool {
       is_all_editable(member, editable.member(name))
         or (after is :object(now)
           and now.get(name) is some(kept)
-          and is_unchanged(member, kept, editable.member(name)))
+          and (member is :unset or is_unchanged(member, kept, editable.member(name))))
     }
   }
 
@@ -51,7 +51,9 @@ pub fn has_only_grown(before: Value, after: Value, editable: Editable) -> Bool {
       and editable.keeps_items(was.items, now.items)
     (:object(was), :object(now)) => was.all((name, member) => {
       inner = editable.member(name)
-      inner.covers(member) or (now.get(name) is some(kept) and inner.sees_no_change(member, kept))
+      inner.covers(member)
+        or (now.get(name) is some(kept)
+          and (member is :unset or inner.sees_no_change(member, kept)))
     })
     else => false
   }
@@ -86,7 +88,8 @@ pub spec fn is_growth(before: Value, after: Value, editable: Editable) -> Bool {
       }
     :object(was) => after is :object(now) and every name, member in was {
       is_all_editable(member, editable.member(name))
-        or (now.get(name) is some(kept) and is_unchanged(member, kept, editable.member(name)))
+        or (now.get(name) is some(kept)
+          and (member is :unset or is_unchanged(member, kept, editable.member(name))))
     }
   }
 }

@@ -58,8 +58,8 @@ pub proof fn json_stays_below(
   spec after = rule.path.value_at(now, keys)
 
   require keys.size == rule.path.lists.size
-  require shape.reads(stored, was) and can_follow(stored, shape, steps)
-  require shape.reads(proposed, now) and can_follow(proposed, shape, steps)
+  require shape.reads(stored, was, :missing) and can_follow(stored, shape, steps)
+  require shape.reads(proposed, now, :missing) and can_follow(proposed, shape, steps)
   require is_unchanged(before, after, rule.editable)
   require editable_below(rule.editable, inside).is_nothing()
 

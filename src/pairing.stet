@@ -2,7 +2,7 @@
 import json { Tree }
 import ./contents { ListKind }
 import ./shape { Shape, index_by_key }
-import ./value { Key, Value }
+import ./value { Key, Nulls, Value }
 
 const unset: Tree = :null
 
@@ -47,7 +47,7 @@ pub fn stored_positions(
 ) -> List<Size?> {
   var found = List<Size?>.filled(items.size, none)
   if shape.key is not none or kind is not :positions {
-    (were, ids) = (identities(stored, shape, kind), identities(items, shape, kind))
+    (were, ids) = (identities(stored, shape, kind, :held), identities(items, shape, kind, :held))
     var moved = Map<Text, List<Size>>()
     for at, id in reverse were {
       if ids.get(at) == id { found[at] = at } else { moved.get_or_insert(id, []).push(at) }
@@ -68,11 +68,15 @@ pub fn stored_positions(
 
 // Returns what tells each item from the others, which is its key if it has one, and otherwise its
 // value.
-pub fn identities(items: [Tree], shape: Shape, kind: ListKind) -> List<Text> {
+pub fn identities(items: [Tree], shape: Shape, kind: ListKind, nulls: Nulls) -> List<Text> {
   positions = positions_by_key(items, shape)
   if not positions.is_empty() { return positions.keys() }
-  items.map(item => spelling(if kind is :pairs and item is :list([key, _]) { key } else { item }))
+  items.map(
+    item => spelling(if kind is :pairs and item is :list([key, _]) { key } else { item }, nulls)
+  )
 }
 
 // Two trees have the same spelling if the rules take them for the same value.
-fn spelling(tree: Tree) -> Text { json.normalize(Value.of(tree).tree().json()) }
+fn spelling(tree: Tree, nulls: Nulls) -> Text {
+  json.normalize(Value.of(tree, nulls).tree().json())
+}

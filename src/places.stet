@@ -34,8 +34,8 @@ pub proof fn changes_as_json_does(
   spec steps = steps_to(path, keys)
 
   require keys.size == path.lists.size
-  require shape.reads(stored, was) and can_follow(stored, shape, steps)
-  require shape.reads(proposed, now) and can_follow(proposed, shape, steps)
+  require shape.reads(stored, was, :missing) and can_follow(stored, shape, steps)
+  require shape.reads(proposed, now, :missing) and can_follow(proposed, shape, steps)
 
   claim path.value_at(was, keys).means(path.value_at(now, keys))
     == is_alike(part_at(stored, shape, steps), part_at(proposed, shape, steps))
@@ -124,10 +124,10 @@ pub proof fn follows_both(start: Value, first: [Step], second: [Step]) {
 proof fn stays_unset(steps: [Step]) { claim value_at(:unset, steps) is :unset }
 
 pub proof fn reads_in_place(shape: Shape, tree: Tree, value: Value, steps: [Step]) {
-  require shape.reads(tree, value) and can_follow(tree, shape, steps)
+  require shape.reads(tree, value, :missing) and can_follow(tree, shape, steps)
   decreases steps.size
 
-  claim shape_at(shape, steps).reads(part_at(tree, shape, steps), value_at(value, steps))
+  claim shape_at(shape, steps).reads(part_at(tree, shape, steps), value_at(value, steps), :missing)
 
   if steps.first() is some(step) {
     reads_child(shape, tree, value, step)
@@ -141,22 +141,23 @@ pub proof fn reads_in_place(shape: Shape, tree: Tree, value: Value, steps: [Step
 }
 
 proof fn reads_child(shape: Shape, tree: Tree, value: Value, step: Step) {
-  require shape.reads(tree, value) and can_take(tree, shape, step)
+  require shape.reads(tree, value, :missing) and can_take(tree, shape, step)
 
-  claim shape_after(shape, step).reads(child(tree, shape, step), value_after(value, step))
+  claim shape_after(shape, step).reads(child(tree, shape, step), value_after(value, step), :missing)
 
   if step is :item(key)
       and shape.key is some(key_field)
       and tree is :list(items)
       and value is :keyed(list) {
     if items.find_where(item => key_of(item, key_field) == key) is some(at) {
-      prove items[at] is :object(_) and shape.reads_fields(items[at], value_after(value, step))
+      prove items[at] is :object(_)
+        and shape.reads_fields(items[at], value_after(value, step), :missing)
     }
   }
 }
 
 pub proof fn read_the_same(shape: Shape, a: Tree, first: Value, b: Tree, second: Value) {
-  require shape.reads(a, first) and shape.reads(b, second)
+  require shape.reads(a, first, :missing) and shape.reads(b, second, :missing)
   decreases a.weight()
 
   claim first.means(second) == is_alike(a, b)
@@ -197,7 +198,7 @@ pub proof fn read_the_same(shape: Shape, a: Tree, first: Value, b: Tree, second:
       == (p.order == q.order
         and x.size == y.size
         and every at in 0..x.size { is_alike(x[at], y[at]) })
-  } else if first.is_read_from(a) and second.is_read_from(b) {
+  } else if first.is_read_from(a, :missing) and second.is_read_from(b, :missing) {
     same_if_alike(a, first, b, second)
   } else if shape.key is some(key_field) and a is :list(x) and b is :list(y) and is_alike(a, b) {
     have_same_keys(x, y, key_field)

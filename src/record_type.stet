@@ -1,12 +1,15 @@
 // What `apply_to` has to know of a caller's type, which is worked out when the program is built.
 import format { Declared, Layout, Member, Written }
 import json { Json }
+import ./contents { takes_null }
+import ./value { Nulls }
 
 pub data RecordType {
   layout: Layout,
   has_versions: Bool,  // It has a record that's past its first version.
   omits_defaults: Bool,
   has_optional_defaults: Bool,
+  nulls: Nulls,           // They're held if it has a place where null isn't the same as missing.
   has_unordered: Bool,    // It has a Set, or a Map that's written as pairs.
   has_parsed_keys: Bool,  // It has a Map that's written as an object, whose keys aren't plain text.
   // Some of its JSON is held as it's spelled, which a Tree or a new order would lose.
@@ -25,11 +28,18 @@ fn RecordType.of(layout: Layout) -> RecordType {
     or parts.any(part => part is :unknown | :by_hand("json.RawJson"))
 
   has_trees = parts.any(part => part is :by_hand("json.Tree" | "json.Number"))
+  holds_nulls = has_raw
+    or parts.any(part => part is :by_hand(_) and takes_null(part, layout))
+    or parts.any(part => part is :map(_, value, _, :object) and takes_null(value, layout))
+    or layout.types.any(type => has_case_for_null(type, layout))
+    or has_field(layout, field => field.presence is :omits_none_keeps_null)
+
   RecordType {
     layout,
     has_versions: layout.types.any(type => type.laid is :record(record) and record.version > 1),
     omits_defaults: has_field(layout, field => field.omits_default),
     has_optional_defaults: has_field(layout, is_optional_with_default),
+    nulls: if holds_nulls { :held } else { :missing },
     has_unordered,
     has_parsed_keys: parts.any(part => part is :map(key, _, _, :object) and key is not :text),
     keeps_text: has_raw or (has_trees and has_unordered),
@@ -62,6 +72,11 @@ fn has_inexact_conversion(type: Declared) -> Bool {
 
 fn is_inexact(part: Written) -> Bool {
   part is :unknown or (part is :by_hand(name) and not is_exact(name))
+}
+
+fn has_case_for_null(type: Declared, layout: Layout) -> Bool {
+  type.laid is :variant(variant)
+    and variant.cases.any(case => case.values is [only] and takes_null(only, layout))
 }
 
 fn with_parts(written: Written) -> List<Written> {

@@ -1,8 +1,18 @@
-// Leaves out of a typed value's JSON what's no part of that value.
+// Writes a typed record as the rules see it, so that its JSON differs just if its value does.
 import format { Layout, Written, version_member }
 import json { Tree }
 import ./contents { Contents }
+import ./record_type { RecordType }
+import ./shape { Shape }
+import ./unordered { in_order }
 
+// `stored` is how they see the stored record, or null if this is that record.
+pub fn as_seen(take record: Tree, stored: Tree, shape: Shape, type: RecordType) -> Tree {
+  if type.nulls is :held { record = stripped(record, type.layout.root, type.layout) }
+  in_order(record, stored, shape, type)
+}
+
+// Leaves out versions, and each null that's the same as a missing member.
 pub fn stripped(tree: Tree, written: Written, layout: Layout) -> Tree {
   if written is :anything { return tree }
 
@@ -16,6 +26,7 @@ pub fn stripped(tree: Tree, written: Written, layout: Layout) -> Tree {
       var members = List<(Str, Tree)>()
       for at, name in fields.names {
         if name == version_member and contents.version is not none { continue }
+        if fields.values[at] is :null and not contents.holds_null(name, layout) { continue }
         members.push((name, stripped(fields.values[at], contents.member(name), layout)))
       }
 

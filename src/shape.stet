@@ -1,7 +1,7 @@
 // Where the rules expect objects and keyed lists, and the reading of a record in that light.
 import json { Tree }
 import ./path { Path, field_address, item_address, shortened }
-import ./value { Key, KeyedList, Value, has_names_of, member_of, normalized }
+import ./value { Key, KeyedList, Nulls, Value, has_name, has_names_of, member_of, normalized }
 
 // With a `key`, this is a list whose items have these fields. Otherwise it's an object that has
 // them, or anything at all if there are none.
@@ -135,30 +135,36 @@ pub data Misfit { problem: ShapeProblem, value: Value }
 // `misfits` has the parts of the record that don't have their shape, by address.
 pub data Reading { value: Value, misfits: Map<Text, Misfit> }
 
-pub fn Shape.read(self, record: Tree) -> Reading {
+pub fn Shape.read(self, record: Tree, nulls: Nulls = :missing) -> Reading {
   claim if succeeds {
-    @reads(record, result.value) and result.misfits.is_empty() == @fits(record)
+    @reads(record, result.value, nulls) and result.misfits.is_empty() == @fits(record)
   }
 
   var misfits = Map<Text, Misfit>()
-  value = @read_part(record, "", edit misfits)
+  value = @read_part(record, nulls, "", edit misfits)
   Reading { value, misfits }
 }
 
 // Reads a value as it would be read if a record had it at `path`.
-pub fn Shape.read_at(self, path: Path, tree: Tree) -> Value {
+pub fn Shape.read_at(self, path: Path, tree: Tree, nulls: Nulls = :missing) -> Value {
   shape = @at(path.names())
   var ignored = Map<Text, Misfit>()
   is_item = path.fields.is_empty()
   if is_item {
-    shape.read_fields(tree, "", edit ignored)
+    shape.read_fields(tree, nulls, "", edit ignored)
   } else {
-    shape.read_part(tree, "", edit ignored)
+    shape.read_part(tree, nulls, "", edit ignored)
   }
 }
 
-fn Shape.read_part(self, tree: Tree, address: Str, edit misfits: Map<Text, Misfit>) -> Value {
-  claim if succeeds { @reads(tree, result) }
+fn Shape.read_part(
+  self,
+  tree: Tree,
+  nulls: Nulls,
+  address: Str,
+  edit misfits: Map<Text, Misfit>,
+) -> Value {
+  claim if succeeds { @reads(tree, result, nulls) }
   claim if succeeds {
     misfits.is_empty() == ((old misfits).is_empty() and @fits(tree))
   }
@@ -166,9 +172,9 @@ fn Shape.read_part(self, tree: Tree, address: Str, edit misfits: Map<Text, Misfi
   if tree is :null { return :unset }
 
   if @key is some(key_field) {
-    :list(items) = tree else return misfit(tree, address, :not_a_list, edit misfits)
+    :list(items) = tree else return misfit(tree, nulls, address, :not_a_list, edit misfits)
     positions = index_by_key(items, key_field) catch problem {
-      return misfit(tree, address, problem, edit misfits)
+      return misfit(tree, nulls, address, problem, edit misfits)
     }
 
     var by_key = Map<Key, Value>()
@@ -177,11 +183,11 @@ fn Shape.read_part(self, tree: Tree, address: Str, edit misfits: Map<Text, Misfi
 
       invariant done + _rest.size() == positions.size
       invariant by_key.keys() == positions.keys()[..done]
-      invariant every i in 0..done { @reads_fields(items[i], by_key.entry_list()[i].value) }
+      invariant every i in 0..done { @reads_fields(items[i], by_key.entry_list()[i].value, nulls) }
       invariant misfits.is_empty()
         == ((old misfits).is_empty() and every i in 0..done { @fits_fields(items[i]) })
 
-      by_key[key] = @read_fields(items[at], item_address(address, key), edit misfits)
+      by_key[key] = @read_fields(items[at], nulls, item_address(address, key), edit misfits)
     }
 
     return :keyed(KeyedList.of(by_key))
@@ -189,30 +195,43 @@ fn Shape.read_part(self, tree: Tree, address: Str, edit misfits: Map<Text, Misfi
 
   // A rule on "a.b" would say nothing about the items of a list at "a", and nobody would notice.
   if tree is :list(items) and not items.is_empty() and not @fields.is_empty() {
-    return misfit(tree, address, :not_an_object, edit misfits)
+    return misfit(tree, nulls, address, :not_an_object, edit misfits)
   }
 
-  @read_fields(tree, address, edit misfits)
+  @read_fields(tree, nulls, address, edit misfits)
 }
 
-fn Shape.read_fields(self, tree: Tree, address: Str, edit misfits: Map<Text, Misfit>) -> Value {
+fn Shape.read_fields(
+  self,
+  tree: Tree,
+  nulls: Nulls,
+  address: Str,
+  edit misfits: Map<Text, Misfit>,
+) -> Value {
   claim if succeeds {
-    if tree is :object(_) { @reads_fields(tree, result) } else { result.is_read_from(tree) }
+    if tree is :object(_) {
+      @reads_fields(tree, result, nulls)
+    } else {
+      result.is_read_from(tree, nulls)
+    }
   }
 
   claim if succeeds {
     misfits.is_empty() == ((old misfits).is_empty() and @fits_fields(tree))
   }
 
-  :object(fields) = tree else return Value.of(tree)
+  :object(fields) = tree else return Value.of(tree, nulls)
 
   var members = Map<Text, Value>()
   for at, name in fields.names {
     invariant every other: Text {
-      members.has(other) == (fields.names[..at].has(other) and member_of(tree, other) is not :null)
+      members.has(other) == (fields.names[..at].has(other) and has_name(tree, other, nulls))
     }
 
-    invariant every other, value in members { @reads_member(other, member_of(tree, other), value) }
+    invariant every other, value in members {
+      @reads_member(other, member_of(tree, other), value, nulls)
+    }
+
     invariant misfits.is_empty()
       == ((old misfits).is_empty() and every other, shape in @fields {
         not fields.names[..at].has(other) or shape.fits(member_of(tree, other))
@@ -220,11 +239,11 @@ fn Shape.read_fields(self, tree: Tree, address: Str, edit misfits: Map<Text, Mis
 
     member = fields.values[at]
     prove identical(member_of(tree, name), member)
-    if member is :null { continue }
+    if member is :null and nulls is :missing { continue }
     members[name] = if @fields.get(name) is some(shape) {
-      shape.read_part(member, field_address(address, name), edit misfits)
+      shape.read_part(member, nulls, field_address(address, name), edit misfits)
     } else {
-      Value.of(member)
+      Value.of(member, nulls)
     }
   }
 
@@ -233,11 +252,12 @@ fn Shape.read_fields(self, tree: Tree, address: Str, edit misfits: Map<Text, Mis
 
 fn misfit(
   tree: Tree,
+  nulls: Nulls,
   address: Str,
   problem: ShapeProblem,
   edit misfits: Map<Text, Misfit>,
 ) -> Value {
-  value = Value.of(tree)
+  value = Value.of(tree, nulls)
   misfits[address] = Misfit { problem, value }
   value
 }
@@ -271,28 +291,32 @@ pub spec fn is_index_of(positions: Map<Key, Size>, items: [Tree], key_field: Str
 }
 
 // Whether `value` has just what the JSON has, with each keyed list's items under their own keys.
-pub spec fn Shape.reads(self, tree: Tree, value: Value) -> Bool {
+pub spec fn Shape.reads(self, tree: Tree, value: Value, nulls: Nulls) -> Bool {
   if @key is some(key_field) and tree is :list(items) and can_pair(items, key_field) {
     value is :keyed(list)
       and list.items.size == items.size
       and every at, entry in list.items.entry_list() {
-        key_of(items[at], key_field) == entry.key and @reads_fields(items[at], entry.value)
+        key_of(items[at], key_field) == entry.key and @reads_fields(items[at], entry.value, nulls)
       }
   } else if @key is none and tree is :object(_) {
-    @reads_fields(tree, value)
+    @reads_fields(tree, value, nulls)
   } else {
-    value.is_read_from(tree)
+    value.is_read_from(tree, nulls)
   }
 }
 
-pub spec fn Shape.reads_fields(self, tree: Tree, value: Value) -> Bool {
+pub spec fn Shape.reads_fields(self, tree: Tree, value: Value, nulls: Nulls) -> Bool {
   value is :object(members)
-    and has_names_of(members, tree)
-    and every name, member in members { @reads_member(name, member_of(tree, name), member) }
+    and has_names_of(members, tree, nulls)
+    and every name, member in members { @reads_member(name, member_of(tree, name), member, nulls) }
 }
 
-pub spec fn Shape.reads_member(self, name: Text, tree: Tree, value: Value) -> Bool {
-  if @fields.get(name) is some(shape) { shape.reads(tree, value) } else { value.is_read_from(tree) }
+pub spec fn Shape.reads_member(self, name: Text, tree: Tree, value: Value, nulls: Nulls) -> Bool {
+  if @fields.get(name) is some(shape) {
+    shape.reads(tree, value, nulls)
+  } else {
+    value.is_read_from(tree, nulls)
+  }
 }
 
 // Whether no part of the JSON is misshapen.

@@ -1,10 +1,13 @@
 // A freezing condition, with its paths parsed.
+import json { Tree }
 import ./path { Path, item_at }
 import ./value { Key, Value }
 
+// A test's values are also kept as they were `written`, since only a record's type can say which of
+// their nulls count.
 pub type Trigger =
-  | one_of(Path, List<Value>)
-  | none_of(Path, List<Value>)
+  | one_of(Path, List<Value>, written: List<Tree>)
+  | none_of(Path, List<Value>, written: List<Tree>)
   | all_of(List<Trigger>)
   | any_of(List<Trigger>)
   // The frozen field is in one of these items, each of which is `depth` keyed lists down.
@@ -17,8 +20,8 @@ pub fn Trigger.holds(self, stored: Value, keys: [Key]) -> Bool {
   claim result == @is_true_of(stored, keys)
 
   match self {
-    :one_of(path, values) => is_among(values, path, stored, keys) == true
-    :none_of(path, values) => is_among(values, path, stored, keys) == false
+    :one_of(path, values, _) => is_among(values, path, stored, keys) == true
+    :none_of(path, values, _) => is_among(values, path, stored, keys) == false
     :all_of(triggers) => triggers.all(trigger => trigger.holds(stored, keys))
     :any_of(triggers) => triggers.any(trigger => trigger.holds(stored, keys))
     :in_items(depth, items) => items.has(copy keys.first_items(depth))
@@ -39,9 +42,9 @@ fn is_among(values: [Value], path: Path, stored: Value, keys: [Key]) -> Bool? {
 
 pub spec fn Trigger.is_true_of(self, record: Value, keys: [Key]) -> Bool {
   match self {
-    :one_of(path, values) => item_at(record, path.lists, keys) is not none
+    :one_of(path, values, _) => item_at(record, path.lists, keys) is not none
       and any value in values { value.means(path.value_at(record, keys)) }
-    :none_of(path, values) => item_at(record, path.lists, keys) is not none
+    :none_of(path, values, _) => item_at(record, path.lists, keys) is not none
       and every value in values { not value.means(path.value_at(record, keys)) }
     :all_of(triggers) => every trigger in triggers { trigger.is_true_of(record, keys) }
     :any_of(triggers) => any trigger in triggers { trigger.is_true_of(record, keys) }

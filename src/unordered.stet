@@ -1,41 +1,42 @@
 // The rules compare lists in order. So they're shown each Set, and each Map that's written as
 // pairs, in an order that depends only on what it holds.
-import format { Layout, Written }
+import format { Written }
 import json { Tree }
 import ./contents { Contents, ListKind }
 import ./pairing { identities, items_of, member, stored_items }
 import ./record_type { RecordType }
 import ./shape { Shape }
+import ./value { Nulls }
 
 // Sorts each of them, but puts what `stored` doesn't have last, so that any growth is at the end.
 pub fn in_order(take record: Tree, stored: Tree, shape: Shape, type: RecordType) -> Tree {
   claim if not type.has_unordered { succeeds and identical(result, old record) }
 
   if not type.has_unordered { return record }
-  ordered(record, stored, shape, type.layout.root, type.layout)
+  ordered(record, stored, shape, type.layout.root, type)
 }
 
-pub fn ordered(tree: Tree, stored: Tree, shape: Shape, written: Written, layout: Layout) -> Tree {
+pub fn ordered(tree: Tree, stored: Tree, shape: Shape, written: Written, type: RecordType) -> Tree {
   if written is :anything { return tree }
 
   match tree {
     :list(items) => {
-      contents = Contents.of(tree, written, layout)
+      contents = Contents.of(tree, written, type.layout)
       were = stored_items(stored, items, shape)
       inner = List.filled_by(
         items.size,
-        at => ordered(items[at], were[at], shape, contents.item(at), layout),
+        at => ordered(items[at], were[at], shape, contents.item(at), type),
       )
 
       if contents.list_kind is not :set | :pairs { return :list(inner) }
-      :list(sorted(inner, items_of(stored), shape, contents.list_kind))
+      :list(sorted(inner, items_of(stored), shape, contents.list_kind, type.nulls))
     }
     :object(fields) => {
-      contents = Contents.of(tree, written, layout)
+      contents = Contents.of(tree, written, type.layout)
       var members = List<(Str, Tree)>()
       for at, name in fields.names {
         (part, was) = (fields.values[at], member(stored, name))
-        members.push((name, ordered(part, was, shape.field(name), contents.member(name), layout)))
+        members.push((name, ordered(part, was, shape.field(name), contents.member(name), type)))
       }
 
       json.from_members(members)
@@ -44,9 +45,15 @@ pub fn ordered(tree: Tree, stored: Tree, shape: Shape, written: Written, layout:
   }
 }
 
-fn sorted(take items: List<Tree>, stored: [Tree], shape: Shape, kind: ListKind) -> List<Tree> {
-  kept = Set.of(identities(stored, shape, kind))
-  ids = identities(items, shape, kind)
+fn sorted(
+  take items: List<Tree>,
+  stored: [Tree],
+  shape: Shape,
+  kind: ListKind,
+  nulls: Nulls,
+) -> List<Tree> {
+  kept = Set.of(identities(stored, shape, kind, nulls))
+  ids = identities(items, shape, kind, nulls)
   var ranks = List.filled_by(ids.size, at => (not kept.has(ids[at]), ids[at][..], at))
   ranks.sort()
   ranks.map(((_, _, at)) => replace(edit items[at], :null))

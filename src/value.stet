@@ -5,8 +5,11 @@ import json { Tree }
 // Deeper input fails with TooDeep, before it can overflow the stack. Stet allows no higher limit.
 pub const max_levels = 4_096
 
-// A member that's null is left out of its object, so null and missing are the same. A number has
-// one spelling for each value, and `==` ignores the order of an object's members.
+// What a null member stands for. One that's `held` is unset too, but it's part of its object.
+pub type Nulls = missing | held
+
+// A null member is left out of its object unless it's held. A number has one spelling for each
+// value, and `==` ignores the order of an object's members.
 pub type Value =
   | unset
   | bool(Bool)
@@ -29,27 +32,29 @@ pub fn KeyedList.of(take items: Map<Key, Value>) -> KeyedList {
 
 const unset: Value = :unset
 
-pub fn Value.of(tree: Tree) -> Value {
+pub fn Value.of(tree: Tree, nulls: Nulls = :missing) -> Value {
   max_depth max_levels
-  claim if succeeds { result.is_read_from(tree) }
+  claim if succeeds { result.is_read_from(tree, nulls) }
 
   match tree {
     :null => :unset
     :bool(answer) => :bool(answer)
     :number(number) => :number(normalized(number))
     :text(text) => :text(text)
-    :list(items) => :list(items.map(item => Value.of(item)))
+    :list(items) => :list(items.map(item => Value.of(item, nulls)))
     :object(fields) => {
       var members = Map<Text, Value>()
       for at, name in fields.names {
         invariant every other: Text {
-          members.has(other)
-            == (fields.names[..at].has(other) and member_of(tree, other) is not :null)
+          members.has(other) == (fields.names[..at].has(other) and has_name(tree, other, nulls))
         }
 
-        invariant every other, member in members { member.is_read_from(member_of(tree, other)) }
+        invariant every other, member in members {
+          member.is_read_from(member_of(tree, other), nulls)
+        }
 
-        if fields.values[at] is not :null { members[name] = Value.of(fields.values[at]) }
+        if fields.values[at] is :null and nulls is :missing { continue }
+        members[name] = Value.of(fields.values[at], nulls)
       }
 
       :object(members)
@@ -156,7 +161,7 @@ pub fn Value.item(self, key: Key) -> read Value? {
 pub spec fn member_of(tree: Tree, name: Str) -> Tree { tree.member_named(name) else :null }
 
 // Whether this has just what the JSON has, with no list taken as keyed.
-pub spec fn Value.is_read_from(self, tree: Tree) -> Bool {
+pub spec fn Value.is_read_from(self, tree: Tree, nulls: Nulls) -> Bool {
   match self {
     :unset => tree is :null
     :bool(a) => tree is :bool(b) and a == b
@@ -164,16 +169,19 @@ pub spec fn Value.is_read_from(self, tree: Tree) -> Bool {
     :text(a) => tree is :text(b) and a == b
     :list(a) => tree is :list(b)
       and a.size == b.size
-      and every at, item in a { item.is_read_from(b[at]) }
-    :object(members) => has_names_of(members, tree)
-      and every name, member in members { member.is_read_from(member_of(tree, name)) }
+      and every at, item in a { item.is_read_from(b[at], nulls) }
+    :object(members) => has_names_of(members, tree, nulls)
+      and every name, member in members { member.is_read_from(member_of(tree, name), nulls) }
     :keyed(_) => false
   }
 }
 
-pub spec fn has_names_of(members: Map<Text, Value>, tree: Tree) -> Bool {
-  tree is :object(_)
-    and every name: Text { members.has(name) == (member_of(tree, name) is not :null) }
+pub spec fn has_names_of(members: Map<Text, Value>, tree: Tree, nulls: Nulls) -> Bool {
+  tree is :object(_) and every name: Text { members.has(name) == has_name(tree, name, nulls) }
+}
+
+pub spec fn has_name(tree: Tree, name: Str, nulls: Nulls) -> Bool {
+  member_of(tree, name) is not :null or (nulls is :held and tree.member_named(name) is not none)
 }
 
 // A measure for recursions that go into objects and keyed lists.
@@ -251,7 +259,7 @@ pub spec fn is_alike(a: Tree, b: Tree) -> Bool {
 }
 
 pub proof fn same_if_alike(a: Tree, first: Value, b: Tree, second: Value) {
-  require first.is_read_from(a) and second.is_read_from(b)
+  require first.is_read_from(a, :missing) and second.is_read_from(b, :missing)
   decreases a.weight()
 
   claim first.means(second) == is_alike(a, b)

@@ -1,7 +1,7 @@
 // In `apply_to`, a Map's entry or a variant's case that holds none is part of its parent's value.
 import json { Json, Tree }
-import permitted { Forbidden, Rule, Rules, differs, equals, is_set, is_unset }
-import ./helpers { tree, verdict }
+import permitted { Forbidden, Misshapen, Rule, Rules, differs, equals, is_set, is_unset }
+import ./helpers { change_a, tree, verdict }
 import ./nones { Bit, Nones, Who, fields, setting }
 
 data Order is Json { status: Text, approvals: Map<Text, Text?> = Map() }
@@ -113,4 +113,27 @@ test "a raw value's null member is part of it too" {
   expect_locked(Raw { held: was }, "held", setting("held", each<Tree>(now, :null)))
   expect verdict([:frozen_when("mark", equals("held", now))], Raw { held: was }, `{"mark":1}`)
     == if was == now { "mark is frozen" } else { "accepted" }
+}
+
+data Visit { at: Moment, approvals: Map<Text, Text?> = Map() }
+data Diary is Json { visits: List<Visit> }
+
+test "an item whose key is respelled doesn't lose an entry that holds none" {
+  stored = Diary { visits: [Visit { at: Moment.epoch(), approvals: order(awaited).approvals }] }
+  update = tree(`{"visits":[{"at":"1970-01-01T00:00:00Z"}]}`)
+  expect Rules.new([:keyed("visits", "at")]).apply_to(stored, update) fails Misshapen {
+    problem: :respelled_key,
+    ..,
+  }
+}
+
+test "a violation shows the entries that hold none, and `check` still takes them as missing" {
+  _ = Rules.new([:increasing("approvals")])
+      .apply_to(order(awaited), tree(`{"approvals":null}`)) catch Forbidden(refusal) {
+    expect refusal.violations.map(found => found.before.json()) == [awaited]
+    expect change_a([:fixed("a")], awaited, `{}`) == []
+    return
+  }
+
+  expect false
 }

@@ -30,8 +30,9 @@ pub data Nones {
 
 pub Nones is Json
 
-pub const fields: List<Text> =
-  ["entries", "named", "event", "seat", "pairs", "set", "events", "shifts", "seats", "tuple"]
+pub const fields: List<Text> = [
+  "entries", "named", "event", "seat", "pairs", "set", "events", "shifts", "seats", "tuple",
+]
 
 pub fn Nones.written(self, field: Str) -> Tree { tree(json.encode(self)).get(field) else :null }
 
