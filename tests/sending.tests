@@ -1,7 +1,8 @@
 // `apply_to` stores the value that's sent, even if that's written with a null.
-import json { Json }
+import json { Json, Tree }
 import permitted { Rules }
 import ./helpers { tree, verdict }
+import ./nones { Bit, Nones, setting }
 
 data Holder<T> { held: T }
 
@@ -42,4 +43,57 @@ test "a case that holds none doesn't replace one that isn't cleared" {
     each(`{"closed":null}`, `{"closed":"y"}`),
   ) fails json.Error { .. }
   expect updated<Event>(`{"opened":"x"}`, `{"opened":null,"closed":"y"}`) == `{"closed":"y"}`
+}
+
+test "any list without a key becomes the one that's sent" (was: Nones, now: Nones) {
+  for field in ["pairs", "set", "events", "shifts", "seats", "tuple"] {
+    expect Rules.new([]).apply_to(was.only(field), setting(field, now.written(field)))
+      == now.only(field)
+  }
+}
+
+test "so does a list in a raw value" {
+  lists = [`[{}]`, `[{"a":null}]`, `[{"b":null}]`, `[[{"a":{"b":null}}]]`, `[[{"a":{}}]]`]
+  (was, now, place) = (each(lists), each(lists), each("LIST", `{"in":LIST}`))
+  expect updated<Tree>(place.replace("LIST", was), place.replace("LIST", now))
+    == place.replace("LIST", now)
+}
+
+type Job = idle | opened(Int?) | closed(Int?) | paid(Int) | other(json.Unknown)
+type Outer = nothing | inner(Job)
+data Row { id: Int = 0, job: Job = :idle }
+
+// Sending the case with none has to end as sending it with a 7 does. `stored` and `place` are the
+// JSON of a T, and `place` has JOB for what's sent.
+fn expect_like_a_value<T: Json + Owned + Equal>(stored: Str, place: Str, sent: Str) {
+  with_value = updated<T>(stored, place.replace("JOB", sent)) catch json.Error(_) { "refused" }
+  update = place.replace("JOB", sent.replace("7", "null"))
+  with_none = updated<T>(stored, update) catch json.Error(_) { "refused" }
+  expect with_none == with_value.replace("7", "null")
+}
+
+test "a case that holds none takes effect just where one with a value would" (held: Bit?) {
+  value = if held is some(bit) { "{bit}" } else { "null" }
+  (old, case) =
+    (each("idle", "opened", "closed", "paid", "later"), each("opened", "closed", "later"))
+  was = match old {
+    "idle" => `"idle"`
+    "paid" => `{"paid":1}`
+    else => "\{\"{old}\":{value}}"
+  }
+
+  clear = if old != case and old != "idle" and each(true, false) { "\"{old}\":null," } else { "" }
+  sent = "\{{clear}\"{case}\":7}"
+  expect_like_a_value<Job>(was, "JOB", sent)
+  expect_like_a_value<Job?>(each<Text>(was, "null"), "JOB", "\{\"{case}\":7}")
+  expect_like_a_value<Map<Text, Job>>(`{"a":` + was + "}", `{"a":JOB}`, sent)
+  expect_like_a_value<Outer>(`{"inner":` + was + "}", `{"inner":JOB}`, sent)
+}
+
+test "a case that holds none creates what it's in, as one with a value does" {
+  sent = each(`{"closed":7}`, `{"later":7}`)
+  expect_like_a_value<Map<Text, Job>>(`{}`, `{"a":JOB}`, sent)
+  expect_like_a_value<Map<Text, Row>>(`{}`, `{"a":{"job":JOB}}`, sent)
+  expect_like_a_value<Map<Text, Row?>>(`{"a":null}`, `{"a":{"job":JOB}}`, sent)
+  expect_like_a_value<Outer>(`"nothing"`, `{"inner":JOB}`, sent)
 }
