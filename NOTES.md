@@ -12,7 +12,8 @@
 3. Sending a field's current value is never a violation, and equal values meet the same conditions.
 4. One update can't unlock a field and edit it: a freeze is judged on the stored record.
 5. Removing or replacing a parent can't get around the rules on its children.
-6. An accepted update clears what I cleared, and alters nothing that I left out. Only null clears.
+6. An accepted update gives each field the value that I sent, clears what I cleared, and alters nothing
+   that I left out. Only null clears.
 7. A list item is compared with the stored item that has its key, wherever it is in the list.
 8. A record that `apply_to` returns is never refused as lossy by the next update.
 9. Items that a list's edits don't name stay exactly as they're stored, and in the same order.
@@ -73,7 +74,11 @@
   a record's current `stet_version`, which is 1 if none is declared. Any other value there, even null, is
   a `json.Error`. Rules and conditions ignore it.
 - In `apply_to`, a variant is merged as the object that it's written as, so an update that changes its
-  case has to clear the old case's members.
+  case has to clear the old case's members. Null for a case that can hold none means that case with
+  none, unless the update sends another case to take its place. So `{"opened":null,"closed":null}` closes
+  an opened event, and opens a closed one.
+- In `apply_to`, a list without a key takes exactly the nulls that are sent, inside a raw value too. In
+  `apply`, an item that differs from the stored one only in its null members stays as it's stored.
 - Null for a name that isn't a valid key of its Map is refused, so that a mistyped UUID doesn't seem to
   revoke a grant. It's accepted if the update leaves that Map empty.
 - Null doesn't remove a Map's entry whose value is itself none, since that's also how its current value

@@ -87,6 +87,8 @@ An update that would make a lossy record is `Misshapen`, with `record: :proposed
 
 - A field that's left out keeps its value, and one that's sent as `null` is cleared.
 - An object is merged field by field. A list without a key is replaced whole.
+- With `apply_to`, a case that holds none, as in `{"closed":null}`, takes effect wherever that case with
+  a value would, and is otherwise a `json.Error`.
 - A keyed list is sent as edits (below), or with **every item that it should have**, in order, so an
   item that's left out is removed. Each needs only its key and the fields that change. With `apply_to`,
   send the key as your type writes it. A change to an item whose key is in another spelling, as a

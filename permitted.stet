@@ -8,13 +8,14 @@ import format { version_member }
 import json { Json, RawJson, Tree }
 import ./src/additions { respelled_in }
 import ./src/constants { typed_trigger }
-import ./src/defaults { with_defaults, with_nulls }
+import ./src/defaults { with_defaults }
 import ./src/editable { Editable, Part, editable_at, parts_of }
 import ./src/edits
 import ./src/entries { misses, refuse_misspelled }
 import ./src/expansion { expanded, is_expansion }
 import ./src/freshness { is_fresh }
 import ./src/merge { is_merge, merged }
+import ./src/nulls { with_nulls }
 import ./src/path { Path, field_at, item_at }
 import ./src/protection { Kind, Protection, all_allow, find_breaches }
 import ./src/record_type { RecordType, type_of }

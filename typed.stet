@@ -42,7 +42,7 @@ pub fn Rules.apply_to<T: Json + Owned + Equal>(self, stored: T, update: Tree) ->
       and @without_edits(tree, update) returns expansion
       and @in_current_version(type_of<T>, tree, expansion) returns patch
       and merged(tree, patch, @shape) returns merge
-      and with_nulls(merge, patch, type_of<T>) returns sent
+      and with_nulls(merge, tree, patch, @shape, type_of<T>) returns sent
       and text_of(sent, stored, tree, @shape) returns spelled
       and @converted(spelled, sent, stored, tree) returns record
       and tree_of(record) returns made
@@ -80,7 +80,7 @@ pub fn Rules.apply_to<T: Json + Owned + Equal>(self, stored: T, update: Tree) ->
   // The merge comes first, so that a Set that's left out keeps its order.
   written = tree_of(stored)
   whole = @in_current_version(type, written, @without_edits_as(type, written, update))
-  asked = with_nulls(merged(written, whole, @shape), whole, type)
+  asked = with_nulls(merged(written, whole, @shape), written, whole, @shape, type)
   before = as_seen(written, :null, @shape, type)
   text = text_of(asked, stored, written, @shape)
   proposed = @converted(text, asked, stored, written) catch json.Error(error) {

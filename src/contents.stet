@@ -11,7 +11,8 @@ pub type Contents {
   cases: Map<Text, Written> = Map(),
   other_members: Written = :anything,
   has_parsed_keys: Bool = false,
-  pub readonly is_raw: Bool = false,
+  is_named_by_case: Bool = false,  // It's a variant whose member's name says which case it is.
+  pub readonly is_untyped: Bool = false,  // It's a raw value, or is inside one.
   lacks_case: Bool = false,  // It's a tagged variant, and its tag isn't one of the cases.
   // A tuple's items.
   positions: List<Written> = [],
@@ -29,9 +30,22 @@ pub fn Contents.of(tree: Tree, written: Written, layout: Layout) -> Contents {
   contents
 }
 
+pub fn Contents.field(self, name: Str) -> read Member? {
+  from self
+
+  @fields.first_where(field => field.name == name)
+}
+
 pub fn Contents.member(self, name: Str) -> Written {
-  if @fields.first_where(field => field.name == name) is some(field) { return field.value }
+  if @field(name) is some(field) { return field.value }
   @cases.get(name) else @other_members
+}
+
+// Whether a member with this name is one of a variant's cases.
+pub fn Contents.is_case(self, name: Str) -> Bool { @is_named_by_case and @is_entry_or_case(name) }
+
+pub fn Contents.is_entry_or_case(self, name: Str) -> Bool {
+  @field(name) is none and @member(name) is not :anything
 }
 
 // Whether a member with this name is the entry of a Map whose keys aren't plain text.
@@ -42,18 +56,16 @@ pub fn Contents.is_parsed_key(self, name: Str) -> Bool {
 
 // Whether a member with this name might take a default, if it were missing.
 pub fn Contents.may_have_default(self, name: Str) -> Bool {
-  if @fields.first_where(field => field.name == name) is some(field) { return field.has_default }
+  if @field(name) is some(field) { return field.has_default }
   @lacks_case and not @cases.has(name)
 }
 
 // Whether null under this name is another value than having no such member, as it is for a Map's
 // entry or a variant's case that can hold none.
 pub fn Contents.holds_null(self, name: Str, layout: Layout) -> Bool {
-  if @fields.first_where(field => field.name == name) is some(field) {
-    return field.presence is :omits_none_keeps_null
-  }
+  if @field(name) is some(field) { return field.presence is :omits_none_keeps_null }
 
-  @is_raw or takes_null(@member(name), layout)
+  @is_untyped or takes_null(@member(name), layout)
 }
 
 pub fn Contents.keeps_unknown(self) -> Bool { @other_members is :unknown }
@@ -61,7 +73,7 @@ pub fn Contents.keeps_unknown(self) -> Bool { @other_members is :unknown }
 pub fn Contents.item(self, at: Int) -> Written { @positions.get(at) else @other_items }
 
 fn Contents.add(edit self, tree: Tree, written: Written, layout: Layout) {
-  if is_raw(written, layout) { @is_raw = true }
+  if written is :anything or is_raw(written, layout) { @is_untyped = true }
 
   match unwrapped(written, layout) {
     :list(item, _) | :array(item, _, _) => {
@@ -104,6 +116,8 @@ fn Contents.add_cases(edit self, tree: Tree, variant: Variant, layout: Layout) {
     @cases[tag] = :text
     if not variant.cases.any(case => tree.get(tag)?.as_text() == case.name) { @lacks_case = true }
   }
+
+  if variant.tag is none and not variant.is_untagged { @is_named_by_case = true }
 
   for case in variant.cases {
     held: Written = if case.values is [only] { only } else { :tuple(case.values) }

@@ -1,9 +1,9 @@
-// Keeps a type's defaults from hiding a value from the rules, or from undoing a null.
+// Keeps a type's defaults from hiding a value from the rules.
 import decimal
 import format { Layout, Member, TimeUnit, Written }
 import json { Tree }
 import ./contents { Contents, unwrapped }
-import ./record_type { RecordType, is_optional_with_default }
+import ./record_type { RecordType }
 
 // Returns a record's JSON as it would be if its type didn't say `omits_defaults`.
 pub fn with_defaults(take record: Tree, type: RecordType) -> Tree {
@@ -68,45 +68,4 @@ fn omitted_default(field: Member, layout: Layout) -> Tree {
   }
 
   Tree.read_json(text) else panic("a single value is written as JSON")
-}
-
-// Merging removes a field that's cleared, and an optional one would then be read as its default. So
-// this puts the update's null back for each of those. `record` is the result of merging `update`.
-pub fn with_nulls(take record: Tree, update: Tree, type: RecordType) -> Tree {
-  if not (type.has_optional_defaults or type.has_unordered) { return record }
-  cleared(record, update, type.layout.root, type.layout)
-}
-
-fn cleared(tree: Tree, sent: Tree, written: Written, layout: Layout) -> Tree {
-  if written is :anything { return tree }
-
-  match (tree, sent) {
-    // A list has the items that were sent, in the same order.
-    (:list(items), :list(parts)) => {
-      contents = Contents.of(tree, written, layout)
-      :list(
-        List.filled_by(items.size, at => cleared(items[at], parts[at], contents.item(at), layout))
-      )
-    }
-    // Merging ignores a null that's sent for a name in a list. If that's a Map, it's put back to be
-    // refused, since the entry would still be there.
-    (:list([_, ..]), :object(_)) if unwrapped(written, layout) is :map(_, _, _, :pairs) => sent
-    (:object(fields), :object(_)) => {
-      contents = Contents.of(tree, written, layout)
-      var members = List<(Str, Tree)>()
-      for at, name in fields.names {
-        part = sent.get(name) else :null
-        members.push((name, cleared(fields.values[at], part, contents.member(name), layout)))
-      }
-
-      for field in contents.fields {
-        if is_optional_with_default(field) and sent.get(field.name) is some(:null) {
-          members.push((field.name, :null))
-        }
-      }
-
-      json.from_members(members)
-    }
-    else => tree
-  }
 }

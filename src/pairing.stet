@@ -16,6 +16,17 @@ pub fn items_of(tree: Tree) -> [Tree] {
   if tree is :list(items) { items } else { [] }
 }
 
+pub fn names_of(tree: Tree) -> [Text] {
+  if tree is :object(fields) { fields.names } else { [] }
+}
+
+// Whether this is a keyed list, or an unset one, in which each item has a key of its own.
+pub fn can_be_paired(list: Tree, shape: Shape) -> Bool {
+  shape.key is not none
+    and (list is :null
+      or (list is :list(items) and positions_by_key(items, shape).size == items.size))
+}
+
 // Returns each item's position by its key, which is empty unless the list is keyed and can be
 // paired.
 pub fn positions_by_key(items: [Tree], shape: Shape) -> Map<Key, Size> {

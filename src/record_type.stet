@@ -8,7 +8,6 @@ pub data RecordType {
   layout: Layout,
   has_versions: Bool,  // It has a record that's past its first version.
   omits_defaults: Bool,
-  has_optional_defaults: Bool,
   nulls: Nulls,           // They're held if it has a place where null isn't the same as missing.
   has_unordered: Bool,    // It has a Set, or a Map that's written as pairs.
   has_parsed_keys: Bool,  // It has a Map that's written as an object, whose keys aren't plain text.
@@ -38,7 +37,6 @@ fn RecordType.of(layout: Layout) -> RecordType {
     layout,
     has_versions: layout.types.any(type => type.laid is :record(record) and record.version > 1),
     omits_defaults: has_field(layout, field => field.omits_default),
-    has_optional_defaults: has_field(layout, is_optional_with_default),
     nulls: if holds_nulls { :held } else { :missing },
     has_unordered,
     has_parsed_keys: parts.any(part => part is :map(key, _, _, :object) and key is not :text),
@@ -86,8 +84,4 @@ fn with_parts(written: Written) -> List<Written> {
 
 fn has_field(layout: Layout, test: fn(Member) -> Bool) -> Bool {
   layout.types.any(type => type.laid is :record(record) and record.members.any(test))
-}
-
-pub fn is_optional_with_default(field: Member) -> Bool {
-  field.has_default and field.value is :optional(_)
 }

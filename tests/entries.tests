@@ -84,3 +84,12 @@ test "an update is refused exactly if an entry that it clears would still be the
 test "a Map that's written as pairs has no names to clear" (held: Map<Letter, Int>) {
   expect (verdict([], Holder { held }, `{"held":{"a":null}}`) == "accepted") == held.is_empty()
 }
+
+type Limits = by_tier(Map<Int, Int>) | flat(Int)
+
+Limits is Json { tag = :untagged }
+
+test "nor has one that's in an untagged variant" {
+  stored = Holder { held: Limits.by_tier(Map.of_pairs([(1, 5)])) }
+  expect no_rules.apply_to(stored, tree(`{"held":{"1":null}}`)) fails json.Error { .. }
+}

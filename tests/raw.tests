@@ -95,9 +95,19 @@ test "a raw value that's changed gets the value that `apply` gives it" (
     json.from_members([("a", sent.tree())]),
   )
 
+  // `apply` would keep a list's item that differs only in its nulls, so it's given none to keep.
+  emptied = Rules.new([]).apply(before, without_items(update))
   after = Rules.new([]).apply_to(json.decode<Message>(json.pretty(before.json())), update)
   expect json.normalize(json.encode(after))
-    == json.normalize(Rules.new([]).apply(before, update).json())
+    == json.normalize(Rules.new([]).apply(emptied, update).json())
+}
+
+fn without_items(value: Tree) -> Tree {
+  if value is :list(_) { return :list([]) }
+  :object(fields) = value else return value
+  json.from_members(
+    List.filled_by(fields.names.size, at => (fields.names[at], without_items(fields.values[at])))
+  )
 }
 
 test "what's left out of a raw value isn't altered, even if a Tree can't hold it" {

@@ -97,3 +97,10 @@ test "a case that holds none creates what it's in, as one with a value does" {
   expect_like_a_value<Map<Text, Row?>>(`{"a":null}`, `{"a":{"job":JOB}}`, sent)
   expect_like_a_value<Outer>(`"nothing"`, `{"inner":JOB}`, sent)
 }
+
+test "a case that holds none and doesn't fit isn't taken for a forbidden removal" {
+  expect Rules.new([:fixed("held")])
+    .apply_to(holding<Event>(`{"opened":"x"}`), tree(sending(`{"closed":null}`))) fails json.Error {
+      ..,
+    }
+}
