@@ -30,7 +30,9 @@
 - `apply` keeps the stored spelling of a value that's sent again, including a stored null. A field
   that's cleared is removed from its object.
 - An update that only clears fields of something that isn't an object leaves it as it is, and doesn't
-  create an empty object. Sending `{}` does create one, except for a keyed list.
+  create an empty object. Sending `{}` does create one, except for a keyed list. In `apply_to`, such an
+  object is taken as sent if it's a variant's new case, or a field of something new that wouldn't be
+  none. It never creates a Map's entry.
 - 0, false, "", [] and {} all count as set. So does a default, for a write-once field too, even if the
   type doesn't write it.
 - An object on the way to an editable field that holds nothing else, even `{}`, counts as unset for each

@@ -87,6 +87,9 @@ An update that would make a lossy record is `Misshapen`, with `record: :proposed
 
 - A field that's left out keeps its value, and one that's sent as `null` is cleared.
 - An object is merged field by field. A list without a key is replaced whole.
+- With `apply_to`, a new item, object or Map entry takes defaults only for what's left out or sent as
+  null. So adding `{"id":1,"grants":{"everyone":null}}` gives no grants, whatever their default. An
+  optional object that would be none stays none, if all that's sent for it is nulls.
 - With `apply_to`, a case that holds none, as in `{"closed":null}`, takes effect wherever that case with
   a value would, and is otherwise a `json.Error`.
 - A keyed list is sent as edits (below), or with **every item that it should have**, in order, so an

@@ -1,6 +1,6 @@
 // Merging takes every null as a missing member. In a caller's type, one may be a value, or may keep
 // a field from taking its default. So this gives a merged record the nulls that were sent.
-import format { Layout, Written }
+import format { Layout, Member, Written }
 import json { Tree }
 import ./contents { Contents }
 import ./pairing { can_be_paired, items_of, member, names_of, stored_items }
@@ -104,6 +104,12 @@ fn asked_object(
     if asked.is_set {
       members.push((name, asked.object))
       is_set = true
+    } else if contents.is_case(name) {
+      // Naming a case changes a variant that's there, and doesn't create one.
+      members.push((name, if contents.member(name) is :optional(_) { unset } else { asked.object }))
+      if stored is not :null { is_set = true }
+    } else if contents.field(name) is some(field) and not is_none_if_missing(field) {
+      members.push((name, asked.object))
     }
   }
 
@@ -122,6 +128,10 @@ fn cases_with_none(stored: Tree, sent: Tree, contents: Contents, layout: Layout)
 // Merging removes a field that's cleared, and an optional one would then be read as its default.
 fn keeps_default_out(contents: Contents, name: Str) -> Bool {
   contents.field(name) is some(field) and field.has_default and field.value is :optional(_)
+}
+
+fn is_none_if_missing(field: Member) -> Bool {
+  field.value is :optional(_) and not field.has_default
 }
 
 // A list without a key is replaced whole, but merging keeps each stored item that's the same as the

@@ -32,6 +32,27 @@ test "an optional object that would be none stays none" {
   expect updated(`{"rush":{"ship":{"carrier":null}}}`) == Shop {}
 }
 
+type Way = pickup | post(Ship) | either(Ship?)
+data Route { id: Int, way: Way = :pickup }
+data Plan is Json { routes: List<Route> = [], way: Way = :pickup, spare: Way? = none }
+
+test "a case that only clears things is taken too, unless its variant would be none" {
+  (sent, way) = each(
+    (`{"post":{"carrier":null}}`, Way.post(Ship { carrier: none })),
+    (`{"either":{"carrier":null}}`, Way.either(none)),
+  )
+
+  update = `{"routes":[{"id":1,"way":WAY}],"way":WAY,"spare":WAY}`.replace("WAY", sent)
+  expect Rules.new([:keyed("routes", "id")]).apply_to(Plan {}, tree(update))
+    == Plan { routes: [Route { id: 1, way }], way }
+}
+
+data Fleet is Json { ships: Map<Text, Ship> = Map() }
+
+test "clearing something in an entry that isn't there doesn't create it" {
+  expect Rules.new([]).apply_to(Fleet {}, tree(`{"ships":{"a":{"carrier":null}}}`)) == Fleet {}
+}
+
 // The rest draw an update for a Parcel, in which none is a field that's left out, and some(none) is
 // one that's sent as null. Each default differs from what its type's own defaults would give.
 
