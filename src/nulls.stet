@@ -6,7 +6,7 @@ import ./contents { Contents }
 import ./pairing { can_be_paired, items_of, member, names_of, stored_items }
 import ./record_type { RecordType }
 import ./shape { Shape }
-import ./value { Value, has_member }
+import ./value { Value, has_member, max_levels }
 
 // `merge` is the result of merging `update` with `stored`.
 pub fn with_nulls(
@@ -32,6 +32,7 @@ fn restored(
   written: Written,
   layout: Layout,
 ) -> Tree {
+  // allow(may-not-terminate): it goes no deeper than merging did.
   match sent {
     :list(parts) if can_be_paired(stored, shape) and can_be_paired(sent, shape) => {
       // The list has the items that were sent, in the same order.
@@ -137,6 +138,8 @@ fn is_none_if_missing(field: Member) -> Bool {
 // A list without a key is replaced whole, but merging keeps each stored item that's the same as the
 // one that's sent, apart from its spelling and its nulls. `kept` is the result.
 fn exactly(kept: Tree, sent: Tree, written: Written, layout: Layout) -> Tree {
+  max_depth max_levels
+
   match (kept, sent) {
     (:list(items), :list(parts)) => {
       contents = Contents.of(kept, written, layout)
