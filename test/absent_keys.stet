@@ -47,4 +47,69 @@ fn large_first_entry() {
   expect_comparable("large new entry", elapsed, usual)
 }
 
-fn main() { large_first_entry() }
+// A key of the caller's own, which only its reader understands.
+type Code { letters: Text }
+
+Code is Shown, FromText {
+  fn text(self) -> Text { @letters }
+  fn read(text: Str) -> Code? { Code { letters: text.lower_ascii() } }
+}
+
+type Filled = List<Int> where not it.is_empty()
+type Address = Text where it.contains("@")
+data Profile { address: Address, notes: Text, scores: Filled, by_name: Map<Text, Int> }
+type Shares<K: Key> = Map<K, Int> where it.values().sum() == 100
+type Full<K: Key> = Map<K, Int> where it.size <= 10_000
+data Row<K: Key> { shares: Shares<K> }
+
+// The nulls change nothing. `Plain` has Text for T's keys, so it needs no search for them.
+fn expect_quick<T: Json + Owned + Equal, Plain: Json + Owned + Equal>(
+  name: Str,
+  stored: Str,
+  sent: Str,
+) {
+  expect_comparable(name, timed<T>(stored, sent, stored), timed<Plain>(stored, sent, stored))
+}
+
+fn whatever_it_holds<K: Json + Owned + Equal + Key>() {
+  sent = object([nulls()])
+  lists = object([joined(3, at => "{id(at)}:{numbers()}")])
+  expect_quick<Map<K, List<Int>>, Map<Text, List<Int>>>("only large entries", lists, sent)
+  expect_quick<Map<K, json.Tree>, Map<Text, json.Tree>>("large raw entries", lists, sent)
+
+  profile = object([
+    `"address":"ada@example.com"`,
+    "\"notes\":\"{"n".repeat(500_000)}\"",
+    "\"scores\":{numbers()}",
+    "\"by_name\":{object([joined(count, at => "{id(at)}:1")])}",
+  ])
+
+  profiles = object(["{id(0)}:{profile}"])
+  expect_quick<Map<K, Profile>, Map<Text, Profile>>("a large record", profiles, sent)
+
+  full = object([joined(10_000, at => "{id(at)}:1")])
+  expect_quick<Full<K>, Full<Text>>("a full Map", full, sent)
+
+  rows = object([joined(count, at => "\"{at}\":\{\"shares\":\{{id(0)}:100}}")])
+  in_each = rows.replace("{id(0)}:100", "{id(1)}:null")
+  expect_quick<Map<Text, Row<K>>, Map<Text, Row<Text>>>("many Maps with a where", rows, in_each)
+}
+
+type Long = List<Int> where it.size >= 100_000
+
+// These two are only quick for one of Stet's own key types.
+fn whatever_uuids_hold() {
+  lists = object(["{id(0)}:{numbers()}"])
+  expect_quick<Map<Uuid, Long>, Map<Text, Long>>("no small value", lists, object([nulls()]))
+
+  many = object([joined(count, at => "{id(at)}:1")])
+  twice = joined(count, at => "{id(count + at)}:null,{id(count + at).upper_ascii()}:null")
+  expect_quick<Map<Uuid, Int>, Map<Text, Int>>("two spellings", many, object([twice]))
+}
+
+fn main() {
+  large_first_entry()
+  whatever_it_holds<Uuid>()
+  whatever_it_holds<Code>()
+  whatever_uuids_hold()
+}
