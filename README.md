@@ -274,6 +274,16 @@ every kind of condition, and gives the exact list of violations or stale keys. T
 record with nothing editable, and covers `apply_to` too. Drawn edits to a typed List and Set are also
 compared with the same change sent as a whole list. A script runs lists and objects of 100,000 items,
 and 100,000 edits of each kind, which each take a few seconds at most.
-But a null for a Map's key that isn't stored can cost a few reads of the whole record, if that Map is
-at its size limit, its first entry is large or the key is sent in two spellings. One update with 25,000
-of those can take a minute, so limit the size of updates from outside.
+Another times 25,000 nulls for keys that a Map doesn't have, beside large entries of several kinds.
+
+## Limits on speed
+
+The time grows in line with the sizes of the record and the update. The exception is null for a key that
+a Map doesn't have, if its keys aren't `Text`, UUIDs, dates or `i128`s. Your type's reader is then asked
+about each one, with a small value that's cut from one of the Map's. That's slower in three cases, so
+limit the size of updates from outside if one can arise:
+- No small value can be cut, as with a long array, a `where` that needs a long list, or variants that
+  are nested in each other. Each null then costs a read of the Map's smallest entry.
+- An update sends null for one absent key in two spellings. Each such pair can cost a few reads of the
+  Map's keys.
+- The Map is under a very long key of another. Each such Map that's sent a null costs a read of that key.

@@ -1,5 +1,5 @@
 // Says what a caller's type declares at each place in its JSON.
-import format { Layout, Member, Variant, Written, version_member }
+import format { Layout, Member, Variant, Written }
 import json { Tree }
 import ./record_type { is_exact }
 
@@ -10,12 +10,13 @@ pub type Contents {
   // An object's other members that have names of their own, which are a variant's cases or its tag.
   cases: Map<Text, Written> = Map(),
   other_members: Written = :anything,
-  has_parsed_keys: Bool = false,
+  pub readonly tags: List<Text> = [],
+  pub readonly key: Written = :text,  // What its other members' names are read as.
   is_named_by_case: Bool = false,  // It's a variant whose member's name says which case it is.
   pub readonly is_untyped: Bool = false,  // It's a raw value, or is inside one.
   lacks_case: Bool = false,  // It's a tagged variant, and its tag isn't one of the cases.
   // A tuple's items.
-  positions: List<Written> = [],
+  pub readonly positions: List<Written> = [],
   other_items: Written = :anything,
   pub readonly list_kind: ListKind = :positions,
 }
@@ -50,8 +51,7 @@ pub fn Contents.is_entry_or_case(self, name: Str) -> Bool {
 
 // Whether a member with this name is the entry of a Map whose keys aren't plain text.
 pub fn Contents.is_parsed_key(self, name: Str) -> Bool {
-  @has_parsed_keys
-    and not (@fields.any(field => field.name == name) or @cases.has(name) or name == version_member)
+  @key is not :text and @field(name) is none and not @cases.has(name)
 }
 
 // Whether a member with this name might take a default, if it were missing.
@@ -87,7 +87,7 @@ fn Contents.add(edit self, tree: Tree, written: Written, layout: Layout) {
     :tuple(items) => @positions = items
     :map(key, value, _, :object) => {
       @other_members = value
-      @has_parsed_keys = key is not :text
+      @key = key
     }
     :map(key, value, _, _) => {
       @other_items = :tuple([key, value])
@@ -114,6 +114,7 @@ fn Contents.add(edit self, tree: Tree, written: Written, layout: Layout) {
 fn Contents.add_cases(edit self, tree: Tree, variant: Variant, layout: Layout) {
   if variant.tag is some(tag) {
     @cases[tag] = :text
+    @tags.push(tag)
     if not variant.cases.any(case => tree.get(tag)?.as_text() == case.name) { @lacks_case = true }
   }
 

@@ -3,15 +3,25 @@
 import format { Layout, Written }
 import json { Json, Tree }
 import ./contents { Contents }
+import ./keys { doubtful }
 import ./pairing { member, stored_items }
+import ./probes { Probe }
 import ./record_type { type_of }
 import ./shape { Shape }
 import ./spans { Span }
 import ./versions { Current }
 
-// A name that an update clears, or clears something under, and that its Map doesn't have as it's
-// spelled. `entry` is one that the Map does have.
-pub data Miss { name: Text, entry: Span }
+// A Map, and the `names` that an update clears, or clears something under, and that it doesn't have
+// as they're spelled. It has the `keys`, whose values are `written` as that. `first` and `smallest`
+// are two of its entries, and `openings` lead to it, as a Probe's do.
+pub data Miss {
+  names: List<Text>,
+  keys: List<Text>,
+  written: Written,
+  first: Span,
+  smallest: Span,
+  openings: List<Text>,
+}
 
 // `text` is the JSON of `asked`, which is the result of merging `update`.
 pub fn misses<T: Json>(
@@ -25,10 +35,10 @@ pub fn misses<T: Json>(
 
   var search = Search { text, layout: type_of<T>.layout }
   search.visit(Span.of(text), asked, stored, update, shape, type_of<T>.layout.root)
-  search.found.sorted_by(miss => miss.entry.label)
+  search.found.sorted_by(miss => miss.first.label)
 }
 
-type Search { text: Str, layout: read Layout, found: List<Miss> = [] }
+type Search { text: Str, layout: read Layout, openings: List<Text> = [], found: List<Miss> = [] }
 
 fn Search.visit(
   edit self,
@@ -45,17 +55,23 @@ fn Search.visit(
     // A list has the items that were sent, in the same order.
     (:list(items), :list(parts)) => {
       contents = Contents.of(tree, written, @layout)
+      @openings.push("[")
       for at, was in stored_items(stored, items, shape) {
         @visit(span.parts[at], items[at], was, parts[at], shape, contents.item(at))
       }
+
+      _ = @openings.pop()
     }
     (:object(fields), :object(sent_fields)) => {
       contents = Contents.of(tree, written, @layout)
       positions = span.positions(@text)
-      entry = fields.names.first_where(name => contents.is_parsed_key(name))
+      tags = contents.tags.map(tag => "{json.quote(tag)}:{member(tree, tag).json()},")
+      opening = "\{{tags.join("")}"
+      var absent = List<Text>()
       for at, name in sent_fields.names {
         if positions.get(name) is some(position) {
           (part, was) = (member(tree, name), member(stored, name))
+          @openings.push("{opening}{json.quote(name)}:")
           @visit(
             span.parts[position],
             part,
@@ -64,13 +80,28 @@ fn Search.visit(
             shape.field(name),
             contents.member(name),
           )
-        } else if entry is some(other)
-            and contents.is_parsed_key(name)
-            and stored.get(name) is none {
-          Span { label, start, end, .. } = span.parts[positions[other]]
-          @found.push(Miss { name, entry: Span { label, start, end } })
+
+          _ = @openings.pop()
+        } else if contents.is_parsed_key(name) and stored.get(name) is none {
+          absent.push(name)
         }
       }
+
+      if absent.is_empty() { return }
+      keys = fields.names.filter(name => contents.is_parsed_key(name))
+      names = doubtful(absent, keys, contents.key, @layout)
+      entries = keys.map(key => span.parts[positions[key]].without_parts())
+      smallest = entries.min_by(entry => entry.end - entry.start) else return
+      if names.is_empty() { return }
+
+      @found.push(Miss {
+        names,
+        keys,
+        written: contents.member(keys[0]),
+        first: entries[0],
+        smallest,
+        openings: @openings + [opening],
+      })
     }
     else => {}
   }
@@ -79,42 +110,56 @@ fn Search.visit(
 // Fails as setting it would, if a name isn't a key, or is one that its Map has. `text` reads as a
 // T.
 pub fn refuse_misspelled<T: Json + Owned>(text: Str, misses: [Miss]) {
-  decreases misses.size
   claim if misses.is_empty() { succeeds }
 
-  if misses.is_empty() { return }
-  if misses is [miss] {
-    error = json.find_read_error<Current<T>>(with_entries(text, misses)) else return
-    if is_misspelled<T>(text, miss) { fail error }
+  for miss in misses {
+    value = text[miss.smallest.start..miss.smallest.end]
+    probe = Probe.smallest<T>(miss.openings, miss.keys[0], value, miss.written)
+    refuse_among<T>(text, miss.first, probe, miss.keys, miss.names)
+  }
+}
+
+// One probe usually clears all the names. Otherwise this halves them, down to one that's suspect.
+fn refuse_among<T: Json + Owned>(
+  text: Str,
+  entry: Span,
+  probe: Probe,
+  keys: [Text],
+  names: [Text],
+) {
+  decreases keys.size + names.size
+
+  // Many copies of a large value would fill the memory.
+  is_small = names.size <= keys.size or names.size <= text.size / probe.value.size
+  outcome = if is_small { probe.read<T>(keys + names) } else { :refused }
+  if outcome is :read { return }
+
+  // A Map with a size limit may refuse so many entries.
+  if outcome is :refused and keys.size > names.size {
+    for half in [keys[..keys.size / 2], keys[keys.size / 2..]] {
+      refuse_among<T>(text, entry, probe, half, names)
+    }
+  } else if names is [name] {
+    refuse_name<T>(text, entry, name)
+  } else {
+    for half in [names[..names.size / 2], names[names.size / 2..]] {
+      refuse_among<T>(text, entry, probe, keys, half)
+    }
+  }
+}
+
+// Reads the whole record, with a copy of the Map's `entry` under this name.
+fn refuse_name<T: Json + Owned>(text: Str, entry: Span, name: Str) {
+  start = "{text[..entry.label]}{json.quote(name)}:"
+  added = "{start}{text[entry.start..entry.end]},{text[entry.label..]}"
+  error = json.find_read_error<Current<T>>(added) else return
+
+  // A type may refuse another entry whatever its name, as a Map that's full does. So this renames
+  // one, and sees whether it's the name that's refused, or whether that makes no difference.
+  renamed = json.decode<Current<T>>(start + text[entry.start..]) catch refusal {
+    if refusal.cause is :duplicate_name or refusal.offset == start.size { fail error }
     return
   }
 
-  // One read usually settles them all. But many copies of a large entry would fill the memory.
-  is_small = misses.sum(miss => miss.entry.end - miss.entry.start) <= text.size
-  if is_small and json.find_read_error<Current<T>>(with_entries(text, misses)) is none { return }
-  refuse_misspelled<T>(text, misses[..misses.size / 2])
-  refuse_misspelled<T>(text, misses[misses.size / 2..])
-}
-
-// Adds an entry for each name, with the value of the one that its Map has.
-fn with_entries(text: Str, misses: [Miss]) -> Text {
-  var out = "", done: Size = 0
-  for miss in misses {
-    out.add(text[done..miss.entry.label])
-    out.add("{json.quote(miss.name)}:{text[miss.entry.start..miss.entry.end]},")
-    done = miss.entry.label
-  }
-
-  out + text[done..]
-}
-
-// A type may refuse another entry whatever its name, as a Map that's full does. So this renames
-// one, and sees whether it's the name that's refused, or whether that makes no difference.
-fn is_misspelled<T: Json + Owned>(text: Str, miss: Miss) -> Bool {
-  start = "{text[..miss.entry.label]}{json.quote(miss.name)}:"
-  renamed = json.decode<Current<T>>(start + text[miss.entry.start..]) catch error {
-    return error.cause is :duplicate_name or error.offset == start.size
-  }
-
-  json.encode_deep(renamed) == json.encode_deep(json.decode<Current<T>>(text))
+  if json.encode_deep(renamed) == json.encode_deep(json.decode<Current<T>>(text)) { fail error }
 }

@@ -15,7 +15,7 @@ import ./versions { encoded }
 pub fn tree_of<T: Json>(record: T) -> Tree { with_defaults(parsed(encoded(record)), type_of<T>) }
 
 // A raw value may repeat a name.
-fn parsed(text: Str) -> Tree {
+pub fn parsed(text: Str) -> Tree {
   json.parse_with(text, json.Options { max_depth: max_levels, allow_duplicates: true }).tree()
 }
 

@@ -9,6 +9,8 @@ pub data Span { label: Size, start: Size, end: Size, parts: List<Span> = [] }
 // The text has to be valid JSON.
 pub fn Span.of(text: Str) -> Span { span_at(text, 0, 0) }
 
+pub fn Span.without_parts(self) -> Span { Span { label: @label, start: @start, end: @end } }
+
 // Returns the position in `parts` of each of an object's members. A repeated name has its last.
 pub fn Span.positions(self, text: Str) -> Map<Text, Size> {
   var positions = Map<Text, Size>()

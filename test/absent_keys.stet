@@ -1,5 +1,6 @@
 // Sends null for many keys that a Map doesn't have. Each has to be told from another spelling of a
 // key that it does have, which mustn't take a read of the Map's values for each.
+import format
 import json { Json }
 import permitted { Rules }
 import uuid { Uuid }
@@ -61,6 +62,10 @@ data Profile { address: Address, notes: Text, scores: Filled, by_name: Map<Text,
 type Shares<K: Key> = Map<K, Int> where it.values().sum() == 100
 type Full<K: Key> = Map<K, Int> where it.size <= 10_000
 data Row<K: Key> { shares: Shares<K> }
+data Open<K: Key> { id: Int, rest: format.Flat<Map<K, List<Int>>> }
+type Tagged<K: Key> = closed | open(Open<K>)
+
+Tagged<K: Json + Key> is Json { tag = :member("type") }
 
 // The nulls change nothing. `Plain` has Text for T's keys, so it needs no search for them.
 fn expect_quick<T: Json + Owned + Equal, Plain: Json + Owned + Equal>(
@@ -76,6 +81,9 @@ fn whatever_it_holds<K: Json + Owned + Equal + Key>() {
   lists = object([joined(3, at => "{id(at)}:{numbers()}")])
   expect_quick<Map<K, List<Int>>, Map<Text, List<Int>>>("only large entries", lists, sent)
   expect_quick<Map<K, json.Tree>, Map<Text, json.Tree>>("large raw entries", lists, sent)
+
+  tagged = object([`"type":"open","id":1`, "{id(0)}:{numbers()}"])
+  expect_quick<Tagged<K>, Tagged<Text>>("a flattened Map in a case", tagged, sent)
 
   profile = object([
     `"address":"ada@example.com"`,

@@ -2,6 +2,7 @@
 import format
 import json { Json }
 import permitted { Rules }
+import time
 import uuid { Uuid }
 import ./helpers { tree, verdict }
 
@@ -35,17 +36,25 @@ fn Name.text(self) -> Text {
   if @is_capital { @letter.id().upper_ascii() } else { @letter.id() }
 }
 
+// A key of the caller's own, which only the record's reader understands.
+type Code { id: Uuid }
+
+Code is Shown, FromText {
+  fn text(self) -> Text { "{@id}" }
+  fn read(text: Str) -> Code? { Code { id: try Uuid.read(text) } }
+}
+
 data Grant { note: Text? }
-type Grants = Map<Uuid, Grant>
-type AtMostOne = Grants where it.size <= 1
-type AtMostTwo = Grants where it.size <= 2
+data Noted { note: Text? } where note == "x"
+type AtMostOne<K: Key> = Map<K, Grant> where it.size <= 1
+type AtMostTwo<K: Key> = Map<K, Grant> where it.size <= 2
 data Holder<T> { held: T }
-data Team { id: Int, grants: Grants }
-data Open { note: Text?, grants: format.Flat<Grants> }
-type Tagged = closed | open(Open)
+data Team<K: Key> { id: Int, grants: Map<K, Grant> }
+data Open<K: Key> { note: Text?, grants: format.Flat<Map<K, Grant>> }
+type Tagged<K: Key> = closed | open(Open<K>)
 
 Holder<T: Json> is Json
-Tagged is Json { tag = :member("type") }
+Tagged<K: Json + Key> is Json { tag = :member("type") }
 
 // `written` is the JSON of a T, with ENTRIES for those of the Map that it holds.
 fn expect_cleared<T: Json + Owned + Equal>(written: Str, held: Set<Letter>, names: Set<Name>) {
@@ -73,12 +82,18 @@ test "an update is refused exactly if an entry that it clears would still be the
   held: Set<Letter>,
   names: Set<Name>,
 ) {
-  expect_cleared<Grants>(`{ENTRIES}`, held, names)
-  expect_cleared<Map<Text, Grants?>>(`{"x":{ENTRIES},"y":{ENTRIES}}`, held, names)
-  expect_cleared<Tagged>(`{"type":"open","note":null,ENTRIES}`, held, names)
-  expect_cleared<List<Team>>(`[{"id":1,"grants":{}},{"id":2,"grants":{ENTRIES}}]`, held, names)
-  if held.size <= 1 { expect_cleared<AtMostOne>(`{ENTRIES}`, held, names) }
-  if held.size <= 2 { expect_cleared<AtMostTwo>(`{ENTRIES}`, held, names) }
+  expect_cleared_anywhere<Uuid>(held, names)
+  expect_cleared_anywhere<Code>(held, names)
+}
+
+fn expect_cleared_anywhere<K: Json + Owned + Equal + Key>(held: Set<Letter>, names: Set<Name>) {
+  expect_cleared<Map<K, Grant>>(`{ENTRIES}`, held, names)
+  expect_cleared<Map<K, Noted>>(`{ENTRIES}`, held, names)
+  expect_cleared<Map<Text, Map<K, Grant>?>>(`{"x":{ENTRIES},"y":{ENTRIES}}`, held, names)
+  expect_cleared<Tagged<K>>(`{"type":"open","note":null,ENTRIES}`, held, names)
+  expect_cleared<List<Team<K>>>(`[{"id":1,"grants":{}},{"id":2,"grants":{ENTRIES}}]`, held, names)
+  if held.size <= 1 { expect_cleared<AtMostOne<K>>(`{ENTRIES}`, held, names) }
+  if held.size <= 2 { expect_cleared<AtMostTwo<K>>(`{ENTRIES}`, held, names) }
 }
 
 test "a Map that's written as pairs has no names to clear" (held: Map<Letter, Int>) {
@@ -92,4 +107,31 @@ Limits is Json { tag = :untagged }
 test "nor has one that's in an untagged variant" {
   stored = Holder { held: Limits.by_tier(Map.of_pairs([(1, 5)])) }
   expect no_rules.apply_to(stored, tree(`{"held":{"1":null}}`)) fails json.Error { .. }
+}
+
+type Id = distinct Uuid
+
+test "a name that isn't a key is refused among any number that are, whatever the key's type" {
+  others = List.filled_by(20, at => stored_id[..34] + at.zero_pad(2))
+  (at, name) = (each(0, 7, 20), each<Text>("x", stored_id.upper_ascii()))
+  update = holding(`{ENTRIES}`, others[..at] + [name] + others[at..], "null")
+  stored = holding(`{ENTRIES}`, [stored_id], "1")
+  expected =
+    verdict([], json.decode<Holder<Map<Uuid, Int>>>(stored), holding(`{ENTRIES}`, [name], "2"))
+  expect expected != "accepted"
+  expect verdict([], json.decode<Holder<Map<Uuid, Int>>>(stored), update) == expected
+  expect verdict([], json.decode<Holder<Map<Id, Int>>>(stored), update) == expected
+  expect no_rules.apply_to(
+    json.decode<Holder<Map<Code, Int>>>(stored),
+    tree(update),
+  ) fails json.Error { .. }
+}
+
+test "a number or a date is a key in any spelling that its type reads" {
+  numbers = Holder { held: Map.of_pairs<i128, Int>([(1, 5)]) }
+  dates = json.decode<Holder<Map<time.Date, Int>>>(`{"held":{"2027-01-07":5}}`)
+  expect verdict([], numbers, `{"held":{"2":null,"+2":null}}`) == "accepted"
+  expect verdict([], dates, `{"held":{"2027-01-08":null}}`) == "accepted"
+  expect no_rules.apply_to(numbers, tree(`{"held":{"+1":null}}`)) fails json.Error { .. }
+  expect no_rules.apply_to(dates, tree(`{"held":{"2027-02-30":null}}`)) fails json.Error { .. }
 }

@@ -1,0 +1,82 @@
+// Has a record's reader read names as the keys of one of its Maps, without the rest of the record.
+// A reader goes through its text in order, so it gets to that Map before it misses anything else.
+import format { Layout, Written }
+import json { Json, Tree }
+import ./contents { Contents }
+import ./record_type { type_of }
+import ./source { parsed }
+import ./versions { Current }
+
+// The Map's entries go between `start` and `end`, and each has this `value`.
+pub type Probe { start: Text, end: Text, pub readonly value: Text }
+
+// `openings` are the starts of the objects and lists that lead to the Map, and its own. It has an
+// entry with this key and value, which is cut down as far as its type allows.
+pub fn Probe.smallest<T: Json + Owned>(
+  openings: [Text],
+  key: Text,
+  value: Str,
+  written: Written,
+) -> Probe {
+  ends = openings.reversed().map(opening => if opening == "[" { "]" } else { "}" })
+  var probe = Probe { start: openings.join(""), end: ends.join(""), value: "" }, most: Size = 0
+  tree = parsed(value)
+  while most < value.size {
+    decreases value.size - most
+
+    probe.value = cut_down(tree, most, written, type_of<T>.layout).json()
+    if probe.read<T>([key]) is :read { return probe }
+    most = most * 2 + 1
+  }
+
+  Probe { ..probe, value }
+}
+
+// `repeated` says that two names are the same key.
+pub type Outcome = read | repeated | refused
+
+pub fn Probe.read<T: Json + Owned>(self, names: [Text]) -> Outcome {
+  require not names.is_empty()
+
+  // Repeating an entry stops the reader, and shows that it got that far.
+  entries = names.map(name => "{json.quote(name)}:{@value}")
+  text = @start + entries.join(",")
+  error = json.find_read_error<Current<T>>("{text},{entries[0]}{@end}") else return :refused
+  if error.offset is some(at) and at >= text.size { return :read }
+  if error.cause is :duplicate_name { :repeated } else { :refused }
+}
+
+// Any text is left this long, so that a UUID or a time stays whole. It suits base64 too.
+const kept_bytes = 64
+
+// Keeps the first few items of each collection, and the start of each text. If that's none, it also
+// leaves out each field that may be missing.
+fn cut_down(tree: Tree, most: Size, written: Written, layout: Layout) -> Tree {
+  match tree {
+    :text(text) => :text(text.first_bytes(kept_bytes * (most + 1)))
+    :number(number) if number.source.size > kept_bytes * (most + 1) => json.from_int(0)
+    :list(items) => {
+      contents = Contents.of(tree, written, layout)
+      size = min(items.size, max(most, contents.positions.size))
+      :list(List.filled_by(size, at => cut_down(items[at], most, contents.item(at), layout)))
+    }
+    :object(fields) => {
+      contents = Contents.of(tree, written, layout)
+      var members = List<(Str, Tree)>()
+      for at, name in fields.names {
+        is_kept = if contents.field(name) is some(field) {
+          most > 0 or field.presence is :required
+        } else {
+          at < most or contents.is_case(name) or contents.tags.has(name)
+        }
+
+        if is_kept {
+          members.push((name, cut_down(fields.values[at], most, contents.member(name), layout)))
+        }
+      }
+
+      json.from_members(members)
+    }
+    :null | :bool(_) | :number(_) => tree
+  }
+}
