@@ -94,6 +94,8 @@
   A type that's written as a List, as a `SortedSet` is, counts as one.
 - A raw value is sent again unchanged if it has the same value, in any spelling. In a list without a key,
   its item has to be unchanged too, or stay in its place. If it repeats a name, the rules see the last.
+- A `json.Error`'s path is in the record that the update asks for, so an item that's edited is counted in
+  the whole list.
 - If the result of `apply_to` doesn't fit the type, the `json.Error` is reported in place of any
   violations, unless all of those are fields that were cleared or removed. There, a cleared field is
   judged by the default that it would take. It's the `json.Error` if a violation depends on what can't

@@ -47,7 +47,9 @@ and save the result in one transaction, or two updates could be judged against t
 | `rules.apply_to(stored, update)` | The same, for a record of your own type that `is Json` and has `==`. It fails with a `json.Error` if the result doesn't fit the type, and with `LossyRecord` if the stored record doesn't read back the same from its JSON, as when a skipped field has a value. |
 | `rules.check(stored, proposed)` | Checks a whole replacement, in which a missing field has been cleared. |
 
-The last three fail with:
+A `json.Error` for a mistyped name says where it is, as in `"lines[0].ship.speed" isn't a known field`.
+
+The last three calls fail with:
 - `Forbidden { violations }`. Each violation has its `path`, the `protected` field that the rule is
   on, a `reason`, and the values `before` and `after`. Its message leaves out those two values, but its
   JSON has them.

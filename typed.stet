@@ -85,7 +85,7 @@ pub fn Rules.apply_to<T: Json + Owned + Equal>(self, stored: T, update: Tree) ->
   text = text_of(asked, stored, written, @shape)
   proposed = @converted(text, asked, stored, written) catch json.Error(error) {
     @refuse_removals(type, before, asked)
-    fail error
+    fail reworded(error)
   }
 
   // Reading a T may fill in defaults or convert values, so it's the T that has to be checked.
@@ -249,6 +249,14 @@ fn Rules.converted<T: Json + Owned + Equal>(
   now = tree_of(record)
   if now == asked or is_lossy(record) { return record }
   decoded<T>(text_of(now, stored, was, @shape))
+}
+
+// json describes a name that the type doesn't have by its line and column, and the sender never
+// sees that text. Only its wording tells this error from the others.
+fn reworded(take error: json.Error) -> json.Error {
+  reason: Str = error.reason
+  if not (reason.starts_with("line ") and reason.contains(": the name at column ")) { return error }
+  json.Error { path: error.path, reason: "{error.path} isn't a known field" }.with_logged_path("")
 }
 
 fn is_lossy<T: Json + Owned + Equal>(record: T) -> Bool {
