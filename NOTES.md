@@ -67,6 +67,8 @@
 - In a violation's path, a key or a name from the record that's over 200 bytes is shortened to its
   start and a hash, with a * after a name's. An empty name is written as `[""]`. Below a
   protected field, a parent's path that's over 1,000 bytes is replaced by a * and its hash.
+- In every path and message, a control character in a name or a key is written as JSON escapes it. So are
+  U+2028 and U+2029, which can end a line too. A rule's path has the character itself, and not its escape.
 - A keyed list that can't be paired, or a non-empty list where a path expects an object, is
   `Misshapen`, which is reported in place of any violations. If the stored record has one, other fields
   can still be updated, but it has to be repaired without this package.

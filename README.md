@@ -52,7 +52,7 @@ A `json.Error` for a mistyped name says where it is, as in `"lines[0].ship.speed
 The last three calls fail with:
 - `Forbidden { violations }`. Each violation has its `path`, the `protected` field that the rule is
   on, a `reason`, and the values `before` and `after`. Its message leaves out those two values, but its
-  JSON has them.
+  JSON has them. A control character in a name is written as JSON escapes it, so a message is one line.
 - `Misshapen`, if the rules can't see inside a record, as when two items have the same key, or a list's
   edits are malformed. It says whether that's the stored record or the proposed one.
 - `Conflict { items }`, if a list's edits are stale. `check` takes no edits, so it never gives this.

@@ -18,7 +18,7 @@ pub table RuleProblem | message: Str {
 }
 
 pub BadRule is Shown {
-  fn text(self) -> Text { "\"{@path}\" {@problem.message}" }
+  fn text(self) -> Text { "\"{printable(@path)}\" {@problem.message}" }
 }
 
 // The rules may come in any order, and a field may have several, which all apply.

@@ -16,7 +16,7 @@ import ./src/expansion { expanded, is_expansion }
 import ./src/freshness { is_fresh }
 import ./src/merge { is_merge, merged }
 import ./src/nulls { with_nulls }
-import ./src/path { Path, field_at, item_at }
+import ./src/path { Path, field_at, item_at, printable }
 import ./src/protection { Kind, Protection, all_allow, find_breaches }
 import ./src/record_type { RecordType, type_of }
 import ./src/removals { guessed }

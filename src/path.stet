@@ -1,6 +1,7 @@
 // Says which part of a record a rule is about, as in "owner.email", or "lines[].price" for the
 // price of each item in a keyed list. The empty path is the whole record.
 import codec
+import json
 import sha256
 import ./value { Key, Value }
 
@@ -143,11 +144,33 @@ pub fn field_address(parent: Str, name: Str) -> Text {
   var address = if parent.is_empty() { "" } else { "{parent}." }
   for char in name.chars {
     if u8.of(Int(char)) is some(byte) and special.has(byte) { address.push('\\') }
-    address.push_char(char)
+    add_printably(edit address, char)
   }
 
   address
 }
+
+// Writes each control character as JSON escapes it, so that a name can't forge a line in a log.
+pub fn printable(text: Str) -> Text {
+  if not text.chars.any(is_control) { return text }
+
+  var written = ""
+  for char in text.chars { add_printably(edit written, char) }
+  written
+}
+
+fn add_printably(edit text: Text, char: Char) {
+  if not is_control(char) {
+    text.push_char(char)
+  } else if char < ' ' {
+    text.add(json.quote("{char}").trim_chars("\""))
+  } else {
+    text.add("\\u{Int(char).hex(4)}")
+  }
+}
+
+// Some programs end a line at Unicode's line and paragraph separators too.
+fn is_control(char: Char) -> Bool { Int(char) is 0..=0x1f | 0x7f..=0x9f | 0x2028 | 0x2029 }
 
 // Like `field_address`, for a name from a record, which may be empty or very long. Changes are told
 // apart by their addresses, so no name may be written as another is, or as nothing.

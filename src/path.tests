@@ -16,9 +16,12 @@ test "a path that may not mean what it seems to is refused" {
   expect Path.parse(each(".", "a.", ".a", "a..b", "a.*", "a[0]", "a]", `a\`, `a\b`)) is none
 }
 
-test "an address reads back as its path" (names: List<Text>) {
+test "an address reads back as its path, or not at all if it escapes a control character" (
+  names: List<Text>,
+) {
   path = Path { fields: names.filter(name => not name.is_empty()) }
-  expect Path.parse(path.address([])) == path
+  is_escaped = names.any(name => name.chars.any(is_control))
+  expect Path.parse(path.address([])) == if is_escaped { none } else { path }
 }
 
 test "a path finds a nested value, or finds that it's unset" {
@@ -51,6 +54,8 @@ test "no two places have the same address" {
     ".",
     `\`,
     `a\`,
+    "\n",
+    `\n`,
     "*",
     `""`,
     `[""]`,

@@ -1,6 +1,6 @@
 // Where the rules expect objects and keyed lists, and the reading of a record in that light.
 import json { Tree }
-import ./path { Path, field_address, item_address, shortened }
+import ./path { Path, field_address, item_address, printable, shortened }
 import ./value { Key, KeyedList, Nulls, Value, has_name, has_names_of, member_of, normalized }
 
 // With a `key`, this is a list whose items have these fields. Otherwise it's an object that has
@@ -108,10 +108,12 @@ pub fn key_from(value: Tree, key_field: Str) -> Key? {
   }
 }
 
-fn text_key(key_field: Str, text: Str) -> Key { "{key_field}={shortened(json.quote(text))}" }
+fn text_key(key_field: Str, text: Str) -> Key {
+  "{printable(key_field)}={shortened(printable(json.quote(text)))}"
+}
 
 fn number_key(key_field: Str, number: json.Number) -> Key {
-  "{key_field}={shortened(number.source)}"
+  "{printable(key_field)}={shortened(number.source)}"
 }
 
 // Returns each item's position by its key.
