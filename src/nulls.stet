@@ -3,10 +3,10 @@
 import format { Layout, Member, Written }
 import json { Tree }
 import ./contents { Contents }
-import ./pairing { can_be_paired, items_of, member, names_of, stored_items }
+import ./pairing { items_of, member, names_of, paired_items }
 import ./record_type { RecordType }
 import ./shape { Shape }
-import ./value { Value, has_member, max_levels }
+import ./value { Value, has_null, max_levels }
 
 // `merge` is the result of merging `update` with `stored`.
 pub fn with_nulls(
@@ -20,8 +20,6 @@ pub fn with_nulls(
   restored(merge, stored, update, shape, type.layout.root, type.layout)
 }
 
-fn has_null(tree: Tree) -> Bool { has_member(tree, (_, value) => value is :null) }
-
 const unset: Tree = :null
 
 fn restored(
@@ -34,10 +32,11 @@ fn restored(
 ) -> Tree {
   // allow(may-not-terminate): it goes no deeper than merging did.
   match sent {
-    :list(parts) if can_be_paired(stored, shape) and can_be_paired(sent, shape) => {
+    :list(parts) => {
+      were = paired_items(stored, parts, shape) else return exactly(merge, sent, written, layout)
+
       // The list has the items that were sent, in the same order.
       (items, contents) = (items_of(merge), Contents.of(merge, written, layout))
-      were = stored_items(stored, items, shape)
       :list(
         List.filled_by(
           items.size,
@@ -45,7 +44,6 @@ fn restored(
         )
       )
     }
-    :list(_) => exactly(merge, sent, written, layout)
     :object(_) => {
       contents = Contents.of(merge, written, layout)
 

@@ -20,13 +20,6 @@ pub fn names_of(tree: Tree) -> [Text] {
   if tree is :object(fields) { fields.names } else { [] }
 }
 
-// Whether this is a keyed list, or an unset one, in which each item has a key of its own.
-pub fn can_be_paired(list: Tree, shape: Shape) -> Bool {
-  shape.key is not none
-    and (list is :null
-      or (list is :list(items) and positions_by_key(items, shape).size == items.size))
-}
-
 // Returns each item's position by its key, which is empty unless the list is keyed and can be
 // paired.
 pub fn positions_by_key(items: [Tree], shape: Shape) -> Map<Key, Size> {
@@ -45,6 +38,22 @@ pub fn stored_items(stored: Tree, items: [Tree], shape: Shape) -> List<read Tree
   }
 
   while found.size < items.size { found.push(unset) }
+  found
+}
+
+// The same, but returns none unless both lists are keyed and can be paired, as merging requires.
+pub fn paired_items(stored: Tree, items: [Tree], shape: Shape) -> List<read Tree>? {
+  from stored
+
+  key_field = try shape.key
+  if stored is not :list(_) | :null { return none }
+  positions = index_by_key(items_of(stored), key_field) catch _ { return none }
+  keys = index_by_key(items, key_field) catch _ { return none }
+  var found = List<read Tree>()
+  for key, _ in keys {
+    found.push(if positions.get(key) is some(at) { items_of(stored)[at] } else { unset })
+  }
+
   found
 }
 

@@ -5,10 +5,14 @@ import ./contents { Contents }
 import ./record_type { RecordType }
 import ./shape { Shape }
 import ./unordered { in_order }
+import ./value { has_null }
 
 // `stored` is how they see the stored record, or null if this is that record.
 pub fn as_seen(take record: Tree, stored: Tree, shape: Shape, type: RecordType) -> Tree {
-  if type.nulls is :held { record = stripped(record, type.layout.root, type.layout) }
+  if type.nulls is :held and has_null(record) {
+    record = stripped(record, type.layout.root, type.layout)
+  }
+
   in_order(record, stored, shape, type)
 }
 

@@ -79,6 +79,8 @@ pub fn has_member(tree: Tree, test: fn(Str, Tree) -> Bool) -> Bool {
   false
 }
 
+pub fn has_null(tree: Tree) -> Bool { has_member(tree, (_, value) => value is :null) }
+
 pub fn normalized(number: json.Number) -> json.Number {
   spelling = json.normalize(number.source) catch _ { panic("a Number is valid JSON") }
   json.Number.of(spelling) else panic("a normalized number is still a number")
