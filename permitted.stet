@@ -197,6 +197,8 @@ pub fn Rules.check(self, stored: Tree, proposed: Tree) fails Forbidden | Misshap
 }
 
 fn Rules.judge(self, before: Reading, after: Reading) {
+  claim if succeeds { all_allow(@protections, before.value, after.value) }
+
   refuse_changed_misfits(after, :proposed, before)
   refuse_changed_misfits(before, :stored, after)
 

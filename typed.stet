@@ -37,7 +37,8 @@ pub fn Rules.apply_to<T: Json + Owned + Equal>(self, stored: T, update: Tree) ->
 
   // If what the update asks for is a T, it accepts and refuses just what `check` does, given that
   // T.
-  claim if tree_of(stored) returns tree
+  claim if json.encode_deep(stored) succeeds
+      and tree_of(stored) returns tree
       and as_seen(tree, :null, @shape, type_of<T>) returns was
       and @without_edits(tree, update) returns expansion
       and @in_current_version(type_of<T>, tree, expansion) returns patch
@@ -80,6 +81,7 @@ pub fn Rules.apply_to<T: Json + Owned + Equal>(self, stored: T, update: Tree) ->
   // The merge comes first, so that a Set that's left out keeps its order.
   written = tree_of(stored)
   whole = @in_current_version(type, written, @without_edits_as(type, written, update))
+  prove is_fresh(written, update, @shape)
   asked = with_nulls(merged(written, whole, @shape), written, whole, @shape, type)
   before = as_seen(written, :null, @shape, type)
   text = text_of(asked, stored, written, @shape)
@@ -96,6 +98,10 @@ pub fn Rules.apply_to<T: Json + Owned + Equal>(self, stored: T, update: Tree) ->
   }
 
   @check_as(type, before, after)
+  prove if is_ordinary(type) {
+    identical(before, written) and @check(written, after) succeeds
+  }
+
   refuse_misspelled<T>(text, misses<T>(text, asked, written, whole, @shape))
   if is_lossy(proposed) {
     fail Misshapen { record: :proposed, path: "", problem: :lossy }
@@ -112,6 +118,8 @@ fn Rules.without_edits_as(self, type: RecordType, stored: Tree, update: Tree) ->
     fails
   }
 
+  claim if succeeds { is_fresh(stored, update, @shape) }
+
   @without_edits(stored, update) catch Misshapen(error) {
     if type.has_unordered {
       _ = @without_edits(as_seen(stored, :null, @shape, type), update)
@@ -122,7 +130,7 @@ fn Rules.without_edits_as(self, type: RecordType, stored: Tree, update: Tree) ->
 }
 
 fn Rules.in_current_version(self, type: RecordType, stored: Tree, take update: Tree) -> Tree {
-  if not has_member(update, (name, _) => name == version_member) { return update }
+  if not has_member(update, :named(version_member)) { return update }
   without_versions(update, merged(stored, update, @shape), type.layout.root, type.layout)
 }
 
@@ -138,6 +146,17 @@ spec fn is_ordinary(type: RecordType) -> Bool {
 // that's at its path.
 fn Rules.check_as(self, type: RecordType, stored: Tree, proposed: Tree) {
   claim if succeeds { @shape.read(stored, type.nulls) succeeds }
+  claim if is_ordinary(type) and succeeds { @check(stored, proposed) succeeds }
+
+  // Each rule allows the change, with the nulls that the type holds. Only a condition is adapted.
+  claim if succeeds
+      and @shape.read(stored, type.nulls) returns was
+      and @shape.read(proposed, type.nulls) returns now {
+    every rule in @protections {
+      rule.kind is :frozen_when(_)
+        or every keys: List<Key> { not rule.forbids(was.value, now.value, keys) }
+    }
+  }
 
   // The claims on `apply_to` call this too, so they wouldn't notice if it refused too much.
   claim if is_ordinary(type) and fails { @check(stored, proposed) fails _ }

@@ -127,6 +127,7 @@ fn refuse_among<T: Json + Owned>(
   keys: [Text],
   names: [Text],
 ) {
+  require not keys.is_empty() and not names.is_empty()
   decreases keys.size + names.size
 
   // Many copies of a large value would fill the memory.
@@ -134,6 +135,7 @@ fn refuse_among<T: Json + Owned>(
   outcome = if is_small { probe.read<T>(keys + names) } else { :refused }
   if outcome is :read { return }
 
+  // allow(deep-input): each call halves the keys or the names.
   // A Map with a size limit may refuse so many entries.
   if outcome is :refused and keys.size > names.size {
     for half in [keys[..keys.size / 2], keys[keys.size / 2..]] {

@@ -6,7 +6,7 @@ import ./contents { Contents }
 import ./pairing { items_of, member, names_of, paired_items }
 import ./record_type { RecordType }
 import ./shape { Shape }
-import ./value { Value, has_null, max_levels }
+import ./value { Value, has_member, max_levels }
 
 // `merge` is the result of merging `update` with `stored`.
 pub fn with_nulls(
@@ -16,7 +16,7 @@ pub fn with_nulls(
   shape: Shape,
   type: RecordType,
 ) -> Tree {
-  if not (has_null(update) or has_null(stored)) { return merge }
+  if not (has_member(update, :null) or has_member(stored, :null)) { return merge }
   restored(merge, stored, update, shape, type.layout.root, type.layout)
 }
 

@@ -5,11 +5,15 @@ import ./contents { Contents }
 import ./record_type { RecordType }
 import ./shape { Shape }
 import ./unordered { in_order }
-import ./value { has_null }
+import ./value { has_member }
 
 // `stored` is how they see the stored record, or null if this is that record.
 pub fn as_seen(take record: Tree, stored: Tree, shape: Shape, type: RecordType) -> Tree {
-  if type.nulls is :held and has_null(record) {
+  claim if type.nulls is :missing and not type.has_unordered {
+    succeeds and identical(result, old record)
+  }
+
+  if type.nulls is :held and has_member(record, :null) {
     record = stripped(record, type.layout.root, type.layout)
   }
 

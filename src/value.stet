@@ -62,24 +62,26 @@ pub fn Value.of(tree: Tree, nulls: Nulls = :missing) -> Value {
   }
 }
 
-// Whether an object at any depth has a member that passes the test.
-pub fn has_member(tree: Tree, test: fn(Str, Tree) -> Bool) -> Bool {
+pub type Sought = null | named(Str)
+
+// Whether an object at any depth has such a member.
+pub fn has_member(tree: Tree, sought: Sought) -> Bool {
   max_depth max_levels
 
   match tree {
     :list(items) => for item in items {
-      if has_member(item, test) { return true }
+      if has_member(item, sought) { return true }
     }
     :object(fields) => for at, name in fields.names {
-      if test(name, fields.values[at]) or has_member(fields.values[at], test) { return true }
+      value = fields.values[at]
+      is_found = if sought is :named(wanted) { name == wanted } else { value is :null }
+      if is_found or has_member(value, sought) { return true }
     }
     :null | :bool(_) | :number(_) | :text(_) => {}
   }
 
   false
 }
-
-pub fn has_null(tree: Tree) -> Bool { has_member(tree, (_, value) => value is :null) }
 
 pub fn normalized(number: json.Number) -> json.Number {
   spelling = json.normalize(number.source) catch _ { panic("a Number is valid JSON") }
