@@ -1,10 +1,14 @@
 # Notes
 
 ## Open questions about the spec
-- **Should a rule on something inside an editable field still apply?** The ticket says that an editable
-  field can always be changed or cleared "along with whatever is inside it". But with `customer` editable
-  and `customer.id` fixed, that would break rules 1 and 5, so the id stays fixed, and a customer that has
-  one can't be cleared. If that pair is a mistake, it could be a `BadRule` instead.
+- **Should an append-only Map that's written as pairs let an entry be filled in?** The ticket says that an
+  entry which holds none still counts as unset. In pairs it never did, since it's a list's item, so
+  `[[1,null]]` can't become `[[1,"yes"]]`.
+- **Should a null member inside a raw value count, in `apply_to`?** The ticket only names entries and
+  cases. It does count, or a fixed `[{"a":null}]` could become `[{"b":null}]`. So a condition on a raw
+  `{"a":1}` isn't true of `{"a":1,"b":null}`.
+- **Is a `json.Error`'s own quoting enough?** Its `path` has a line break as `\n`. Its message is a LogLine,
+  in which Stet escapes that backslash again, so it shows `"a\x5cnb"`. It's still one line.
 
 ## Rules that must always hold
 1. A change that a rule forbids is never accepted, and a change that no rule forbids is never refused.
@@ -38,6 +42,8 @@
 - An object on the way to an editable field that holds nothing else, even `{}`, counts as unset for each
   rule on it or above it. So it can be filled in later in an append-only object, and it doesn't keep its
   item from being added or removed. The record itself always counts as set, and so does an empty list.
+- A rule on something inside an editable field still applies, and that pair isn't a `BadRule`. So an
+  editable `customer` can't be cleared while it has a fixed `customer.id`.
 - A condition sees editable fields, and the objects that hold them, as they're stored.
 - A keyed list that's sent as a list names every item, and its order is part of its value. So a fixed,
   frozen or append-only one can't be reordered. Rules on the items' own fields ignore the order.
@@ -86,7 +92,7 @@
 - Null for a name that isn't a valid key of its Map is refused, so that a mistyped UUID doesn't seem to
   revoke a grant. It's accepted if the update leaves that Map empty.
 - Null doesn't remove a Map's entry whose value is itself none, since that's also how its current value
-  is sent.
+  is sent. Nor does it add one, unless the Map is in a list without a key.
 - In `apply_to`, a null in a `T??` field or inside a raw value is part of its parent's value, as an entry
   that holds none is. If one comes or goes, its violation has null as both `before` and `after`.
 - Clearing something inside a Map's entry is refused under another spelling of its key too. So is null

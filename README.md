@@ -202,10 +202,10 @@ const rules = Rules.new([
 proved.stet has the laws, and the other claims are at the top of their functions. They're about calls
 that return or fail, and none rules out a panic or a needless `TooDeep`.
 
-They're also about JSON, in which they take **a null member to be the same as a missing one**, at any
-depth. So `[{"a":null}]` has the same value as `[{"b":null}]`, and sending one in place of the other
-changes nothing. Your own type may tell them apart, as with a Map's entry or a variant's case that holds
-none. The proofs don't protect such a value, and REVIEWS.md has cases that go wrong.
+Those on `apply` and `check` take **a null member to be the same as a missing one**, at any depth, as
+those calls do. So `[{"a":null}]` has the same value as `[{"b":null}]`, and sending one in place of the
+other changes nothing. `apply_to` tells them apart where your type does, and which nulls those are is
+only tested.
 
 **Updates, in `apply`.** At any depth, unless a keyed list on the way is misshapen:
 - A field that's left out of an object stays exactly as it is. A field that's sent is cleared only if
@@ -232,7 +232,8 @@ If an update has edits, the first three cover everything but the lists that are 
 - A parent object or list item can't be removed while a rule protects a value in it. An empty
   append-only field doesn't count, and nor does an object that holds only editable fields.
 - What an append-only field already holds is never lost, moved or edited, apart from editable fields
-  and the objects that hold only those. Adding to it is allowed.
+  and the objects that hold only those. Adding to it is allowed, and so is filling in an entry that
+  holds none.
 - An increasing date or time can rise, and never goes back, however many updates there are. Times
   are told apart to the nanosecond, and a leap second counts as the next second. The same is proved
   of a number for one update, taking std's comparison of two numbers as right.
@@ -240,16 +241,17 @@ If an update has edits, the first three cover everything but the lists that are 
   the fields that were made editable inside its own, and no others.
 
 **`apply_to`.** These are proved for a few sample types, and not for every type:
-- It only returns a record whose JSON `check` accepts in place of the stored record's. It never updates
+- It only returns a record whose JSON the rules allow in place of the stored record's. It never updates
   a lossy record, or returns one. Those are checked on every call.
 - A stale edit is never accepted.
-- If the merged JSON reads as a record that `check` accepts, it returns that record. It may still refuse
+- If the merged JSON reads as a record that the rules allow, it returns that record. It may still refuse
   if either record is lossy, if reading changed an item's key or dropped an added item, or if the update
   clears a key that a Map doesn't have.
 
 It isn't proved that the record which is read has the values that were sent. If your type has a Set, a
-Map written as pairs or `omits_defaults`, the JSON and the conditions are adapted to it before `check`
-sees them, and that's only tested.
+Map written as pairs, `omits_defaults`, a `version` or a place where null isn't the same as missing, the
+JSON and the conditions are adapted to it before the rules see them. For such a type, it's only tested
+that this is done rightly, that a freeze holds, and that no allowed change is refused.
 
 ## What's only tested
 
@@ -259,7 +261,8 @@ sees them, and that's only tested.
 - That different places have different paths, which "each forbidden change" relies on, and that
   their size is limited. For a key or a name of over 200 bytes, or a path of over 1,000, it rests on
   SHA-256.
-- A violation's `before` and `after`, the messages, and that violations come in order, once each.
+- A violation's `before` and `after`, the messages and their escapes, and that violations come in order,
+  once each.
 - What happens when a record is misshapen.
 - What a list's edits do to it and its items, including that the items they don't name stay as they are.
 - Which edits are malformed or respell a key, that only stale ones are a `Conflict`, and what it lists.
@@ -267,6 +270,8 @@ sees them, and that's only tested.
   that a sent value is taken, that an omitted field is kept, that null clears one, that a current value
   is no violation, that an ordinary record isn't called lossy, and which types could lose something.
 - That versions make no difference. A saved type is compared with a twin that has none.
+- That the rules and conditions agree with `==` on values that hold none, and that a list, a case or a
+  new item takes the nulls that are sent. Those values are drawn.
 - Putting Sets in order, keeping raw text, finding and refusing a null that misses a Map's entry, and
   what's listed when an update doesn't fit the type.
 
@@ -280,10 +285,10 @@ Another times 25,000 nulls for keys that a Map doesn't have, beside large entrie
 
 ## Limits on speed
 
-The time grows in line with the sizes of the record and the update. The exception is null for a key that
-a Map doesn't have, if its keys aren't `Text`, UUIDs, dates or `i128`s. Your type's reader is then asked
-about each one, with a small value that's cut from one of the Map's. That's slower in three cases, so
-limit the size of updates from outside if one can arise:
+The time grows in line with the sizes of the record and the update. A limit only remains for nulls for
+keys that a Map doesn't have, and only if its keys aren't `Text`, UUIDs, dates or `i128`s. Your type's
+reader is then asked about each, with a small value that's cut from one of the Map's. That's as quick,
+except in three cases, so limit the size of updates from outside if one can arise:
 - No small value can be cut, as with a long array, a `where` that needs a long list, or variants that
   are nested in each other. Each null then costs a read of the Map's smallest entry.
 - An update sends null for one absent key in two spellings. Each such pair can cost a few reads of the

@@ -1,5 +1,8 @@
 # Reviews
 
+Of the numbered bugs below, only 6 is open, and its error now names the hidden field. The last row of bug
+2 is how `apply` is meant to work. The owner has kept each point that was left for them to decide.
+
 ## 2027-01-07, at 89161ca
 
 I called the package from a program of its own. I tried editable fields beside each kind of rule, edits,
