@@ -169,8 +169,25 @@ fn long_collections() {
   if after.ids.size != count + 1 or after.rest != stored.rest { panic("the wrong record") }
 }
 
+type State = open | closed(Text?)
+data Job { id: Int, state: State = :open, approvals: Map<Text, Text?> }
+data Board is Json { rows: List<Job> }
+
+fn many_nones() {
+  rules = Rules.new([:keyed("rows", "id"), :fixed("rows[].approvals")])
+  items = joined(at => "\{\"id\":{at},\"approvals\":\{\"ann\":null}}")
+  stored = json.decode<Board>(rows("[{items}]"))
+  change = `"stet_version":1,"state":{"closed":null}`
+  update = edits("change", joined(at => "\{\"id\":{at},{change}}"))
+  start = Clock.monotonic()
+  jobs = rules.apply_to(stored, update).rows
+  Console.print("many nones: edited in {Clock.monotonic() - start}")
+  if jobs != stored.rows.map(job => Job { ..job, state: :closed(none) }) { panic("the wrong jobs") }
+}
+
 fn main() {
   long_collections()
+  many_nones()
   long_list()
   editable_fields()
   long_typed_list()
