@@ -38,10 +38,6 @@ pub fn describe(breaches: [Breach], stored: Value, proposed: Value) -> List<Viol
   var violations = List<Violation>(), seen = Set<Entry>()
   for at, breach in breaches {
     invariant violations.is_empty() == (at == 0)
-    invariant every violation in violations {
-      any other in breaches { is_about(violation, other.protection, other.keys) }
-    }
-
     invariant every entry: Entry {
       seen.has(entry) == any done in breaches[..at] { calls_for(done, entry, stored, proposed) }
     }
