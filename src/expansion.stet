@@ -2,13 +2,13 @@
 // nothing else has to know about edits.
 import json { Tree, last_value_of }
 import ../permitted { Misshapen, Side }
-import ./edits { Edits, StaleItem }
+import ./edits { Edits, StaleItem, entries_for, is_named_by }
 import ./freshness { has_fresh_fields, is_as_expected, is_fresh }
 import ./merge { is_paired, is_same, item_with, merged }
 import ./moves { Move, order_after }
 import ./pairing { items_of, member }
 import ./path { field_address, item_address }
-import ./shape { Shape, index_by_key, key_of }
+import ./shape { Shape, Verb, index_by_key, key_of }
 import ./value { Key, member_of }
 
 const unset: Tree = :null
@@ -152,6 +152,21 @@ fn edited(
       // Nothing inside a stale item is listed. It was only read in case it's malformed.
       stale.truncate(earlier)
       if listed.add(mention.key) { stale.push(StaleItem { path, reason }) }
+    }
+  }
+
+  // The prover only finds this by a long search.
+  prove if stale.size == (old stale).size {
+    every verb: Verb {
+      every entry in entries_for(sent, verb) {
+        every key: Key {
+          if is_named_by(entry, verb, key_field, key) {
+            is_as_expected(stored, sent, verb, key_field, key)
+              and (verb is :remove | :move
+                or has_fresh_fields(item_with(stored, key_field, key), entry, shape))
+          }
+        }
+      }
     }
   }
 
