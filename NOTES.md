@@ -1,32 +1,20 @@
 # Notes
 
-## Open questions about the spec
-- **Should an append-only Map that's written as pairs let an entry be filled in?** The ticket says that an
-  entry which holds none still counts as unset. In pairs it never did, since it's a list's item, so
-  `[[1,null]]` can't become `[[1,"yes"]]`.
-- **Should a null member inside a raw value count, in `apply_to`?** The ticket only names entries and
-  cases. It does count, or a fixed `[{"a":null}]` could become `[{"b":null}]`. So a condition on a raw
-  `{"a":1}` isn't true of `{"a":1,"b":null}`.
-- **Is a `json.Error`'s own quoting enough?** Its `path` has a line break as `\n`. Its message is a LogLine,
-  in which Stet escapes that backslash again, so it shows `"a\x5cnb"`. It's still one line.
-
 ## Rules that must always hold
 1. A change that a rule forbids is never accepted, and a change that no rule forbids is never refused.
+   So a fixed or frozen value never changes, even if it's the whole record, or all that it holds is none.
+   The only exceptions are its editable fields, and the objects that hold only those.
 2. A refusal lists every forbidden change, and not just the first.
 3. Sending a field's current value is never a violation, and equal values meet the same conditions.
 4. One update can't unlock a field and edit it: a freeze is judged on the stored record.
 5. Removing or replacing a parent can't get around the rules on its children.
 6. An accepted update gives each field the value that I sent, clears what I cleared, and alters nothing
-   that I left out. Only null clears.
+   that I left out. So the items that a list's edits don't name stay exactly as they're stored, and in the
+   same order. Only null clears.
 7. A list item is compared with the stored item that has its key, wherever it is in the list.
 8. A record that `apply_to` returns is never refused as lossy by the next update.
-9. Items that a list's edits don't name stay exactly as they're stored, and in the same order.
-10. Edits that are neither stale nor malformed get the same record, or the same violations, as that
-    change sent as a whole list.
-11. A stale edit is never accepted.
-12. In a frozen record, nothing changes but its editable fields and the objects that hold only those.
-13. Where no field is editable, every answer is as it would be if there were no such rule.
-14. A fixed or frozen value never changes, even if all that it holds is none.
+9. A stale edit is never accepted. Edits that are neither stale nor malformed get the same record, or the
+   same violations, as that change sent as a whole list.
 
 ## Other rules that a user would notice
 - Numbers are the same if their exact values are, so 1 is 1.0, and an object's order doesn't matter.
@@ -62,7 +50,7 @@
   as moments, to the nanosecond, and a leap second counts as the next second. A number whose exponent
   has over 15 digits has no order.
 - An append-only field that's empty can be cleared. Its first value has to be a list, a string or an
-  object.
+  object. If it's a Map that's written as pairs, an entry that holds none can't be filled in.
 - `differs` and `none_of` are true of an unset field. But no test is true of a list item that isn't
   stored yet, so only a condition on something above a new item can freeze its fields.
 - A condition can only go into the lists that its frozen field is in. If its path meets a stored list
@@ -75,6 +63,7 @@
   protected field, a parent's path that's over 1,000 bytes is replaced by a * and its hash.
 - In every path and message, a control character in a name or a key is written as JSON escapes it. So are
   U+2028 and U+2029, which can end a line too. A rule's path has the character itself, and not its escape.
+  A `json.Error` quotes its message again, so a line break is `\n` in its `path` and `\x5cn` in its message.
 - A keyed list that can't be paired, or a non-empty list where a path expects an object, is
   `Misshapen`, which is reported in place of any violations. If the stored record has one, other fields
   can still be updated, but it has to be repaired without this package.
@@ -94,7 +83,8 @@
 - Null doesn't remove a Map's entry whose value is itself none, since that's also how its current value
   is sent. Nor does it add one, unless the Map is in a list without a key.
 - In `apply_to`, a null in a `T??` field or inside a raw value is part of its parent's value, as an entry
-  that holds none is. If one comes or goes, its violation has null as both `before` and `after`.
+  that holds none is. If one comes or goes, its violation has null as both `before` and `after`. A
+  condition on a raw `{"a":1}` isn't true of `{"a":1,"b":null}`.
 - Clearing something inside a Map's entry is refused under another spelling of its key too. So is null
   for a name in a Map that's written as pairs, unless it's empty. Violations are reported first.
 - A refusal shows a Set, or a Map that's written as pairs, sorted by its members' JSON or keys, with the
