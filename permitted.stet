@@ -6,27 +6,27 @@ part conditions, declaring, typed
 
 import format { version_member }
 import json { Json, RawJson, Tree }
-import ./src/additions { respelled_in }
-import ./src/constants { typed_trigger }
-import ./src/defaults { with_defaults }
-import ./src/editable { Editable, Part, editable_at, parts_of }
-import ./src/edits
-import ./src/entries { misses, refuse_misspelled }
-import ./src/expansion { expanded, is_expansion }
-import ./src/freshness { is_fresh }
-import ./src/merge { is_merge, merged }
-import ./src/nulls { with_nulls }
-import ./src/path { Path, field_at, item_at, printable }
-import ./src/protection { Kind, Protection, all_allow, find_breaches }
-import ./src/record_type { RecordType, type_of }
-import ./src/removals { guessed }
-import ./src/report
-import ./src/seen { as_seen }
-import ./src/shape { Reading, Shape }
-import ./src/source { text_of, tree_of }
-import ./src/trigger { Trigger }
-import ./src/value { Key, Nulls, Value, has_member, max_levels }
-import ./src/versions { decoded, decoded_strictly, without_versions }
+import ./src/core/editable { Editable, Part, editable_at, parts_of }
+import ./src/core/edits
+import ./src/core/expansion { expanded, is_expansion }
+import ./src/core/merge { is_merge, merged }
+import ./src/core/path { Path, field_at, item_at, printable }
+import ./src/core/protection { Kind, Protection, all_allow, find_breaches }
+import ./src/core/report
+import ./src/core/shape { Reading, Shape }
+import ./src/core/trigger { Trigger }
+import ./src/core/value { Key, Nulls, Value, has_member, max_levels }
+import ./src/lemmas/freshness { is_fresh }
+import ./src/typed/additions { respelled_in }
+import ./src/typed/constants { typed_trigger }
+import ./src/typed/defaults { with_defaults }
+import ./src/typed/entries { misses, refuse_misspelled }
+import ./src/typed/nulls { with_nulls }
+import ./src/typed/record_type { RecordType, type_of }
+import ./src/typed/removals { guessed }
+import ./src/typed/seen { as_seen }
+import ./src/typed/source { text_of, tree_of }
+import ./src/typed/versions { decoded, decoded_strictly, without_versions }
 
 // Each rule begins with the path of the field that it's about, such as "owner.email", or
 // "lines[].price" for a field of each item in a keyed list. A field is unset if it's missing or

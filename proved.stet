@@ -2,20 +2,20 @@
 // proofs.
 import json { Json, Tree }
 import ./permitted { Forbidden, Rules }
-import ./src/editable { is_all_editable, is_unchanged }
-import ./src/growth { holds_nothing }
-import ./src/locked { editable_below, json_stays_below, stays_below }
-import ./src/merge { merged }
-import ./src/order { are_comparable, has_fallen }
-import ./src/path { field_at, item_at }
-import ./src/places { changes_as_json_does, steps_to, value_at }
-import ./src/protection { Protection }
-import ./src/report { is_about }
-import ./src/resending { leaves_alone, stays_if_left_alone }
-import ./src/rewriting { expands_in_place, still_leaves_alone }
-import ./src/source { tree_of }
-import ./src/steps { Step, can_follow, is_sent, merges_in_place, part_at, shape_at }
-import ./src/value { Key, Value, is_alike }
+import ./src/core/editable { is_all_editable, is_unchanged }
+import ./src/core/growth { holds_nothing }
+import ./src/core/merge { merged }
+import ./src/core/order { are_comparable, has_fallen }
+import ./src/core/path { field_at, item_at }
+import ./src/core/protection { Protection }
+import ./src/core/report { is_about }
+import ./src/core/value { Key, Value, is_alike }
+import ./src/lemmas/locked { editable_below, json_stays_below, stays_below }
+import ./src/lemmas/places { changes_as_json_does, steps_to, value_at }
+import ./src/lemmas/resending { leaves_alone, stays_if_left_alone }
+import ./src/lemmas/rewriting { expands_in_place, still_leaves_alone }
+import ./src/lemmas/steps { Step, can_follow, is_sent, merges_in_place, part_at, shape_at }
+import ./src/typed/source { tree_of }
 
 // These laws are about `apply`, and the JSON that goes in and comes out. Steps lead to a field at
 // any depth, and find a list's item by its key, wherever it is in each record.

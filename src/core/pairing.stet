@@ -1,6 +1,6 @@
 // Finds the stored item that an item of a list stands for, in a typed record's JSON.
 import json { Tree }
-import ./contents { ListKind }
+import ../typed/contents { ListKind }
 import ./shape { Shape, index_by_key }
 import ./value { Key, Nulls, Value }
 

@@ -1,10 +1,10 @@
 // Ties the place that a rule is about to the JSON that the record was read from. Only proofs use
 // this.
 import json { Tree }
-import ./path { Path, field_at, item_at }
-import ./shape { Shape, can_pair, key_of }
+import ../core/path { Path, field_at, item_at }
+import ../core/shape { Shape, can_pair, key_of }
+import ../core/value { Key, Value, is_alike, member_of, same_if_alike }
 import ./steps { Step, can_follow, can_take, child, part_at, shape_after, shape_at }
-import ./value { Key, Value, is_alike, member_of, same_if_alike }
 
 // The steps to the place that a path and its keys pick out.
 pub spec fn steps_to(path: Path, keys: [Key]) -> [Step] {

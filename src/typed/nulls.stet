@@ -2,11 +2,11 @@
 // a field from taking its default. So this gives a merged record the nulls that were sent.
 import format { Layout, Member, Written }
 import json { Tree }
+import ../core/pairing { items_of, member, names_of, paired_items }
+import ../core/shape { Shape }
+import ../core/value { Value, has_member, max_levels }
 import ./contents { Contents }
-import ./pairing { items_of, member, names_of, paired_items }
 import ./record_type { RecordType }
-import ./shape { Shape }
-import ./value { Value, has_member, max_levels }
 
 // `merge` is the result of merging `update` with `stored`.
 pub fn with_nulls(

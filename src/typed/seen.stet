@@ -1,11 +1,11 @@
 // Writes a typed record as the rules see it, so that its JSON differs just if its value does.
 import format { Layout, Written, version_member }
 import json { Tree }
+import ../core/shape { Shape }
+import ../core/value { has_member }
 import ./contents { Contents }
 import ./record_type { RecordType }
-import ./shape { Shape }
 import ./unordered { in_order }
-import ./value { has_member }
 
 // `stored` is how they see the stored record, or null if this is that record.
 pub fn as_seen(take record: Tree, stored: Tree, shape: Shape, type: RecordType) -> Tree {

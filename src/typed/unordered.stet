@@ -2,11 +2,11 @@
 // pairs, in an order that depends only on what it holds.
 import format { Written }
 import json { Tree }
+import ../core/pairing { identities, items_of, member, stored_items }
+import ../core/shape { Shape }
+import ../core/value { Nulls }
 import ./contents { Contents, ListKind }
-import ./pairing { identities, items_of, member, stored_items }
 import ./record_type { RecordType }
-import ./shape { Shape }
-import ./value { Nulls }
 
 // Sorts each of them, but puts what `stored` doesn't have last, so that any growth is at the end.
 pub fn in_order(take record: Tree, stored: Tree, shape: Shape, type: RecordType) -> Tree {

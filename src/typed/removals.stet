@@ -2,11 +2,11 @@
 // removes. This works that out from the type, as far as that can be done.
 import format { Layout, Written }
 import json { Tree }
+import ../core/pairing { items_of, member, positions_by_key, stored_items }
+import ../core/shape { Shape }
 import ./contents { Contents }
 import ./defaults { known_default }
-import ./pairing { items_of, member, positions_by_key, stored_items }
 import ./record_type { is_exact }
-import ./shape { Shape }
 
 // What's assumed of a removed value that reading the type might bring back, as a default that isn't
 // known, by a conversion, or under another spelling of its key.

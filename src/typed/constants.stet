@@ -2,16 +2,16 @@
 // type's, with their defaults and with their Sets in order, so that equal values match.
 import format { Layout, Written }
 import json { Tree }
+import ../core/pairing { items_of, member, positions_by_key }
+import ../core/path { Path }
+import ../core/shape { Shape }
+import ../core/trigger { Trigger }
+import ../core/value { Key, Value, max_levels }
 import ./contents { Contents }
 import ./defaults { filled }
-import ./pairing { items_of, member, positions_by_key }
-import ./path { Path }
 import ./record_type { RecordType }
 import ./seen { stripped }
-import ./shape { Shape }
-import ./trigger { Trigger }
 import ./unordered { ordered }
-import ./value { Key, Value, max_levels }
 
 // The result is only for this stored record, whose variants' cases say what type is at each path.
 pub fn typed_trigger(trigger: Trigger, stored: Tree, shape: Shape, type: RecordType) -> Trigger {

@@ -1,7 +1,7 @@
 // Finds where each value is in a JSON text. json's own readers don't say how a string or a name was
 // spelled, or where it is.
 import json
-import ./value { max_levels }
+import ../core/value { max_levels }
 
 // The value is at `start..end`. If it's an object's member, its name and colon begin at `label`.
 pub data Span { label: Size, start: Size, end: Size, parts: List<Span> = [] }

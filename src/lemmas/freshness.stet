@@ -1,9 +1,9 @@
 // What it means for none of an update's edits to be stale. Only claims use this.
 import json { Tree }
-import ./edits { entries_for, is_named_by, is_named_in }
-import ./merge { is_paired, item_with }
-import ./shape { Shape, Verb, key_of }
-import ./value { Key, member_of }
+import ../core/edits { entries_for, is_named_by, is_named_in }
+import ../core/merge { is_paired, item_with }
+import ../core/shape { Shape, Verb, key_of }
+import ../core/value { Key, member_of }
 
 // This says nothing about the inside of a list that can't be paired.
 pub spec fn is_fresh(stored: Tree, sent: Tree, shape: Shape) -> Bool {

@@ -1,11 +1,11 @@
 // Shows that a field which an update leaves alone has the same value afterward. Only proofs use
 // this.
 import json { Tree }
-import ./merge { is_merge, is_merged_member, is_paired, item_with }
+import ../core/merge { is_merge, is_merged_member, is_paired, item_with }
+import ../core/shape { Shape, key_of }
+import ../core/value { is_alike, is_like_itself, member_of }
 import ./places { have_same_keys }
-import ./shape { Shape, key_of }
 import ./steps { Step, can_follow, child, merges_child, part_at, sends, shape_after }
-import ./value { is_alike, is_like_itself, member_of }
 
 // Whether the update sends the field's current value, in any spelling, or leaves out the field or
 // a member that it's in. It may do anything to the rest of the record.

@@ -2,9 +2,9 @@
 // it's read. An update is always in the current version, so `apply_to` works without them.
 import format { Layout, Levels, Written, version_member }
 import json { Json, Tree }
+import ../core/merge { is_same }
+import ../core/pairing { items_of, member }
 import ./contents { Contents }
-import ./merge { is_same }
-import ./pairing { items_of, member }
 
 // Only the outermost type says whether there are versions, so a T that's read as this has none.
 pub type Current<T> = distinct T

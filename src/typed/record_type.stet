@@ -1,8 +1,8 @@
 // What `apply_to` has to know of a caller's type, which is worked out when the program is built.
 import format { Declared, Layout, Member, Written }
 import json { Json }
+import ../core/value { Nulls }
 import ./contents { takes_null }
-import ./value { Nulls }
 
 pub data RecordType {
   layout: Layout,

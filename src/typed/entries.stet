@@ -2,12 +2,12 @@
 // Only the record's own reader can say which key a name is, so this has it read the name.
 import format { Layout, Written }
 import json { Json, Tree }
+import ../core/pairing { member, stored_items }
+import ../core/shape { Shape }
 import ./contents { Contents }
 import ./keys { doubtful }
-import ./pairing { member, stored_items }
 import ./probes { Probe }
 import ./record_type { type_of }
-import ./shape { Shape }
 import ./spans { Span }
 import ./versions { Current }
 

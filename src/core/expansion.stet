@@ -1,9 +1,9 @@
 // Rewrites each object of edits in an update as the whole list that makes the same change, so that
 // nothing else has to know about edits.
 import json { Tree, last_value_of }
-import ../permitted { Misshapen, Side }
+import ../../permitted { Misshapen, Side }
+import ../lemmas/freshness { has_fresh_fields, is_as_expected, is_fresh }
 import ./edits { Edits, StaleItem, entries_for, is_named_by }
-import ./freshness { has_fresh_fields, is_as_expected, is_fresh }
 import ./merge { is_paired, is_same, item_with, merged }
 import ./moves { Move, order_after }
 import ./pairing { items_of, member }

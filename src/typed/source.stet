@@ -2,13 +2,13 @@
 // doesn't change is written with the text that it has in the stored record.
 import format { Layout, Written }
 import json { Json, Tree }
+import ../core/pairing { member, stored_positions }
+import ../core/shape { Shape }
+import ../core/value { max_levels }
 import ./contents { Contents, is_raw }
 import ./defaults { with_defaults }
-import ./pairing { member, stored_positions }
 import ./record_type { type_of }
-import ./shape { Shape }
 import ./spans { Span }
-import ./value { max_levels }
 import ./versions { encoded }
 
 // A record's JSON, with all its defaults and no versions.

@@ -1,13 +1,15 @@
 // Shows that rewriting an update's edits as whole lists doesn't disturb the rest of it. Only proofs
 // use this.
 import json { Tree }
-import ./expansion { are_expanded_items, has_expanded_fields, is_expanded_member, is_expansion }
-import ./merge { is_paired, item_with }
+import ../core/expansion {
+  are_expanded_items, has_expanded_fields, is_expanded_member, is_expansion,
+}
+import ../core/merge { is_paired, item_with }
+import ../core/shape { Shape, key_of }
+import ../core/value { is_alike, member_of }
 import ./places { have_same_keys }
 import ./resending { leaves_alone }
-import ./shape { Shape, key_of }
 import ./steps { Step, can_follow, can_take, child, is_sent, part_at, sends, shape_after, shape_at }
-import ./value { is_alike, member_of }
 
 // A field that's sent, however deep, is still sent, and is rewritten for what's stored there.
 pub proof fn expands_in_place(whole: Tree, stored: Tree, sent: Tree, shape: Shape, steps: [Step]) {

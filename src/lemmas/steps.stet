@@ -1,8 +1,8 @@
 // Follows one field down through the JSON of a record or an update. Only proofs use this.
 import json { Tree }
-import ./merge { are_merged_items, is_merge, is_merged_member, is_paired, item_with }
-import ./shape { Shape, can_pair, key_of }
-import ./value { Key, is_alike, member_of }
+import ../core/merge { are_merged_items, is_merge, is_merged_member, is_paired, item_with }
+import ../core/shape { Shape, can_pair, key_of }
+import ../core/value { Key, is_alike, member_of }
 
 // A member of an object, or an item of a keyed list.
 pub type Step = member(Text) | item(Key)

@@ -1,14 +1,14 @@
 // Shows that if a value is unchanged apart from what's editable, so is each part of it. Only proofs
 // use this.
 import json { Tree }
-import ./editable { Editable, is_unchanged }
+import ../core/editable { Editable, is_unchanged }
+import ../core/protection { Protection }
+import ../core/shape { Shape }
+import ../core/value { Key, Value, is_alike }
 import ./places {
   follows_both, follows_path, read_the_same, reads_in_place, steps_to, value_after, value_at,
 }
-import ./protection { Protection }
-import ./shape { Shape }
 import ./steps { Step, can_follow, part_at, shape_at }
-import ./value { Key, Value, is_alike }
 
 // What's editable at the end of the steps, which is all of it if they go into an editable field.
 pub spec fn editable_below(editable: Editable, steps: [Step]) -> Editable {
