@@ -14,8 +14,9 @@ import ./src/core/path { Path, field_at, item_at, printable }
 import ./src/core/protection { Kind, Protection, all_allow, find_breaches }
 import ./src/core/report
 import ./src/core/shape { Reading, Shape }
+import ./src/core/trees { has_member_named }
 import ./src/core/trigger { Trigger }
-import ./src/core/value { Key, Nulls, Value, has_member, max_levels }
+import ./src/core/value { Key, Nulls, Value, max_levels }
 import ./src/lemmas/freshness { is_fresh }
 import ./src/typed/additions { respelled_in }
 import ./src/typed/constants { typed_trigger }

@@ -130,7 +130,7 @@ fn Rules.without_edits_as(self, type: RecordType, stored: Tree, update: Tree) ->
 }
 
 fn Rules.in_current_version(self, type: RecordType, stored: Tree, take update: Tree) -> Tree {
-  if not has_member(update, :named(version_member)) { return update }
+  if not has_member_named(update, version_member) { return update }
   without_versions(update, merged(stored, update, @shape), type.layout.root, type.layout)
 }
 

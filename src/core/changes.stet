@@ -3,15 +3,13 @@ import json { Tree }
 import ./editable { Editable, is_all_editable, is_unchanged }
 import ./growth { is_growth }
 import ./path { item_address, member_address }
-import ./value { KeyedList, Value, weight_of }
+import ./value { KeyedList, Value, unset, weight_of }
 
 pub data Change { path: Text, was: Tree, now: Tree }
 
 pub fn whole_change(path: Str, before: Value, after: Value) -> Change {
   Change { path, was: before.tree(), now: after.tree() }
 }
-
-const unset: Value = :unset
 
 // Goes as deep as both values are objects or keyed lists. With `may_append`, it leaves out what's
 // added at the top level.

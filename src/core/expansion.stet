@@ -6,12 +6,10 @@ import ../lemmas/freshness { has_fresh_fields, is_as_expected, is_fresh }
 import ./edits { Edits, StaleItem, entries_for, is_named_by }
 import ./merge { is_paired, is_same, item_with, merged }
 import ./moves { Move, order_after }
-import ./pairing { items_of, member }
 import ./path { field_address, item_address }
 import ./shape { Shape, Verb, index_by_key, key_of }
+import ./trees { absent, items_of, member }
 import ./value { Key, member_of }
-
-const unset: Tree = :null
 
 // Returns `sent` with no edits in it. If this adds to `stale`, the result mustn't be accepted.
 pub fn expanded(
@@ -206,7 +204,7 @@ fn paired(list: Tree, key_field: Str, record: Side, path: Str) -> Map<Key, Size>
 fn stored_item(stored: Tree, positions: Map<Key, Size>, key: Key) -> read Tree {
   from stored
 
-  if positions.get(key) is some(at) { items_of(stored)[at] } else { unset }
+  if positions.get(key) is some(at) { items_of(stored)[at] } else { absent }
 }
 
 // What rewriting an update does, for claims.

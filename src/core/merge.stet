@@ -1,9 +1,8 @@
 // Works out the record that a partial update asks for, without looking at what's forbidden.
 import json { Tree, last_value_of }
 import ./shape { Shape, can_pair, index_by_key, key_of }
+import ./trees { absent }
 import ./value { Value, is_alike, is_like_itself, max_levels, member_of, same_if_alike }
-
-const unset: Tree = :null
 
 // Returns what `stored` becomes when `sent` is sent for it. Null stands for an unset value.
 pub fn merged(stored: Tree, sent: Tree, shape: Shape) -> Tree {
@@ -48,7 +47,7 @@ pub fn merged(stored: Tree, sent: Tree, shape: Shape) -> Tree {
     }
 
     if stored.get(name) is not none { continue }
-    after = merged(unset, sent_fields.values[at], shape.field(name))
+    after = merged(absent, sent_fields.values[at], shape.field(name))
     if after is not :null { members.push((name, after)) }
   }
 
@@ -82,7 +81,7 @@ fn merged_items(stored: Tree, sent: [Tree], shape: Shape) -> List<Tree>? {
       is_merge(item, item_with(stored, key_field, key_of(sent[i], key_field)), sent[i], shape)
     }
 
-    before = if stored_positions.get(key) is some(from) { stored_items[from] } else { unset }
+    before = if stored_positions.get(key) is some(from) { stored_items[from] } else { absent }
     prove at == items.size and key_of(sent[at], key_field) == key
     prove identical(before, item_with(stored, key_field, key))
     items.push(merged(before, sent[at], shape))

@@ -2,23 +2,8 @@
 import json { Tree }
 import ../typed/contents { ListKind }
 import ./shape { Shape, index_by_key }
+import ./trees { absent, items_of }
 import ./value { Key, Nulls, Value }
-
-const unset: Tree = :null
-
-pub fn member(tree: Tree, name: Str) -> read Tree {
-  from tree
-
-  tree.get(name) else unset
-}
-
-pub fn items_of(tree: Tree) -> [Tree] {
-  if tree is :list(items) { items } else { [] }
-}
-
-pub fn names_of(tree: Tree) -> [Text] {
-  if tree is :object(fields) { fields.names } else { [] }
-}
 
 // Returns each item's position by its key, which is empty unless the list is keyed and can be
 // paired.
@@ -34,10 +19,10 @@ pub fn stored_items(stored: Tree, items: [Tree], shape: Shape) -> List<read Tree
   var found = List<read Tree>()
   positions = positions_by_key(items_of(stored), shape)
   for key, _ in positions_by_key(items, shape) {
-    found.push(if positions.get(key) is some(at) { items_of(stored)[at] } else { unset })
+    found.push(if positions.get(key) is some(at) { items_of(stored)[at] } else { absent })
   }
 
-  while found.size < items.size { found.push(unset) }
+  while found.size < items.size { found.push(absent) }
   found
 }
 
@@ -51,7 +36,7 @@ pub fn paired_items(stored: Tree, items: [Tree], shape: Shape) -> List<read Tree
   keys = index_by_key(items, key_field) catch _ { return none }
   var found = List<read Tree>()
   for key, _ in keys {
-    found.push(if positions.get(key) is some(at) { items_of(stored)[at] } else { unset })
+    found.push(if positions.get(key) is some(at) { items_of(stored)[at] } else { absent })
   }
 
   found

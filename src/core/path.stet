@@ -3,7 +3,7 @@
 import codec
 import json
 import sha256
-import ./value { Key, Value }
+import ./value { Key, Value, unset }
 
 // Each of `lists` has the names that lead to a keyed list, from the record or from an item of the
 // list before it. `fields` leads on from an item of the last one. So a path, and a key for each of
@@ -56,8 +56,6 @@ fn cut_name(text: Str) -> (Text, Str)? {
 
 // Every name in the path, in order.
 pub fn Path.names(self) -> List<Text> { @lists.flat_map(names => copy names) + @fields }
-
-const unset: Value = :unset
 
 pub fn Path.value_in(self, record: Value, keys: [Key]) -> read Value {
   from record

@@ -4,7 +4,7 @@ import ./growth { has_only_grown, is_growth }
 import ./order { are_comparable, has_fallen, has_order, is_at_most }
 import ./path { Path, item_at }
 import ./trigger { Trigger }
-import ./value { Key, Value }
+import ./value { Key, Value, unset }
 
 pub type Kind = fixed | write_once | increasing | append_only | frozen_when(Trigger)
 
@@ -39,8 +39,6 @@ fn Protection.objection(self, stored: Value, proposed: Value, keys: [Key]) -> Re
     :frozen_when(trigger) => if trigger.holds(stored, keys) { :frozen } else { none }
   }
 }
-
-const unset: Value = :unset
 
 // The record itself is always set, however little it holds.
 fn Protection.finds_unset(self, value: Value) -> Bool {

@@ -30,7 +30,8 @@ pub fn KeyedList.of(take items: Map<Key, Value>) -> KeyedList {
   KeyedList { order: items.keys(), items }
 }
 
-const unset: Value = :unset
+// An unset value that can be returned as a borrow.
+pub const unset: Value = :unset
 
 pub fn Value.of(tree: Tree, nulls: Nulls = :missing) -> Value {
   max_depth max_levels
@@ -60,27 +61,6 @@ pub fn Value.of(tree: Tree, nulls: Nulls = :missing) -> Value {
       :object(members)
     }
   }
-}
-
-pub type Sought = null | named(Str)
-
-// Whether an object at any depth has such a member.
-pub fn has_member(tree: Tree, sought: Sought) -> Bool {
-  max_depth max_levels
-
-  match tree {
-    :list(items) => for item in items {
-      if has_member(item, sought) { return true }
-    }
-    :object(fields) => for at, name in fields.names {
-      value = fields.values[at]
-      is_found = if sought is :named(wanted) { name == wanted } else { value is :null }
-      if is_found or has_member(value, sought) { return true }
-    }
-    :null | :bool(_) | :number(_) | :text(_) => {}
-  }
-
-  false
 }
 
 pub fn normalized(number: json.Number) -> json.Number {

@@ -1,9 +1,10 @@
 // Edits take an item as new if no stored key is spelled as its key is. Reading the caller's type
 // may then give it a stored key after all, which a stand-in or a removal of that key would hide.
 import json { Tree }
-import ../core/pairing { items_of, member, positions_by_key }
+import ../core/pairing { positions_by_key }
 import ../core/path { field_address, item_address }
 import ../core/shape { Shape }
+import ../core/trees { items_of, member }
 
 // Returns the address of a list in which that happened. `made` is the JSON of what was read.
 pub fn respelled_in(stored: Tree, sent: Tree, made: Tree, shape: Shape, address: Str) -> Text? {

@@ -2,9 +2,10 @@
 // type's, with their defaults and with their Sets in order, so that equal values match.
 import format { Layout, Written }
 import json { Tree }
-import ../core/pairing { items_of, member, positions_by_key }
+import ../core/pairing { positions_by_key }
 import ../core/path { Path }
 import ../core/shape { Shape }
+import ../core/trees { items_of, member }
 import ../core/trigger { Trigger }
 import ../core/value { Key, Value, max_levels }
 import ./contents { Contents }

@@ -2,8 +2,9 @@
 // Only the record's own reader can say which key a name is, so this has it read the name.
 import format { Layout, Written }
 import json { Json, Tree }
-import ../core/pairing { member, stored_items }
+import ../core/pairing { stored_items }
 import ../core/shape { Shape }
+import ../core/trees { member }
 import ./contents { Contents }
 import ./keys { doubtful }
 import ./probes { Probe }

@@ -2,9 +2,10 @@
 // a field from taking its default. So this gives a merged record the nulls that were sent.
 import format { Layout, Member, Written }
 import json { Tree }
-import ../core/pairing { items_of, member, names_of, paired_items }
+import ../core/pairing { paired_items }
 import ../core/shape { Shape }
-import ../core/value { Value, has_member, max_levels }
+import ../core/trees { absent, has_null_member, items_of, member, names_of }
+import ../core/value { Value, max_levels }
 import ./contents { Contents }
 import ./record_type { RecordType }
 
@@ -16,11 +17,9 @@ pub fn with_nulls(
   shape: Shape,
   type: RecordType,
 ) -> Tree {
-  if not (has_member(update, :null) or has_member(stored, :null)) { return merge }
+  if not (has_null_member(update) or has_null_member(stored)) { return merge }
   restored(merge, stored, update, shape, type.layout.root, type.layout)
 }
-
-const unset: Tree = :null
 
 fn restored(
   merge: Tree,
@@ -98,14 +97,16 @@ fn asked_object(
     }
 
     // Merging has left this object out, since all that it has is nulls.
-    inner = Contents.of(unset, contents.member(name), layout)
-    asked = asked_object(unset, unset, part, shape.field(name), inner, layout)
+    inner = Contents.of(absent, contents.member(name), layout)
+    asked = asked_object(absent, absent, part, shape.field(name), inner, layout)
     if asked.is_set {
       members.push((name, asked.object))
       is_set = true
     } else if contents.is_case(name) {
       // Naming a case changes a variant that's there, and doesn't create one.
-      members.push((name, if contents.member(name) is :optional(_) { unset } else { asked.object }))
+      members.push(
+        (name, if contents.member(name) is :optional(_) { absent } else { asked.object })
+      )
       if stored is not :null { is_set = true }
     } else if contents.field(name) is some(field) and not is_none_if_missing(field) {
       members.push((name, asked.object))

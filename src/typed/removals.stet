@@ -2,8 +2,9 @@
 // removes. This works that out from the type, as far as that can be done.
 import format { Layout, Written }
 import json { Tree }
-import ../core/pairing { items_of, member, positions_by_key, stored_items }
+import ../core/pairing { positions_by_key, stored_items }
 import ../core/shape { Shape }
+import ../core/trees { items_of, member }
 import ./contents { Contents }
 import ./defaults { known_default }
 import ./record_type { is_exact }

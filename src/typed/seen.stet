@@ -2,7 +2,7 @@
 import format { Layout, Written, version_member }
 import json { Tree }
 import ../core/shape { Shape }
-import ../core/value { has_member }
+import ../core/trees { has_null_member }
 import ./contents { Contents }
 import ./record_type { RecordType }
 import ./unordered { in_order }
@@ -13,7 +13,7 @@ pub fn as_seen(take record: Tree, stored: Tree, shape: Shape, type: RecordType) 
     succeeds and identical(result, old record)
   }
 
-  if type.nulls is :held and has_member(record, :null) {
+  if type.nulls is :held and has_null_member(record) {
     record = stripped(record, type.layout.root, type.layout)
   }
 

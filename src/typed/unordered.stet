@@ -2,8 +2,9 @@
 // pairs, in an order that depends only on what it holds.
 import format { Written }
 import json { Tree }
-import ../core/pairing { identities, items_of, member, stored_items }
+import ../core/pairing { identities, stored_items }
 import ../core/shape { Shape }
+import ../core/trees { items_of, member }
 import ../core/value { Nulls }
 import ./contents { Contents, ListKind }
 import ./record_type { RecordType }

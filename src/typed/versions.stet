@@ -3,7 +3,7 @@
 import format { Layout, Levels, Written, version_member }
 import json { Json, Tree }
 import ../core/merge { is_same }
-import ../core/pairing { items_of, member }
+import ../core/trees { items_of, member }
 import ./contents { Contents }
 
 // Only the outermost type says whether there are versions, so a T that's read as this has none.
