@@ -4,11 +4,12 @@ import json { Tree, last_value_of }
 import ../../permitted { Misshapen, Side }
 import ../lemmas/freshness { has_fresh_fields, is_as_expected, is_fresh }
 import ./edits { Edits, StaleItem, entries_for, is_named_by }
-import ./merge { is_paired, is_same, item_with, merged }
+import ./merge { is_same, merged }
 import ./moves { Move, order_after }
+import ./pairing { index_of, is_paired, item_by_key, item_with }
 import ./path { field_address, item_address }
-import ./shape { Shape, Verb, index_by_key, key_of }
-import ./trees { absent, items_of, member }
+import ./shape { Shape, Verb, key_of }
+import ./trees { items_of, member }
 import ./value { Key, member_of }
 
 // Returns `sent` with no edits in it. If this adds to `stale`, the result mustn't be accepted.
@@ -37,12 +38,12 @@ pub fn expanded(
   }
 
   // The list is sent whole, with edits in its items.
-  sent_positions = paired(sent, key_field, :proposed, address) catch error {
+  sent_positions = index_or_refuse(sent, key_field, :proposed, address) catch error {
     if is_same(stored, sent) { return sent }
     fail error
   }
 
-  positions = paired(stored, key_field, :stored, address)
+  positions = index_or_refuse(stored, key_field, :stored, address)
   var items = List<Tree>()
   for key, at in sent_positions {
     invariant items.size + _rest.size() == items_of(sent).size
@@ -52,7 +53,7 @@ pub fn expanded(
       has_fresh_fields(item_with(stored, key_field, key_of(item, key_field)), item, shape)
     }
 
-    (before, path) = (stored_item(stored, positions, key), item_address(address, key))
+    (before, path) = (item_by_key(stored, positions, key), item_address(address, key))
     prove at == items.size and key_of(items_of(sent)[at], key_field) == key
     prove identical(before, item_with(stored, key_field, key))
     items.push(expanded_fields(before, items_of(sent)[at], shape, path, edit stale))
@@ -117,7 +118,7 @@ fn edited(
     fail Misshapen { record: :proposed, path: address, problem }
   }
 
-  positions = paired(stored, key_field, :stored, address)
+  positions = index_or_refuse(stored, key_field, :stored, address)
 
   // An item that's sent with only its key is left as it is.
   var items = Map<Key, Tree>()
@@ -141,7 +142,7 @@ fn edited(
 
     (path, earlier) = (item_address(address, mention.key), stale.size)
     if mention.verb is :change | :add {
-      before = stored_item(stored, positions, mention.key)
+      before = item_by_key(stored, positions, mention.key)
       prove identical(before, item_with(stored, key_field, mention.key))
       items[mention.key] = expanded_fields(before, mention.entry, shape, path, edit stale)
     }
@@ -196,15 +197,9 @@ fn is_sent_back(stored: Tree, sent: Tree, shape: Shape) -> Bool {
   is_same(stored, sent) or (sends_a_value and merged(stored, sent, shape) == stored)
 }
 
-fn paired(list: Tree, key_field: Str, record: Side, path: Str) -> Map<Key, Size> fails Misshapen {
-  if list is not :list(_) | :null { fail Misshapen { record, path, problem: :not_a_list } }
-  index_by_key(items_of(list), key_field) catch problem { fail Misshapen { record, path, problem } }
-}
-
-fn stored_item(stored: Tree, positions: Map<Key, Size>, key: Key) -> read Tree {
-  from stored
-
-  if positions.get(key) is some(at) { items_of(stored)[at] } else { absent }
+fn index_or_refuse(list: Tree, key_field: Str, record: Side, path: Str) -> Map<Key, Size>
+    fails Misshapen {
+  index_of(list, key_field) catch problem { fail Misshapen { record, path, problem } }
 }
 
 // What rewriting an update does, for claims.

@@ -1,6 +1,7 @@
 // Works out the record that a partial update asks for, without looking at what's forbidden.
 import json { Tree, last_value_of }
-import ./shape { Shape, can_pair, index_by_key, key_of }
+import ./pairing { is_paired, item_with, paired_items }
+import ./shape { Shape, key_of }
 import ./trees { absent }
 import ./value { Value, is_alike, is_like_itself, max_levels, member_of, same_if_alike }
 
@@ -65,29 +66,8 @@ fn merged_items(stored: Tree, sent: [Tree], shape: Shape) -> List<Tree>? {
   claim if succeeds { (result is not none) == is_paired(stored, sent, shape) }
   claim if succeeds and result is some(items) { are_merged_items(items, stored, sent, shape) }
 
-  key_field = try shape.key
-  stored_items: [Tree] = match stored {
-    :list(items) => items
-    :null => []
-    else => return none
-  }
-
-  stored_positions = index_by_key(stored_items, key_field) catch _ { return none }
-  sent_positions = index_by_key(sent, key_field) catch _ { return none }
-  var items = List<Tree>()
-  for key, at in sent_positions {
-    invariant items.size + _rest.size() == sent.size
-    invariant every i, item in items {
-      is_merge(item, item_with(stored, key_field, key_of(sent[i], key_field)), sent[i], shape)
-    }
-
-    before = if stored_positions.get(key) is some(from) { stored_items[from] } else { absent }
-    prove at == items.size and key_of(sent[at], key_field) == key
-    prove identical(before, item_with(stored, key_field, key))
-    items.push(merged(before, sent[at], shape))
-  }
-
-  items
+  were = try paired_items(stored, sent, shape)
+  List.filled_by(sent.size, at => merged(were[at], sent[at], shape))
 }
 
 // A value that's sent again keeps its stored spelling, so a fixed 1 can't be turned into 1.0, which
@@ -157,16 +137,4 @@ pub spec fn are_merged_items(after: [Tree], stored: Tree, sent: [Tree], shape: S
   shape.key is some(key_field) and after.size == sent.size and every at, item in sent {
     is_merge(after[at], item_with(stored, key_field, key_of(item, key_field)), item, shape)
   }
-}
-
-pub spec fn is_paired(stored: Tree, sent: [Tree], shape: Shape) -> Bool {
-  shape.key is some(key_field)
-    and can_pair(sent, key_field)
-    and (stored is :null or (stored is :list(items) and can_pair(items, key_field)))
-}
-
-// The item of a list that has this key, or else null.
-pub spec fn item_with(list: Tree, key_field: Str, key: Text?) -> Tree {
-  :list(items) = list else return :null
-  items.first_where(item => key_of(item, key_field) == key) else :null
 }

@@ -1,9 +1,57 @@
-// Finds the stored item that an item of a list stands for, in a typed record's JSON.
+// Finds the stored item that each item of a keyed list stands for.
 import json { Tree }
-import ../typed/contents { ListKind }
-import ./shape { Shape, index_by_key }
+import ./shape { Shape, ShapeProblem, can_pair, index_by_key, key_of }
 import ./trees { absent, items_of }
-import ./value { Key, Nulls, Value }
+import ./value { Key }
+
+// Returns each item's position by its key. An unset list has no items.
+pub fn index_of(list: Tree, key_field: Str) -> Map<Key, Size> fails ShapeProblem {
+  if list is not :list(_) | :null { fail :not_a_list }
+  index_by_key(items_of(list), key_field)
+}
+
+// Returns the item that has this key, or else null. `index` is the list's `index_of`.
+pub fn item_by_key(list: Tree, index: Map<Key, Size>, key: Key) -> read Tree {
+  from list
+
+  if index.get(key) is some(at) { items_of(list)[at] } else { absent }
+}
+
+// Returns the stored item that has each item's key, or null for one that's new. Returns none if the
+// list isn't keyed, or if either side can't be paired.
+pub fn paired_items(stored: Tree, items: [Tree], shape: Shape) -> List<read Tree>? {
+  from stored
+  claim (result is not none) == is_paired(stored, items, shape)
+  claim if result is some(found) and shape.key is some(key_field) {
+    found.size == items.size and every at, item in items {
+      identical(found[at], item_with(stored, key_field, key_of(item, key_field)))
+    }
+  }
+
+  key_field = try shape.key
+  index = index_of(stored, key_field) catch _ { return none }
+  positions = index_by_key(items, key_field) catch _ { return none }
+  var found = List<read Tree>()
+  for key, at in positions {
+    invariant found.size + _rest.size() == items.size
+    invariant every i, item in found {
+      identical(item, item_with(stored, key_field, key_of(items[i], key_field)))
+    }
+
+    prove at == found.size and key_of(items[at], key_field) == key
+    prove identical(item_by_key(stored, index, key), item_with(stored, key_field, key))
+    found.push(item_by_key(stored, index, key))
+  }
+
+  found
+}
+
+// The same, but every item is new in a list that can't be paired.
+pub fn paired_or_new(stored: Tree, items: [Tree], shape: Shape) -> List<read Tree> {
+  from stored
+
+  paired_items(stored, items, shape) else List<read Tree>.filled(items.size, absent)
+}
 
 // Returns each item's position by its key, which is empty unless the list is keyed and can be
 // paired.
@@ -12,76 +60,16 @@ pub fn positions_by_key(items: [Tree], shape: Shape) -> Map<Key, Size> {
   index_by_key(items, key_field) catch _ { Map() }
 }
 
-// Returns the stored item that has each item's key, or else null.
-pub fn stored_items(stored: Tree, items: [Tree], shape: Shape) -> List<read Tree> {
-  from stored
+// What pairing gives, for claims.
 
-  var found = List<read Tree>()
-  positions = positions_by_key(items_of(stored), shape)
-  for key, _ in positions_by_key(items, shape) {
-    found.push(if positions.get(key) is some(at) { items_of(stored)[at] } else { absent })
-  }
-
-  while found.size < items.size { found.push(absent) }
-  found
+pub spec fn is_paired(stored: Tree, sent: [Tree], shape: Shape) -> Bool {
+  shape.key is some(key_field)
+    and can_pair(sent, key_field)
+    and (stored is :null or (stored is :list(items) and can_pair(items, key_field)))
 }
 
-// The same, but returns none unless both lists are keyed and can be paired, as merging requires.
-pub fn paired_items(stored: Tree, items: [Tree], shape: Shape) -> List<read Tree>? {
-  from stored
-
-  key_field = try shape.key
-  if stored is not :list(_) | :null { return none }
-  positions = index_by_key(items_of(stored), key_field) catch _ { return none }
-  keys = index_by_key(items, key_field) catch _ { return none }
-  var found = List<read Tree>()
-  for key, _ in keys {
-    found.push(if positions.get(key) is some(at) { items_of(stored)[at] } else { absent })
-  }
-
-  found
-}
-
-// Returns the position of the stored item that has each item's identity, or else of the one that it
-// takes the place of. No position is returned twice.
-pub fn stored_positions(
-  stored: [Tree],
-  items: [Tree],
-  shape: Shape,
-  kind: ListKind,
-) -> List<Size?> {
-  var found = List<Size?>.filled(items.size, none)
-  if shape.key is not none or kind is not :positions {
-    (were, ids) = (identities(stored, shape, kind, :held), identities(items, shape, kind, :held))
-    var moved = Map<Text, List<Size>>()
-    for at, id in reverse were {
-      if ids.get(at) == id { found[at] = at } else { moved.get_or_insert(id, []).push(at) }
-    }
-
-    for at, id in ids {
-      if found[at] is none and edit moved.get(id) is some(positions) { found[at] = positions.pop() }
-    }
-  }
-
-  taken = Set.of(found)
-  for at in 0..min(stored.size, items.size) {
-    if found[at] is none and not taken.has(at) { found[at] = at }
-  }
-
-  found
-}
-
-// Returns what tells each item from the others, which is its key if it has one, and otherwise its
-// value.
-pub fn identities(items: [Tree], shape: Shape, kind: ListKind, nulls: Nulls) -> List<Text> {
-  positions = positions_by_key(items, shape)
-  if not positions.is_empty() { return positions.keys() }
-  items.map(
-    item => spelling(if kind is :pairs and item is :list([key, _]) { key } else { item }, nulls)
-  )
-}
-
-// Two trees have the same spelling if the rules take them for the same value.
-fn spelling(tree: Tree, nulls: Nulls) -> Text {
-  json.normalize(Value.of(tree, nulls).tree().json())
+// The item of a list that has this key, or else null.
+pub spec fn item_with(list: Tree, key_field: Str, key: Text?) -> Tree {
+  :list(items) = list else return :null
+  items.first_where(item => key_of(item, key_field) == key) else :null
 }

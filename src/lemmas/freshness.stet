@@ -1,7 +1,7 @@
 // What it means for none of an update's edits to be stale. Only claims use this.
 import json { Tree }
 import ../core/edits { entries_for, is_named_by, is_named_in }
-import ../core/merge { is_paired, item_with }
+import ../core/pairing { is_paired, item_with }
 import ../core/shape { Shape, Verb, key_of }
 import ../core/value { Key, member_of }
 

@@ -1,7 +1,8 @@
 // Shows that a field which an update leaves alone has the same value afterward. Only proofs use
 // this.
 import json { Tree }
-import ../core/merge { is_merge, is_merged_member, is_paired, item_with }
+import ../core/merge { is_merge, is_merged_member }
+import ../core/pairing { is_paired, item_with }
 import ../core/shape { Shape, key_of }
 import ../core/value { is_alike, is_like_itself, member_of }
 import ./places { have_same_keys }

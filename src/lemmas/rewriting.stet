@@ -4,7 +4,7 @@ import json { Tree }
 import ../core/expansion {
   are_expanded_items, has_expanded_fields, is_expanded_member, is_expansion,
 }
-import ../core/merge { is_paired, item_with }
+import ../core/pairing { is_paired, item_with }
 import ../core/shape { Shape, key_of }
 import ../core/value { is_alike, member_of }
 import ./places { have_same_keys }

@@ -1,6 +1,7 @@
 // Follows one field down through the JSON of a record or an update. Only proofs use this.
 import json { Tree }
-import ../core/merge { are_merged_items, is_merge, is_merged_member, is_paired, item_with }
+import ../core/merge { are_merged_items, is_merge, is_merged_member }
+import ../core/pairing { is_paired, item_with }
 import ../core/shape { Shape, can_pair, key_of }
 import ../core/value { Key, is_alike, member_of }
 

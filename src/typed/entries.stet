@@ -2,7 +2,7 @@
 // Only the record's own reader can say which key a name is, so this has it read the name.
 import format { Layout, Written }
 import json { Json, Tree }
-import ../core/pairing { stored_items }
+import ../core/pairing { paired_or_new }
 import ../core/shape { Shape }
 import ../core/trees { member }
 import ./contents { Contents }
@@ -57,7 +57,7 @@ fn Search.visit(
     (:list(items), :list(parts)) => {
       contents = Contents.of(tree, written, @layout)
       @openings.push("[")
-      for at, was in stored_items(stored, items, shape) {
+      for at, was in paired_or_new(stored, items, shape) {
         @visit(span.parts[at], items[at], was, parts[at], shape, contents.item(at))
       }
 

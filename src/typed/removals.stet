@@ -2,7 +2,7 @@
 // removes. This works that out from the type, as far as that can be done.
 import format { Layout, Written }
 import json { Tree }
-import ../core/pairing { positions_by_key, stored_items }
+import ../core/pairing { positions_by_key, paired_or_new }
 import ../core/shape { Shape }
 import ../core/trees { items_of, member }
 import ./contents { Contents }
@@ -49,7 +49,7 @@ fn Guesser.value(self, tree: Tree, stored: Tree, shape: Shape, written: Written)
 }
 
 fn Guesser.list(self, items: [Tree], stored: Tree, shape: Shape, contents: Contents) -> Tree {
-  were = stored_items(stored, items, shape)
+  were = paired_or_new(stored, items, shape)
   var list = List.filled_by(items.size, at => @value(items[at], were[at], shape, contents.item(at)))
   key_field = shape.key else return :list(list)
   may_be_respelled = any at in 0..items.size {

@@ -2,12 +2,12 @@
 // doesn't change is written with the text that it has in the stored record.
 import format { Layout, Written }
 import json { Json, Tree }
-import ../core/pairing { stored_positions }
 import ../core/shape { Shape }
 import ../core/trees { member }
 import ../core/value { max_levels }
 import ./contents { Contents, is_raw }
 import ./defaults { with_defaults }
+import ./identities { stored_positions }
 import ./record_type { type_of }
 import ./spans { Span }
 import ./versions { encoded }

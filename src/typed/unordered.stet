@@ -2,11 +2,12 @@
 // pairs, in an order that depends only on what it holds.
 import format { Written }
 import json { Tree }
-import ../core/pairing { identities, stored_items }
+import ../core/pairing { paired_or_new }
 import ../core/shape { Shape }
 import ../core/trees { items_of, member }
 import ../core/value { Nulls }
 import ./contents { Contents, ListKind }
+import ./identities { identities }
 import ./record_type { RecordType }
 
 // Sorts each of them, but puts what `stored` doesn't have last, so that any growth is at the end.
@@ -23,7 +24,7 @@ pub fn ordered(tree: Tree, stored: Tree, shape: Shape, written: Written, type: R
   match tree {
     :list(items) => {
       contents = Contents.of(tree, written, type.layout)
-      were = stored_items(stored, items, shape)
+      were = paired_or_new(stored, items, shape)
       inner = List.filled_by(
         items.size,
         at => ordered(items[at], were[at], shape, contents.item(at), type),
