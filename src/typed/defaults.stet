@@ -4,6 +4,7 @@ import format { Layout, Member, TimeUnit, Written }
 import json { Tree }
 import ./contents { Contents, unwrapped }
 import ./record_type { RecordType }
+import ./walk { is_leaf, rewritten }
 
 // Returns a record's JSON as it would be if its type didn't say `omits_defaults`.
 pub fn with_defaults(take record: Tree, type: RecordType) -> Tree {
@@ -13,30 +14,17 @@ pub fn with_defaults(take record: Tree, type: RecordType) -> Tree {
 
 // Like `with_defaults`, for one part of a record.
 pub fn filled(tree: Tree, written: Written, layout: Layout) -> Tree {
-  if written is :anything { return tree }
+  if is_leaf(tree, written) { return tree }
 
-  match tree {
-    :list(items) => {
-      contents = Contents.of(tree, written, layout)
-      :list(List.filled_by(items.size, at => filled(items[at], contents.item(at), layout)))
+  contents = Contents.of(tree, written, layout)
+  var whole = rewritten(tree, contents, element => filled(element.tree, element.written(), layout))
+  for field in contents.fields {
+    if field.omits_default and tree.get(field.name) is none {
+      _ = whole.put(field.name, omitted_default(field, layout))
     }
-    :object(fields) => {
-      contents = Contents.of(tree, written, layout)
-      var members = List<(Str, Tree)>()
-      for at, name in fields.names {
-        members.push((name, filled(fields.values[at], contents.member(name), layout)))
-      }
-
-      for field in contents.fields {
-        if field.omits_default and tree.get(field.name) is none {
-          members.push((field.name, omitted_default(field, layout)))
-        }
-      }
-
-      json.from_members(members)
-    }
-    :null | :bool(_) | :number(_) | :text(_) => tree
   }
+
+  whole
 }
 
 // A layout only has the defaults that could be left out.

@@ -6,6 +6,7 @@ import ./contents { Contents }
 import ./record_type { type_of }
 import ./source { parsed }
 import ./versions { Current }
+import ./walk { Element, rewritten }
 
 // The Map's entries go between `start` and `end`, and each has this `value`.
 pub type Probe { start: Text, end: Text, pub readonly value: Text }
@@ -55,28 +56,17 @@ fn cut_down(tree: Tree, most: Size, written: Written, layout: Layout) -> Tree {
   match tree {
     :text(text) => :text(text.first_bytes(kept_bytes * (most + 1)))
     :number(number) if number.source.size > kept_bytes * (most + 1) => json.from_int(0)
-    :list(items) => {
-      contents = Contents.of(tree, written, layout)
-      size = min(items.size, max(most, contents.positions.size))
-      :list(List.filled_by(size, at => cut_down(items[at], most, contents.item(at), layout)))
-    }
-    :object(fields) => {
-      contents = Contents.of(tree, written, layout)
-      var members = List<(Str, Tree)>()
-      for at, name in fields.names {
-        is_kept = if contents.field(name) is some(field) {
-          most > 0 or field.presence is :required
-        } else {
-          at < most or contents.is_case(name) or contents.tags.has(name)
-        }
-
-        if is_kept {
-          members.push((name, cut_down(fields.values[at], most, contents.member(name), layout)))
-        }
-      }
-
-      json.from_members(members)
-    }
+    :list(_) | :object(_) => rewritten(tree, Contents.of(tree, written, layout), element => {
+      if not is_kept(element, most) { return none }
+      cut_down(element.tree, most, element.written(), layout)
+    })
     :null | :bool(_) | :number(_) => tree
   }
+}
+
+fn is_kept(element: Element, most: Size) -> Bool {
+  contents = element.parent
+  name = element.name else return element.at < max(most, contents.positions.size)
+  if contents.field(name) is some(field) { return most > 0 or field.presence is :required }
+  element.at < most or contents.is_case(name) or contents.tags.has(name)
 }

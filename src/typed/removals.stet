@@ -8,6 +8,7 @@ import ../core/trees { items_of, member }
 import ./contents { Contents }
 import ./defaults { known_default }
 import ./record_type { is_exact }
+import ./walk { is_leaf, rewritten_beside }
 
 // What's assumed of a removed value that reading the type might bring back, as a default that isn't
 // known, by a conversion, or under another spelling of its key.
@@ -21,53 +22,53 @@ pub fn guessed(guess: Guess, asked: Tree, stored: Tree, shape: Shape, layout: La
 type Guesser { guess: Guess, layout: read Layout }
 
 fn Guesser.value(self, tree: Tree, stored: Tree, shape: Shape, written: Written) -> Tree {
-  if written is :anything { return tree }
   if @guess is :kept and has_conversion(written, @layout) { return stored }
+  if is_leaf(tree, written) { return tree }
 
-  match tree {
-    :list(items) => @list(items, stored, shape, Contents.of(tree, written, @layout))
-    :object(fields) => {
-      contents = Contents.of(tree, written, @layout)
-      var members = List<(Str, Tree)>()
-      for at, name in fields.names {
-        (part, was) = (fields.values[at], member(stored, name))
-        members.push((name, @value(part, was, shape.field(name), contents.member(name))))
-      }
+  contents = Contents.of(tree, written, @layout)
+  var value = rewritten_beside(tree, stored, shape, contents, (element, was, its_shape) => {
+    @value(element.tree, was, its_shape, element.written())
+  })
 
-      var object = json.from_members(members)
-      for field in contents.fields {
-        if tree.get(field.name) is none and known_default(field, @layout) is some(default) {
-          _ = object.put(field.name, default)
-        }
-      }
-
-      if @guess is :kept { restore_members(edit object, stored, contents) }
-      object
-    }
-    :null | :bool(_) | :number(_) | :text(_) => tree
-  }
-}
-
-fn Guesser.list(self, items: [Tree], stored: Tree, shape: Shape, contents: Contents) -> Tree {
-  were = paired_or_new(stored, items, shape)
-  var list = List.filled_by(items.size, at => @value(items[at], were[at], shape, contents.item(at)))
-  key_field = shape.key else return :list(list)
-  may_be_respelled = any at in 0..items.size {
-    were[at] is :null
-      and Contents.of(items[at], contents.item(at), @layout).member(key_field) is not :text
-        | :int
-        | :within(_, _)
+  if tree is :list(items) {
+    if @guess is :kept { @restore_items(edit value, items, stored, shape, contents) }
+    return value
   }
 
-  sent = positions_by_key(items, shape)
-  if @guess is :kept and may_be_respelled {
-    for key, at in positions_by_key(items_of(stored), shape) {
-      if not sent.has(key) { list.push(items_of(stored)[at]) }
+  for field in contents.fields {
+    if tree.get(field.name) is none and known_default(field, @layout) is some(default) {
+      _ = value.put(field.name, default)
     }
   }
 
-  :list(list)
+  if @guess is :kept { restore_members(edit value, stored, contents) }
+  value
 }
+
+// Puts back the stored items that aren't among those `sent`, if a new key may respell one of
+// theirs.
+fn Guesser.restore_items(
+  self,
+  edit list: Tree,
+  sent: [Tree],
+  stored: Tree,
+  shape: Shape,
+  contents: Contents,
+) {
+  key_field = shape.key else return
+  may_be_respelled = any at, was in paired_or_new(stored, sent, shape) {
+    was is :null
+      and not has_one_spelling(Contents.of(sent[at], contents.item(at), @layout).member(key_field))
+  }
+
+  if not may_be_respelled { return }
+  positions = positions_by_key(sent, shape)
+  for key, at in positions_by_key(items_of(stored), shape) {
+    if not positions.has(key) { _ = list.push(items_of(stored)[at]) }
+  }
+}
+
+fn has_one_spelling(key: Written) -> Bool { key is :text | :int | :within(_, _) }
 
 fn restore_members(edit object: Tree, stored: Tree, contents: Contents) {
   :object(were) = stored else return

@@ -6,6 +6,7 @@ import ../core/trees { has_null_member }
 import ./contents { Contents }
 import ./record_type { RecordType }
 import ./unordered { in_order }
+import ./walk { is_leaf, rewritten }
 
 // `stored` is how they see the stored record, or null if this is that record.
 pub fn as_seen(take record: Tree, stored: Tree, shape: Shape, type: RecordType) -> Tree {
@@ -22,24 +23,15 @@ pub fn as_seen(take record: Tree, stored: Tree, shape: Shape, type: RecordType) 
 
 // Leaves out versions, and each null that's the same as a missing member.
 pub fn stripped(tree: Tree, written: Written, layout: Layout) -> Tree {
-  if written is :anything { return tree }
+  if is_leaf(tree, written) { return tree }
 
-  match tree {
-    :list(items) => {
-      contents = Contents.of(tree, written, layout)
-      :list(List.filled_by(items.size, at => stripped(items[at], contents.item(at), layout)))
+  contents = Contents.of(tree, written, layout)
+  rewritten(tree, contents, element => {
+    if element.name is some(name) {
+      if name == version_member and contents.version is not none { return none }
+      if element.tree is :null and not contents.holds_null(name, layout) { return none }
     }
-    :object(fields) => {
-      contents = Contents.of(tree, written, layout)
-      var members = List<(Str, Tree)>()
-      for at, name in fields.names {
-        if name == version_member and contents.version is not none { continue }
-        if fields.values[at] is :null and not contents.holds_null(name, layout) { continue }
-        members.push((name, stripped(fields.values[at], contents.member(name), layout)))
-      }
 
-      json.from_members(members)
-    }
-    :null | :bool(_) | :number(_) | :text(_) => tree
-  }
+    stripped(element.tree, element.written(), layout)
+  })
 }

@@ -2,13 +2,13 @@
 // pairs, in an order that depends only on what it holds.
 import format { Written }
 import json { Tree }
-import ../core/pairing { paired_or_new }
 import ../core/shape { Shape }
-import ../core/trees { items_of, member }
+import ../core/trees { items_of }
 import ../core/value { Nulls }
 import ./contents { Contents, ListKind }
 import ./identities { identities }
 import ./record_type { RecordType }
+import ./walk { is_leaf, rewritten_beside }
 
 // Sorts each of them, but puts what `stored` doesn't have last, so that any growth is at the end.
 pub fn in_order(take record: Tree, stored: Tree, shape: Shape, type: RecordType) -> Tree {
@@ -19,31 +19,17 @@ pub fn in_order(take record: Tree, stored: Tree, shape: Shape, type: RecordType)
 }
 
 pub fn ordered(tree: Tree, stored: Tree, shape: Shape, written: Written, type: RecordType) -> Tree {
-  if written is :anything { return tree }
+  if is_leaf(tree, written) { return tree }
 
-  match tree {
-    :list(items) => {
-      contents = Contents.of(tree, written, type.layout)
-      were = paired_or_new(stored, items, shape)
-      inner = List.filled_by(
-        items.size,
-        at => ordered(items[at], were[at], shape, contents.item(at), type),
-      )
+  contents = Contents.of(tree, written, type.layout)
+  inner = rewritten_beside(tree, stored, shape, contents, (element, was, its_shape) => {
+    ordered(element.tree, was, its_shape, element.written(), type)
+  })
 
-      if contents.list_kind is not :set | :pairs { return :list(inner) }
-      :list(sorted(inner, items_of(stored), shape, contents.list_kind, type.nulls))
-    }
-    :object(fields) => {
-      contents = Contents.of(tree, written, type.layout)
-      var members = List<(Str, Tree)>()
-      for at, name in fields.names {
-        (part, was) = (fields.values[at], member(stored, name))
-        members.push((name, ordered(part, was, shape.field(name), contents.member(name), type)))
-      }
-
-      json.from_members(members)
-    }
-    :null | :bool(_) | :number(_) | :text(_) => tree
+  if contents.list_kind is not :set | :pairs { return inner }
+  match take inner {
+    :list(items) => :list(sorted(items, items_of(stored), shape, contents.list_kind, type.nulls))
+    other => other
   }
 }
 

@@ -5,6 +5,7 @@ import json { Json, Tree }
 import ../core/merge { is_same }
 import ../core/trees { items_of, member }
 import ./contents { Contents }
+import ./walk { is_leaf, rewritten }
 
 // Only the outermost type says whether there are versions, so a T that's read as this has none.
 pub type Current<T> = distinct T
@@ -33,39 +34,21 @@ pub fn decoded_strictly<T: Json + Owned>(text: Str) -> T {
 // since one would accept 1, and merging would drop a null. `merge` is the result of merging `sent`,
 // and says what case each variant is.
 pub fn without_versions(sent: Tree, merge: Tree, written: Written, layout: Layout) -> Tree {
-  if written is :anything { return sent }
+  if is_leaf(sent, written) { return sent }
 
-  match sent {
+  contents = Contents.of(merge, written, layout)
+  rewritten(sent, contents, element => {
+    if element.name == version_member and contents.version is some(current) {
+      return if is_same(element.tree, json.from_int(current)) { none } else { json.from_int(0) }
+    }
+
     // A list has the items that were sent, in the same order.
-    :list(items) => {
-      (contents, merged) = (Contents.of(merge, written, layout), items_of(merge))
-      :list(
-        List.filled_by(
-          items.size,
-          at => without_versions(
-            items[at],
-            merged.get(at) else items[at],
-            contents.item(at),
-            layout,
-          ),
-        )
-      )
+    merged = if element.name is some(name) {
+      member(merge, name)
+    } else {
+      items_of(merge).get(element.at) else element.tree
     }
-    :object(fields) => {
-      contents = Contents.of(merge, written, layout)
-      var members = List<(Str, Tree)>()
-      for at, name in fields.names {
-        value = fields.values[at]
-        if name == version_member and contents.version is some(current) {
-          if not is_same(value, json.from_int(current)) { members.push((name, json.from_int(0))) }
-        } else {
-          inner = contents.member(name)
-          members.push((name, without_versions(value, member(merge, name), inner, layout)))
-        }
-      }
 
-      json.from_members(members)
-    }
-    :null | :bool(_) | :number(_) | :text(_) => sent
-  }
+    without_versions(element.tree, merged, element.written(), layout)
+  })
 }

@@ -1,0 +1,66 @@
+// One step of a walk that rewrites a typed record's JSON. Each adjustment says what becomes of an
+// element, and calls itself to go deeper.
+import format { Written }
+import json { Tree }
+import ../core/pairing { paired_or_new }
+import ../core/shape { Shape }
+import ../core/trees { member }
+import ./contents { Contents }
+
+// An item of a list, or a member of an object, which also has a `name`.
+pub data Element { tree: read Tree, at: Size, name: Str?, parent: read Contents }
+
+pub fn Element.written(self) -> Written {
+  if @name is some(name) { @parent.member(name) } else { @parent.item(@at) }
+}
+
+// Whether there's nothing inside the value that its type could describe.
+pub fn is_leaf(tree: Tree, written: Written) -> Bool {
+  written is :anything or tree is not :list(_) | :object(_)
+}
+
+// Replaces each element of a list or an object, and leaves out those for which there's none.
+pub inline fn rewritten<E>(
+  tree: Tree,
+  contents: Contents,
+  rewrite: fn(Element) -> Tree? fails E,
+) -> Tree fails E {
+  match tree {
+    :list(items) => {
+      var kept = List<Tree>()
+      for at, item in items {
+        element = Element { tree: item, at, name: none, parent: contents }
+        kept.push(rewrite(element) else continue)
+      }
+
+      :list(kept)
+    }
+    :object(fields) => {
+      var members = List<(Str, Tree)>()
+      for at, name in fields.names {
+        element = Element { tree: fields.values[at], at, name, parent: contents }
+        members.push((name, rewrite(element) else continue))
+      }
+
+      json.from_members(members)
+    }
+    :null | :bool(_) | :number(_) | :text(_) => tree
+  }
+}
+
+// The same, but `rewrite` is also given what's stored for the element, and its shape. An item is
+// paired by its key, and what's new has null.
+pub inline fn rewritten_beside<E>(
+  tree: Tree,
+  stored: Tree,
+  shape: Shape,
+  contents: Contents,
+  rewrite: fn(Element, Tree, Shape) -> Tree fails E,
+) -> Tree fails E {
+  were = if tree is :list(items) { paired_or_new(stored, items, shape) } else { [] }
+  rewritten(tree, contents, element => if element.name is some(name) {
+    rewrite(element, member(stored, name), shape.field(name))
+  } else {
+    rewrite(element, were[element.at], shape)
+  })
+}
