@@ -185,7 +185,7 @@ fn Rules.check_as(self, type: RecordType, stored: Tree, proposed: Tree) {
 // report. But it's only reported if every violation is certain.
 fn Rules.refuse_removals(self, type: RecordType, stored: Tree, asked: Tree) {
   // A value that was sent can't be judged, since it may be the current one, written in another way.
-  as_sent = @violations(type, stored, with_defaults(asked, type))
+  as_sent = @violations(type, stored, with_defaults(asked, type.layout.root, type))
   are_removals =
     as_sent.all(violation => violation.before is not :null and violation.after is :null)
   if as_sent.is_empty() or not are_removals { return }

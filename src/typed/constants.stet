@@ -9,10 +9,8 @@ import ../core/trees { items_of, member }
 import ../core/trigger { Trigger }
 import ../core/value { Key, Value, max_levels }
 import ./contents { Contents }
-import ./defaults { filled }
 import ./record_type { RecordType }
-import ./seen { stripped }
-import ./unordered { ordered }
+import ./seen { constant_as_seen }
 
 // The result is only for this stored record, whose variants' cases say what type is at each path.
 pub fn typed_trigger(trigger: Trigger, stored: Tree, shape: Shape, type: RecordType) -> Trigger {
@@ -40,8 +38,7 @@ pub fn typed_trigger(trigger: Trigger, stored: Tree, shape: Shape, type: RecordT
 fn has_parts(value: Value) -> Bool { value is :list(_) | :object(_) | :keyed(_) }
 
 fn typed_value(tree: Tree, path: Path, shape: Shape, written: Written, type: RecordType) -> Value {
-  whole = stripped(filled(tree, written, type.layout), written, type.layout)
-  shape.read_at(path, ordered(whole, :null, shape.at(path.names()), written, type), type.nulls)
+  shape.read_at(path, constant_as_seen(tree, shape.at(path.names()), written, type), type.nulls)
 }
 
 // A type, and the keys of the items that have it at some path.

@@ -6,14 +6,13 @@ import ./contents { Contents, unwrapped }
 import ./record_type { RecordType }
 import ./walk { is_leaf, rewritten }
 
-// Returns a record's JSON as it would be if its type didn't say `omits_defaults`.
-pub fn with_defaults(take record: Tree, type: RecordType) -> Tree {
-  if not type.omits_defaults { return record }
-  filled(record, type.layout.root, type.layout)
+// Returns a value's JSON as it would be if no type in it said `omits_defaults`.
+pub fn with_defaults(take value: Tree, written: Written, type: RecordType) -> Tree {
+  if not type.omits_defaults { return value }
+  filled(value, written, type.layout)
 }
 
-// Like `with_defaults`, for one part of a record.
-pub fn filled(tree: Tree, written: Written, layout: Layout) -> Tree {
+fn filled(tree: Tree, written: Written, layout: Layout) -> Tree {
   if is_leaf(tree, written) { return tree }
 
   contents = Contents.of(tree, written, layout)

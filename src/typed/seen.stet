@@ -1,28 +1,55 @@
-// Writes a typed record as the rules see it, so that its JSON differs just if its value does.
+// Writes a typed record, or a condition's value, as the rules see it. Two values then have the same
+// JSON just if they're equal.
 import format { Layout, Written, version_member }
 import json { Tree }
 import ../core/shape { Shape }
-import ../core/trees { has_null_member }
+import ../core/trees { absent, has_null_member }
 import ./contents { Contents }
+import ./defaults { with_defaults }
 import ./record_type { RecordType }
-import ./unordered { in_order }
+import ./unordered { ordered }
 import ./walk { is_leaf, rewritten }
 
-// `stored` is how they see the stored record, or null if this is that record.
+// `record` has its defaults, as `tree_of` gives it. `stored` is how the rules see the stored
+// record, or null if this is that record.
 pub fn as_seen(take record: Tree, stored: Tree, shape: Shape, type: RecordType) -> Tree {
   claim if type.nulls is :missing and not type.has_unordered {
     succeeds and identical(result, old record)
   }
 
-  if type.nulls is :held and has_null_member(record) {
-    record = stripped(record, type.layout.root, type.layout)
+  adjusted(record, :record, stored, shape, type.layout.root, type)
+}
+
+// The same, for a value that a condition compares with a field that's `written` in this way.
+pub fn constant_as_seen(value: Tree, shape: Shape, written: Written, type: RecordType) -> Tree {
+  adjusted(value, :condition, absent, shape, written, type)
+}
+
+// A record's defaults and versions were dealt with before the update was merged with it. A
+// condition's value is just as its author wrote it.
+type Origin = record | condition
+
+// Every adjustment belongs here, so that a record and a condition's value get the same ones. Each
+// is skipped where it has nothing to do.
+fn adjusted(
+  take value: Tree,
+  origin: Origin,
+  stored: Tree,
+  shape: Shape,
+  written: Written,
+  type: RecordType,
+) -> Tree {
+  if origin is :condition { value = with_defaults(value, written, type) }
+  if origin is :condition or (type.nulls is :held and has_null_member(value)) {
+    value = stripped(value, written, type.layout)
   }
 
-  in_order(record, stored, shape, type)
+  if type.has_unordered { value = ordered(value, stored, shape, written, type) }
+  value
 }
 
 // Leaves out versions, and each null that's the same as a missing member.
-pub fn stripped(tree: Tree, written: Written, layout: Layout) -> Tree {
+fn stripped(tree: Tree, written: Written, layout: Layout) -> Tree {
   if is_leaf(tree, written) { return tree }
 
   contents = Contents.of(tree, written, layout)

@@ -13,7 +13,9 @@ import ./spans { Span }
 import ./versions { encoded }
 
 // A record's JSON, with all its defaults and no versions.
-pub fn tree_of<T: Json>(record: T) -> Tree { with_defaults(parsed(encoded(record)), type_of<T>) }
+pub fn tree_of<T: Json>(record: T) -> Tree {
+  with_defaults(parsed(encoded(record)), type_of<T>.layout.root, type_of<T>)
+}
 
 // A raw value may repeat a name.
 pub fn parsed(text: Str) -> Tree {

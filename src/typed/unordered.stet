@@ -11,13 +11,6 @@ import ./record_type { RecordType }
 import ./walk { is_leaf, rewritten_beside }
 
 // Sorts each of them, but puts what `stored` doesn't have last, so that any growth is at the end.
-pub fn in_order(take record: Tree, stored: Tree, shape: Shape, type: RecordType) -> Tree {
-  claim if not type.has_unordered { succeeds and identical(result, old record) }
-
-  if not type.has_unordered { return record }
-  ordered(record, stored, shape, type.layout.root, type)
-}
-
 pub fn ordered(tree: Tree, stored: Tree, shape: Shape, written: Written, type: RecordType) -> Tree {
   if is_leaf(tree, written) { return tree }
 
