@@ -10,7 +10,7 @@ import ./src/core/editable { Editable, Part, editable_at, parts_of }
 import ./src/core/edits
 import ./src/core/expansion { expanded, is_expansion }
 import ./src/core/merge { is_merge, merged }
-import ./src/core/path { Path, field_at, item_at, printable }
+import ./src/core/path { Path, printable }
 import ./src/core/protection { Kind, Protection, all_allow, find_breaches }
 import ./src/core/report
 import ./src/core/shape { Reading, Shape }
@@ -18,13 +18,14 @@ import ./src/core/trees { has_member_named }
 import ./src/core/trigger { Trigger }
 import ./src/core/value { Key, Nulls, Value, max_levels }
 import ./src/lemmas/freshness { is_fresh }
-import ./src/typed/additions { respelled_in }
 import ./src/typed/constants { typed_trigger }
 import ./src/typed/defaults { with_defaults }
-import ./src/typed/entries { misses, refuse_misspelled }
 import ./src/typed/nulls { with_nulls }
 import ./src/typed/record_type { RecordType, type_of }
 import ./src/typed/removals { guessed }
+import ./src/typed/respelled/added_items { find_respelled_addition }
+import ./src/typed/respelled/map_keys { misses, refuse_respelled_map_keys }
+import ./src/typed/respelled/sent_items { has_changed_key, refuse_respelled_items }
 import ./src/typed/seen { as_seen }
 import ./src/typed/source { text_of, tree_of }
 import ./src/typed/versions { decoded, decoded_strictly, without_versions }
@@ -223,7 +224,7 @@ fn Rules.read(self, record: Tree, side: Side, nulls: Nulls = :missing) -> Readin
 }
 
 // A misshapen part that's left as it was breaks no rule, so old data doesn't block other updates.
-fn refuse_changed_misfits(reading: Reading, side: Side, other: Reading) {
+internal fn refuse_changed_misfits(reading: Reading, side: Side, other: Reading) {
   for path, misfit in reading.misfits {
     if other.misfits.get(path) != misfit {
       fail Misshapen { record: side, path, problem: misfit.problem }

@@ -51,7 +51,7 @@ pub fn Rules.apply_to<T: Json + Owned + Equal>(self, stored: T, update: Tree) ->
     spec is_sound = @shape.read(sent) returns unconverted
       and @shape.read(now, type_of<T>.nulls) returns converted
       and not has_changed_key(@items, unconverted.value, converted.value)
-      and respelled_in(tree, update, now, @shape, "") is none
+      and find_respelled_addition(tree, update, now, @shape, "") is none
       and misses<T>(spelled, sent, tree, patch, @shape) returns []
       and is_lossy(record) returns false
 
@@ -92,8 +92,8 @@ pub fn Rules.apply_to<T: Json + Owned + Equal>(self, stored: T, update: Tree) ->
 
   // Reading a T may fill in defaults or convert values, so it's the T that has to be checked.
   after = as_seen(tree_of(proposed), before, @shape, type)
-  @refuse_unmerged_items(type.nulls, before, asked, after)
-  if respelled_in(written, update, after, @shape, "") is some(path) {
+  refuse_respelled_items(@items, @shape, type.nulls, before, asked, after)
+  if find_respelled_addition(written, update, after, @shape, "") is some(path) {
     fail Misshapen { record: :proposed, path, problem: :respelled_new_key }
   }
 
@@ -102,7 +102,7 @@ pub fn Rules.apply_to<T: Json + Owned + Equal>(self, stored: T, update: Tree) ->
     identical(before, written) and @check(written, after) succeeds
   }
 
-  refuse_misspelled<T>(text, misses<T>(text, asked, written, whole, @shape))
+  refuse_respelled_map_keys<T>(text, misses<T>(text, asked, written, whole, @shape))
   if is_lossy(proposed) {
     fail Misshapen { record: :proposed, path: "", problem: :lossy }
   }
@@ -201,51 +201,6 @@ fn Rules.violations(self, type: RecordType, stored: Tree, take proposed: Tree) -
   }
 
   []
-}
-
-// Reading a T can give an item the key of a stored one that it wasn't merged with, which would then
-// lose every field that the update leaves out. `converted` is the JSON of that T.
-fn Rules.refuse_unmerged_items(self, nulls: Nulls, stored: Tree, asked: Tree, converted: Tree) {
-  claim if @shape.read(stored, nulls) succeeds
-      and @shape.read(asked) returns unconverted
-      and @shape.read(converted, nulls) returns reading {
-    succeeds or has_changed_key(@items, unconverted.value, reading.value)
-  }
-
-  if @items.is_empty() { return }
-
-  (was, sent, now) = (@shape.read(stored, nulls), @shape.read(asked), @shape.read(converted, nulls))
-  for path in @items {
-    names = path.lists.last() else panic("an item is in a list")
-    list = Path { lists: path.lists[..path.lists.size - 1], fields: names }
-    for keys in path.places_in(now.value) {
-      // A list that's cleared takes its default, whose items nobody sent.
-      if list.value_in(sent.value, keys) is :unset { continue }
-
-      item = path.item_in(was.value, keys) else continue
-      is_merged = path.item_in(sent.value, keys) is not none
-      if is_merged or item.is_same_as(path.value_in(now.value, keys)) { continue }
-
-      // The cause may be another item, since nothing is merged in a list that can't be paired.
-      refuse_changed_misfits(sent, :proposed, @shape.read(stored))
-      fail Misshapen { record: :proposed, path: path.address(keys), problem: :respelled_key }
-    }
-  }
-}
-
-spec fn has_changed_key(items: [Path], asked: Value, converted: Value) -> Bool {
-  any path in items {
-    any keys: List<Key> { is_changed_key(path.lists, keys, asked, converted) }
-  }
-}
-
-// Whether the list was asked for, and converting it gave an item a key that picked out none before.
-spec fn is_changed_key(lists: [List<Text>], keys: [Key], asked: Value, converted: Value) -> Bool {
-  lists.last() is some(names)
-    and item_at(asked, lists[..lists.size - 1], keys) is some(parent)
-    and field_at(parent, names) is not :unset
-    and item_at(asked, lists, keys) is none
-    and item_at(converted, lists, keys) is not none
 }
 
 // Reads what an update asks for, whose `text_of` is `text`.

@@ -2,15 +2,15 @@
 // Only the record's own reader can say which key a name is, so this has it read the name.
 import format { Layout, Written }
 import json { Json, Tree }
-import ../core/pairing { paired_or_new }
-import ../core/shape { Shape }
-import ../core/trees { member }
-import ./contents { Contents }
-import ./keys { doubtful }
-import ./probes { Probe }
-import ./record_type { type_of }
-import ./spans { Span }
-import ./versions { Current }
+import ../../core/pairing { paired_or_new }
+import ../../core/shape { Shape }
+import ../../core/trees { member }
+import ../contents { Contents }
+import ../record_type { type_of }
+import ../spans { Span }
+import ../versions { Current }
+import ./map_key_types { doubtful }
+import ./map_probes { Probe }
 
 // A Map, and the `names` that an update clears, or clears something under, and that it doesn't have
 // as they're spelled. It has the `keys`, whose values are `written` as that. `first` and `smallest`
@@ -110,7 +110,7 @@ fn Search.visit(
 
 // Fails as setting it would, if a name isn't a key, or is one that its Map has. `text` reads as a
 // T.
-pub fn refuse_misspelled<T: Json + Owned>(text: Str, misses: [Miss]) {
+pub fn refuse_respelled_map_keys<T: Json + Owned>(text: Str, misses: [Miss]) {
   claim if misses.is_empty() { succeeds }
 
   for miss in misses {

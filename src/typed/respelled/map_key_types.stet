@@ -1,4 +1,5 @@
-// A few of Stet's own key types can be read here, with no need for the record's reader or a value.
+// Rules out most names as respellings of a Map's key, if that's one of a few of Stet's own types.
+// Those can be read here, with no need for the record's reader or a value.
 import format { Layout, Written }
 import json { Json }
 import time { Date }

@@ -1,12 +1,13 @@
-// Has a record's reader read names as the keys of one of its Maps, without the rest of the record.
-// A reader goes through its text in order, so it gets to that Map before it misses anything else.
+// Asks whether names respell a Map's keys, by having the record's reader read them without the rest
+// of the record. A reader goes through its text in order, so it gets to that Map before it misses
+// anything else.
 import format { Layout, Written }
 import json { Json, Tree }
-import ./contents { Contents }
-import ./record_type { type_of }
-import ./source { parsed }
-import ./versions { Current }
-import ./walk { Element, rewritten }
+import ../contents { Contents }
+import ../record_type { type_of }
+import ../source { parsed }
+import ../versions { Current }
+import ../walk { Element, rewritten }
 
 // The Map's entries go between `start` and `end`, and each has this `value`.
 pub type Probe { start: Text, end: Text, pub readonly value: Text }
