@@ -2,7 +2,7 @@
 
 pub module
 
-part conditions, declaring, typed
+part conditions, declaring, typed, src/typed/drafts, src/typed/judging
 
 import format { version_member }
 import json { Json, RawJson, Tree }
