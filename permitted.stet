@@ -17,8 +17,9 @@ import ./src/core/shape { Reading, Shape }
 import ./src/core/trees { has_member_named }
 import ./src/core/trigger { Trigger }
 import ./src/core/value { Key, Nulls, Value, max_levels }
+import ./src/lemmas/adapting { all_allow_assuming, any_needs_adapting }
 import ./src/lemmas/freshness { is_fresh }
-import ./src/typed/constants { typed_trigger }
+import ./src/typed/constants { typed_protection }
 import ./src/typed/defaults { with_defaults }
 import ./src/typed/nulls { with_nulls }
 import ./src/typed/record_type { RecordType, type_of }

@@ -4,17 +4,51 @@ import format { Layout, Written }
 import json { Tree }
 import ../core/pairing { positions_by_key }
 import ../core/path { Path }
+import ../core/protection { Protection }
 import ../core/shape { Shape }
 import ../core/trees { items_of, member }
 import ../core/trigger { Trigger }
 import ../core/value { Key, Value, max_levels }
+import ../lemmas/adapting { is_adapted_from, is_true_assuming, needs_adapting }
 import ./contents { Contents }
 import ./record_type { RecordType }
 import ./seen { constant_as_seen }
 
 // The result is only for this stored record, whose variants' cases say what type is at each path.
-pub fn typed_trigger(trigger: Trigger, stored: Tree, shape: Shape, type: RecordType) -> Trigger {
+pub fn typed_protection(
+  protection: Protection,
+  stored: Tree,
+  shape: Shape,
+  type: RecordType,
+) -> Protection {
+  claim if succeeds { is_adapted_from(result, protection) }
+  claim succeeds
+    or fails TooDeep {}
+    or (fails json.Error(_)
+      and protection.kind is :frozen_when(trigger)
+      and needs_adapting(trigger))
+
+  :frozen_when(trigger) = protection.kind else return protection
+  Protection { ..protection, kind: :frozen_when(typed_trigger(trigger, stored, shape, type)) }
+}
+
+fn typed_trigger(trigger: Trigger, stored: Tree, shape: Shape, type: RecordType) -> Trigger {
   max_depth max_levels
+
+  // Only a test that has a list or an object can get another answer.
+  claim if succeeds {
+    every record: Value {
+      every keys: List<Key> {
+        if result.is_true_of(record, keys) {
+          is_true_assuming(trigger, record, keys, assumed: true)
+        } else {
+          not is_true_assuming(trigger, record, keys, assumed: false)
+        }
+      }
+    }
+  }
+
+  claim if not needs_adapting(trigger) { succeeds or fails TooDeep {} }
 
   match trigger {
     :all_of(parts) => :all_of(parts.map(part => typed_trigger(part, stored, shape, type)))

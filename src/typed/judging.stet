@@ -16,14 +16,23 @@ fn Rules.check_as(self, type: RecordType, before: Tree, after: Tree) {
   claim if succeeds { @shape.read(before, type.nulls) succeeds }
   claim if is_ordinary(type) and succeeds { @check(before, after) succeeds }
 
-  // Each rule allows the change, with the nulls that the type holds. Only a condition is adapted.
+  // Whatever the type, each rule allows an accepted change, with the nulls that the type holds. A
+  // freeze holds unless its condition depends on a test that has a list or an object.
   claim if succeeds
       and @shape.read(before, type.nulls) returns was
       and @shape.read(after, type.nulls) returns now {
-    every rule in @protections {
-      rule.kind is :frozen_when(_)
-        or every keys: List<Key> { not rule.forbids(was.value, now.value, keys) }
-    }
+    all_allow_assuming(@protections, was.value, now.value, assumed: false)
+  }
+
+  // A change isn't refused if it's allowed whatever such tests answer. Only adapting one can give a
+  // json.Error.
+  claim if @read(before, :stored, type.nulls) returns was
+      and @read(after, :proposed, type.nulls) returns now
+      and all_allow_assuming(@protections, was.value, now.value, assumed: true) {
+    not fails Forbidden(_)
+      and if was.misfits.is_empty() and now.misfits.is_empty() {
+        succeeds or fails TooDeep {} or (fails json.Error(_) and any_needs_adapting(@protections))
+      }
   }
 
   // The claims on `apply_to` call this too, so they wouldn't notice if it refused too much.
@@ -36,13 +45,7 @@ fn Rules.check_as(self, type: RecordType, before: Tree, after: Tree) {
     return @check(before, after)
   }
 
-  var protections = copy @protections
-  for edit protection in protections {
-    if protection.kind is :frozen_when(trigger) {
-      protection.kind = :frozen_when(typed_trigger(trigger, before, @shape, type))
-    }
-  }
-
+  protections = @protections.map(protection => typed_protection(protection, before, @shape, type))
   Rules { ..self, protections }.judge(
     @read(before, :stored, type.nulls),
     @read(after, :proposed, type.nulls),

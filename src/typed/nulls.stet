@@ -108,6 +108,8 @@ fn left_out_members(
   var members = cases_with_none(stored, sent, contents, layout)
   for name in names_of(sent) {
     if merge.get(name) is not none { continue }
+
+    // allow(may-not-terminate): it goes no deeper than merging did.
     found = match member(sent, name) {
       :null => cleared_member(name, contents)
       object => new_object(name, object, stored, contents, layout)
