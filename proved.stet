@@ -7,14 +7,17 @@ import ./src/core/growth { holds_nothing }
 import ./src/core/merge { merged }
 import ./src/core/order { are_comparable, has_fallen }
 import ./src/core/path { field_at, item_at }
-import ./src/core/protection { Protection }
+import ./src/core/protection { Protection, all_allow }
 import ./src/core/report { is_about }
 import ./src/core/value { Key, Value, is_alike }
+import ./src/lemmas/adapting { any_needs_adapting }
 import ./src/lemmas/locked { editable_below, json_stays_below, stays_below }
 import ./src/lemmas/places { changes_as_json_does, steps_to, value_at }
 import ./src/lemmas/resending { leaves_alone, stays_if_left_alone }
 import ./src/lemmas/rewriting { expands_in_place, still_leaves_alone }
 import ./src/lemmas/steps { Step, can_follow, is_sent, merges_in_place, part_at, shape_at }
+import ./src/typed/record_type { type_of }
+import ./src/typed/seen { as_seen, keeps_values }
 import ./src/typed/source { tree_of }
 
 // These laws are about `apply`, and the JSON that goes in and comes out. Steps lead to a field at
@@ -194,6 +197,50 @@ pub fn update_order(rules: Rules, stored: Order, update: Tree) -> Order {
   // Unlike the claim on `apply_to`, this doesn't rely on an Order being taken as ordinary.
   claim if succeeds and tree_of(stored) returns was and tree_of(result) returns now {
     rules.check(was, now) succeeds
+  }
+
+  rules.apply_to(stored, update)
+}
+
+// These two types have their conditions adapted. If none has a list or an object, every rule holds
+// as it's written, and so every freeze does.
+
+pub data Price { cents: Int }
+pub data FirstPrice is Json { dollars: u16 }
+pub data Quote is Json { status: Text, price: Price }
+
+pub Price is Json {
+  version = 2
+  fn upgrade(take first: FirstPrice) -> Price { Price { cents: Int(first.dollars) * 100 } }
+}
+
+pub fn update_with_version(rules: Rules, stored: Quote, update: Tree) -> Quote {
+  claim if succeeds
+      and not any_needs_adapting(rules.protections)
+      and tree_of(stored) returns before
+      and tree_of(result) returns after
+      and rules.shape.read(before) returns was
+      and rules.shape.read(after) returns now {
+    all_allow(rules.protections, was.value, now.value)
+  }
+
+  rules.apply_to(stored, update)
+}
+
+pub data Request is Json { status: Text, approvals: Map<Text, Text?> }
+
+pub fn update_with_held_nulls(rules: Rules, stored: Request, update: Tree) -> Request {
+  claim if succeeds
+      and not any_needs_adapting(rules.protections)
+      and tree_of(stored) returns stored_json
+      and tree_of(result) returns result_json
+      and as_seen(stored_json, :null, rules.shape, type_of<Request>) returns before
+      and as_seen(result_json, before, rules.shape, type_of<Request>) returns after
+      and rules.shape.read(before, :held) returns was
+      and rules.shape.read(after, :held) returns now {
+    all_allow(rules.protections, was.value, now.value)
+      and keeps_values(before, stored_json)
+      and keeps_values(after, result_json)
   }
 
   rules.apply_to(stored, update)

@@ -17,6 +17,9 @@ pub fn as_seen(take record: Tree, stored: Tree, shape: Shape, type: RecordType) 
     succeeds and identical(result, old record)
   }
 
+  // A null or a version is all that it can hide from the rules.
+  claim if succeeds and not type.has_unordered { keeps_values(result, old record) }
+
   adjusted(record, :record, stored, shape, type.layout.root, type)
 }
 
@@ -50,10 +53,12 @@ fn adjusted(
 
 // Leaves out versions, and each null that's the same as a missing member.
 fn stripped(tree: Tree, written: Written, layout: Layout) -> Tree {
+  claim keeps_values(result, tree)
+
   if is_leaf(tree, written) { return tree }
 
   contents = Contents.of(tree, written, layout)
-  rewritten(tree, contents, element => {
+  seen = rewritten(tree, contents, element => {
     if element.name is some(name) {
       if name == version_member and contents.version is not none { return none }
       if element.tree is :null and not contents.holds_null(name, layout) { return none }
@@ -61,4 +66,47 @@ fn stripped(tree: Tree, written: Written, layout: Layout) -> Tree {
 
     stripped(element.tree, element.written(), layout)
   })
+
+  prove if tree is :list(items) {
+    seen is :list(kept)
+      and kept.size == items.size
+      and every at, item in items { keeps_values(kept[at], item) }
+  }
+
+  prove if tree is :object(_) {
+    every name: Text {
+      if seen.member_named(name) is some(kept) {
+        tree.member_named(name) is some(value) and keeps_values(kept, value)
+      }
+    }
+  }
+
+  prove if tree is :object(_) {
+    every name: Text {
+      if seen.member_named(name) is none {
+        tree.member_named(name) is none | some(:null) or name == version_member
+      }
+    }
+  }
+
+  seen
+}
+
+// Whether `seen` is `tree`, less some of its null members and versions.
+pub spec fn keeps_values(seen: Tree, tree: Tree) -> Bool {
+  decreases tree.weight()
+
+  identical(seen, tree) or match tree {
+    :list(items) => seen is :list(kept)
+      and kept.size == items.size
+      and every at, item in items { keeps_values(kept[at], item) }
+    :object(_) => seen is :object(_) and every name: Text {
+      match (seen.member_named(name), tree.member_named(name)) {
+        (some(kept), some(value)) => keeps_values(kept, value)
+        (none, some(value)) => value is :null or name == version_member
+        (kept, none) => kept is none
+      }
+    }
+    :null | :bool(_) | :number(_) | :text(_) => false
+  }
 }

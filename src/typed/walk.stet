@@ -37,9 +37,20 @@ pub inline fn rewritten<E>(
     }
     :object(fields) => {
       var members = List<(Str, Tree)>()
+
+      // This lets a caller prove which members its closure leaves out.
+      spec var left_out: [Size] = []
       for at, name in fields.names {
+        invariant every i in 0..at {
+          left_out.has(i) or any member in members { member.0 == fields.names[i] }
+        }
+
         element = Element { tree: fields.values[at], at, name, parent: contents }
-        members.push((name, rewrite(element) else continue))
+        if rewrite(element) is some(value) {
+          members.push((name, value))
+        } else {
+          spec left_out += [at]
+        }
       }
 
       json.from_members(members)
