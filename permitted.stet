@@ -76,7 +76,8 @@ pub Conflict is Shown {
 }
 
 // The rules can't be applied, since part of a record isn't the object or keyed list that they
-// expect, or a list's edits are malformed.
+// expect, or a list's edits are malformed. `apply_to` also gives this if an item's key is sent in
+// another spelling than the stored one, or if the new record would be a LossyRecord.
 pub data Misshapen { record: Side, path: Text, problem: ShapeProblem }
 
 pub type Side = stored | proposed

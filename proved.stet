@@ -9,7 +9,7 @@ import ./src/core/order { are_comparable, has_fallen }
 import ./src/core/path { field_at, item_at }
 import ./src/core/protection { Protection, all_allow }
 import ./src/core/report { is_about }
-import ./src/core/value { Key, Value, is_alike }
+import ./src/core/value { Key, Value, is_alike, means_itself }
 import ./src/lemmas/adapting { any_needs_adapting }
 import ./src/lemmas/locked { editable_below, json_stays_below, stays_below }
 import ./src/lemmas/places { changes_as_json_does, steps_to, value_at }
@@ -258,6 +258,14 @@ pub proof fn current_value_is_never_forbidden(
   require rule.path.value_at(stored, keys).means(rule.path.value_at(proposed, keys))
 
   claim not rule.forbids(stored, proposed, keys)
+}
+
+// So a record may always replace itself.
+pub proof fn same_record_is_never_forbidden(rule: Protection, record: Value, keys: [Key]) {
+  claim not rule.forbids(record, record, keys)
+
+  // This is why the law above applies.
+  means_itself(rule.path.value_at(record, keys))
 }
 
 pub proof fn set_value_stays(rule: Protection, stored: Value, proposed: Value, keys: [Key]) {

@@ -23,7 +23,7 @@ test "removing an item, or its list, counts as clearing its fields" {
   expect violations(rules, `{"lines": [{"id": 1}]}`, `{}`) == []
 }
 
-// NOTES.md asks whether it should be so.
+// README.md warns of this.
 test "two updates can set an item's unset fixed field, unless its key is fixed too" {
   stored = `{"lines":[{"id":1}]}`
   (removal, update) = (`{"lines":[]}`, `{"lines":[{"id":1,"sku":"a"}]}`)

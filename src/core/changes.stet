@@ -88,7 +88,7 @@ fn Child.editable_in(self, parent: Editable, name: Str) -> read Editable {
 }
 
 // An item always counts, whatever it holds.
-fn Child.counts_as_unset(self, parent: Editable, name: Str, value: Value) -> Bool {
+fn Child.finds_unset(self, parent: Editable, name: Str, value: Value) -> Bool {
   self is :member and parent.member(name).covers(value)
 }
 
@@ -112,8 +112,9 @@ fn add_differences_among(
     (every name, before in was {
       is_kept(child, name, before, now.get(name), editable, may_append)
     })
-      and (may_append
-        or every name, after in now { was.has(name) or child.is_unset(editable, name, after) })
+      and (may_append or every name, after in now {
+        was.has(name) or child.counts_as_unset(editable, name, after)
+      })
   }
 
   for name, before in was {
@@ -132,9 +133,7 @@ fn add_differences_among(
     }
 
     // What counts as unset may be removed, or may be filled in where members can be added.
-    if (may_append or not now.has(name)) and child.counts_as_unset(editable, name, before) {
-      continue
-    }
+    if (may_append or not now.has(name)) and child.finds_unset(editable, name, before) { continue }
 
     // A member that holds none may be filled in too, but has to stay.
     if may_append and child is :member and before is :unset and now.has(name) { continue }
@@ -156,12 +155,12 @@ fn add_differences_among(
         == (has_path(earlier, target) or any done, value in now {
           not _rest.has(done)
             and not was.has(done)
-            and not child.is_unset(editable, done, value)
+            and not child.counts_as_unset(editable, done, value)
             and child.address(path, done) == target
         })
     }
 
-    if not was.has(name) and not child.counts_as_unset(editable, name, after) {
+    if not was.has(name) and not child.finds_unset(editable, name, after) {
       changes.push(whole_change(child.address(path, name), unset, after))
     }
   }
@@ -220,7 +219,7 @@ spec fn differs_among(
   })
     or (not may_append and any name, after in now {
       not was.has(name)
-        and not child.is_unset(editable, name, after)
+        and not child.counts_as_unset(editable, name, after)
         and child.address(path, name) == target
     })
 }
@@ -237,7 +236,10 @@ spec fn differs_under(
 ) -> Bool {
   decreases (before.weight(), 1)
 
-  if (may_append or after is none) and child.is_unset(editable, name, before) { return false }
+  if (may_append or after is none) and child.counts_as_unset(editable, name, before) {
+    return false
+  }
+
   address = child.address(path, name)
   now = after else return target == address
   if child.may_fill(before, may_append) { return false }
@@ -252,7 +254,7 @@ spec fn is_kept(
   editable: Editable,
   may_append: Bool,
 ) -> Bool {
-  ((may_append or after is none) and child.is_unset(editable, name, before))
+  ((may_append or after is none) and child.counts_as_unset(editable, name, before))
     or (after is not none and child.may_fill(before, may_append))
     or (after is some(now) and is_unchanged(before, now, child.editable_in(editable, name)))
 }
@@ -261,7 +263,7 @@ spec fn Child.may_fill(self, value: Value, may_append: Bool) -> Bool {
   may_append and self is :member and value is :unset
 }
 
-spec fn Child.is_unset(self, parent: Editable, name: Text, value: Value) -> Bool {
+spec fn Child.counts_as_unset(self, parent: Editable, name: Text, value: Value) -> Bool {
   self is :member and is_all_editable(value, parent.member(name))
 }
 

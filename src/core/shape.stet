@@ -69,7 +69,7 @@ pub fn Shape.finds_edits_in_fields(self, sent: Tree) -> Bool {
   false
 }
 
-// Why the rules can't see inside a value. A position in a list is counted from 0.
+// Why the rules can't be applied to a value. A position in a list is counted from 0.
 pub type ShapeProblem =
   | not_an_object
   | not_a_list

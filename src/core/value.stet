@@ -211,6 +211,7 @@ pub spec fn Value.means(self, other: Value) -> Bool {
   }
 }
 
+// The laws that require two values to be the same would say nothing if no two ever were.
 pub proof fn means_itself(value: Value) {
   claim value.means(value)
 

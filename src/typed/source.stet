@@ -30,12 +30,15 @@ pub fn text_of<T: Json>(tree: Tree, stored: T, was: Tree, shape: Shape) -> Text 
   var text = encoded(stored)
 
   // What's copied has to have its defaults, since a variant's new case may have others.
-  if type_of<T>.omits_defaults { text = respelled(was, text, parsed(text), shape, layout) }
-  respelled(tree, text, was, shape, layout)
+  if type_of<T>.omits_defaults {
+    text = in_stored_spelling(was, text, parsed(text), shape, layout)
+  }
+
+  in_stored_spelling(tree, text, was, shape, layout)
 }
 
 // `source` is the text of `stored`.
-fn respelled(tree: Tree, source: Str, stored: Tree, shape: Shape, layout: Layout) -> Text {
+fn in_stored_spelling(tree: Tree, source: Str, stored: Tree, shape: Shape, layout: Layout) -> Text {
   var writer = Writer { source, layout }
   writer.add(tree, stored, Span.of(source), shape, layout.root)
   writer.out
