@@ -4,7 +4,7 @@
 import json { Tree }
 import permitted { Conflict, Forbidden, Misshapen, Reason, Violation }
 import random { Rng }
-import ./drawn {
+import ./support/draw_records {
   Mark, Policy, Route, Test, dates, draw_editing, draw_object, draw_policy, draw_update, numbers,
   times,
 }

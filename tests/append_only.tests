@@ -1,5 +1,5 @@
 import permitted { Rule }
-import ./helpers { applied, change_a, violations }
+import ./support/helpers { applied, change_a, violations }
 
 const refused: List<Text> = ["a: not_appended"]
 

@@ -1,6 +1,6 @@
 import json
 import permitted { Rule, Rules }
-import ./helpers { applied }
+import ./support/helpers { applied }
 
 test "an omitted field is kept, and a null one is cleared" {
   stored = `{"a":1,"b":2,"c":{"d":3,"e":4}}`

@@ -2,7 +2,7 @@
 import json { Json }
 import permitted { Rule, Rules, equals }
 import random { Rng }
-import ./helpers { tree }
+import ./support/helpers { tree }
 
 data Row { id: Int, n: Int = 1, owner: Text? = "desk" }
 data Sheet is Json { rows: List<Row> }

@@ -1,7 +1,7 @@
 // `apply_to` tells an omitted optional field from a cleared one, whatever its default.
 import json { Json }
 import permitted { Forbidden, Rules }
-import ./helpers { tree }
+import ./support/helpers { tree }
 
 type Small = Int where 0 <= it <= 2
 

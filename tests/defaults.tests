@@ -3,7 +3,7 @@ import format
 import json { Json }
 import permitted { Forbidden, Rule, Rules, equals, is_unset }
 import time
-import ./helpers { tree }
+import ./support/helpers { tree }
 
 type Small = Int where -1 <= it <= 1
 type Stage = not_begun | done

@@ -1,5 +1,5 @@
 import permitted { BadRule, Conflict, Forbidden, Misshapen, Rule, Rules, Violation, equals, is_set }
-import ./helpers { applied, change_a, tree, violations }
+import ./support/helpers { applied, change_a, tree, violations }
 
 const open: List<Rule> = [
   :editable("note"),

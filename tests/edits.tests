@@ -1,6 +1,6 @@
 import json
 import permitted { Conflict, Misshapen, Rule, Rules, equals }
-import ./helpers { applied, tree }
+import ./support/helpers { applied, tree }
 
 const keyed: List<Rule> = [:keyed("lines", "sku")]
 

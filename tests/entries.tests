@@ -4,7 +4,7 @@ import json { Json }
 import permitted { Rules }
 import time
 import uuid { Uuid }
-import ./helpers { tree, verdict }
+import ./support/helpers { tree, verdict }
 
 const no_rules = Rules.new([])
 const stored_id = "aaaaaaaa-aaaa-4aaa-8aaa-aaaaaaaaaaaa"

@@ -1,5 +1,5 @@
 import permitted { BadRule, Forbidden, Rule, Rules, Violation }
-import ./helpers { tree, violations }
+import ./support/helpers { tree, violations }
 
 test "a fixed field is fixed, cleared or set" {
   rules: List<Rule> = [:fixed("id")]

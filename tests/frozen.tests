@@ -3,7 +3,7 @@ import permitted {
   BadRule, Condition, Rule, Rules, all_of, any_of, differs, equals, is_set, is_unset, none_of,
   one_of,
 }
-import ./helpers { applied, violations }
+import ./support/helpers { applied, violations }
 
 const paid: List<Rule> = [:frozen_when("total", equals("status", "paid"))]
 

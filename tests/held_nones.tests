@@ -1,8 +1,8 @@
 // In `apply_to`, a Map's entry or a variant's case that holds none is part of its parent's value.
 import json { Json, Tree }
 import permitted { Forbidden, Misshapen, Rule, Rules, differs, equals, is_set, is_unset }
-import ./helpers { change_a, tree, verdict }
-import ./nones { Bit, Nones, Who, fields, setting }
+import ./support/helpers { change_a, tree, verdict }
+import ./support/values_with_none { Bit, Nones, Who, fields, setting }
 
 data Order is Json { status: Text, approvals: Map<Text, Text?> = Map() }
 

@@ -1,5 +1,5 @@
-import ./drawn { dates, numbers, times }
-import ./helpers { change_a, violations }
+import ./support/draw_records { dates, numbers, times }
+import ./support/helpers { change_a, violations }
 
 fn moved(before: Str, after: Str) -> List<Text> { change_a([:increasing("a")], before, after) }
 

@@ -1,6 +1,6 @@
 import json
 import permitted { BadRule, Misshapen, Rule, Rules }
-import ./helpers { applied, tree, violations }
+import ./support/helpers { applied, tree, violations }
 
 const rules: List<Rule> = [:keyed("lines", "id"), :fixed("lines[].sku")]
 const two_lines = `{"lines": [{"id": 1, "sku": "a"}, {"id": 2, "sku": "b"}]}`

@@ -1,7 +1,7 @@
 // The limits that README.md warns of. Each may surprise a user, and is meant to stay as it is.
 import json { Json }
 import permitted { Forbidden, Rule, Rules, equals }
-import ./helpers { applied, tree, verdict }
+import ./support/helpers { applied, tree, verdict }
 
 const no_rules = Rules.new([])
 

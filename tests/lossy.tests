@@ -6,7 +6,7 @@ import permitted { LossyRecord, Misshapen, Rules }
 import sorted { SortedMap, SortedSet }
 import time
 import uuid { Uuid }
-import ./helpers { raw, tree }
+import ./support/helpers { raw, tree }
 
 // Its JSON has only the number.
 type Card { number: Int, pin: Int }

@@ -2,7 +2,7 @@
 // is written from the spec, and calls nothing of the package's.
 import json { Json }
 import permitted { Forbidden, Rule, Rules, differs, equals }
-import ./helpers { tree }
+import ./support/helpers { tree }
 
 // With so few values, keys often match and a field is often sent as it is.
 type Small = Int where 0 <= it <= 2

@@ -1,7 +1,7 @@
 // In something new, an object that only clears things is taken as it's sent.
 import json { Json }
 import permitted { Rules }
-import ./helpers { tree }
+import ./support/helpers { tree }
 
 data Doc { id: Int, grants: Map<Text, Text> = Map.of_pairs<Text, Text>([("everyone", "read")]) }
 data Ship { carrier: Text? = "post", days: Int = 3 }

@@ -2,7 +2,7 @@
 import format
 import json { Json, RawJson, Tree }
 import permitted { LossyRecord, Rule, Rules }
-import ./helpers { raw, tree }
+import ./support/helpers { raw, tree }
 
 data Message is Json { seen: Bool = false, rest: json.Unknown }
 data Letter is Json { seen: Bool = false, payload: RawJson }

@@ -2,7 +2,7 @@
 import json { Json, RawJson }
 import permitted { Conflict, Forbidden, LossyRecord, Rule, Rules }
 import uuid { Uuid }
-import ./helpers { raw, tree, verdict }
+import ./support/helpers { raw, tree, verdict }
 
 data Line { sku: Text }
 data Order is Json { id: Int, lines: List<Line>, grants: Map<Uuid, Int>, raw: RawJson? = none }

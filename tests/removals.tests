@@ -2,7 +2,7 @@
 import json { Json }
 import permitted { Forbidden, Rule, Rules, Violation, is_set }
 import time
-import ./helpers { tree, verdict }
+import ./support/helpers { tree, verdict }
 
 data Ticket is Json { id: Int, rank: Int = 0, state: Text = "new" }
 

@@ -1,6 +1,6 @@
 import json
 import permitted { Forbidden, Rule, Rules, is_set }
-import ./helpers { applied, change_a, tree, violations }
+import ./support/helpers { applied, change_a, tree, violations }
 
 test "each change inside a protected object is listed" {
   expect change_a(

@@ -1,5 +1,5 @@
 import random
-import ./drawn { draw_object, draw_policy, resent }
+import ./support/draw_records { draw_object, draw_policy, resent }
 
 test "current values can be sent in any spelling, under any rules, and change nothing" (seed: Int) {
   var rng = random.new(seed)

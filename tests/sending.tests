@@ -1,8 +1,8 @@
 // `apply_to` stores the value that's sent, even if that's written with a null.
 import json { Json, Tree }
 import permitted { Rules }
-import ./helpers { tree, verdict }
-import ./nones { Bit, Nones, setting }
+import ./support/helpers { tree, verdict }
+import ./support/values_with_none { Bit, Nones, setting }
 
 data Holder<T> { held: T }
 

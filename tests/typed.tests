@@ -1,6 +1,6 @@
 import json { Json }
 import permitted { Forbidden, Rule, Rules, LossyRecord, equals }
-import ./helpers { tree }
+import ./support/helpers { tree }
 
 type Price = Decimal(2)
 type Status = draft | paid

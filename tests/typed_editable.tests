@@ -1,6 +1,6 @@
 import json { Json }
 import permitted { Rule, Rules, equals }
-import ./helpers { tree, verdict }
+import ./support/helpers { tree, verdict }
 
 const frozen: List<Rule> = [:frozen_when("", equals("status", "paid"))]
 

@@ -1,7 +1,7 @@
 import json { Json, RawJson }
 import permitted { Conflict, Misshapen, Rule, Rules }
 import uuid { Uuid }
-import ./helpers { raw, tree, verdict }
+import ./support/helpers { raw, tree, verdict }
 
 data Part { id: Uuid }
 data Line { sku: Uuid, n: Int = 1, parts: List<Part> = [] }

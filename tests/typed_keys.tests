@@ -2,7 +2,7 @@
 // stored item's key where the update didn't have it.
 import json { Json }
 import permitted { Misshapen, Rules }
-import ./helpers { tree }
+import ./support/helpers { tree }
 
 data Event { at: Moment, note: Text = "", count: Int = 0 }
 data Diary is Json { events: List<Event> }

@@ -2,7 +2,7 @@
 import format
 import json { Json, RawJson }
 import permitted { Rules }
-import ./helpers { raw, tree, verdict }
+import ./support/helpers { raw, tree, verdict }
 
 data Ship { carrier: Text? = "post", days: Int = 3 }
 data Line { sku: Text, ship: Ship = Ship {} }

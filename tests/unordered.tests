@@ -2,7 +2,7 @@
 import format
 import json { Json }
 import permitted { Rule, Rules, any_of, differs, equals }
-import ./helpers { tree, verdict }
+import ./support/helpers { tree, verdict }
 
 data User is Json { roles: Set<Text>, limit: Int = 5 }
 

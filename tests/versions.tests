@@ -1,7 +1,7 @@
 // An update is always in the current version of a saved type, so nothing in it is upgraded.
 import json { Json }
 import permitted { Forbidden, Rule, Rules, equals }
-import ./helpers { tree }
+import ./support/helpers { tree }
 
 data Stock { items: List<Item> }
 data Item { name: Text, price: Int }  // The price is in cents.

@@ -1,3 +1,4 @@
+// Short ways to call the package. Nothing in this folder has tests of its own.
 import json { Json, RawJson, Tree }
 import permitted { Forbidden, Rule, Rules }
 
