@@ -4,12 +4,9 @@ import format
 import json { Json }
 import permitted { Rules }
 import uuid { Uuid }
+import ../tests/support/holder { holder_of, holding }
 
 const count = 25_000
-
-data Holder<T> { held: T }
-
-Holder<T: Json> is Json
 
 fn id(number: Int) -> Text { "\"aaaaaaaa-aaaa-4aaa-8aaa-{number.zero_pad(12)}\"" }
 
@@ -17,18 +14,17 @@ fn joined(size: Int, piece: fn(Int) -> Text) -> Text {
   List.filled_by(size, at => piece(at)).join(",")
 }
 
-fn holding(value: Str) -> Text { "\{\"held\":{value}}" }
 fn object(members: [Text]) -> Text { "\{{members.join(",")}}" }
 fn nulls() -> Text { joined(count, at => "{id(count + at)}:null") }
 fn numbers() -> Text { "[{joined(100_000, at => "{at}")}]" }
 
 // Each is the JSON of a T.
 fn timed<T: Json + Owned + Equal>(stored: Str, sent: Str, expected: Str) -> Duration {
-  (record, update) = (json.decode<Holder<T>>(holding(stored)), json.parse(holding(sent)).tree())
+  (record, update) = (holder_of<T>(stored), json.parse(holding(sent)).tree())
   start = Clock.monotonic()
   after = Rules.new([]).apply_to(record, update)
   elapsed = Clock.monotonic() - start
-  if after != json.decode<Holder<T>>(holding(expected)) { panic("the wrong record") }
+  if after != holder_of<T>(expected) { panic("the wrong record") }
   elapsed
 }
 

@@ -4,6 +4,7 @@ import json { Json }
 import permitted { Forbidden, Rule, Rules, equals, is_unset }
 import time
 import ./support/helpers { tree }
+import ./support/holder { Holder, holder_of }
 
 type Small = Int where -1 <= it <= 1
 type Stage = not_begun | done
@@ -94,7 +95,6 @@ test "a field of any kind is judged alike whether or not its default is written"
 }
 
 data Count { n: Small = 0 }
-data Holder<T> { held: T, mark: Int = 0 }
 data Flattened { own: Int = 0, inner: format.Flat<Count> }
 data Entries { own: Int = 0, rest: format.Flat<Map<Text, Count>> }
 type Named = empty | one(Count) | two(Int, Count)
@@ -104,7 +104,6 @@ type Masked { count: Count }
 data Chain { count: Count, next: Box<Chain>? }
 
 Count is Json { omits_defaults = true }
-Holder<T: Json> is Json
 Tagged is Json { tag = :member("type") }
 Untagged is Json { tag = :untagged }
 
@@ -116,7 +115,7 @@ Masked is StandIn {
 // `written` is the JSON of a T, with N for the number in the Count that it holds.
 fn expect_seen<T: Json + Owned + Equal>(written: Str, n: Small) {
   held = written.replace("N", "{n}")
-  stored = json.decode<Holder<T>>("\{\"held\":{held}}")
+  stored = holder_of<T>(held)
   rules = Rules.new([:frozen_when("mark", equals("held", tree(held)))])
   expect rules.apply_to(stored, tree(`{"mark": 1}`)) fails Forbidden { .. }
   expect rules.apply_to(stored, tree(`{}`)) == stored

@@ -5,6 +5,7 @@ import permitted { Rules }
 import time
 import uuid { Uuid }
 import ./support/helpers { tree, verdict }
+import ./support/holder { Holder, holder_of, holding }
 
 const no_rules = Rules.new([])
 const stored_id = "aaaaaaaa-aaaa-4aaa-8aaa-aaaaaaaaaaaa"
@@ -48,34 +49,32 @@ data Grant { note: Text? }
 data Noted { note: Text? } where note == "x"
 type AtMostOne<K: Key> = Map<K, Grant> where it.size <= 1
 type AtMostTwo<K: Key> = Map<K, Grant> where it.size <= 2
-data Holder<T> { held: T }
 data Team<K: Key> { id: Int, grants: Map<K, Grant> }
 data Open<K: Key> { note: Text?, grants: format.Flat<Map<K, Grant>> }
 type Tagged<K: Key> = closed | open(Open<K>)
 
-Holder<T: Json> is Json
 Tagged<K: Json + Key> is Json { tag = :member("type") }
 
 // `written` is the JSON of a T, with ENTRIES for those of the Map that it holds.
 fn expect_cleared<T: Json + Owned + Equal>(written: Str, held: Set<Letter>, names: Set<Name>) {
   rules = Rules.new(if written.starts_with("[") { [:keyed("held", "id")] } else { [] })
-  stored = json.decode<Holder<T>>(holding(written, held.map(key => key.id()), `{"note":"x"}`))
+  stored = holder_of<T>(with_entries(written, held.map(key => key.id()), `{"note":"x"}`))
   sent = names.map(name => name.text())
   kept = held.filter(letter => not names.has(Name { letter, is_capital: false }))
+  update = tree(holding(with_entries(written, sent, "null")))
   if names.any(name => kept.has(name.letter)) {
-    expect rules.apply_to(stored, tree(holding(written, sent, "null"))) fails json.Error { .. }
-    expect rules.apply_to(stored, tree(holding(written, sent, `{"note":null}`))) fails json.Error {
-      ..,
-    }
+    inside = tree(holding(with_entries(written, sent, `{"note":null}`)))
+    expect rules.apply_to(stored, update) fails json.Error { .. }
+    expect rules.apply_to(stored, inside) fails json.Error { .. }
   } else {
-    expect rules.apply_to(stored, tree(holding(written, sent, "null")))
-      == json.decode<Holder<T>>(holding(written, kept.map(key => key.id()), `{"note":"x"}`))
+    expect rules.apply_to(stored, update)
+      == holder_of<T>(with_entries(written, kept.map(key => key.id()), `{"note":"x"}`))
   }
 }
 
-fn holding(written: Str, names: [Text], value: Str) -> Text {
+fn with_entries(written: Str, names: [Text], value: Str) -> Text {
   entries = names.map(name => "\"{name}\":{value}").join(",")
-  "\{\"held\":{written.replace("ENTRIES", entries).replace(",}", "}")}}"
+  written.replace("ENTRIES", entries).replace(",}", "}")
 }
 
 test "an update is refused exactly if an entry that it clears would still be there" (
@@ -114,22 +113,19 @@ type Id = distinct Uuid
 test "a name that isn't a key is refused among any number that are, whatever the key's type" {
   others = List.filled_by(20, at => stored_id[..34] + at.zero_pad(2))
   (at, name) = (each(0, 7, 20), each<Text>("x", stored_id.upper_ascii()))
-  update = holding(`{ENTRIES}`, others[..at] + [name] + others[at..], "null")
-  stored = holding(`{ENTRIES}`, [stored_id], "1")
+  update = holding(with_entries(`{ENTRIES}`, others[..at] + [name] + others[at..], "null"))
+  stored = with_entries(`{ENTRIES}`, [stored_id], "1")
   expected =
-    verdict([], json.decode<Holder<Map<Uuid, Int>>>(stored), holding(`{ENTRIES}`, [name], "2"))
+    verdict([], holder_of<Map<Uuid, Int>>(stored), holding(with_entries(`{ENTRIES}`, [name], "2")))
   expect expected != "accepted"
-  expect verdict([], json.decode<Holder<Map<Uuid, Int>>>(stored), update) == expected
-  expect verdict([], json.decode<Holder<Map<Id, Int>>>(stored), update) == expected
-  expect no_rules.apply_to(
-    json.decode<Holder<Map<Code, Int>>>(stored),
-    tree(update),
-  ) fails json.Error { .. }
+  expect verdict([], holder_of<Map<Uuid, Int>>(stored), update) == expected
+  expect verdict([], holder_of<Map<Id, Int>>(stored), update) == expected
+  expect no_rules.apply_to(holder_of<Map<Code, Int>>(stored), tree(update)) fails json.Error { .. }
 }
 
 test "a number or a date is a key in any spelling that its type reads" {
   numbers = Holder { held: Map.of_pairs<i128, Int>([(1, 5)]) }
-  dates = json.decode<Holder<Map<time.Date, Int>>>(`{"held":{"2027-01-07":5}}`)
+  dates = holder_of<Map<time.Date, Int>>(`{"2027-01-07":5}`)
   expect verdict([], numbers, `{"held":{"2":null,"+2":null}}`) == "accepted"
   expect verdict([], dates, `{"held":{"2027-01-08":null}}`) == "accepted"
   expect no_rules.apply_to(numbers, tree(`{"held":{"+1":null}}`)) fails json.Error { .. }

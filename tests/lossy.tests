@@ -7,6 +7,7 @@ import sorted { SortedMap, SortedSet }
 import time
 import uuid { Uuid }
 import ./support/helpers { raw, tree }
+import ./support/holder { Holder, holding }
 
 // Its JSON has only the number.
 type Card { number: Int, pin: Int }
@@ -16,13 +17,9 @@ Card is StandIn {
   fn from_stand_in(take number: Int) -> Card? { Card { number, pin: 0 } }
 }
 
-data Holder<T> { kept: T, count: Int = 0 }
-
-Holder<T: Json> is Json
-
 // Updates another field than the one that holds the value, which is fixed.
-fn kept_beside_update<T: Json + Owned + Equal>(take kept: T) -> T {
-  Rules.new([:fixed("kept")]).apply_to(Holder { kept }, tree(`{"count": 1}`)).kept
+fn kept_beside_update<T: Json + Owned + Equal>(take held: T) -> T {
+  Rules.new([:fixed("held")]).apply_to(Holder { held }, tree(`{"mark": 1}`)).held
 }
 
 test "a fixed field doesn't lose what its stand-in leaves out" {
@@ -160,10 +157,10 @@ test "a NaN is refused exactly if the type could lose something, at any depth" {
 }
 
 test "a record that's returned can be updated again" (number: Int) {
-  (rules, stored) = (Rules.new([]), Holder { kept: Rough { number: 0 } })
-  update = tree("\{\"kept\":{number}}")
+  (rules, stored) = (Rules.new([]), Holder { held: Rough { number: 0 } })
+  update = tree(holding("{number}"))
   if number % 10 == 0 {
-    expect rules.apply_to(rules.apply_to(stored, update), tree("\{}")).kept == Rough { number }
+    expect rules.apply_to(rules.apply_to(stored, update), tree("\{}")).held == Rough { number }
   } else {
     expect rules.apply_to(stored, update) fails Misshapen { record: :proposed, .. }
   }

@@ -3,6 +3,7 @@ import format
 import json { Json, RawJson, Tree }
 import permitted { LossyRecord, Rule, Rules }
 import ./support/helpers { raw, tree }
+import ./support/holder { holder_of, holding }
 
 data Message is Json { seen: Bool = false, rest: json.Unknown }
 data Letter is Json { seen: Bool = false, payload: RawJson }
@@ -32,28 +33,27 @@ table Sample | stored: Str                  | sent: Str {
   repeated   | `{"a":1,"a":2}`              | `{"a":2}`
 }
 
-data Holder<T> { held: T, mark: Int = 0 }
 data Entry { id: json.QuotedInt, count: Int = 0, payload: RawJson?, rest: json.Unknown }
 type Named = known(RawJson) | other(json.Unknown)
 type Tagged = known(Letter) | other(json.Unknown)
 data Event { id: Int, body: format.Flat<Tagged> }
 
-Holder<T: Json> is Json
 Entry is Json { omits_defaults = true }
 Tagged is Json { tag = :member("type") }
 
 // Writes `item` for each sample, with its text for RAW and its number for ID.
-fn holding(item: Str, samples: [Sample], text_of: fn(Sample) -> Text) -> Text {
+fn list_of(item: Str, samples: [Sample], text_of: fn(Sample) -> Text) -> Text {
   items = samples.map(sample => item.replace("ID", "{Int(sample)}").replace("RAW", text_of(sample)))
-  "\{\"held\":[{items.join(",")}]}"
+  "[{items.join(",")}]"
 }
 
 // T is written as a list of `item`s, which are all left out, and then some are sent as `resent`.
 fn expect_kept<T: Json + Owned + Equal>(rules: [Rule], item: Str, resent: Str, kept: [Sample]) {
-  stored = json.decode<Holder<T>>(holding(item, Sample.all, sample => sample.stored))
+  stored = holder_of<T>(list_of(item, Sample.all, sample => sample.stored))
   expect Rules.new(rules).apply_to(stored, tree(`{"mark":1}`)).held == stored.held
-  expect Rules.new(rules).apply_to(stored, tree(holding(resent, kept, sample => sample.sent)))
-    == json.decode<Holder<T>>(holding(item, kept, sample => sample.stored))
+  expect Rules.new(rules)
+      .apply_to(stored, tree(holding(list_of(resent, kept, sample => sample.sent))))
+    == holder_of<T>(list_of(item, kept, sample => sample.stored))
 }
 
 test "a raw value that's left out or sent again keeps its text, wherever it moves" (
@@ -81,7 +81,7 @@ test "a raw value that's left out or sent again keeps its text, wherever it move
 }
 
 test "a Tree in a fixed Map isn't respelled when the pairs are sent in another order" {
-  stored = json.decode<Holder<Map<Int, Tree>>>(`{"held":[[1,1.0],[2,{"b":1,"a":2}]]}`)
+  stored = holder_of<Map<Int, Tree>>(`[[1,1.0],[2,{"b":1,"a":2}]]`)
   update = tree(`{"held":[[2,{"a":2,"b":1}],[1,1]]}`)
   expect Rules.new([:fixed("held")]).apply_to(stored, update) == stored
 }

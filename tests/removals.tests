@@ -3,6 +3,7 @@ import json { Json }
 import permitted { Forbidden, Rule, Rules, Violation, is_set }
 import time
 import ./support/helpers { tree, verdict }
+import ./support/holder { Holder }
 
 data Ticket is Json { id: Int, rank: Int = 0, state: Text = "new" }
 
@@ -52,9 +53,6 @@ data Settings {
   look: Look = Look { size: 1 },
 }
 
-data Holder<T> { held: T, mark: Int = 0 }
-
-Holder<T: Json> is Json
 Settings is Json
 
 fn listed<T: Json + Owned + Equal>(rules: [Rule], stored: T, update: Str) -> List<Violation> {

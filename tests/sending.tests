@@ -2,19 +2,13 @@
 import json { Json, Tree }
 import permitted { Rules }
 import ./support/helpers { tree, verdict }
+import ./support/holder { holder_of, holding }
 import ./support/values_with_none { Bit, Nones, setting }
-
-data Holder<T> { held: T }
-
-Holder<T: Json> is Json
-
-fn holding<T: Json + Owned>(value: Str) -> Holder<T> { json.decode<Holder<T>>(sending(value)) }
-fn sending(value: Str) -> Text { "\{\"held\":{value}}" }
 
 // The JSON of the field afterward.
 fn updated<T: Json + Owned + Equal>(stored: Str, sent: Str) -> Text {
-  record = Rules.new([]).apply_to(holding<T>(stored), tree(sending(sent)))
-  json.encode(record).trim_prefix(`{"held":`).trim_suffix("}")
+  record = Rules.new([]).apply_to(holder_of<T>(stored), tree(holding(sent)))
+  json.encode(record).trim_prefix(`{"held":`).trim_suffix(`,"mark":0}`)
 }
 
 type Event = opened(Text?) | closed(Text?)
@@ -29,8 +23,8 @@ test "a list without a key takes exactly what's sent" {
 }
 
 test "a fixed list refuses an item that holds another none" {
-  stored = holding<List<Map<Text, Int?>>>(`[{"ann":null}]`)
-  expect verdict([:fixed("held")], stored, sending(`[{"bob":null}]`)) == "held is fixed"
+  stored = holder_of<List<Map<Text, Int?>>>(`[{"ann":null}]`)
+  expect verdict([:fixed("held")], stored, holding(`[{"bob":null}]`)) == "held is fixed"
 }
 
 test "a case that holds none takes effect" {
@@ -99,8 +93,8 @@ test "a case that holds none creates what it's in, as one with a value does" {
 }
 
 test "a case that holds none and doesn't fit isn't taken for a forbidden removal" {
-  expect Rules.new([:fixed("held")])
-    .apply_to(holding<Event>(`{"opened":"x"}`), tree(sending(`{"closed":null}`))) fails json.Error {
-      ..,
-    }
+  expect Rules.new([:fixed("held")]).apply_to(
+    holder_of<Event>(`{"opened":"x"}`),
+    tree(holding(`{"closed":null}`)),
+  ) fails json.Error { .. }
 }

@@ -1,18 +1,20 @@
 import json { Json }
 import permitted { Forbidden, Rule, Rules, LossyRecord, equals }
-import ./support/helpers { tree }
+import ./support/helpers { tree, verdict }
 
 type Price = Decimal(2)
 type Status = draft | paid
 data Line { sku: Text, price: Price, count: Int = 1 }
 data Invoice is Json { id: Int, status: Status, revision: Int = 0, note: Text?, lines: List<Line> }
 
-const rules = Rules.new([
+const declared: List<Rule> = [
   :fixed("id"),
   :increasing("revision"),
   :keyed("lines", "sku"),
   :frozen_when("lines[].count", equals("status", "paid")),
-])
+]
+
+const rules = Rules.new(declared)
 
 const invoice = Invoice {
   id: 7,
@@ -22,11 +24,6 @@ const invoice = Invoice {
   lines: [Line { sku: "a", price: 1.50 }],
 }
 
-fn refusal(update: Str) -> Text {
-  _ = rules.apply_to(invoice, tree(update)) catch e { return "{e}" }
-  "accepted"
-}
-
 test "a record of the caller's own type is updated" {
   update = tree(`{"note": null, "lines": [{"sku": "a", "price": 2}]}`)
   expect rules.apply_to(invoice, update)
@@ -34,16 +31,16 @@ test "a record of the caller's own type is updated" {
 }
 
 test "the rules judge the default that a field would take" {
-  expect refusal(`{"revision": null}`) == "revision can't decrease"
-  expect refusal(`{"lines": [{"sku": "a", "count": null}]}`) == "accepted"
-  expect refusal(`{"lines": [{"sku": "a"}, {"sku": "b", "price": 1}]}`)
+  expect verdict(declared, invoice, `{"revision": null}`) == "revision can't decrease"
+  expect verdict(declared, invoice, `{"lines": [{"sku": "a", "count": null}]}`) == "accepted"
+  expect verdict(declared, invoice, `{"lines": [{"sku": "a"}, {"sku": "b", "price": 1}]}`)
     == `lines[sku="b"].count is frozen`
 }
 
 test "an update that doesn't fit the type is refused" {
   update = tree(each(`{"nite": "x"}`, `{"status": "lost"}`, `{"status": null}`))
   expect rules.apply_to(invoice, update) fails json.Error { .. }
-  expect refusal(`{"id": null}`) == "id is fixed"
+  expect verdict(declared, invoice, `{"id": null}`) == "id is fixed"
 }
 
 test "any record can be sent back" (stored: Invoice) {
@@ -57,8 +54,8 @@ Login is Json { skip password_hash }
 
 test "a value that the type skips isn't reset, whether or not a rule is on it" {
   login = Login { name: "ada", password_hash: "x" }
-  declared = each<List<Rule>>([], [:fixed("password_hash")], [:write_once("password_hash")])
-  expect Rules.new(declared).apply_to(login, tree(`{"name": "bo"}`)) fails LossyRecord {}
+  protected = each<List<Rule>>([], [:fixed("password_hash")], [:write_once("password_hash")])
+  expect Rules.new(protected).apply_to(login, tree(`{"name": "bo"}`)) fails LossyRecord {}
 
   team = Team { size: 1, logins: [login] }
   expect Rules.new([]).apply_to(team, tree(`{"size": 2}`)) fails LossyRecord {}
@@ -79,29 +76,24 @@ Ticket is Json { omits_defaults = true }
 
 const ticket = Ticket { opened: Moment.epoch() }
 
-fn ticket_outcome(rule: Rule, stored: Ticket, update: Str) -> Text {
-  _ = Rules.new([rule]).apply_to(stored, tree(update)) catch e {
-    return if e is json.Error(_) { "doesn't fit" } else { "{e}" }
-  }
-
-  "accepted"
-}
-
 test "a current value isn't a violation, even beside a field that doesn't fit the type" {
+  // This is the json.Error that the field gets by itself.
+  expect Rules.new([]).apply_to(ticket, tree(`{"state": 1}`)) fails json.Error { path: "state", .. }
+  misfit = verdict([], ticket, `{"state": 1}`)
+
   current = each(`"rank": 0`, `"opened": "1970-01-01T01:00:00+01:00"`)
-  expect ticket_outcome(:fixed(""), ticket, "\{{current}}") == "accepted"
-  expect ticket_outcome(:fixed(each("rank", "opened")), ticket, "\{{current}, \"state\": 1}")
-    == "doesn't fit"
+  expect verdict([:fixed("")], ticket, "\{{current}}") == "accepted"
+  expect verdict([:fixed(each("rank", "opened"))], ticket, "\{{current}, \"state\": 1}") == misfit
 
   // Nor is it listed beside a removal that's forbidden.
-  expect ticket_outcome(:fixed(""), ticket, `{"rank": 0, "opened": null}`)
+  expect verdict([:fixed("")], ticket, `{"rank": 0, "opened": null}`)
     == "opened can't change, since the record is fixed"
 
   respelled = `{"opened": "1970-01-01T01:00:00+01:00", "owner": null, "state": 1}`
-  expect ticket_outcome(:fixed(""), ticket, respelled) == "doesn't fit"
+  expect verdict([:fixed("")], ticket, respelled) == misfit
 
   // Clearing a field that has its default leaves it as it is.
-  expect ticket_outcome(:fixed("rank"), ticket, `{"rank": null, "state": 1}`) == "doesn't fit"
+  expect verdict([:fixed("rank")], ticket, `{"rank": null, "state": 1}`) == misfit
 }
 
 test "an omitted field keeps its value, whether or not the type writes it" (stored: Ticket) {
@@ -116,32 +108,31 @@ test "a cleared field is none if it's optional, and otherwise takes its default"
 }
 
 test "a fixed field can't be moved from or to a default that isn't written" {
-  expect ticket_outcome(:fixed("rank"), ticket, `{"rank": 4}`) == "rank is fixed"
-  expect ticket_outcome(
-    :fixed("rank"),
+  expect verdict([:fixed("rank")], ticket, `{"rank": 4}`) == "rank is fixed"
+  expect verdict(
+    [:fixed("rank")],
     Ticket { ..ticket, rank: 4 },
     each(`{"rank": 0}`, `{"rank": null}`),
   ) == "rank is fixed"
 }
 
 test "a write-once field is set by its default, whether or not that's written" {
-  expect ticket_outcome(:write_once("rank"), ticket, `{"rank": 4}`) == "rank is already set"
-  expect ticket_outcome(
-    :write_once("rank"),
+  expect verdict([:write_once("rank")], ticket, `{"rank": 4}`) == "rank is already set"
+  expect verdict(
+    [:write_once("rank")],
     Ticket { ..ticket, rank: 4 },
     each(`{"rank": 0}`, `{"rank": 5}`),
   ) == "rank is already set"
 
-  expect ticket_outcome(:write_once("owner"), ticket, `{"owner": "ada"}`) == "owner is already set"
+  expect verdict([:write_once("owner")], ticket, `{"owner": "ada"}`) == "owner is already set"
 }
 
 test "a default that isn't written is a value like any other" {
-  expect ticket_outcome(:increasing("rank"), ticket, `{"rank": -4}`) == "rank can't decrease"
-  expect ticket_outcome(:increasing("rank"), Ticket { ..ticket, rank: -4 }, `{"rank": 0}`)
-    == "accepted"
-  expect ticket_outcome(:append_only("state"), ticket, `{"state": "old"}`)
+  expect verdict([:increasing("rank")], ticket, `{"rank": -4}`) == "rank can't decrease"
+  expect verdict([:increasing("rank")], Ticket { ..ticket, rank: -4 }, `{"rank": 0}`) == "accepted"
+  expect verdict([:append_only("state")], ticket, `{"state": "old"}`)
     == "state can only be added to"
-  expect ticket_outcome(:frozen_when("rank", equals("state", "new")), ticket, `{"rank": 4}`)
+  expect verdict([:frozen_when("rank", equals("state", "new"))], ticket, `{"rank": 4}`)
     == "rank is frozen"
 }
 

@@ -21,17 +21,18 @@ test "a mistyped name is named, with no line or column" {
 type Named = empty | one(Ship)
 type Tagged = empty | one(Ship)
 data Flattened { inner: format.Flat<Ship> }
-data Holder<T> { held: T?, payload: RawJson? = none }
+data BesideRaw<T> { held: T?, payload: RawJson? = none }
 
 Tagged is Json { tag = :member("type") }
-Holder<T: Json> is Json
+BesideRaw<T: Json> is Json
 
 // `sent` is the JSON of a T, with MEMBER in the record at `path`. A raw value that repeats a name
 // has the record read in another way.
 fn expect_named<T: Json + Owned + Equal>(sent: Str, path: Str, name: Str) {
   update = tree("\{\"held\":{sent.replace("MEMBER", "\"{name}\":1")}}")
   for payload in [raw("1"), raw(`{"a":1,"a":2}`)] {
-    _ = Rules.new([]).apply_to(Holder<T> { held: none, payload }, update) catch json.Error(error) {
+    _ = Rules.new([])
+        .apply_to(BesideRaw<T> { held: none, payload }, update) catch json.Error(error) {
       expect error.path == "{path}.{name}" and error.offset is none
       expect "{error}" == "\"{path}.{name}\" isn't a known field"
       continue

@@ -3,6 +3,7 @@ import format
 import json { Json }
 import permitted { Rule, Rules, any_of, differs, equals }
 import ./support/helpers { tree, verdict }
+import ./support/holder { Holder }
 
 data User is Json { roles: Set<Text>, limit: Int = 5 }
 
@@ -39,9 +40,6 @@ test "a fixed Map's pairs can be sent in another order" {
 }
 
 type Small = Int where 0 <= it <= 2
-data Holder<T> { held: T, mark: Int = 0 }
-
-Holder<T: Json> is Json
 
 // Every rule and condition has to agree with `==`.
 fn expect_judged_by_value<T: Json + Owned + Equal + Copy>(was: T, now: T) {
