@@ -1,6 +1,7 @@
 // Short ways to call the package. Nothing in this folder has tests of its own.
 import json { Json, RawJson, Tree }
 import permitted { Forbidden, Rule, Rules }
+import ./holder { holder_of, holding }
 
 pub fn tree(text: Str) -> Tree { json.parse(text).tree() }
 
@@ -29,4 +30,10 @@ pub fn change_a(rules: [Rule], before: Str, after: Str) -> List<Text> {
 pub fn verdict<T: Json + Owned + Equal>(rules: [Rule], stored: T, update: Str) -> Text {
   _ = Rules.new(rules).apply_to(stored, tree(update)) catch e { return "{e}" }
   "accepted"
+}
+
+// Returns the JSON of a T after `apply_to` sends one value for another, with no rules.
+pub fn held_after<T: Json + Owned + Equal>(stored: Str, sent: Str) -> Text {
+  record = Rules.new([]).apply_to(holder_of<T>(stored), tree(holding(sent)))
+  json.encode(record).trim_prefix(`{"held":`).trim_suffix(`,"mark":0}`)
 }
