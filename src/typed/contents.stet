@@ -5,7 +5,7 @@ import ./record_type { is_exact }
 
 // What's declared of one object or list. Nothing is known of what's written as `:anything`.
 pub type Contents {
-  pub readonly fields: List<Member> = [],
+  pub readonly fields: List<read Member> = [],
   pub readonly version: Int? = none,  // Only a record has one.
   // An object's other members that have names of their own, which are a variant's cases or its tag.
   cases: Map<Text, Written> = Map(),
@@ -26,6 +26,8 @@ pub type ListKind = positions | sequence | set | pairs
 
 // `tree` is the value's JSON, which says what case of a variant it is.
 pub fn Contents.of(tree: Tree, written: Written, layout: Layout) -> Contents {
+  from layout
+
   var contents = Contents {}
   contents.add(tree, written, layout)
   contents
@@ -73,6 +75,8 @@ pub fn Contents.keeps_unknown(self) -> Bool { @other_members is :unknown }
 pub fn Contents.item(self, at: Int) -> Written { @positions.get(at) else @other_items }
 
 fn Contents.add(edit self, tree: Tree, written: Written, layout: Layout) {
+  from layout
+
   if written is :anything or is_raw(written, layout) { @is_untyped = true }
 
   match unwrapped(written, layout) {
@@ -112,6 +116,8 @@ fn Contents.add(edit self, tree: Tree, written: Written, layout: Layout) {
 }
 
 fn Contents.add_cases(edit self, tree: Tree, variant: Variant, layout: Layout) {
+  from layout
+
   if variant.tag is some(tag) {
     @cases[tag] = :text
     @tags.push(tag)

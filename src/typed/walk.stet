@@ -26,15 +26,7 @@ pub inline fn rewritten<E>(
   rewrite: fn(Element) -> Tree? fails E,
 ) -> Tree fails E {
   match tree {
-    :list(items) => {
-      var kept = List<Tree>()
-      for at, item in items {
-        element = Element { tree: item, at, name: none, parent: contents }
-        kept.push(rewrite(element) else continue)
-      }
-
-      :list(kept)
-    }
+    :list(items) => rewritten_items(items, contents, rewrite)
     :object(fields) => {
       var members = List<(Str, Tree)>()
 
@@ -59,8 +51,21 @@ pub inline fn rewritten<E>(
   }
 }
 
-// The same, but `rewrite` is also given what's stored for the element, and its shape. An item is
-// paired by its key, and what's new has null.
+pub inline fn rewritten_items<E>(
+  items: [Tree],
+  contents: Contents,
+  rewrite: fn(Element) -> Tree? fails E,
+) -> Tree fails E {
+  var kept = List<Tree>()
+  for at, item in items {
+    kept.push(rewrite(Element { tree: item, at, name: none, parent: contents }) else continue)
+  }
+
+  :list(kept)
+}
+
+// Like `rewritten`, but `rewrite` is also given what's stored for the element, and its shape. An
+// item is paired by its key, and what's new has null.
 pub inline fn rewritten_beside<E>(
   tree: Tree,
   stored: Tree,

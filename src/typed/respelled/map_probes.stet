@@ -7,7 +7,7 @@ import ../contents { Contents }
 import ../record_type { type_of }
 import ../source { parsed }
 import ../versions { Current }
-import ../walk { Element, rewritten }
+import ../walk { Element, rewritten, rewritten_items }
 
 // The Map's entries go between `start` and `end`, and each has this `value`.
 pub type Probe { start: Text, end: Text, pub readonly value: Text }
@@ -57,17 +57,23 @@ fn cut_down(tree: Tree, most: Size, written: Written, layout: Layout) -> Tree {
   match tree {
     :text(text) => :text(text.first_bytes(kept_bytes * (most + 1)))
     :number(number) if number.source.size > kept_bytes * (most + 1) => json.from_int(0)
-    :list(_) | :object(_) => rewritten(tree, Contents.of(tree, written, layout), element => {
-      if not is_kept(element, most) { return none }
-      cut_down(element.tree, most, element.written(), layout)
+    :list(items) => {
+      contents = Contents.of(tree, written, layout)
+      first = items.first_items(max(most, contents.positions.size))
+      rewritten_items(first, contents, item => cut_down(item.tree, most, item.written(), layout))
+    }
+    :object(_) => rewritten(tree, Contents.of(tree, written, layout), member => {
+      if member.name is some(name) and not is_kept(name, member.at, member.parent, most) {
+        return none
+      }
+
+      cut_down(member.tree, most, member.written(), layout)
     })
     :null | :bool(_) | :number(_) => tree
   }
 }
 
-fn is_kept(element: Element, most: Size) -> Bool {
-  contents = element.parent
-  name = element.name else return element.at < max(most, contents.positions.size)
+fn is_kept(name: Str, at: Size, contents: Contents, most: Size) -> Bool {
   if contents.field(name) is some(field) { return most > 0 or field.presence is :required }
-  element.at < most or contents.is_case(name) or contents.tags.has(name)
+  at < most or contents.is_case(name) or contents.tags.has(name)
 }
