@@ -1,11 +1,16 @@
 # permitted
 
-A Stet package for records that are valid on their own, but may not replace what came before. You
-mark fields as fixed, write-once, increasing, append-only or frozen under a condition, and can
-leave a few editable inside those. Given the stored record and a partial update, it returns the new
-record, or fails with every forbidden change.
+Some records are valid on their own, but may not replace what came before. An invoice's id shouldn't
+change, and nor should its lines once it's paid. This Stet package enforces such rules. You mark fields
+as fixed, write-once, increasing, append-only or frozen under a condition. Given the stored record and a
+partial update, it returns the new record, or fails with every forbidden change.
 
-Add it to your project with `stet add PATH/TO/THIS/FOLDER local/permitted`.
+## Getting started
+
+Add it to your project with `stet add PATH/TO/THIS/FOLDER local/permitted`. Then save either of these
+programs as src/main.stet, and run it with `stet run src/main.stet`.
+
+`apply` updates a record that's held as JSON:
 
 ```stet
 import json
@@ -35,71 +40,52 @@ This prints:
     revision can't decrease
     lines[sku="a"].cents can't change, since lines is frozen
 
-demo/main.stet has a longer example. The package keeps no state, so read the record, apply the update
-and save the result in one transaction, or two updates could be judged against the same record.
+`apply_to` does the same for a record of your own type:
 
-## Calls
+```stet
+import json { Json }
+import local/permitted { Forbidden, Rules, equals }
+
+data Invoice is Json { id: Int, status: Text, total: Int, note: Text? }
+
+const rules = Rules.new([:fixed("id"), :frozen_when("total", equals("status", "paid"))])
+
+fn main() {
+  var invoice = Invoice { id: 7, status: "draft", total: 5, note: "Call first" }
+  for update in [`{"status":"paid","total":6,"note":null}`, `{"status":"draft","total":1}`] {
+    invoice = rules.apply_to(invoice, json.parse(update).tree()) catch Forbidden(refusal) {
+      Console.print("refused: {refusal}")
+      continue
+    }
+
+    Console.print("accepted: {json.encode(invoice)}")
+  }
+}
+```
+
+This prints:
+
+    accepted: {"id":7,"status":"paid","total":6}
+    refused: total is frozen
+
+For a longer example, run `stet run demo/main.stet` in this folder.
+
+The package keeps no state, so read the record, apply the update and save the result in one transaction.
+Otherwise two updates could be judged against the same record.
 
 | Call | What it does |
 |-|-|
-| `Rules.new(rules)` | Fails with `BadRule` if a rule can't be enforced as it's written. In a `const`, that stops the build. |
-| `rules.apply(stored, update)` | Applies a partial update to a `json.Tree`, and returns the new one. |
-| `rules.apply_to(stored, update)` | The same, for a record of your own type that `is Json` and has `==`. It fails with a `json.Error` if the result doesn't fit the type, and with `LossyRecord` if the stored record doesn't read back the same from its JSON, as when a skipped field has a value. |
-| `rules.check(stored, proposed)` | Checks a whole replacement, in which a missing field has been cleared. |
-
-A `json.Error` for a mistyped name says where it is, as in `"lines[0].ship.speed" isn't a known field`.
-
-The last three calls fail with:
-- `Forbidden { violations }`. Each violation has its `path`, the `protected` field that the rule is
-  on, a `reason`, and the values `before` and `after`. Its message leaves out those two values, but its
-  JSON has them. A control character in a name is written as JSON escapes it, so a message is one line.
-- `Misshapen`, if the rules can't see inside a record, as when two items have the same key, or a list's
-  edits are malformed. It says whether that's the stored record or the proposed one.
-- `Conflict { items }`, if a list's edits are stale. `check` takes no edits, so it never gives this.
-- `TooDeep`, for JSON that's nested over 4,096 levels deep.
-
-With `apply_to`, the rules see what your type's JSON writes, and the defaults that `omits_defaults`
-leaves out. A default is a value like any other, so make a write-once field optional. Order is no
-part of the value of a Set, or of a Map that's written as pairs, for any rule or condition. Under
-`:append_only`, either may gain members in any position. One that's sent may come back in any order.
-
-A Map's entry or a variant's case that holds none, as in `{"ann":null}`, is part of its parent's value
-there, so a frozen Map can't lose it. The entry itself is unset, and can be filled in under `:append_only`
-or `:write_once`. `apply` and `check` have no type to go by, and take a null member as a missing one.
-
-### Records that JSON doesn't keep
-
-A stored record is a `LossyRecord` unless `json.encode` and then `json.decode` give an equal one. A
-`RawJson` or a `json.Unknown` that's left out, or sent again unchanged, keeps its text, and one that's
-changed may be rewritten. But `json.encode` drops the spaces between a `RawJson`'s tokens, so a record
-with such spaces is lossy. To avoid that, store `json.encode_raw(raw)`, which has none, or keep the
-JSON in a `Text` if its exact bytes matter.
-
-A NaN isn't equal to itself, so there the type decides:
-- **A plain type** takes NaN like any other value. That's numbers, text, Bools, times and dates, UUIDs,
-  addresses, `json.Tree`, and records, variants, optionals and collections of those. A stand-in counts
-  if it says `is_lossless = true`.
-- **A type that could lose something** is a `LossyRecord` whenever it holds a NaN. That's one that has,
-  at any depth, a skipped field, a flattened Map, a `RawJson`, an `Unknown`, an optional that reads a
-  null inside it as none, or any other stand-in, `FromText` type or hand-written JSON.
-
-An update that would make a lossy record is `Misshapen`, with `record: :proposed` and `problem: :lossy`.
+| `Rules.new(rules)` | It fails with `BadRule` if a rule can't be enforced as it's written. In a `const`, that stops the build. |
+| `rules.apply(stored, update)` | It applies a partial update to a `json.Tree`, and returns the new one. |
+| `rules.apply_to(stored, update)` | It does the same for a record of your own type, which has to be `Json` and have `==`. |
+| `rules.check(stored, proposed)` | It checks a whole replacement, in which a missing field has been cleared. |
 
 ## Updates
 
 - A field that's left out keeps its value, and one that's sent as `null` is cleared.
 - An object is merged field by field. A list without a key is replaced whole.
-- With `apply_to`, a new item, object or Map entry takes defaults only for what's left out or sent as
-  null. So adding `{"id":1,"grants":{"everyone":null}}` gives no grants, whatever their default. An
-  optional object that would be none stays none, if all that's sent for it is nulls.
-- With `apply_to`, a case that holds none, as in `{"closed":null}`, takes effect wherever that case with
-  a value would, and is otherwise a `json.Error`.
-- A keyed list is sent as edits (below), or with **every item that it should have**, in order, so an
-  item that's left out is removed. Each needs only its key and the fields that change. With `apply_to`,
-  send the key as your type writes it. A change to an item whose key is in another spelling, as a
-  time's can be, is `Misshapen`.
-- With `apply_to`, send a Map's key as your type writes it too. Setting or clearing its entry under
-  another spelling, such as a UUID in capitals, is a `json.Error`.
+- A list that a `:keyed` rule gives a key is sent as edits, or with **every item that it should have**, in
+  order, so an item that's left out is removed. Each needs only its key and the fields that change.
 
 ### Editing a keyed list
 
@@ -134,22 +120,17 @@ Nothing inside such an item is listed. It can be written as JSON, or shown as te
 
 **Malformed edits** are `Misshapen`, at the list's path. That's an unknown member, one of the four that
 isn't a list, a key that's missing or isn't a string or a number, or a key that's named twice among
-`remove`, `change` and `add`. So are edits to a stored list that can't be paired. `Misshapen` is
-reported before a `Conflict`, and that before any violations.
-
-With `apply_to`, send each key as your type writes it. A stored key in another spelling, such as a UUID
-in capitals, "isn't there". Adding one is `Misshapen`, or a `json.Error` if your type refuses it first.
+`remove`, `change` and `add`. So are edits to a stored list that can't be paired.
 
 ## Rules
 
 A path is names with dots between them, such as `owner.email`. `lines[]` is each item of a keyed list,
 `lines[].cents` is a field of each, and `""` is the whole record. Put a backslash before any of `.[]*\`
-in a name. There's no schema, so a misspelled name protects nothing: test each rule with a change that
-it should refuse. A field is *unset* if it's missing or null.
+in a name. A field is *unset* if it's missing or null.
 
 | Rule | What it allows |
 |-|-|
-| `:fixed(path)` | No change, even from unset. In a new list item, the field can start with any value. |
+| `:fixed(path)` | No change, even from unset. Only in a new list item can the field start with any value. |
 | `:write_once(path)` | Setting the field while it's unset. |
 | `:increasing(path)` | Setting or raising a number, a date (`2027-01-06`) or an RFC 3339 time. |
 | `:append_only(path)` | Adding to the end of a list or a string, or adding members to an object. What's there can't be edited. |
@@ -159,8 +140,6 @@ it should refuse. A field is *unset* if it's missing or null.
 
 Sending a field's current value is always allowed. Removing a parent counts as clearing everything
 in it. So `:fixed("lines[].sku")`, on the key, lets lines be added and edited but never removed.
-Without that, a line whose protected fields are all unset can be removed, and then added again with
-any values.
 
 The conditions are `equals(path, value)`, `differs`, `one_of(path, values)`, `none_of`, `is_set(path)`,
 `is_unset`, `all_of(conditions)` and `any_of`. Their paths start at the top of the record too. In
@@ -189,7 +168,8 @@ const rules = Rules.new([
 
 - An editable field can be set, changed, replaced or cleared, with whatever is inside it. It doesn't
   count for any rule on the record, object or keyed list that it's in. But a rule on something **inside**
-  it still applies, so a fixed `customer.id` stays fixed in an editable `customer`.
+  it still applies, so an editable `customer` can't be cleared while it has a fixed `customer.id`.
+- A condition still sees an editable field, and the objects that hold it, as they're stored.
 - An object on the way to one, such as `customer`, may be created or removed if it holds nothing else,
   and then doesn't use up a write-once rule. With `apply_to`, a default counts as something else.
 - Adding, removing or moving a keyed list's item counts as a change to the list, whatever it holds.
@@ -197,10 +177,135 @@ const rules = Rules.new([
 - It's a `BadRule` if the path doesn't end in a field's name, is the key of a list's items, or is the
   very path that another rule protects.
 
+## Refusals
+
+`apply`, `apply_to` and `check` can fail in these ways:
+- `Forbidden { violations }` says that the update breaks the rules. Each violation has its `path`, the
+  `protected` field that the rule is on, a `reason`, and the values `before` and `after`. Its message
+  leaves out those two values. A control character in a name is written as JSON escapes it, so a message
+  is one line.
+- `Misshapen` says that the rules can't be applied, as when two items have the same key, or a list's
+  edits are malformed. It says whether the fault is in the stored record or the proposed one.
+- `Conflict { items }` says that a list's edits are stale. `check` takes no edits, so it never gives this.
+- `TooDeep` says that the JSON is nested over 4,096 levels deep.
+
+`Misshapen` is reported before a `Conflict`, and that before any violations.
+
+## Records of your own type
+
+`apply_to` writes your record as JSON, merges the update with it, and reads the result as your type. It
+has more ways to refuse, and reports the first of these that it comes to:
+
+1. It's a `LossyRecord` if the stored record doesn't read back the same from its JSON, as when a skipped
+   field has a value.
+2. It's `Misshapen` or a `Conflict` if a list's edits are malformed or stale.
+3. It's a `json.Error` if the result doesn't fit your type, as in `"lines[0].ship.speed" isn't a known
+   field`. If all that breaks a rule is what the update removes, that may be `Forbidden` instead.
+4. It's `Misshapen` if an item's key is sent in another spelling than the stored one.
+5. It's `Misshapen` or `Forbidden` if the rules can't be applied, or are broken.
+6. It's a `json.Error` if a Map's entry is cleared under another spelling of its key.
+7. It's `Misshapen`, with `record: :proposed` and `problem: :lossy`, if the new record would be lossy.
+
+**Defaults.** The rules see what your type's JSON writes, and the defaults that `omits_defaults` leaves
+out. A default is a value like any other, so make a write-once field optional. A field that's cleared is
+none if it's optional, and otherwise takes its default.
+
+A new item, object or Map entry takes defaults only for what's left out or sent as null. So adding
+`{"id":1,"grants":{"everyone":null}}` gives no grants, whatever their default. An optional object that
+would be none stays none, if all that's sent for it is nulls.
+
+**Sets and Maps.** Order is no part of the value of a Set, or of a Map that's written as pairs, for any
+rule or condition. Under `:append_only`, either may gain members in any position. One that's sent may
+come back in any order.
+
+**Values that hold none.** A Map's entry or a variant's case that holds none, as in `{"ann":null}`, is part
+of its parent's value, so a frozen Map can't lose it. The entry itself is unset, and can be filled in under
+`:append_only` or `:write_once`. Sending a case that holds none, as in `{"closed":null}`, takes effect
+wherever that case with a value would, and is otherwise a `json.Error`. `apply` and `check` have no type to
+go by, and take a null member as a missing one.
+
+**Keys.** Send each key as your type writes it, and not in another spelling, such as a UUID in capitals.
+In a list that's sent whole, a change to such an item is `Misshapen`. In edits, the key "isn't there", and
+adding it is `Misshapen`, or a `json.Error` if your type refuses it first. Setting or clearing a Map's entry
+under such a key is a `json.Error`.
+
+**Raw values.** A `RawJson` or a `json.Unknown` that's left out, or sent again unchanged, keeps its text.
+One that's changed may be rewritten.
+
+## Limits
+
+### Rules that protect less than they seem to
+
+None of these gives a warning, so test each rule with a change that it should refuse.
+- There's no schema, so a misspelled name in a path protects nothing.
+- A condition's value has to be spelled as your type writes it. A Moment is written with `.000Z`, so
+  `equals("at", "2027-01-01T00:00:00Z")` is false of that very moment. Pass the Moment itself.
+- A condition can't see into a list without a key, and takes the field as unset. So
+  `equals("payments.status", "paid")` is false of `{"payments":[{"status":"paid"}]}`.
+- An editable field can unlock its record. If the status that freezes it is editable, one update can clear
+  the status, and the next can change anything and set it again.
+- An item whose protected fields are all unset can be removed, and then added again with any values. Fix
+  its key to prevent that.
+
+### Updates that are accepted, and may not do what was meant
+
+- In `apply`, edits that are sent to a list without a key replace it. So `{"tags":{"add":["c"]}}` turns a
+  list of tags into that object.
+- `apply_to` ignores null for a field that your type doesn't have, as in `{"nmae":null}`, and null for a
+  Set's member, as in `{"roles":{"admin":null}}`. It also ignores a value for a field that your type lists
+  as `removed`.
+
+### Updates that `apply_to` refuses, though they seem fair
+
+- In an append-only Map that's written as pairs, an entry that holds none can't be filled in. So
+  `[[1,null]]` can gain another entry, but can't become `[[1,"yes"]]`.
+- An increasing `i128` can't rise, and an append-only `List<u8>` can't grow from `[1]` to `[1, 2]`, since
+  both are written as text. They're refused as `not_comparable` and `not_appended`.
+- An update that changes a variant's case has to clear the old case's members. With a tag, that includes
+  the defaults that `omits_defaults` leaves out of its JSON. So changing a card with a hidden `is_debit` to a
+  bank is a `json.Error` at `pay.is_debit`, until `"is_debit":null` is sent too.
+- A type that contains itself is limited to the depth that Stet's JSON writer allows.
+
+### Records that JSON doesn't keep
+
+A stored record is a `LossyRecord` unless `json.encode` and then `json.decode` give an equal one.
+`json.encode` drops the spaces between a `RawJson`'s tokens, so a record with such spaces is lossy. To
+avoid that, store `json.encode_raw(raw)`, which has none, or keep the JSON in a `Text` if its exact bytes
+matter.
+
+A NaN isn't equal to itself, so there the type decides:
+- **A plain type** takes NaN like any other value. That's numbers, text, Bools, times and dates, UUIDs,
+  addresses, `json.Tree`, and records, variants, optionals and collections of those. A stand-in counts
+  if it says `is_lossless = true`.
+- **A type that could lose something** is a `LossyRecord` whenever it holds a NaN. That's one that has,
+  at any depth, a skipped field, a flattened Map, a `RawJson`, an `Unknown`, an optional that reads a
+  null inside it as none, or any other stand-in, `FromText` type or hand-written JSON.
+
+### What a refusal shows
+
+- A refusal's JSON shows stored values that the sender didn't name. If a fixed record is sent
+  `{"login":null}`, the violation's `before` has the whole login. So give a client only the message, unless
+  it may read the whole record.
+- A `json.Error` quotes its message again. A line break in a name is `\n` in its `path`, but the message is
+  `"a\x5cnb" isn't a known field`. It's still one line.
+
+### Speed
+
+The time grows in line with the sizes of the record and the update. A limit only remains for nulls for
+keys that a Map doesn't have, and only if its keys aren't `Text`, UUIDs, dates or `i128`s. Your type's
+reader is then asked about each, with a small value that's cut from one of the Map's. That's as quick,
+except in three cases, so limit the size of updates from outside if one can arise:
+- No small value can be cut, as with a long array, a `where` that needs a long list, or variants that
+  are nested in each other. Each null then costs a read of the Map's smallest entry.
+- An update sends null for one absent key in two spellings. Each such pair can cost a few reads of the
+  Map's keys.
+- The Map is under a very long key of another. Each such Map that's sent a null costs a read of that key.
+
 ## What's proved
 
-proved.stet has the laws, and the other claims are at the top of their functions. They're about calls
-that return or fail, and none rules out a panic or a needless `TooDeep`.
+`stet prove` shows that each statement in this section holds for every input. proved.stet has the laws,
+and the other claims are at the top of their functions. They're about calls that return or fail,
+and none rules out a panic or a needless `TooDeep`.
 
 Those on `apply` and `check` take **a null member to be the same as a missing one**, at any depth, as
 those calls do. So `[{"a":null}]` has the same value as `[{"b":null}]`, and sending one in place of the
@@ -245,16 +350,22 @@ If an update has edits, the first three cover everything but the lists that are 
   a lossy record, or returns one. Those are checked on every call.
 - A stale edit is never accepted.
 - If the merged JSON reads as a record that the rules allow, it returns that record. It may still refuse
-  if either record is lossy, if reading changed an item's key or dropped an added item, or if the update
-  clears a key that a Map doesn't have.
+  if either record is lossy or misshapen, if reading changed an item's key or dropped an added item, or if
+  the update clears a key that a Map doesn't have.
 
-It isn't proved that the record which is read has the values that were sent. If your type has a Set, a
-Map written as pairs, `omits_defaults`, a `version` or a place where null isn't the same as missing, the
-JSON and the conditions are adapted to it before the rules see them. For such a type, it's only tested
-that this is done rightly, that a freeze holds, and that no allowed change is refused.
+It isn't proved that the record which is read has the values that were sent.
+
+If your type has a Set, a Map written as pairs, `omits_defaults`, a `version` or a place where null isn't
+the same as missing, the JSON and the conditions are adapted to it before the rules see them. These are
+proved whatever the type:
+- Every rule holds of the adapted JSON, including each freeze, and no change that they all allow is
+  refused by them. The exception is a freeze that depends on comparing a field with a list or an object.
+- Unless the type has a Set or a Map written as pairs, nothing in its JSON is hidden from the rules but null
+  members and `stet_version`. Filling in omitted defaults is only tested.
 
 ## What's only tested
 
+These are covered by tests, and not by proofs:
 - Parsing a path and turning it into steps, which rules are a `BadRule`, working out where lists and
   objects are expected, and building a condition from its paths and values.
 - That two numbers or two keys are taken as the same only if they are, and the order of numbers.
@@ -272,6 +383,8 @@ that this is done rightly, that a freeze holds, and that no allowed change is re
 - That versions make no difference. A saved type is compared with a twin that has none.
 - That the rules and conditions agree with `==` on values that hold none, and that a list, a case or a
   new item takes the nulls that are sent. Those values are drawn.
+- Adapting a list or an object in a condition to your type, and so whether a freeze that depends on one holds.
+- Which refusal comes first.
 - Putting Sets in order, keeping raw text, finding and refusing a null that misses a Map's entry, and
   what's listed when an update doesn't fit the type.
 
@@ -283,14 +396,18 @@ compared with the same change sent as a whole list. A script runs lists and obje
 and 100,000 edits of each kind, which each take a few seconds at most.
 Another times 25,000 nulls for keys that a Map doesn't have, beside large entries of several kinds.
 
-## Limits on speed
+## Working on the package
 
-The time grows in line with the sizes of the record and the update. A limit only remains for nulls for
-keys that a Map doesn't have, and only if its keys aren't `Text`, UUIDs, dates or `i128`s. Your type's
-reader is then asked about each, with a small value that's cut from one of the Map's. That's as quick,
-except in three cases, so limit the size of updates from outside if one can arise:
-- No small value can be cut, as with a long array, a `where` that needs a long list, or variants that
-  are nested in each other. Each null then costs a read of the Map's smallest entry.
-- An update sends null for one absent key in two spellings. Each such pair can cost a few reads of the
-  Map's keys.
-- The Map is under a very long key of another. Each such Map that's sent a null costs a read of that key.
+`stet test --scripts` runs the tests, and `stet prove` runs the proofs. NOTES.md has the rules that must
+always hold, and the finer points that aren't given here.
+
+| Where | What's there |
+|-|-|
+| permitted.stet, declaring.stet, conditions.stet | These have what callers use, with `apply` and `check`. |
+| typed.stet | This has `apply_to`, stage by stage. |
+| src/core/ | Every call uses these, to merge an update, compare two records and judge the change. |
+| src/typed/ | Only `apply_to` uses these, to go between a caller's type and the JSON that the rules see. |
+| src/typed/respelled/ | These are its guards against a key that's sent in another spelling. |
+| proved.stet, src/lemmas/ | Only proofs use these. |
+| tests/ | These are the tests. The files in support/ only have their helpers. |
+| test/ | These scripts run very large records through the built package. |
