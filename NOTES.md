@@ -17,81 +17,56 @@
    same violations, as that change sent as a whole list.
 
 ## Other rules that a user would notice
+
+### Values
 - Numbers are the same if their exact values are, so 1 is 1.0, and an object's order doesn't matter.
   The key 1 isn't the key "1".
-- `apply` keeps the stored spelling of a value that's sent again, including a stored null. A field
-  that's cleared is removed from its object.
+- 0, false, "", [] and {} all count as set.
+- A keyed list's order is part of its value. So a fixed, frozen or append-only one can't be reordered.
+  Rules on the items' own fields ignore the order.
+
+### Updates
+- `apply` keeps the stored spelling of a value that's sent again, including a stored null. In a list without
+  a key, that goes for an item which differs from the stored one only in its null members. A field that's
+  cleared is removed from its object.
 - An update that only clears fields of something that isn't an object leaves it as it is, and doesn't
   create an empty object. Sending `{}` does create one, except for a keyed list. In `apply_to`, such an
   object is taken as sent if it's a variant's new case, or a field of something new that wouldn't be
   none. It never creates a Map's entry.
-- 0, false, "", [] and {} all count as set. So does a default, for a write-once field too, even if the
-  type doesn't write it.
+
+### Rules and conditions
+- An increasing field can't be cleared, or move between numbers, dates and times. Times are compared as
+  moments. A number whose exponent has over 15 digits has no order.
+- An append-only field that's empty can be cleared. Its first value has to be a list, a string or an
+  object.
 - An object on the way to an editable field that holds nothing else, even `{}`, counts as unset for each
   rule on it or above it. So it can be filled in later in an append-only object, and it doesn't keep its
   item from being added or removed. The record itself always counts as set, and so does an empty list.
-- A rule on something inside an editable field still applies, and that pair isn't a `BadRule`. So an
-  editable `customer` can't be cleared while it has a fixed `customer.id`.
-- A condition sees editable fields, and the objects that hold them, as they're stored.
-- A keyed list that's sent as a list names every item, and its order is part of its value. So a fixed,
-  frozen or append-only one can't be reordered. Rules on the items' own fields ignore the order.
-- Part of a misshapen value may be sent back. If an object is stored where a keyed list belongs, sending
-  some of its members unchanged is accepted. Sending none, as in `{}`, counts as edits, and is `Misshapen`.
-- Any `Misshapen` that `apply` could give is reported before a `Conflict`, even one inside a stale item.
-  Edits that are malformed, for a stored list that can't be paired, blame the proposed record.
-- In `apply_to`, a `Conflict` is reported before a `json.Error`. A key that isn't stored may be added in
-  any spelling that the type reads, as in a whole list, and 1.0 isn't a respelling of the key 1.
-- In `apply_to`, edits to a list in a new item or object start from an empty list, and not from its
-  default. If they add nothing, it's as if the list were cleared.
-- An item whose protected fields are all unset may be removed, and added again later with any values.
-  Fixing its key prevents that.
-- Creating a nested object can't set a fixed field in it. Only a new list item can.
-- An increasing field can't be cleared, or move between numbers, dates and times. Times are compared
-  as moments, to the nanosecond, and a leap second counts as the next second. A number whose exponent
-  has over 15 digits has no order.
-- An append-only field that's empty can be cleared. Its first value has to be a list, a string or an
-  object. If it's a Map that's written as pairs, an entry that holds none can't be filled in.
 - `differs` and `none_of` are true of an unset field. But no test is true of a list item that isn't
   stored yet, so only a condition on something above a new item can freeze its fields.
-- A condition can only go into the lists that its frozen field is in. If its path meets a stored list
-  that has no key, the field counts as unset.
+- A condition can only go into the lists that its frozen field is in.
+
+### Misshapen records
+- A keyed list that can't be paired, or a non-empty list where a path expects an object, is `Misshapen`.
+  If the stored record has one, other fields can still be updated, but it has to be repaired without this
+  package.
+- Part of a misshapen value may be sent back. If an object is stored where a keyed list belongs, sending
+  some of its members unchanged is accepted. Sending none, as in `{}`, counts as edits, and is `Misshapen`.
+- Even a `Misshapen` inside a stale item is reported in place of the `Conflict`. Edits that are malformed,
+  for a stored list that can't be paired, blame the proposed record.
+
+### What a refusal lists
 - A change inside a protected object or keyed list is listed at its own path. A new order, or a change
   to a list without a key, is listed at the list's. A path is listed once for each reason.
 - Violations come in the order of the rules, and then of the stored record, with what's new last.
 - In a violation's path, a key or a name from the record that's over 200 bytes is shortened to its
   start and a hash, with a * after a name's. An empty name is written as `[""]`. Below a
   protected field, a parent's path that's over 1,000 bytes is replaced by a * and its hash.
-- In every path and message, a control character in a name or a key is written as JSON escapes it. So are
-  U+2028 and U+2029, which can end a line too. A rule's path has the character itself, and not its escape.
-  A `json.Error` quotes its message again, so a line break is `\n` in its `path` and `\x5cn` in its message.
-- A keyed list that can't be paired, or a non-empty list where a path expects an object, is
-  `Misshapen`, which is reported in place of any violations. If the stored record has one, other fields
-  can still be updated, but it has to be repaired without this package.
-- `apply_to` sees a record as its JSON has it. A cleared field is none if it's optional, and otherwise
-  takes its default. A type that contains itself is limited to the depth that Stet's JSON writer allows.
-- In `apply_to`, an update is always in the current version, and nothing in it is upgraded. It may repeat
-  a record's current `stet_version`, which is 1 if none is declared. Any other value there, even null, is
-  a `json.Error`. Rules and conditions ignore it.
-- In `apply_to`, a variant is merged as the object that it's written as, so an update that changes its
-  case has to clear the old case's members. Null for a case that can hold none means that case with
-  none, unless the update sends another case to take its place. So `{"opened":null,"closed":null}` closes
-  an opened event, and opens a closed one.
-- In `apply_to`, a list without a key takes exactly the nulls that are sent, inside a raw value too. In
-  `apply`, an item that differs from the stored one only in its null members stays as it's stored.
-- Null for a name that isn't a valid key of its Map is refused, so that a mistyped UUID doesn't seem to
-  revoke a grant. It's accepted if the update leaves that Map empty.
-- Null doesn't remove a Map's entry whose value is itself none, since that's also how its current value
-  is sent. Nor does it add one, unless the Map is in a list without a key.
-- In `apply_to`, a null in a `T??` field or inside a raw value is part of its parent's value, as an entry
-  that holds none is. If one comes or goes, its violation has null as both `before` and `after`. A
-  condition on a raw `{"a":1}` isn't true of `{"a":1,"b":null}`.
-- Clearing something inside a Map's entry is refused under another spelling of its key too. So is null
-  for a name in a Map that's written as pairs, unless it's empty. Violations are reported first.
+- Every path and message escapes the control characters in a key, as it does in a name. It escapes U+2028
+  and U+2029 too, since they can end a line. A rule's path has the character itself, and not its escape.
 - A refusal shows a Set, or a Map that's written as pairs, sorted by its members' JSON or keys, with the
   new ones last. That goes for `before` and `after`, the order of violations, and an item's position.
   A type that's written as a List, as a `SortedSet` is, counts as one.
-- A raw value is sent again unchanged if it has the same value, in any spelling. In a list without a key,
-  its item has to be unchanged too, or stay in its place. If it repeats a name, the rules see the last.
 - A `json.Error`'s path is in the record that the update asks for, so an item that's edited is counted in
   the whole list.
 - If the result of `apply_to` doesn't fit the type, the `json.Error` is reported in place of any
@@ -99,3 +74,27 @@
   judged by the default that it would take. It's the `json.Error` if a violation depends on what can't
   be told: a default that isn't a single value, a stand-in's conversion, a case that isn't named, or a
   new key that may be a removed one in another spelling.
+
+### Nulls in `apply_to`
+- Null for a case that can hold none means that case with none, unless the update sends another case to
+  take its place. So `{"opened":null,"closed":null}` closes an opened event, and opens a closed one.
+- Null doesn't remove a Map's entry whose value is itself none, since that's also how its current value
+  is sent. Nor does it add one, unless the Map is in a list without a key. Such a list takes exactly the
+  nulls that are sent, inside a raw value too.
+- Null for a name that isn't a valid key of its Map is refused, so that a mistyped UUID doesn't seem to
+  revoke a grant. So is null for any name in a Map that's written as pairs, and so is clearing something
+  inside an entry under another spelling of its key. Each is accepted if the update leaves that Map empty.
+- A null in a `T??` field or inside a raw value is part of its parent's value, as an entry that holds none
+  is. So a condition on a raw `{"a":1}` isn't true of `{"a":1,"b":null}`. If such a null comes or goes, its
+  violation has null as both `before` and `after`.
+
+### The rest of `apply_to`
+- A key that isn't stored may be added in any spelling that the type reads, in edits as in a whole list.
+  1.0 isn't a respelling of the key 1.
+- Edits to a list in a new item or object start from an empty list, and not from its default. If they add
+  nothing, it's as if the list were cleared.
+- An update is always in the current version, and nothing in it is upgraded. It may repeat a record's
+  current `stet_version`, which is 1 if none is declared. Any other value there, even null, is a
+  `json.Error`. Rules and conditions ignore it.
+- A raw value is sent again unchanged if it has the same value, in any spelling. In a list without a key,
+  its item has to be unchanged too, or stay in its place. If it repeats a name, the rules see the last.

@@ -261,9 +261,9 @@ None of these gives a warning, so test each rule with a change that it should re
   `[[1,null]]` can gain another entry, but can't become `[[1,"yes"]]`.
 - An increasing `i128` can't rise, and an append-only `List<u8>` can't grow from `[1]` to `[1, 2]`, since
   both are written as text. They're refused as `not_comparable` and `not_appended`.
-- An update that changes a variant's case has to clear the old case's members. With a tag, that includes
-  the defaults that `omits_defaults` leaves out of its JSON. So changing a card with a hidden `is_debit` to a
-  bank is a `json.Error` at `pay.is_debit`, until `"is_debit":null` is sent too.
+- A variant is merged as the object that it's written as, so an update that changes its case has to clear
+  the old case's members. With a tag, that includes the defaults that `omits_defaults` leaves out. So
+  changing a card with a hidden `is_debit` to a bank is a `json.Error`, until `"is_debit":null` is sent too.
 - A type that contains itself is limited to the depth that Stet's JSON writer allows.
 
 ### Records that JSON doesn't keep
