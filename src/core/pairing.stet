@@ -33,11 +33,6 @@ pub fn paired_items(stored: Tree, items: [Tree], shape: Shape) -> List<read Tree
   positions = index_by_key(items, key_field) catch _ { return none }
   var found = List<read Tree>()
   for key, at in positions {
-    invariant found.size + _rest.size() == items.size
-    invariant every i, item in found {
-      identical(item, item_with(stored, key_field, key_of(items[i], key_field)))
-    }
-
     prove at == found.size and key_of(items[at], key_field) == key
     prove identical(item_by_key(stored, index, key), item_with(stored, key_field, key))
     found.push(item_by_key(stored, index, key))

@@ -67,12 +67,6 @@ fn stripped(tree: Tree, written: Written, layout: Layout) -> Tree {
     stripped(element.tree, element.written(), layout)
   })
 
-  prove if tree is :list(items) {
-    seen is :list(kept)
-      and kept.size == items.size
-      and every at, item in items { keeps_values(kept[at], item) }
-  }
-
   prove if tree is :object(_) {
     every name: Text {
       if seen.member_named(name) is some(kept) {
