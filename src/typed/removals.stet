@@ -2,7 +2,7 @@
 // removes. This works that out from the type, as far as that can be done.
 import format { Layout, Written }
 import json { Tree }
-import ../core/pairing { positions_by_key, paired_or_new }
+import ../core/pairing { paired_or_new, positions_by_key }
 import ../core/shape { Shape }
 import ../core/trees { items_of, member }
 import ./contents { Contents }
