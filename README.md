@@ -303,9 +303,9 @@ except in three cases, so limit the size of updates from outside if one can aris
 
 ## What's proved
 
-`stet prove` shows that each statement in this section holds for every input. proved.stet has the laws,
-and the other claims are at the top of their functions. They're about calls that return or fail,
-and none rules out a panic or a needless `TooDeep`.
+A proof covers every input, and `stet prove` checks them all. proved.stet has the laws, and the other claims
+are at the top of their functions. They're about calls that return or fail, and none rules out a panic or
+a needless `TooDeep`.
 
 Those on `apply` and `check` take **a null member to be the same as a missing one**, at any depth, as
 those calls do. So `[{"a":null}]` has the same value as `[{"b":null}]`, and sending one in place of the
@@ -357,9 +357,9 @@ It isn't proved that the record which is read has the values that were sent.
 
 If your type has a Set, a Map written as pairs, `omits_defaults`, a `version` or a place where null isn't
 the same as missing, the JSON and the conditions are adapted to it before the rules see them. These are
-proved whatever the type:
+proved of that step, whatever the type:
 - Every rule holds of the adapted JSON, including each freeze, and no change that they all allow is
-  refused by them. The exception is a freeze that depends on comparing a field with a list or an object.
+  `Forbidden`. The exception is a freeze that depends on comparing a field with a list or an object.
 - Unless the type has a Set or a Map written as pairs, nothing in its JSON is hidden from the rules but null
   members and `stet_version`. Filling in omitted defaults is only tested.
 
